@@ -1,4 +1,44 @@
 // Values that several files of tests use.
 import time { Date }
+import ./coverage {
+  Action, AddDriver, AddVehicle, Coverage, Dollars, Driver, License, Limit, Limits, Points,
+  RemoveDriver, RemoveVehicle, SetDeductible, SetLimit, SetPoints, SetValue, Vehicle, Vin,
+}
 
 pub fn date(text: Str) -> Date { Date.parse(text) else panic("a test's date is valid") }
+
+pub const car = Vehicle { kind: :car, value: 20_500, deductible: 500 }
+pub const van = Vehicle { kind: :van, value: 31_000, deductible: 1_000 }
+
+// Maria drives a car and a van.
+pub fn opening() -> Coverage {
+  Coverage {
+    vehicles: Map.of_pairs([("CAR1", car), ("VAN1", van)]),
+    drivers: Map.of_pairs([("D100", Driver { name: "Maria Diaz", points: 0 })]),
+    limits: Limits { bodily_injury: 100_000, property_damage: 50_000, medical: 5_000 },
+  }
+}
+
+pub fn add_vehicle(vin: Vin, vehicle: Vehicle) -> Action {
+  :add_vehicle(AddVehicle { vin, vehicle })
+}
+
+pub fn set_value(vin: Vin, value: Dollars) -> Action { :set_value(SetValue { vin, value }) }
+
+pub fn set_deductible(vin: Vin, deductible: Dollars) -> Action {
+  :set_deductible(SetDeductible { vin, deductible })
+}
+
+pub fn remove_vehicle(vin: Vin) -> Action { :remove_vehicle(RemoveVehicle { vin }) }
+
+pub fn add_driver(license: License) -> Action {
+  :add_driver(AddDriver { license, driver: Driver { name: "Leo Diaz", points: 0 } })
+}
+
+pub fn set_points(license: License, points: Points) -> Action {
+  :set_points(SetPoints { license, points })
+}
+
+pub fn remove_driver(license: License) -> Action { :remove_driver(RemoveDriver { license }) }
+
+pub fn set_limit(limit: Limit, amount: Dollars) -> Action { :set_limit(SetLimit { limit, amount }) }

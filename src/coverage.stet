@@ -1,0 +1,112 @@
+// What a policy covers on one day, and the actions that change it.
+import json { Json }
+
+// A vehicle or a driver has just one spelling, so that no change can miss a removal by using
+// another.
+pub type Vin = Text where is_code(it, 17), "must be 1 to 17 capital letters and digits"
+pub type License = Text where is_code(it, 20), "must be 1 to 20 capital letters and digits"
+
+fn is_code(text: Str, max_size: Int) -> Bool {
+  1 <= text.size <= max_size and text.bytes.all(byte => byte is 'A'..='Z' | '0'..='9')
+}
+
+pub type Name = Text where is_name(it), "must be a name of up to 100 bytes, on one line"
+
+fn is_name(text: Str) -> Bool {
+  text.size <= 100 and not text.is_blank() and text.bytes.all(byte => byte >= ' ')
+}
+
+pub type Dollars = Int where 0 <= it <= 100_000_000
+pub type Points = Int where 0 <= it <= 100  // Penalty points on a driver's license.
+
+pub type Kind = car | van | truck
+pub data Vehicle is Json { kind: Kind, value: Dollars, deductible: Dollars }
+pub data Driver is Json { name: Name, points: Points }
+
+pub type Limit = bodily_injury | property_damage | medical
+pub data Limits is Json { bodily_injury: Dollars, property_damage: Dollars, medical: Dollars }
+
+pub data Coverage { vehicles: Map<Vin, Vehicle>, drivers: Map<License, Driver>, limits: Limits }
+pub Coverage is Json { is_saved = true }
+
+// Each action that edits something sets just one field. So when it's carried forward over a
+// backdated change to another field, it can't put the old value back.
+pub type Action =
+  | add_vehicle(AddVehicle)
+  | set_value(SetValue)
+  | set_deductible(SetDeductible)
+  | remove_vehicle(RemoveVehicle)
+  | add_driver(AddDriver)
+  | set_points(SetPoints)
+  | remove_driver(RemoveDriver)
+  | set_limit(SetLimit)
+
+pub Action is Json {
+  tag = :member("type")
+  is_saved = true
+}
+
+pub data AddVehicle { vin: Vin, vehicle: Vehicle }
+pub data SetValue { vin: Vin, value: Dollars }
+pub data SetDeductible { vin: Vin, deductible: Dollars }
+pub data RemoveVehicle { vin: Vin }
+pub data AddDriver { license: License, driver: Driver }
+pub data SetPoints { license: License, points: Points }
+pub data RemoveDriver { license: License }
+pub data SetLimit { limit: Limit, amount: Dollars }
+
+// Why an action makes no sense for a coverage.
+pub type Misfit =
+  | vehicle_not_on_policy
+  | vehicle_already_on_policy
+  | driver_not_on_policy
+  | driver_already_on_policy
+
+// Does the action if it fits. Otherwise it changes nothing, and returns the reason.
+pub fn Coverage.apply(edit self, action: Action) -> Misfit? {
+  match action {
+    :add_vehicle(add) => {
+      if @vehicles.has(add.vin) { return :vehicle_already_on_policy }
+      @vehicles[add.vin] = add.vehicle
+    }
+    :set_value(set) => {
+      edit vehicle = @vehicles.get(set.vin) else return :vehicle_not_on_policy
+      vehicle.value = set.value
+    }
+    :set_deductible(set) => {
+      edit vehicle = @vehicles.get(set.vin) else return :vehicle_not_on_policy
+      vehicle.deductible = set.deductible
+    }
+    :remove_vehicle(remove) => {
+      if @vehicles.swap_remove(remove.vin) is none { return :vehicle_not_on_policy }
+    }
+    :add_driver(add) => {
+      if @drivers.has(add.license) { return :driver_already_on_policy }
+      @drivers[add.license] = add.driver
+    }
+    :set_points(set) => {
+      edit driver = @drivers.get(set.license) else return :driver_not_on_policy
+      driver.points = set.points
+    }
+    :remove_driver(remove) => {
+      if @drivers.swap_remove(remove.license) is none { return :driver_not_on_policy }
+    }
+    :set_limit(set) => match set.limit {
+      :bodily_injury => @limits.bodily_injury = set.amount
+      :property_damage => @limits.property_damage = set.amount
+      :medical => @limits.medical = set.amount
+    }
+  }
+
+  none
+}
+
+// Returns the same coverage with its vehicles and drivers in order, so that how it's shown doesn't
+// depend on the order that they were added in.
+pub fn Coverage.sorted(self) -> Coverage {
+  Coverage {
+    vehicles: Map.of(@vehicles.keys().sorted(), vin => (copy vin, @vehicles[vin])),
+    drivers: Map.of(@drivers.keys().sorted(), license => (copy license, copy @drivers[license])),
+    limits: @limits,
+  }
+}
