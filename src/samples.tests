@@ -4,6 +4,7 @@ import ./coverage {
   Action, AddDriver, AddVehicle, Coverage, Dollars, Driver, License, Limit, Limits, Points,
   RemoveDriver, RemoveVehicle, SetDeductible, SetLimit, SetPoints, SetValue, Vehicle, Vin,
 }
+import ./history { Change }
 
 pub fn date(text: Str) -> Date { Date.parse(text) else panic("a test's date is valid") }
 
@@ -42,3 +43,8 @@ pub fn set_points(license: License, points: Points) -> Action {
 pub fn remove_driver(license: License) -> Action { :remove_driver(RemoveDriver { license }) }
 
 pub fn set_limit(limit: Limit, amount: Dollars) -> Action { :set_limit(SetLimit { limit, amount }) }
+
+// `day` is a month and a day in 2027, as in "03-15".
+pub fn change(id: Int, day: Str, action: Action) -> Change {
+  Change { id, effective_on: date("2027-{day}"), action }
+}
