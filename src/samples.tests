@@ -5,6 +5,7 @@ import ./coverage {
   RemoveDriver, RemoveVehicle, SetDeductible, SetLimit, SetPoints, SetValue, Vehicle, Vin,
 }
 import ./history { Change }
+import ./term { Term }
 
 pub fn date(text: Str) -> Date { Date.parse(text) else panic("a test's date is valid") }
 
@@ -47,4 +48,8 @@ pub fn set_limit(limit: Limit, amount: Dollars) -> Action { :set_limit(SetLimit 
 // `day` is a month and a day in 2027, as in "03-15".
 pub fn change(id: Int, day: Str, action: Action) -> Change {
   Change { id, effective_on: date("2027-{day}"), action }
+}
+
+pub fn year_2027() -> Term {
+  Term { starts_on: date("2027-01-01"), ends_on: date("2028-01-01") }
 }
