@@ -1,0 +1,85 @@
+// What coverage costs: for a whole year, and pro rata over a timeline.
+import json { Json }
+import ./coverage { Coverage, Dollars, Limits, Vehicle }
+import ./term { Term }
+import ./timeline { Period }
+
+pub type Usd = Decimal(2)
+pub type Rate = Usd where 0 <= it <= 10_000
+
+// Each is the price of a year.
+pub data Rates {
+  car: Rate,
+  van: Rate,
+  truck: Rate,
+  driver: Rate,
+  point: Rate,
+
+  // These are for each $1,000, on each vehicle. Damage is on its value above the deductible.
+  damage: Rate,
+  bodily_injury: Rate,
+  property_damage: Rate,
+  medical: Rate,
+}
+
+pub Rates is Json { is_saved = true }
+
+// A policy saves these when it's issued, so editing them doesn't reprice one that's in force.
+pub const current_rates = Rates {
+  car: 300,
+  van: 420,
+  truck: 540,
+  driver: 120,
+  point: 45,
+  damage: 20,
+  bodily_injury: 2,
+  property_damage: 1.50,
+  medical: 6,
+}
+
+// Returns `amount * part / whole`, to the nearest cent. Half a cent goes up.
+fn share(amount: Usd, part: Int, whole: Int) -> Usd {
+  amount.mul_div(part, whole, :half_up) else panic("rates and amounts are too small to overflow")
+}
+
+fn per_thousand(rate: Rate, amount: Dollars) -> Usd { share(rate, amount, 1_000) }
+
+fn Rates.for_vehicle(self, vehicle: Vehicle, limits: Limits) -> Usd {
+  base = match vehicle.kind {
+    :car => @car
+    :van => @van
+    :truck => @truck
+  }
+
+  base
+    + per_thousand(@damage, max(vehicle.value - vehicle.deductible, 0))
+    + per_thousand(@bodily_injury, limits.bodily_injury)
+    + per_thousand(@property_damage, limits.property_damage)
+    + per_thousand(@medical, limits.medical)
+}
+
+pub fn Rates.annual_premium(self, coverage: Coverage) -> Usd {
+  var total: Usd = 0
+  for _, vehicle in coverage.vehicles { total += @for_vehicle(vehicle, coverage.limits) }
+  for _, driver in coverage.drivers { total += @driver + @point * driver.points }
+  total
+}
+
+// `premium` is the period's part of the policy's premium.
+pub data PricedPeriod { period: Period, annual_premium: Usd, premium: Usd }
+pub data Priced { periods: List<PricedPeriod>, premium: Usd }
+
+// Each day costs its share of that day's annual premium. It's the running total that's rounded, so
+// the premium doesn't depend on where the periods are divided, and their parts add up to it.
+pub fn price(rates: Rates, term: Term, take periods: List<Period>) -> Priced {
+  var priced = List<PricedPeriod>(), dollar_days: Usd = 0, total: Usd = 0
+  for period in take periods {
+    annual_premium = rates.annual_premium(period.coverage)
+    dollar_days += annual_premium * period.days()
+    total_so_far = share(dollar_days, 1, term.days())
+    priced.push(PricedPeriod { period, annual_premium, premium: total_so_far - total })
+    total = total_so_far
+  }
+
+  Priced { periods: priced, premium: total }
+}
