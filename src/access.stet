@@ -69,7 +69,11 @@ pub fn accounts_for_admin(admin: Staff<Text>) -> sql.Writable<Accounts, sql.Ever
 }
 
 pub type Policies {}
-Policies is tables.Shared { name = "policy" }
+
+Policies is tables.Shared {
+  name = "policy"
+  fixed = ["starts_on", "ends_on", "opening", "rates"]
+}
 
 pub Policies is row_ids.Table {
   Key = Int
@@ -77,3 +81,8 @@ pub Policies is row_ids.Table {
 }
 
 pub fn policies(_: Employee) -> sql.Writable<Policies, sql.Everyone> { Policies.rows() }
+
+pub type Ledger {}
+Ledger is tables.Shared { name = "ledger_entry" }
+
+pub fn ledger(_: Employee) -> sql.Writable<Ledger, sql.Everyone> { Ledger.rows() }

@@ -1,5 +1,6 @@
 // The tables, and the rules that the database keeps whichever route writes to them.
 import server/db
+import server/db_rules
 import server/idempotency_sql
 
 pub type Migrations {}
@@ -30,8 +31,30 @@ pub Migrations is db.Schema {
           holder text not null,
           starts_on date not null,
           ends_on date not null check (ends_on > starts_on),
+          opening jsonb not null,
+          rates jsonb not null,
+          premium numeric(18, 2) not null check (premium >= 0),
           issued_by bigint not null references account)
         """,
     ),
+    // A positive amount is a charge, and a negative one is a refund.
+    db.step(
+      "create_ledger_entry",
+      """
+        create table ledger_entry (
+          id bigserial primary key,
+          policy_id bigint not null references policy,
+          amount numeric(18, 2) not null,
+          posted_at timestamptz not null default now());
+        create index ledger_by_policy on ledger_entry (policy_id, id)
+        """,
+    ),
+    db_rules.always(
+      "ledger_adds_up",
+      "policy",
+      "premium = (select coalesce(sum(amount), 0) from ledger_entry where policy_id = policy.id)",
+    ),
+    db_rules.on_update("ledger_is_never_edited", "ledger_entry", "false"),
+    db_rules.on_delete("ledger_is_never_erased", "ledger_entry", "false"),
   ]
 }

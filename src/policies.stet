@@ -3,26 +3,56 @@ import error
 import json { Json }
 import sql { Row }
 import time { Date }
-import server/db { Tx }
+import server/db { Page, Tx }
 import server/http { Created }
-import server/row
+import server/owned
 import server/row_ids { Id }
 import server/verbs { Verbs }
 import ./access { Employee, Policies }
+import ./coverage { Coverage, Name }
+import ./rating { Usd }
+import ./records
 import ./term
+import ./views { PolicyView }
 
-pub fn add_routes(edit router: http.Router<Text>) { router.change("POST /policies", issue) }
+pub fn add_routes(edit router: http.Router<Text>) {
+  router.change("POST /policies", issue)
+  router.read("GET /policies", list)
+  router.query("GET /policies/:id", show)
+  router.query("GET /policies/:id/ledger", show_ledger)
+}
 
-type Holder = Text where 1 <= it.char_count() <= 100
+// Each period of a timeline repeats these, so this limits the size of a reply.
+type Opening = Coverage
+  where it.vehicles.size <= 100 and it.drivers.size <= 100,
+    "may have up to 100 vehicles and 100 drivers"
 
-data NewPolicy is Json { holder: Holder, starts_on: Date }
-data Summary is Json, Row { id: Id<Policies>, holder: Text, starts_on: Date, ends_on: Date }
+data NewPolicy is Json { holder: Name, starts_on: Date, coverage: Opening }
 
-fn issue(employee: Employee, edit tx: Tx, new: NewPolicy) -> Created<Summary> {
+fn issue(employee: Employee, edit tx: Tx, new: NewPolicy) -> Created<PolicyView> {
   year = error.check_field("starts_on", term.year_from(new.starts_on), "is out of range")
-  Created(row.required(tx.execute_one<Summary>("""
-    insert into {access.policies(employee)} (holder, starts_on, ends_on, issued_by)
-    values ({new.holder}, {year.starts_on}, {year.ends_on}, {employee.id})
-    returning *
-    """)))
+  record = records.issue(edit tx, employee, new.holder, year, new.coverage)
+  Created(views.of_policy(record, record.policy.priced()))
+}
+
+data Summary is Json, Row { id: Int, holder: Text, starts_on: Date, ends_on: Date, premium: Usd }
+
+fn list(employee: Employee, paging: owned.Wanted<100>) -> Page<Summary> {
+  db.page<Summary>(access.policies(employee), "id", paging.page())
+}
+
+fn show(employee: Employee, edit tx: Tx, id: Id<Policies>) -> PolicyView {
+  record = records.load(edit tx, employee, id)
+  views.of_policy(record, record.policy.priced())
+}
+
+data Entry is Json, Row { id: Int, amount: Usd, posted_at: Moment }
+data Statement is Json { entries: List<Entry>, total: Usd }
+
+fn show_ledger(employee: Employee, edit tx: Tx, id: Id<Policies>) -> Statement {
+  _ = error.found(tx.find<Summary>(access.policies(employee), id))
+  entries =
+    tx.all<Entry>("select * from {access.ledger(employee)} where policy_id = {id} order by id")
+
+  Statement { total: entries.sum(entry => entry.amount), entries }
 }
