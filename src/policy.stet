@@ -1,7 +1,7 @@
 // A policy as a plain value, with no database.
 import ./coverage { Coverage }
-import ./history { Change }
-import ./rating { Priced, Rates }
+import ./history { Change, Conflict }
+import ./rating { Priced, Rates, Usd }
 import ./term { Term }
 import ./timeline
 
@@ -11,4 +11,24 @@ pub data Policy { term: Term, opening: Coverage, rates: Rates, history: List<Cha
 
 pub fn Policy.priced(self) -> Priced {
   rating.price(@rates, @term, timeline.periods(@term, @opening, @history))
+}
+
+pub type Revision = blocked(Conflict) | revised(Revised)
+
+// `adjustment` is the premium to collect, or to refund if it's negative.
+pub data Revised { policy: Policy, dropped: List<Change>, priced: Priced, adjustment: Usd }
+
+// Slips `change` beneath later ones, and replays them over the corrected policy. `billed` is the
+// total of the charges and refunds so far. The whole term is priced afresh, and not just the
+// difference, so rounding can't pile up from one change to the next.
+pub fn Policy.revise(self, billed: Usd, change: Change, waived: [Conflict]) -> Revision {
+  match history.replay(@opening, history.slip_in(@history, change), waived) {
+    :stopped(conflict) => :blocked(conflict)
+    :finished(finished) => {
+      policy = Policy { ..self, history: finished.kept }
+      priced = policy.priced()
+      adjustment = priced.premium - billed
+      :revised(Revised { policy, dropped: finished.dropped, priced, adjustment })
+    }
+  }
 }
