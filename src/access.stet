@@ -86,3 +86,17 @@ pub type Ledger {}
 Ledger is tables.Shared { name = "ledger_entry" }
 
 pub fn ledger(_: Employee) -> sql.Writable<Ledger, sql.Everyone> { Ledger.rows() }
+
+pub type Changes {}
+
+Changes is tables.Shared {
+  name = "policy_change"
+  fixed = ["policy_id", "effective_on", "action"]
+}
+
+pub Changes is row_ids.Table {
+  Key = Int
+  fn column() -> row_ids.Column { Changes.whole().ids_in("id") }
+}
+
+pub fn changes(_: Employee) -> sql.Writable<Changes, sql.Everyone> { Changes.rows() }

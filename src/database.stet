@@ -56,5 +56,30 @@ pub Migrations is db.Schema {
     ),
     db_rules.on_update("ledger_is_never_edited", "ledger_entry", "false"),
     db_rules.on_delete("ledger_is_never_erased", "ledger_entry", "false"),
+    // The entry that has no change is a policy's first premium.
+    db.step(
+      "create_policy_change",
+      """
+        create table policy_change (
+          id bigserial primary key,
+          policy_id bigint not null references policy,
+          effective_on date not null,
+          action jsonb not null,
+          status text not null check (status in ('held', 'applied', 'dropped', 'rejected')),
+          entered_by bigint not null references account,
+          entered_at timestamptz not null default now());
+        create index change_by_policy on policy_change (policy_id, id);
+        alter table ledger_entry add change_id bigint references policy_change,
+          add constraint billed_once unique (change_id)
+        """,
+    ),
+    db_rules.always(
+      "billed_when_applied",
+      "policy_change",
+      """
+        (status in ('applied', 'dropped'))
+          = exists (select 1 from ledger_entry where change_id = policy_change.id)
+        """,
+    ),
   ]
 }

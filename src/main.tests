@@ -4,8 +4,8 @@ import keys { FakeKeys }
 import server/db { Schema }
 import server/scenarios { Reply, TestClient, anonymous, as_user }
 import server/test_db
-import ./coverage { Coverage }
-import ./samples { car, opening }
+import ./coverage { Action, Coverage }
+import ./samples { car, opening, remove_vehicle, set_deductible, set_limit, set_points }
 
 with scenarios
 
@@ -108,5 +108,86 @@ test "the database refuses a ledger that doesn't add up, or that's rewritten" {
     }
 
     expect ledger(ann, policy) == ["2450.00", "0.00"]
+  })
+}
+
+// ## Changes
+
+// `day` is a month and a day in 2027, as in "03-15".
+fn enter(agent: TestClient, policy: Int, day: Str, action: Action) -> Reply {
+  body = json.object().put("effective_on", "2027-{day}").put("action", action).finish()
+  agent.post("/policies/{policy}/changes", body)
+}
+
+fn statuses(client: TestClient, policy: Int) -> List<Text> {
+  reply = client.get("/policies/{policy}/changes")
+  List.filled_by(reply.int_at("items.size"), at => reply.text_at("items.{at}.status"))
+}
+
+test "a van that was sold in March is reported after two later changes" {
+  with_server(() => {
+    ann = hire("ann", :agent)
+    policy = issue(ann)
+    expect enter(ann, policy, "04-10", set_points("D100", 2)).json_at("adjustment") == "65.59"
+    expect enter(ann, policy, "05-27", set_limit(:medical, 10_000)).json_at("adjustment") == "36.00"
+
+    // The van is 1,325 a year for 292 days, and its half of the higher limit comes back too.
+    sale = enter(ann, policy, "03-15", remove_vehicle("VAN1"))
+    expect sale.status() == 201 and sale.text_at("change.status") == "applied"
+    expect sale.json_at("adjustment") == "-1078.00" and sale.json_at("policy.premium") == "1473.59"
+
+    shown = ann.get("/policies/{policy}")
+    expect shown.body == sale.json_at("policy")
+    expect List.filled_by(
+      shown.int_at("timeline.size"),
+      at => shown.text_at("timeline.{at}.ends_on"),
+    ) == ["2027-03-15", "2027-04-10", "2027-05-27", "2028-01-01"]
+    expect not shown.json_at("timeline.3").contains("VAN1")
+    expect shown.int_at("timeline.3.coverage.drivers.D100.points") == 2
+    expect shown.int_at("timeline.3.coverage.limits.medical") == 10_000
+    expect ledger(ann, policy) == ["2450.00", "65.59", "36.00", "-1078.00"]
+    expect ann.get("/policies/{policy}/ledger").json_at("total") == "1473.59"
+  })
+}
+
+test "a change has to be to a policy, and inside its term" {
+  with_server(() => {
+    ann = hire("ann", :agent)
+    policy = issue(ann)
+    for day in ["2026-12-31", "2028-01-01", "9999-12-31", "0000-01-01"] {
+      body = json.object().put("effective_on", day).put("action", remove_vehicle("VAN1")).finish()
+      expect ann.post("/policies/{policy}/changes", body).status() == 400
+    }
+
+    expect enter(ann, policy + 1, "03-15", remove_vehicle("VAN1")).status() == 404
+    expect ann.get("/policies/{policy + 1}/changes").status() == 404
+    expect statuses(ann, policy).is_empty()
+  })
+}
+
+test "a policy keeps the rates that it was issued at" {
+  with_server(() => {
+    ann = hire("ann", :agent)
+    policy = issue(ann)
+    with db.Pool = db.new_pool(), db.Db = test_db.of_scene() {
+      // It's as if it had been issued when a point cost 10.
+      db.transaction(
+        tx => tx.execute("update policy set rates = jsonb_set(rates, array['point'], '10')")
+      )
+    }
+
+    expect enter(ann, policy, "01-01", set_points("D100", 1)).json_at("adjustment") == "10.00"
+  })
+}
+
+// This runs many times, with a different crash or lost message inside `simulate` each time.
+test "whatever fails, a retried change is refunded once" {
+  with_server(() => {
+    ann = hire("ann", :agent)
+    (policy, retrying) = (issue(ann), ann.with_header("idempotency-key", "k"))
+    _ = simulate(() => enter(retrying, policy, "03-15", remove_vehicle("VAN1")))
+    sale = enter(retrying, policy, "03-15", remove_vehicle("VAN1"))
+    expect sale.status() == 201 and sale.json_at("adjustment") == "-1060.00"
+    expect ledger(ann, policy) == ["2450.00", "-1060.00"] and statuses(ann, policy) == ["applied"]
   })
 }

@@ -46,11 +46,11 @@ fn show(employee: Employee, edit tx: Tx, id: Id<Policies>) -> PolicyView {
   views.of_policy(record, record.policy.priced())
 }
 
-data Entry is Json, Row { id: Int, amount: Usd, posted_at: Moment }
+data Entry is Json, Row { id: Int, change_id: Int?, amount: Usd, posted_at: Moment }
 data Statement is Json { entries: List<Entry>, total: Usd }
 
 fn show_ledger(employee: Employee, edit tx: Tx, id: Id<Policies>) -> Statement {
-  _ = error.found(tx.find<Summary>(access.policies(employee), id))
+  records.check_exists(edit tx, employee, id)
   entries =
     tx.all<Entry>("select * from {access.ledger(employee)} where policy_id = {id} order by id")
 

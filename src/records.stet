@@ -1,13 +1,15 @@
-// Loading and saving a policy, along with its ledger.
+// Loading and saving a policy, along with its changes and its ledger.
 import error
-import json
+import json { Json }
 import sql { Row }
+import time { Date }
 import server/db { Tx }
 import server/row
 import server/row_ids { Id }
-import ./access { Employee, Policies }
-import ./coverage { Coverage }
-import ./policy { Policy }
+import ./access { Changes, Employee, Policies }
+import ./coverage { Action, Coverage }
+import ./history { Change }
+import ./policy { Policy, Revised }
 import ./rating { Rates, Usd }
 import ./term { Term }
 
@@ -21,6 +23,27 @@ data PolicyRow is Row {
   opening: json.AsText<Coverage>,
   rates: json.AsText<Rates>,
   premium: Usd,
+}
+
+// A held change waits for an underwriter. A dropped one was in force until a backdated change left
+// it making no sense, and a rejected one never was.
+pub type Status = held | applied | dropped | rejected
+pub Status is Row
+
+pub data ChangeRow is Row {
+  id: Id<Changes>,
+  effective_on: Date,
+  action: json.AsText<Action>,
+  status: Status,
+  entered_by: Int,
+  entered_at: Moment,
+}
+
+pub ChangeRow is Json
+pub ChangeRow is row_ids.Searchable { skip action }  // It's part of the row.
+
+pub fn ChangeRow.change(self) -> Change {
+  Change { id: @id.value, effective_on: @effective_on, action: @action.value }
 }
 
 // Saves a new policy, and charges its premium.
@@ -44,14 +67,63 @@ pub fn issue(
   Record { id, holder, policy, billed: premium }
 }
 
+pub fn check_exists(edit tx: Tx, employee: Employee, id: Id<Policies>) {
+  _ = error.found(tx.one<Int>("select id from {access.policies(employee)} where id = {id}"))
+}
+
+// For a `query`, whose statements all see the same moment.
 pub fn load(edit tx: Tx, employee: Employee, id: Id<Policies>) -> Record {
   found = error.found(tx.find<PolicyRow>(access.policies(employee), id))
+  with_history(edit tx, employee, found)
+}
+
+// A policy that nobody else can change until this transaction ends. Each write asks for one.
+pub check Locked { pub readonly record: Record, pub readonly by: Employee }
+
+pub fn lock(edit tx: Tx, employee: Employee, id: Id<Policies>) -> Locked {
+  found = error.found(tx.find_for_update<PolicyRow>(access.policies(employee), id))
+  Locked { record: with_history(edit tx, employee, found), by: employee }
+}
+
+fn with_history(edit tx: Tx, employee: Employee, found: PolicyRow) -> Record {
+  applied = tx.all<ChangeRow>("""
+    select * from {access.changes(employee)}
+    where policy_id = {found.id} and status = 'applied' order by effective_on, id
+    """)
   policy = Policy {
     term: found.term,
     opening: found.opening.value,
     rates: found.rates.value,
-    history: [],
+    history: applied.map(each => each.change()),
   }
 
-  Record { id, holder: found.holder, policy, billed: found.premium }
+  Record { id: found.id, holder: found.holder, policy, billed: found.premium }
+}
+
+// Saves a change as held. It gets its id under the lock, so a policy's ids are in order of arrival.
+pub fn add_change(edit tx: Tx, locked: Locked, effective_on: Date, action: Action) -> ChangeRow {
+  row.required(tx.execute_one<ChangeRow>("""
+    insert into {access.changes(locked.by)} (policy_id, effective_on, action, status, entered_by)
+    values ({locked.record.id}, {effective_on}, {json.AsText(action)}, 'held', {locked.by.id})
+    returning *
+    """))
+}
+
+// Puts a held change in force, and charges or refunds the difference. Returns the policy as it is
+// now.
+pub fn apply(edit tx: Tx, take locked: Locked, change_id: Id<Changes>, revised: Revised) -> Record {
+  changes = access.changes(locked.by)
+  dropped = revised.dropped.map(change => change.id)
+  tx.must_change("update {changes} set status = 'applied' where id = {change_id}")
+  tx.execute("update {changes} set status = 'dropped' where id = any({dropped})")
+
+  record = Record { ..locked.record, policy: revised.policy, billed: revised.priced.premium }
+  tx.must_change(
+    "update {access.policies(locked.by)} set premium = {record.billed} where id = {record.id}"
+  )
+  tx.execute("""
+    insert into {access.ledger(locked.by)} (policy_id, change_id, amount)
+    values ({record.id}, {change_id}, {revised.adjustment})
+    """)
+  record
 }
