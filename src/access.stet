@@ -100,3 +100,17 @@ pub Changes is row_ids.Table {
 }
 
 pub fn changes(_: Employee) -> sql.Writable<Changes, sql.Everyone> { Changes.rows() }
+
+pub type Conflicts {}
+
+Conflicts is tables.Shared {
+  name = "conflict"
+  fixed = ["policy_id", "change_id", "blocked_id", "reason"]
+}
+
+pub Conflicts is row_ids.Table {
+  Key = Int
+  fn column() -> row_ids.Column { Conflicts.whole().ids_in("id") }
+}
+
+pub fn conflicts(_: Employee) -> sql.Writable<Conflicts, sql.Everyone> { Conflicts.rows() }

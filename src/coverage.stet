@@ -1,5 +1,6 @@
 // What a policy covers on one day, and the actions that change it.
 import json { Json }
+import sql { Row }
 
 // A vehicle or a driver has just one spelling, so that no change can miss a removal by using
 // another.
@@ -61,6 +62,8 @@ pub type Misfit =
   | vehicle_already_on_policy
   | driver_not_on_policy
   | driver_already_on_policy
+
+pub Misfit is Row
 
 // Does the action if it fits. Otherwise it changes nothing, and returns the reason.
 pub fn Coverage.apply(edit self, action: Action) -> Misfit? {

@@ -81,5 +81,32 @@ pub Migrations is db.Schema {
           = exists (select 1 from ledger_entry where change_id = policy_change.id)
         """,
     ),
+    // The replay for `change_id` stopped at `blocked_id`, which may be that change itself.
+    db.step(
+      "create_conflict",
+      """
+        create table conflict (
+          id bigserial primary key,
+          policy_id bigint not null references policy,
+          change_id bigint not null references policy_change,
+          blocked_id bigint not null references policy_change,
+          reason text not null,
+          decision text check (decision in ('drop', 'reject', 'retry')),
+          settled_by bigint references account,
+          settled_at timestamptz,
+          check (num_nulls(decision, settled_by, settled_at) in (0, 3)));
+        create index conflict_by_change on conflict (change_id);
+        create index conflict_by_policy on conflict (policy_id, id);
+        create index open_conflicts on conflict (id) where decision is null
+        """,
+    ),
+    db_rules.always(
+      "held_by_one_conflict",
+      "policy_change",
+      """
+        (status = 'held')::int
+          = (select count(*) from conflict where change_id = policy_change.id and decision is null)
+        """,
+    ),
   ]
 }

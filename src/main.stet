@@ -11,6 +11,7 @@ import server/http
 import ./access { Role }
 import ./accounts
 import ./changes
+import ./conflicts
 import ./database
 import ./policies
 
@@ -18,6 +19,7 @@ fn add_routes(edit router: http.Router<Text>) {
   accounts.add_routes(edit router)
   policies.add_routes(edit router)
   changes.add_routes(edit router)
+  conflicts.add_routes(edit router)
   router.health("/healthz", () => true)
 }
 

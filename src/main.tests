@@ -5,7 +5,7 @@ import server/db { Schema }
 import server/scenarios { Reply, TestClient, anonymous, as_user }
 import server/test_db
 import ./coverage { Action, Coverage }
-import ./samples { car, opening, remove_vehicle, set_deductible, set_limit, set_points }
+import ./samples { car, opening, remove_vehicle, set_deductible, set_limit, set_points, set_value }
 
 with scenarios
 
@@ -189,5 +189,47 @@ test "whatever fails, a retried change is refunded once" {
     sale = enter(retrying, policy, "03-15", remove_vehicle("VAN1"))
     expect sale.status() == 201 and sale.json_at("adjustment") == "-1060.00"
     expect ledger(ann, policy) == ["2450.00", "-1060.00"] and statuses(ann, policy) == ["applied"]
+  })
+}
+
+// ## Conflicts
+
+test "a backdated sale stops at a later change to the van, and alters nothing" {
+  with_server(() => {
+    ann = hire("ann", :agent)
+    policy = issue(ann)
+    later = enter(ann, policy, "05-27", set_deductible("VAN1", 500))
+    sale = enter(ann, policy, "03-15", remove_vehicle("VAN1"))
+    expect sale.status() == 202 and sale.text_at("change.status") == "held"
+    expect sale.text_at("conflict.reason") == "vehicle_not_on_policy"
+    expect sale.json_at("conflict.blocked") == later.json_at("change")
+    expect sale.json_at("adjustment") == "0.00"
+      and sale.json_at("policy") == later.json_at("policy")
+    expect ann.get("/policies/{policy}").body == later.json_at("policy")
+    expect ledger(ann, policy) == ["2450.00", "6.00"]
+    expect ann.get("/conflicts/1").body == sale.json_at("conflict")
+    expect ann.get("/conflicts/2").status() == 404
+  })
+}
+
+test "a change to a van that was already reported sold is a conflict too" {
+  with_server(() => {
+    ann = hire("ann", :agent)
+    policy = issue(ann)
+    _ = enter(ann, policy, "03-15", remove_vehicle("VAN1"))
+    later = enter(ann, policy, "05-27", set_deductible("VAN1", 500))
+    expect later.status() == 202 and later.json_at("conflict.blocked") == later.json_at("change")
+  })
+}
+
+test "an open conflict doesn't hold up other changes, and is listed with its policy" {
+  with_server(() => {
+    ann = hire("ann", :agent)
+    (first, second) = (issue(ann), issue(ann))
+    for policy in [first, second] { _ = enter(ann, policy, "03-15", set_value("CAR9", 1)) }
+    expect enter(ann, first, "04-01", set_points("D100", 1)).status() == 201
+    expect ann.get("/conflicts").int_at("items.size") == 2
+    listed = ann.get("/conflicts?policy_id={second}")
+    expect listed.int_at("items.size") == 1 and listed.int_at("items.0.policy_id") == second
   })
 }

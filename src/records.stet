@@ -1,4 +1,4 @@
-// Loading and saving a policy, along with its changes and its ledger.
+// Loading and saving a policy, along with its changes, its conflicts and its ledger.
 import error
 import json { Json }
 import sql { Row }
@@ -6,9 +6,9 @@ import time { Date }
 import server/db { Tx }
 import server/row
 import server/row_ids { Id }
-import ./access { Changes, Employee, Policies }
-import ./coverage { Action, Coverage }
-import ./history { Change }
+import ./access { Changes, Conflicts, Employee, Policies }
+import ./coverage { Action, Coverage, Misfit }
+import ./history { Change, Conflict }
 import ./policy { Policy, Revised }
 import ./rating { Rates, Usd }
 import ./term { Term }
@@ -44,6 +44,22 @@ pub ChangeRow is row_ids.Searchable { skip action }  // It's part of the row.
 
 pub fn ChangeRow.change(self) -> Change {
   Change { id: @id.value, effective_on: @effective_on, action: @action.value }
+}
+
+// An underwriter may drop the change that the replay stopped at, reject the held change, or retry
+// the replay once the policy has been put right in another way.
+pub type Decision = drop | reject | retry
+pub Decision is Row
+
+pub data ConflictRow is Row {
+  id: Id<Conflicts>,
+  policy_id: Id<Policies>,
+  change_id: Id<Changes>,
+  blocked_id: Id<Changes>,
+  reason: Misfit,
+  decision: Decision?,
+  settled_by: Int?,
+  settled_at: Moment?,
 }
 
 // Saves a new policy, and charges its premium.
@@ -126,4 +142,21 @@ pub fn apply(edit tx: Tx, take locked: Locked, change_id: Id<Changes>, revised: 
     values ({record.id}, {change_id}, {revised.adjustment})
     """)
   record
+}
+
+pub fn raise(
+  edit tx: Tx,
+  locked: Locked,
+  change_id: Id<Changes>,
+  conflict: Conflict,
+) -> ConflictRow {
+  row.required(tx.execute_one<ConflictRow>("""
+    insert into {access.conflicts(locked.by)} (policy_id, change_id, blocked_id, reason)
+    values ({locked.record.id}, {change_id}, {conflict.change_id}, {conflict.misfit})
+    returning *
+    """))
+}
+
+pub fn change(edit tx: Tx, employee: Employee, id: Id<Changes>) -> ChangeRow {
+  row.required(tx.find<ChangeRow>(access.changes(employee), id))
 }

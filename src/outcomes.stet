@@ -1,0 +1,41 @@
+// Taking a held change as far as it can go, and what its agent or underwriter is then told.
+import json { Json }
+import server/db { Tx }
+import ./history { Conflict }
+import ./rating { Usd }
+import ./records { ChangeRow, Locked }
+import ./views { ConflictView, PolicyView }
+
+pub data Outcome is Json {
+  change: ChangeRow,
+  conflict: ConflictView?,  // What the change is held by, if it is.
+  dropped: List<Int>,       // The ids of later changes that have just left the policy.
+  adjustment: Usd,          // The premium to collect, or to refund if it's negative.
+  policy: PolicyView,
+}
+
+// Replays the policy with a held change in it. Either that finishes and the change is put in force,
+// or it stops and a conflict is raised.
+pub fn advance(edit tx: Tx, take locked: Locked, held: ChangeRow, waived: [Conflict]) -> Outcome {
+  match locked.record.policy.revise(locked.record.billed, held.change(), waived) {
+    :blocked(conflict) => {
+      raised = records.raise(edit tx, locked, held.id, conflict)
+      unchanged(locked, held, views.of_conflict(edit tx, locked.by, raised))
+    }
+    :revised(revised) => {
+      record = records.apply(edit tx, locked, held.id, revised)
+      Outcome {
+        change: ChangeRow { ..held, status: :applied },
+        conflict: none,
+        dropped: revised.dropped.map(change => change.id),
+        adjustment: revised.adjustment,
+        policy: views.of_policy(record, revised.priced),
+      }
+    }
+  }
+}
+
+fn unchanged(locked: Locked, change: ChangeRow, take conflict: ConflictView?) -> Outcome {
+  policy = views.of_policy(locked.record, locked.record.policy.priced())
+  Outcome { change, conflict, dropped: [], adjustment: 0, policy }
+}
