@@ -55,6 +55,17 @@ pub Employee is verbs.Caller<Text> {
   }
 }
 
+// Only an underwriter settles a conflict.
+pub check Underwriter { pub readonly employee: Employee }
+
+pub Underwriter is verbs.Caller<Text> {
+  checks = ["underwriter"]
+  fn admit(take by: SignedIn<Text>, _given: (), edit _tx: verbs.NoDatabase) -> Underwriter {
+    if by.role != Int(Role.underwriter) { fail error.forbidden() }
+    Underwriter { employee: Employee { id: account_id(by) } }
+  }
+}
+
 // ## Tables
 
 pub type Accounts {}

@@ -26,7 +26,7 @@ fn enter(employee: Employee, edit tx: Tx, id: Id<Policies>, new: NewChange) -> E
   }
 
   held = records.add_change(edit tx, locked, new.effective_on, new.action)
-  Entered { outcome: outcomes.advance(edit tx, locked, held, []) }
+  Entered { outcome: outcomes.advance(edit tx, locked, held) }
 }
 
 // It's 201 if the change is in force, and 202 if it's held.

@@ -5,7 +5,10 @@ import server/db { Schema }
 import server/scenarios { Reply, TestClient, anonymous, as_user }
 import server/test_db
 import ./coverage { Action, Coverage }
-import ./samples { car, opening, remove_vehicle, set_deductible, set_limit, set_points, set_value }
+import ./records { Decision }
+import ./samples {
+  add_vehicle, car, opening, remove_vehicle, set_deductible, set_limit, set_points, set_value, van,
+}
 
 with scenarios
 
@@ -231,5 +234,100 @@ test "an open conflict doesn't hold up other changes, and is listed with its pol
     expect ann.get("/conflicts").int_at("items.size") == 2
     listed = ann.get("/conflicts?policy_id={second}")
     expect listed.int_at("items.size") == 1 and listed.int_at("items.0.policy_id") == second
+  })
+}
+
+// ## Settlements
+
+// Settles the conflict that `held`, an earlier reply, stopped at.
+fn settle(underwriter: TestClient, held: Reply, decision: Decision) -> Reply {
+  body = json.object().put("decision", decision).finish()
+  underwriter.post("/conflicts/{held.int_at("conflict.id")}/settlement", body)
+}
+
+// Makes policy 1, with two changes to the van and one to the driver. Returns the reply to a sale of
+// the van before them all.
+fn sale_beneath_two_conflicts(agent: TestClient) -> Reply {
+  policy = issue(agent)
+  _ = enter(agent, policy, "05-27", set_deductible("VAN1", 500))
+  _ = enter(agent, policy, "08-08", set_points("D100", 2))
+  _ = enter(agent, policy, "10-20", set_value("VAN1", 26_000))
+  enter(agent, policy, "03-15", remove_vehicle("VAN1"))
+}
+
+const ledger_before_sale: List<Text> = ["2450.00", "6.00", "36.00", "-20.00"]
+
+test "an underwriter drops each change that no longer fits, and the rest are carried forward" {
+  with_server(() => {
+    (ann, uma) = (hire("ann", :agent), hire("uma", :underwriter))
+    first = sale_beneath_two_conflicts(ann)
+    second = settle(uma, first, :drop)
+    expect first.int_at("conflict.blocked.id") == 1 and second.int_at("conflict.blocked.id") == 3
+    expect statuses(ann, 1) == ["applied", "applied", "applied", "held"]
+    expect ledger(ann, 1) == ledger_before_sale
+
+    done = settle(uma, second, :drop)
+    expect done.status() == 200 and done.json_at("dropped") == "[1,3]"
+    expect done.json_at("adjustment") == "-1046.00" and done.json_at("policy.premium") == "1426.00"
+    expect statuses(ann, 1) == ["dropped", "applied", "dropped", "applied"]
+    expect ledger(ann, 1) == ledger_before_sale + ["-1046.00"]
+    expect uma.get("/conflicts").int_at("items.size") == 0
+    expect uma.get("/conflicts?state=settled").int_at("items.1.settled_by") == 3
+  })
+}
+
+test "rejecting a change keeps the later ones, even those that were to be dropped for it" {
+  with_server(() => {
+    (ann, uma) = (hire("ann", :agent), hire("uma", :underwriter))
+    first = sale_beneath_two_conflicts(ann)
+    rejected = settle(uma, settle(uma, first, :drop), :reject)
+    expect rejected.text_at("change.status") == "rejected"
+    expect rejected.json_at("policy") == first.json_at("policy")
+    expect statuses(ann, 1) == ["applied", "applied", "applied", "rejected"]
+    expect ledger(ann, 1) == ledger_before_sale
+
+    // Those decisions don't carry over to another report of the sale.
+    expect enter(ann, 1, "03-15", remove_vehicle("VAN1")).int_at("conflict.blocked.id") == 1
+  })
+}
+
+test "a change that arrived before its vehicle goes through on a retry" {
+  with_server(() => {
+    (ann, uma) = (hire("ann", :agent), hire("uma", :underwriter))
+    policy = issue(ann)
+    still_held = settle(uma, enter(ann, policy, "05-27", set_deductible("VAN2", 500)), :retry)
+    expect still_held.text_at("change.status") == "held"
+    _ = enter(ann, policy, "03-15", add_vehicle("VAN2", van))
+    expect settle(uma, still_held, :retry).json_at("adjustment") == "6.00"
+  })
+}
+
+test "dropping a change that's blocked by itself rejects it, even if it would now fit" {
+  with_server(() => {
+    (ann, uma) = (hire("ann", :agent), hire("uma", :underwriter))
+    policy = issue(ann)
+    held = enter(ann, policy, "05-27", set_deductible("VAN2", 500))
+    _ = enter(ann, policy, "03-15", add_vehicle("VAN2", van))
+    expect settle(uma, held, :drop).text_at("change.status") == "rejected"
+  })
+}
+
+test "a change to the van that's entered while its sale is held is raised too" {
+  with_server(() => {
+    (ann, uma) = (hire("ann", :agent), hire("uma", :underwriter))
+    second = settle(uma, sale_beneath_two_conflicts(ann), :drop)
+    meanwhile = enter(ann, 1, "04-01", set_value("VAN1", 1))
+    expect settle(uma, second, :drop).json_at("conflict.blocked") == meanwhile.json_at("change")
+  })
+}
+
+test "only an underwriter settles a conflict, and only once" {
+  with_server(() => {
+    (ann, uma) = (hire("ann", :agent), hire("uma", :underwriter))
+    held = sale_beneath_two_conflicts(ann)
+    expect settle(ann, held, :drop).status() == 403 and settle(admin(), held, :drop).status() == 403
+    expect settle(uma, held, :reject).status() == 200
+    expect settle(uma, held, :drop).text_at("code") == "already_settled"
+    expect uma.post("/conflicts/2/settlement", `{"decision":"drop"}`).status() == 404
   })
 }

@@ -1,7 +1,6 @@
 // Taking a held change as far as it can go, and what its agent or underwriter is then told.
 import json { Json }
 import server/db { Tx }
-import ./history { Conflict }
 import ./rating { Usd }
 import ./records { ChangeRow, Locked }
 import ./views { ConflictView, PolicyView }
@@ -16,7 +15,8 @@ pub data Outcome is Json {
 
 // Replays the policy with a held change in it. Either that finishes and the change is put in force,
 // or it stops and a conflict is raised.
-pub fn advance(edit tx: Tx, take locked: Locked, held: ChangeRow, waived: [Conflict]) -> Outcome {
+pub fn advance(edit tx: Tx, take locked: Locked, held: ChangeRow) -> Outcome {
+  waived = records.waived_for(edit tx, locked, held.id)
   match locked.record.policy.revise(locked.record.billed, held.change(), waived) {
     :blocked(conflict) => {
       raised = records.raise(edit tx, locked, held.id, conflict)
@@ -33,6 +33,12 @@ pub fn advance(edit tx: Tx, take locked: Locked, held: ChangeRow, waived: [Confl
       }
     }
   }
+}
+
+// No later change is dropped for a rejected one, whatever was decided about its earlier conflicts.
+pub fn reject(edit tx: Tx, locked: Locked, held: ChangeRow) -> Outcome {
+  records.reject(edit tx, locked, held.id)
+  unchanged(locked, ChangeRow { ..held, status: :rejected }, none)
 }
 
 fn unchanged(locked: Locked, change: ChangeRow, take conflict: ConflictView?) -> Outcome {

@@ -6,7 +6,7 @@ import time { Date }
 import server/db { Tx }
 import server/row
 import server/row_ids { Id }
-import ./access { Changes, Conflicts, Employee, Policies }
+import ./access { Changes, Conflicts, Employee, Policies, Underwriter }
 import ./coverage { Action, Coverage, Misfit }
 import ./history { Change, Conflict }
 import ./policy { Policy, Revised }
@@ -49,6 +49,7 @@ pub fn ChangeRow.change(self) -> Change {
 // An underwriter may drop the change that the replay stopped at, reject the held change, or retry
 // the replay once the policy has been put right in another way.
 pub type Decision = drop | reject | retry
+pub Decision is Json
 pub Decision is Row
 
 pub data ConflictRow is Row {
@@ -155,6 +156,36 @@ pub fn raise(
     values ({locked.record.id}, {change_id}, {conflict.change_id}, {conflict.misfit})
     returning *
     """))
+}
+
+// Records an underwriter's decision, unless someone has already made one.
+pub fn settle(
+  edit tx: Tx,
+  locked: Locked,
+  underwriter: Underwriter,
+  id: Id<Conflicts>,
+  decision: Decision,
+) {
+  _ = tx.execute_one<Int>("""
+    update {access.conflicts(underwriter.employee)}
+    set decision = {decision}, settled_by = {underwriter.employee.id}, settled_at = now()
+    where id = {id} and policy_id = {locked.record.id} and decision is null
+    returning id
+    """)
+    else fail error.conflict("That conflict has been settled.", code: "already_settled")
+}
+
+// Returns the conflicts at which underwriters have agreed to drop a change for this held one.
+pub fn waived_for(edit tx: Tx, locked: Locked, change_id: Id<Changes>) -> List<Conflict> {
+  tx.all<ConflictRow>(
+    "select * from {access.conflicts(locked.by)} where change_id = {change_id} and decision = 'drop'"
+  ).map(conflict => Conflict { change_id: conflict.blocked_id.value, misfit: conflict.reason })
+}
+
+pub fn reject(edit tx: Tx, locked: Locked, change_id: Id<Changes>) {
+  tx.must_change(
+    "update {access.changes(locked.by)} set status = 'rejected' where id = {change_id}"
+  )
 }
 
 pub fn change(edit tx: Tx, employee: Employee, id: Id<Changes>) -> ChangeRow {
