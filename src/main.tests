@@ -1,10 +1,12 @@
 // These tests run the real server beside an empty database, on a simulated network and clock.
 import json
 import keys { FakeKeys }
+import tasks
+import server/access_test { Customer }
 import server/db { Schema }
 import server/scenarios { Reply, TestClient, anonymous, as_user }
 import server/test_db
-import ./coverage { Action, Coverage }
+import ./coverage { Action, Coverage, Driver }
 import ./records { Decision }
 import ./samples {
   add_vehicle, car, opening, remove_vehicle, set_deductible, set_limit, set_points, set_value, van,
@@ -330,4 +332,87 @@ test "only an underwriter settles a conflict, and only once" {
     expect settle(uma, held, :drop).text_at("code") == "already_settled"
     expect uma.post("/conflicts/2/settlement", `{"decision":"drop"}`).status() == 404
   })
+}
+
+// ## Several callers at once
+
+test "changes that are entered at once all count" {
+  with_server(() => {
+    ann = hire("ann", :agent)
+    policy = issue(ann)
+    actions = [remove_vehicle("VAN1"), set_points("D100", 2), set_limit(:medical, 10_000)]
+    replies = simulate(only: [], () => {
+      tasks.map_index(3, at => enter(ann, policy, ["03-15", "04-10", "05-27"][at], actions[at]))
+    })
+
+    expect replies.all(reply => reply.status() == 201)
+    expect ann.get("/policies/{policy}").json_at("premium") == "1473.59"
+    expect ann.get("/policies/{policy}/ledger").json_at("total") == "1473.59"
+  })
+}
+
+test "when a sale races a later change to the van, one of them is held" {
+  with_server(() => {
+    (ann, bo) = (hire("ann", :agent), hire("bo", :agent))
+    policy = issue(ann)
+    _ = simulate(only: [], () => tasks.map_index(2, at => match at {
+      0 => enter(ann, policy, "03-15", remove_vehicle("VAN1"))
+      else => enter(bo, policy, "05-27", set_deductible("VAN1", 500))
+    }))
+
+    expect statuses(ann, policy) == ["applied", "held"]
+  })
+}
+
+test "when two underwriters settle a conflict at once, one decision stands" {
+  with_server(() => {
+    (ann, underwriters) =
+      (hire("ann", :agent), [hire("uma", :underwriter), hire("vic", :underwriter)])
+    held = settle(underwriters[0], sale_beneath_two_conflicts(ann), :drop)
+    answers = simulate(only: [], () => {
+      tasks.map_index(
+        2,
+        at => settle(underwriters[at], held, [Decision.drop, :reject][at]).status(),
+      )
+    })
+
+    expect answers.sorted() == [200, 409]
+    expect ledger(ann, 1)
+      == if answers[0] == 200 { ledger_before_sale + ["-1046.00"] } else { ledger_before_sale }
+  })
+}
+
+test "whatever fails, a settlement is done whole, and once" {
+  set_time_limit(120s)
+  with_server(() => {
+    (ann, uma) = (hire("ann", :agent), hire("uma", :underwriter))
+    held = settle(uma, sale_beneath_two_conflicts(ann), :drop)
+    retrying = uma.with_header("idempotency-key", "k")
+    _ = simulate(() => settle(retrying, held, :drop))
+    expect settle(retrying, held, :drop).json_at("adjustment") == "-1046.00"
+    expect statuses(ann, 1) == ["dropped", "applied", "dropped", "applied"]
+    expect ledger(ann, 1) == ledger_before_sale + ["-1046.00"]
+  })
+}
+
+// ## Roles
+
+fn set_up_office(name: Str) -> Customer {
+  (agent, underwriter) = (hire("{name}-agent", :agent), hire("{name}-underwriter", :underwriter))
+  var family = opening()
+  family.drivers["D200"] = Driver { name, points: 0 }
+  policy = agent.post("/policies", new_policy(family)).int_at("id")
+  _ = settle(underwriter, enter(agent, policy, "03-15", remove_vehicle("CAR9")), :retry)
+  Customer {
+    people: [underwriter, agent],
+    staff: [admin()],
+    staff_only: ["/accounts/*"],
+    refused: [(agent, "POST /conflicts/*"), (admin(), "/* except /accounts/* /healthz")],
+  }
+}
+
+// This finds each route by itself, including any that's added later.
+test "each route refuses the roles that it isn't for" {
+  set_time_limit(5m)
+  access_test.run(with_server, set_up_office, [:shared("/policies/*"), :shared("/conflicts/*")])
 }
