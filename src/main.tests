@@ -2,14 +2,18 @@
 import json
 import keys { FakeKeys }
 import tasks
+import time { Date }
 import server/access_test { Customer }
 import server/db { Schema }
 import server/scenarios { Reply, TestClient, anonymous, as_user }
 import server/test_db
 import ./coverage { Action, Coverage, Driver }
+import ./model { Model }
+import ./rating { Usd }
 import ./records { Decision }
 import ./samples {
-  add_vehicle, car, opening, remove_vehicle, set_deductible, set_limit, set_points, set_value, van,
+  Draft, add_vehicle, car, opening, remove_vehicle, set_deductible, set_limit, set_points,
+  set_value, van,
 }
 
 with scenarios
@@ -415,4 +419,71 @@ fn set_up_office(name: Str) -> Customer {
 test "each route refuses the roles that it isn't for" {
   set_time_limit(5m)
   access_test.run(with_server, set_up_office, [:shared("/policies/*"), :shared("/conflicts/*")])
+}
+
+// ## The server against a plain model
+
+data ShownPeriod is json.Json { starts_on: Date, ends_on: Date, premium: Usd, coverage: Coverage }
+data ShownPolicy is json.Json { premium: Usd, timeline: List<ShownPeriod> }
+
+fn expect_same(client: TestClient, policy: Int, model: Model) {
+  shown = json.decode<ShownPolicy>(client.get("/policies/{policy}").body)
+  days = shown.timeline.flat_map(period => {
+    List.filled(time.days_between(period.starts_on, period.ends_on), copy period.coverage)
+  })
+
+  expect days == model.each_day()
+  expect shown.premium.units == model.premium_in_cents()
+  expect shown.timeline.sum(period => period.premium) == shown.premium
+  expect ledger(client, policy).sum(amount => json.decode<Usd>(amount)) == shown.premium
+  expect statuses(client, policy) == model.entries.map(entry => copy entry.status.name)
+
+  open = client.get("/conflicts")
+  expect open.int_at("items.size") == model.open.size
+  for at, stop in model.open {
+    expect open.int_at("items.{at}.change.id") == stop.held + 1
+    expect open.int_at("items.{at}.blocked.id") == stop.blocked + 1
+  }
+}
+
+fn settle_in_both(underwriter: TestClient, edit model: Model, which: Int, decision: Decision) {
+  id = underwriter.get("/conflicts").int_at("items.{which}.id")
+  body = json.object().put("decision", decision).finish()
+  expect underwriter.post("/conflicts/{id}/settlement", body).status() == 200
+  model.settle(which, decision)
+}
+
+type Step = enter(Draft) | settle(which: u8, decision: Decision)
+type Steps = List<Step> where it.size <= 24
+
+test "the server agrees with a policy that's worked out a day at a time" (steps: Steps) {
+  set_time_limit(5m)
+  with_server(() => {
+    (ann, uma) = (hire("ann", :agent), hire("uma", :underwriter))
+    var model = Model {}
+
+    // Starting with later changes on file makes conflicts common.
+    _ = sale_beneath_two_conflicts(ann)
+    model.enter(146, set_deductible("VAN1", 500))
+    model.enter(219, set_points("D100", 2))
+    model.enter(292, set_value("VAN1", 26_000))
+    model.enter(73, remove_vehicle("VAN1"))
+
+    for step in steps {
+      match step {
+        :enter(draft) => {
+          _ = enter(ann, 1, draft.day.text, draft.action())
+          model.enter(draft.day.number, draft.action())
+        }
+        :settle(which, decision) => if not model.open.is_empty() {
+          settle_in_both(uma, edit model, Int(which) % model.open.size, decision)
+        }
+      }
+
+      expect_same(ann, 1, model)
+    }
+
+    while not model.open.is_empty() { settle_in_both(uma, edit model, 0, :drop) }
+    expect_same(ann, 1, model)
+  })
 }

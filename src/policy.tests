@@ -1,4 +1,4 @@
-import ./samples { change, opening, remove_vehicle, set_deductible, set_points, year_2027 }
+import ./samples { Draft, change, opening, remove_vehicle, set_deductible, set_points, year_2027 }
 
 fn policy_with(changes: [Change]) -> Policy {
   Policy { term: year_2027(), opening: opening(), rates: rating.current_rates, history: changes }
@@ -28,4 +28,48 @@ test "a dropped change's refund is taken back" {
   :revised(revised) = changed_twice().revise(2_482, sale, [conflict]) else panic("it's waived")
   expect revised.dropped.map(each => each.id) == [2]
   expect revised.adjustment == -804 + 4
+}
+
+// Enters the drafts in turn, and drops whatever conflicts. Returns the policy and all that's
+// billed.
+fn after_arrivals(drafts: [Draft]) -> (Priced, Usd) {
+  var policy = policy_with([])
+  var billed = policy.priced().premium
+  for id, draft in drafts {
+    var waived = List<Conflict>()
+    loop {
+      match policy.revise(billed, change(id, draft.day.text, draft.action()), waived) {
+        :blocked(conflict) => waived.push(conflict)
+        :revised(revised) => {
+          policy = revised.policy
+          billed += revised.adjustment
+          break
+        }
+      }
+    }
+  }
+
+  (policy.priced(), billed)
+}
+
+test "changes to different things can arrive in any order" (drafts: List<Draft>) {
+  // The sort is stable, so the changes to each thing still arrive in the order that they did.
+  (priced, billed) = after_arrivals(drafts)
+  expect after_arrivals(drafts.sorted_by(draft => Int(draft.thing))) == (copy priced, billed)
+  expect billed == priced.premium
+}
+
+test "edits on different days, or to different fields, can arrive in any order" (
+  drafts: List<Draft>,
+) {
+  var edits = List<Draft>()
+  for draft in drafts {
+    edit_of_van = Draft { ..draft, thing: :owned_van }
+    if draft.verb is :edit_one | :edit_another
+        and not edits.any(other => other.day == draft.day and other.verb == draft.verb) {
+      edits.push(edit_of_van)
+    }
+  }
+
+  expect after_arrivals(edits) == after_arrivals(edits.reversed())
 }

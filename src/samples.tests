@@ -53,3 +53,37 @@ pub fn change(id: Int, day: Str, action: Action) -> Change {
 pub fn year_2027() -> Term {
   Term { starts_on: date("2027-01-01"), ends_on: date("2028-01-01") }
 }
+
+// Generated changes draw on few days and few things, so that they often meet.
+pub table Day | number: Int | text: Str {
+  first       | 0           | "01-01"
+  spring      | 73          | "03-15"
+  next        | 74          | "03-16"
+  autumn      | 292         | "10-20"
+  last        | 364         | "12-31"
+}
+
+pub table Thing | name_on_policy: Str {
+  owned_van     | "VAN1"
+  new_car       | "CAR2"
+  maria         | "D100"
+  leo           | "D200"
+  limits        | "limits"
+}
+
+pub type Verb = add | edit_one | edit_another | remove
+pub data Draft { day: Day, thing: Thing, verb: Verb, amount: Dollars }
+
+pub fn Draft.action(self) -> Action {
+  name = @thing.name_on_policy
+  match (@thing, @verb) {
+    (:owned_van | :new_car, :add) => add_vehicle(name, Vehicle { ..car, value: @amount })
+    (:owned_van | :new_car, :edit_one) => set_value(name, @amount)
+    (:owned_van | :new_car, :edit_another) => set_deductible(name, @amount)
+    (:owned_van | :new_car, :remove) => remove_vehicle(name)
+    (:maria | :leo, :add) => add_driver(name)
+    (:maria | :leo, :edit_one | :edit_another) => set_points(name, @amount % 101)
+    (:maria | :leo, :remove) => remove_driver(name)
+    (:limits, _) => set_limit(Limit.all[Int(@verb) % 3], @amount)
+  }
+}

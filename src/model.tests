@@ -1,0 +1,110 @@
+// A slow, plain policy that's written from the spec, and calls none of the service's logic. It goes
+// through 2027 a day at a time. main.tests compares the server with it.
+import ./coverage { Action, Coverage, Vehicle }
+import ./records { Decision, Status }
+import ./samples { opening }
+
+// `day` counts from 0. `drops` has the places of the entries that may be dropped for this one.
+pub data Entry { day: Int, action: Action, status: Status = :held, drops: List<Int> = [] }
+
+// Both are places in `entries`.
+pub data Stop { held: Int, blocked: Int }
+pub data Model { entries: List<Entry> = [], open: List<Stop> = [] }
+
+fn fits(before: Coverage, action: Action) -> Bool {
+  match action {
+    :add_vehicle(add) => not before.vehicles.has(add.vin)
+    :set_value(set) => before.vehicles.has(set.vin)
+    :set_deductible(set) => before.vehicles.has(set.vin)
+    :remove_vehicle(remove) => before.vehicles.has(remove.vin)
+    :add_driver(add) => not before.drivers.has(add.license)
+    :set_points(set) => before.drivers.has(set.license)
+    :remove_driver(remove) => before.drivers.has(remove.license)
+    :set_limit(_) => true
+  }
+}
+
+fn perform(edit now: Coverage, action: Action) {
+  match action {
+    :add_vehicle(add) => now.vehicles[add.vin] = add.vehicle
+    :set_value(set) => now.vehicles[set.vin].value = set.value
+    :set_deductible(set) => now.vehicles[set.vin].deductible = set.deductible
+    :remove_vehicle(remove) => now.vehicles.retain((vin, _) => vin != remove.vin)
+    :add_driver(add) => now.drivers[add.license] = add.driver
+    :set_points(set) => now.drivers[set.license].points = set.points
+    :remove_driver(remove) => now.drivers.retain((license, _) => license != remove.license)
+    :set_limit(set) => {
+      if set.limit == :bodily_injury { now.limits.bodily_injury = set.amount }
+      if set.limit == :property_damage { now.limits.property_damage = set.amount }
+      if set.limit == :medical { now.limits.medical = set.amount }
+    }
+  }
+}
+
+fn Model.try_out(edit self, held: Int) {
+  var now = opening(), dropped = List<Int>()
+  for day in 0..365 {
+    for at, entry in @entries {
+      if entry.day != day or not (at == held or entry.status == :applied) { continue }
+      if fits(now, entry.action) {
+        perform(edit now, entry.action)
+      } else if @entries[held].drops.has(at) {
+        dropped.push(at)
+      } else {
+        return @open.push(Stop { held, blocked: at })
+      }
+    }
+  }
+
+  @entries[held].status = :applied
+  for at in dropped { @entries[at].status = :dropped }
+}
+
+pub fn Model.enter(edit self, day: Int, action: Action) {
+  @entries.push(Entry { day, action })
+  @try_out(@entries.size - 1)
+}
+
+// `which` is a place in `open`.
+pub fn Model.settle(edit self, which: Int, decision: Decision) {
+  stop = @open.remove(which)
+  if decision == :reject or (decision == :drop and stop.blocked == stop.held) {
+    @entries[stop.held].status = :rejected
+    return
+  }
+
+  if decision == :drop { @entries[stop.held].drops.push(stop.blocked) }
+  @try_out(stop.held)
+}
+
+pub fn Model.each_day(self) -> List<Coverage> {
+  var now = opening(), days = List<Coverage>()
+  for day in 0..365 {
+    for entry in @entries {
+      if entry.day == day and entry.status == :applied { perform(edit now, entry.action) }
+    }
+
+    days.push(now)
+  }
+
+  days
+}
+
+fn rounded(numerator: Int, denominator: Int) -> Int {
+  (2 * numerator + denominator) / (2 * denominator)
+}
+
+fn annual_cents(now: Coverage) -> Int {
+  limits = rounded(200 * now.limits.bodily_injury, 1_000)
+    + rounded(150 * now.limits.property_damage, 1_000)
+    + rounded(600 * now.limits.medical, 1_000)
+  vehicles = now.vehicles.values().sum(vehicle => {
+    [30_000, 42_000, 54_000][Int(vehicle.kind)] + 2 * max(vehicle.value - vehicle.deductible, 0)
+  })
+
+  vehicles
+    + limits * now.vehicles.size
+    + now.drivers.values().sum(each => 12_000 + 4_500 * each.points)
+}
+
+pub fn Model.premium_in_cents(self) -> Int { rounded(@each_day().sum(annual_cents), 365) }
