@@ -17,9 +17,14 @@ import ./policies
 
 fn add_routes(edit router: http.Router<Text>) {
   accounts.add_routes(edit router)
-  policies.add_routes(edit router)
-  changes.add_routes(edit router)
-  conflicts.add_routes(edit router)
+
+  // The largest timeline takes about 0.1 s to build and write, which is too near the usual limit.
+  router.with(http.Options { cpu: 1s }, group => {
+    policies.add_routes(edit group)
+    changes.add_routes(edit group)
+    conflicts.add_routes(edit group)
+  })
+
   router.health("/healthz", () => true)
 }
 

@@ -117,8 +117,19 @@ fn with_history(edit tx: Tx, employee: Employee, found: PolicyRow) -> Record {
   Record { id: found.id, holder: found.holder, policy, billed: found.premium }
 }
 
+// Every change replays the whole history, and may add to each period of the reply.
+const max_changes = 500
+
 // Saves a change as held. It gets its id under the lock, so a policy's ids are in order of arrival.
 pub fn add_change(edit tx: Tx, locked: Locked, effective_on: Date, action: Action) -> ChangeRow {
+  live = row.required(tx.one<Int>("""
+    select count(*) from {access.changes(locked.by)}
+    where policy_id = {locked.record.id} and status in ('applied', 'held')
+    """))
+  if live >= max_changes {
+    fail error.conflict("A policy may have up to {max_changes} changes.", code: "too_many_changes")
+  }
+
   row.required(tx.execute_one<ChangeRow>("""
     insert into {access.changes(locked.by)} (policy_id, effective_on, action, status, entered_by)
     values ({locked.record.id}, {effective_on}, {json.AsText(action)}, 'held', {locked.by.id})
