@@ -1,6 +1,7 @@
 // What a policy covers on one day, and the actions that change it.
 import json { Json }
 import sql { Row }
+import ./meaning { Subject }
 
 // A vehicle or a driver has just one spelling, so that no change can miss a removal by using
 // another.
@@ -67,6 +68,11 @@ pub Misfit is Row
 
 // Does the action if it fits. Otherwise it changes nothing, and returns the reason.
 pub fn Coverage.apply(edit self, action: Action) -> Misfit? {
+  claim result == meaning.misfit(meaning.entry(old self, meaning.subject(action)), action)
+  claim every subject: Subject {
+    meaning.entry(self, subject) == meaning.step(meaning.entry(old self, subject), subject, action)
+  }
+
   match action {
     :add_vehicle(add) => {
       if @vehicles.has(add.vin) { return :vehicle_already_on_policy }

@@ -1,6 +1,7 @@
 // A policy's dated changes: the order that they go in, and replaying them to find conflicts.
 import time { Date }
 import ./coverage { Action, Coverage, Misfit }
+import ./meaning { Subject }
 
 // Ids rise in the order that a policy's changes are entered.
 pub data Change { id: Int, effective_on: Date, action: Action }
@@ -16,6 +17,11 @@ pub data Finished { kept: List<Change>, dropped: List<Change> }
 // Returns the history with `new` in its place. Changes go by date, and those on one day go in the
 // order that they were entered.
 pub fn slip_in(history: [Change], new: Change) -> List<Change> {
+  claim is_permutation(result, history + [new])
+  claim every i in 0..result.size {
+    every j in i + 1..result.size { not meaning.is_later(result[i], result[j]) }
+  }
+
   var changes = copy history
   changes.push(new)
   changes.sort_by(change => (change.effective_on.day_number(), change.id))
@@ -26,8 +32,34 @@ pub fn slip_in(history: [Change], new: Change) -> List<Change> {
 // `waived`, it drops the change and goes on. A change that fits is kept even so, since the policy
 // may have been corrected since an underwriter gave up on it.
 pub fn replay(opening: Coverage, changes: [Change], waived: [Conflict]) -> Replay {
+  // It stops at the first change that doesn't fit and isn't waived, and nowhere else.
+  claim if result is :stopped(conflict) {
+    not waived.has(conflict) and any at in 0..changes.size {
+      meaning.conflict_at(opening, changes, at) == conflict
+        and every before in 0..at { meaning.gets_past(opening, changes, before, waived) }
+    }
+  }
+
+  claim if result is :finished(_) {
+    every at in 0..changes.size { meaning.gets_past(opening, changes, at, waived) }
+  }
+
+  // Each change that fits is carried forward, in order, and the others are reported as dropped.
+  claim if result is :finished(finished) {
+    finished.kept == meaning.fitting(opening, changes, true)
+      and finished.dropped == meaning.fitting(opening, changes, false)
+  }
+
   var coverage = copy opening, kept = List<Change>(), dropped = List<Change>()
-  for change in changes {
+  for at, change in changes {
+    invariant every subject: Subject {
+      meaning.entry(coverage, subject) == meaning.entry_after(opening, changes[..at], subject)
+    }
+
+    invariant every before in 0..at { meaning.gets_past(opening, changes, before, waived) }
+    invariant kept == meaning.fitting(opening, changes[..at], true)
+    invariant dropped == meaning.fitting(opening, changes[..at], false)
+
     if coverage.apply(change.action) is some(misfit) {
       conflict = Conflict { change_id: change.id, misfit }
       if not waived.has(conflict) { return :stopped(conflict) }

@@ -1,0 +1,98 @@
+// What changes mean, for claims to use. It follows one vehicle, driver or limit at a time, where
+// the code edits a whole coverage. Nothing here runs, and it calls none of the code that it judges.
+import ./coverage { Action, Coverage, Dollars, Driver, License, Limit, Misfit, Vehicle, Vin }
+import ./history { Change, Conflict }
+
+// Something that a change can be about, and what a coverage says of it.
+pub type Subject = vehicle(Vin) | driver(License) | limit(Limit)
+pub type Entry = absent | vehicle(Vehicle) | driver(Driver) | amount(Dollars)
+
+pub spec fn subject(action: Action) -> Subject {
+  match action {
+    :add_vehicle(add) => :vehicle(add.vin)
+    :set_value(set) => :vehicle(set.vin)
+    :set_deductible(set) => :vehicle(set.vin)
+    :remove_vehicle(remove) => :vehicle(remove.vin)
+    :add_driver(add) => :driver(add.license)
+    :set_points(set) => :driver(set.license)
+    :remove_driver(remove) => :driver(remove.license)
+    :set_limit(set) => :limit(set.limit)
+  }
+}
+
+pub spec fn entry(coverage: Coverage, of: Subject) -> Entry {
+  match of {
+    :vehicle(vin) => if coverage.vehicles.get(vin) is some(found) {
+      :vehicle(found)
+    } else {
+      :absent
+    }
+    :driver(license) => if coverage.drivers.get(license) is some(found) {
+      :driver(found)
+    } else {
+      :absent
+    }
+    :limit(:bodily_injury) => :amount(coverage.limits.bodily_injury)
+    :limit(:property_damage) => :amount(coverage.limits.property_damage)
+    :limit(:medical) => :amount(coverage.limits.medical)
+  }
+}
+
+// `before` is the entry for the action's own subject.
+pub spec fn misfit(before: Entry, action: Action) -> Misfit? {
+  match (action, before is :absent) {
+    (:add_vehicle(_), false) => :vehicle_already_on_policy
+    (:set_value(_) | :set_deductible(_) | :remove_vehicle(_), true) => :vehicle_not_on_policy
+    (:add_driver(_), false) => :driver_already_on_policy
+    (:set_points(_) | :remove_driver(_), true) => :driver_not_on_policy
+    else => none
+  }
+}
+
+// What an action makes of the entry for `of`. It's left alone unless the action is about it and
+// fits.
+pub spec fn step(before: Entry, of: Subject, action: Action) -> Entry {
+  if subject(action) != of { return before }
+  match (action, before) {
+    (:add_vehicle(add), :absent) => :vehicle(add.vehicle)
+    (:set_value(set), :vehicle(was)) => :vehicle(Vehicle { ..was, value: set.value })
+    (:set_deductible(set), :vehicle(was)) => :vehicle(Vehicle { ..was, deductible: set.deductible })
+    (:add_driver(add), :absent) => :driver(add.driver)
+    (:set_points(set), :driver(was)) => :driver(Driver { ..was, points: set.points })
+    (:remove_vehicle(_) | :remove_driver(_), _) => :absent
+    (:set_limit(set), _) => :amount(set.amount)
+    else => before
+  }
+}
+
+pub spec fn is_later(one: Change, other: Change) -> Bool {
+  one.effective_on > other.effective_on
+    or (one.effective_on == other.effective_on and one.id > other.id)
+}
+
+pub spec fn entry_after(opening: Coverage, changes: [Change], of: Subject) -> Entry {
+  last = changes.last() else return entry(opening, of)
+  step(entry_after(opening, changes[..changes.size - 1], of), of, last.action)
+}
+
+pub spec fn misfit_after(opening: Coverage, earlier: [Change], action: Action) -> Misfit? {
+  misfit(entry_after(opening, earlier, subject(action)), action)
+}
+
+pub spec fn conflict_at(opening: Coverage, changes: [Change], at: Int) -> Conflict? {
+  change = try changes.get(at)
+  Conflict { change_id: change.id, misfit: try misfit_after(opening, changes[..at], change.action) }
+}
+
+pub spec fn gets_past(opening: Coverage, changes: [Change], at: Int, waived: [Conflict]) -> Bool {
+  conflict = conflict_at(opening, changes, at) else return true
+  waived.has(conflict)
+}
+
+// The changes that fit where they stand, or with `fits` false, those that don't.
+pub spec fn fitting(opening: Coverage, changes: [Change], fits: Bool) -> [Change] {
+  last = changes.last() else return []
+  earlier = changes[..changes.size - 1]
+  fitting(opening, earlier, fits)
+    + if (misfit_after(opening, earlier, last.action) is none) == fits { [last] } else { [] }
+}
