@@ -18,9 +18,7 @@ pub data Finished { kept: List<Change>, dropped: List<Change> }
 // order that they were entered.
 pub fn slip_in(history: [Change], new: Change) -> List<Change> {
   claim is_permutation(result, history + [new])
-  claim every i in 0..result.size {
-    every j in i + 1..result.size { not meaning.is_later(result[i], result[j]) }
-  }
+  claim meaning.in_order(result)
 
   var changes = copy history
   changes.push(new)

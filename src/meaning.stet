@@ -96,3 +96,66 @@ pub spec fn fitting(opening: Coverage, changes: [Change], fits: Bool) -> [Change
   fitting(opening, earlier, fits)
     + if (misfit_after(opening, earlier, last.action) is none) == fits { [last] } else { [] }
 }
+
+// ## Removed vehicles
+// These say the rule in the spec's words, without asking what fits.
+
+pub spec fn adds(change: Change, vin: Vin) -> Bool {
+  change.action is :add_vehicle(add) and add.vin == vin
+}
+
+pub spec fn alters(change: Change, vin: Vin) -> Bool {
+  subject(change.action) == :vehicle(vin) and not adds(change, vin)
+}
+
+// Whether `later` alters a vehicle that `removal` took off, and that wasn't added back in between.
+pub spec fn alters_removed_vehicle(changes: [Change], removal: Change, later: Change) -> Bool {
+  removal.action is :remove_vehicle(sold)
+    and is_later(later, removal)
+    and alters(later, sold.vin)
+    and every other in changes {
+      not adds(other, sold.vin) or is_later(removal, other) or is_later(other, later)
+    }
+}
+
+pub spec fn in_order(changes: [Change]) -> Bool {
+  every i in 0..changes.size {
+    every j in i + 1..changes.size { not is_later(changes[i], changes[j]) }
+  }
+}
+
+proof fn stays_off(opening: Coverage, changes: [Change], removed_at: Int, until: Int, vin: Vin) {
+  require 0 <= removed_at < until <= changes.size
+  require changes[removed_at].action is :remove_vehicle(sold) and sold.vin == vin
+  require every at in removed_at..until { not adds(changes[at], vin) }
+  claim entry_after(opening, changes[..until], :vehicle(vin)) is :absent
+  decreases until
+
+  if until > removed_at + 1 { stays_off(opening, changes, removed_at, until - 1, vin) }
+}
+
+// `changes` is `entered`, put in order.
+pub proof fn removed_vehicle_is_waived(
+  opening: Coverage,
+  entered: [Change],
+  changes: [Change],
+  waived: [Conflict],
+  removal: Change,
+  later: Change,
+) {
+  require is_permutation(changes, entered), in_order(changes)
+  require every at in 0..changes.size { gets_past(opening, changes, at, waived) }
+  require entered.has(removal), entered.has(later), alters_removed_vehicle(entered, removal, later)
+  claim waived.has(Conflict { change_id: later.id, misfit: :vehicle_not_on_policy })
+
+  prove changes.has(removal) and changes.has(later)
+
+  if changes.find(removal) is some(i)
+      and changes.find(later) is some(j)
+      and removal.action is :remove_vehicle(sold) {
+    prove i < j
+    prove every at in i..j { not adds(changes[at], sold.vin) } by { prove entered.has(changes[at]) }
+    stays_off(opening, changes, i, j, sold.vin)
+    prove gets_past(opening, changes, j, waived)
+  }
+}

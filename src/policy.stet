@@ -1,6 +1,7 @@
 // A policy as a plain value, with no database.
 import ./coverage { Coverage }
 import ./history { Change, Conflict }
+import ./meaning
 import ./rating { Priced, Rates, Usd }
 import ./term { Term }
 import ./timeline
@@ -22,9 +23,32 @@ pub data Revised { policy: Policy, dropped: List<Change>, priced: Priced, adjust
 // total of the charges and refunds so far. The whole term is priced afresh, and not just the
 // difference, so rounding can't pile up from one change to the next.
 pub fn Policy.revise(self, billed: Usd, change: Change, waived: [Conflict]) -> Revision {
-  match history.replay(@opening, history.slip_in(@history, change), waived) {
+  // A later change to a removed vehicle blocks the revision, unless that conflict was waived.
+  claim if result is :revised(_) {
+    every removal in @history + [change] {
+      every later in @history + [change] {
+        if meaning.alters_removed_vehicle(@history + [change], removal, later) {
+          waived.has(Conflict { change_id: later.id, misfit: :vehicle_not_on_policy })
+        }
+      }
+    }
+  }
+
+  changes = history.slip_in(@history, change)
+  match history.replay(@opening, changes, waived) {
     :stopped(conflict) => :blocked(conflict)
     :finished(finished) => {
+      spec entered = @history + [change]
+      prove every removal in entered {
+        every later in entered {
+          if meaning.alters_removed_vehicle(entered, removal, later) {
+            waived.has(Conflict { change_id: later.id, misfit: :vehicle_not_on_policy })
+          }
+        }
+      } by {
+        meaning.removed_vehicle_is_waived(@opening, entered, changes, waived, removal, later)
+      }
+
       policy = Policy { ..self, history: finished.kept }
       priced = policy.priced()
       adjustment = priced.premium - billed
