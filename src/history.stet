@@ -14,15 +14,45 @@ pub type Replay = stopped(Conflict) | finished(Finished)
 // `kept` is the history from now on, and `dropped` has the changes that left it.
 pub data Finished { kept: List<Change>, dropped: List<Change> }
 
-// Returns the history with `new` in its place. Changes go by date, and those on one day go in the
-// order that they were entered.
+// Changes go by date, and those on one day go in the order that they were entered.
+fn Change.is_after(self, other: Change) -> Bool {
+  claim result == meaning.is_later(self, other)
+
+  if @effective_on == other.effective_on {
+    @id > other.id
+  } else {
+    @effective_on > other.effective_on
+  }
+}
+
+pub fn is_in_order(changes: [Change]) -> Bool {
+  claim result == meaning.in_order(changes)
+
+  for at in 1..changes.size {
+    invariant meaning.in_order(changes.first_items(at))
+
+    if changes[at - 1].is_after(changes[at]) { return false }
+  }
+
+  true
+}
+
+// Returns the history with `new` beneath every change that comes after it.
 pub fn slip_in(history: [Change], new: Change) -> List<Change> {
+  require is_in_order(history)
   claim is_permutation(result, history + [new])
   claim meaning.in_order(result)
 
+  var at = history.size
+  while at > 0 and history[at - 1].is_after(new) {
+    invariant 0 <= at <= history.size
+    invariant every later in history[at..] { meaning.is_later(later, new) }
+
+    at -= 1
+  }
+
   var changes = copy history
-  changes.push(new)
-  changes.sort_by(change => (change.effective_on.day_number(), change.id))
+  changes.insert(at, new)
   changes
 }
 

@@ -1,5 +1,6 @@
 // What changes mean, for claims to use. It follows one vehicle, driver or limit at a time, where
 // the code edits a whole coverage. Nothing here runs, and it calls none of the code that it judges.
+import time { Date }
 import ./coverage { Action, Coverage, Dollars, Driver, License, Limit, Misfit, Vehicle, Vin }
 import ./history { Change, Conflict }
 
@@ -73,6 +74,24 @@ pub spec fn is_later(one: Change, other: Change) -> Bool {
 pub spec fn entry_after(opening: Coverage, changes: [Change], of: Subject) -> Entry {
   last = changes.last() else return entry(opening, of)
   step(entry_after(opening, changes[..changes.size - 1], of), of, last.action)
+}
+
+// The same on one day, which only the changes up to that day affect.
+pub spec fn entry_on(opening: Coverage, changes: [Change], day: Date, of: Subject) -> Entry {
+  last = changes.last() else return entry(opening, of)
+  before = entry_on(opening, changes[..changes.size - 1], day, of)
+  if last.effective_on <= day { step(before, of, last.action) } else { before }
+}
+
+pub proof fn day_divides(opening: Coverage, changes: [Change], at: Int, day: Date, of: Subject) {
+  require 0 <= at <= changes.size
+  require every i in 0..changes.size { (changes[i].effective_on <= day) == (i < at) }
+  claim entry_on(opening, changes, day, of) == entry_after(opening, changes[..at], of)
+  decreases changes.size
+
+  if changes.size > 0 {
+    day_divides(opening, changes[..changes.size - 1], min(at, changes.size - 1), day, of)
+  }
 }
 
 pub spec fn misfit_after(opening: Coverage, earlier: [Change], action: Action) -> Misfit? {

@@ -2,6 +2,7 @@
 import time { Date }
 import ./coverage { Coverage }
 import ./history { Change }
+import ./meaning { Subject }
 import ./term { Term }
 
 // Some days that have the same coverage. As in a Term, `ends_on` isn't one of them.
@@ -9,22 +10,54 @@ pub data Period { starts_on: Date, ends_on: Date, coverage: Coverage } where sta
 
 pub fn Period.days(self) -> Int { time.days_between(@starts_on, @ends_on) }
 
-// Divides the term wherever the coverage changes. `changes` is what a replay kept, so they're in
-// order and each of them fits.
+// Whether the periods run from one day to another, with no gap or overlap.
+pub spec fn tile(periods: [Period], from: Date, until: Date) -> Bool {
+  last = periods.last() else return from == until
+  periods[0].starts_on == from
+    and last.ends_on == until
+    and every at in 1..periods.size { periods[at - 1].ends_on == periods[at].starts_on }
+}
+
+// Whether, on each of its days, a period covers just what the changes up to that day say.
+pub spec fn is_faithful(period: Period, opening: Coverage, changes: [Change]) -> Bool {
+  every day: Date {
+    every subject: Subject {
+      if period.starts_on <= day < period.ends_on {
+        meaning.entry(period.coverage, subject) == meaning.entry_on(opening, changes, day, subject)
+      }
+    }
+  }
+}
+
+// Divides the term wherever the coverage changes. `changes` is what a replay kept, so each of them
+// fits.
 pub fn periods(term: Term, opening: Coverage, changes: [Change]) -> List<Period> {
-  require changes.all(change => term.has(change.effective_on))
+  require history.is_in_order(changes), changes.all(change => term.has(change.effective_on))
+  claim tile(result, term.starts_on, term.ends_on)
+  claim every period in result { is_faithful(period, opening, changes) }
 
   var found = List<Period>(), coverage = copy opening, since = term.starts_on
-  for change in changes {
+  for at, change in changes {
+    invariant since == if at == 0 { term.starts_on } else { changes[at - 1].effective_on }
+    invariant tile(found, term.starts_on, since)
+    invariant every period in found { is_faithful(period, opening, changes) }
+    invariant every subject: Subject {
+      meaning.entry(coverage, subject) == meaning.entry_after(opening, changes[..at], subject)
+    }
+
     if change.effective_on > since {
-      extend(edit found, Period { starts_on: since, ends_on: change.effective_on, coverage })
+      next = Period { starts_on: since, ends_on: change.effective_on, coverage }
+      proof between_changes(next, opening, changes, at)
+      extend(edit found, next)
       since = change.effective_on
     }
 
     if coverage.apply(change.action) is not none { panic("a change that was kept fits") }
   }
 
-  extend(edit found, Period { starts_on: since, ends_on: term.ends_on, coverage })
+  last = Period { starts_on: since, ends_on: term.ends_on, coverage }
+  proof between_changes(last, opening, changes, changes.size)
+  extend(edit found, last)
   found
 }
 
@@ -34,5 +67,27 @@ fn extend(edit found: List<Period>, take next: Period) {
     last.ends_on = next.ends_on
   } else {
     found.push(next)
+  }
+}
+
+// A period is faithful if it lies between two changes, and has the coverage that the first left.
+proof fn between_changes(period: Period, opening: Coverage, changes: [Change], at: Int) {
+  require meaning.in_order(changes), 0 <= at <= changes.size
+  require at == 0 or changes[at - 1].effective_on <= period.starts_on
+  require at == changes.size or period.ends_on <= changes[at].effective_on
+  require every subject: Subject {
+    meaning.entry(period.coverage, subject) == meaning.entry_after(opening, changes[..at], subject)
+  }
+
+  claim is_faithful(period, opening, changes)
+
+  prove every day: Date {
+    every subject: Subject {
+      if period.starts_on <= day < period.ends_on {
+        meaning.entry(period.coverage, subject) == meaning.entry_on(opening, changes, day, subject)
+      }
+    }
+  } by {
+    meaning.day_divides(opening, changes, at, day, subject)
   }
 }
