@@ -23,6 +23,26 @@ pub data Revised { policy: Policy, dropped: List<Change>, priced: Priced, adjust
 // total of the charges and refunds so far. The whole term is priced afresh, and not just the
 // difference, so rounding can't pile up from one change to the next.
 pub fn Policy.revise(self, billed: Usd, change: Change, waived: [Conflict]) -> Revision {
+  // It's blocked just where the replay stops.
+  claim match history.replay(@opening, history.slip_in(@history, change), waived) {
+    :stopped(conflict) => result == :blocked(conflict)
+    :finished(_) => result is :revised(_)
+  }
+
+  // With the adjustment, all that's been billed is the premium of the new timeline.
+  claim if result is :revised(revised) {
+    revised.priced == revised.policy.priced()
+      and billed + revised.adjustment == revised.priced.premium
+      and billed + revised.adjustment == revised.priced.periods.sum(each => each.premium)
+  }
+
+  // Only the history changes, and it has every change that fits.
+  claim if result is :revised(revised) {
+    revised.policy == Policy { ..self, history: revised.policy.history }
+      and revised.policy.history
+        == meaning.fitting(@opening, history.slip_in(@history, change), true)
+  }
+
   // A later change to a removed vehicle blocks the revision, unless that conflict was waived.
   claim if result is :revised(_) {
     every removal in @history + [change] {

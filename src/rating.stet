@@ -69,11 +69,31 @@ pub fn Rates.annual_premium(self, coverage: Coverage) -> Usd {
 pub data PricedPeriod { period: Period, annual_premium: Usd, premium: Usd }
 pub data Priced { periods: List<PricedPeriod>, premium: Usd }
 
+spec fn exact_cent_days(periods: [PricedPeriod]) -> Int {
+  periods.sum(each => each.annual_premium.units * each.period.days())
+}
+
 // Each day costs its share of that day's annual premium. It's the running total that's rounded, so
 // the premium doesn't depend on where the periods are divided, and their parts add up to it.
 pub fn price(rates: Rates, term: Term, take periods: List<Period>) -> Priced {
+  claim result.periods.map(each => each.period) == old periods
+  claim every each in result.periods {
+    each.annual_premium == rates.annual_premium(each.period.coverage)
+  }
+
+  claim result.periods.sum(each => each.premium) == result.premium
+
+  // It's within half a cent of the exact sum of its days.
+  claim 2 * (result.premium.units * term.days() - exact_cent_days(result.periods)).abs()
+    <= term.days()
+
   var priced = List<PricedPeriod>(), dollar_days: Usd = 0, total: Usd = 0
-  for period in take periods {
+  for at, period in take periods {
+    invariant priced.map(each => each.period) == (old periods)[..at]
+    invariant priced.sum(each => each.premium) == total
+    invariant dollar_days.units == exact_cent_days(priced)
+    invariant 2 * (total.units * term.days() - dollar_days.units).abs() <= term.days()
+
     annual_premium = rates.annual_premium(period.coverage)
     dollar_days += annual_premium * period.days()
     total_so_far = share(dollar_days, 1, term.days())
