@@ -1,6 +1,7 @@
 // A policy's dated changes: the order that they go in, and replaying them to find conflicts.
 import time { Date }
 import ./coverage { Action, Coverage, Misfit }
+import ./independence  // It has the proof that `slip_in` can take changes in any order.
 import ./meaning { Subject }
 
 // Ids rise in the order that a policy's changes are entered.
@@ -42,11 +43,14 @@ pub fn slip_in(history: [Change], new: Change) -> List<Change> {
   require is_in_order(history)
   claim is_permutation(result, history + [new])
   claim meaning.in_order(result)
+  claim result == meaning.slipped(history, new)
 
   var at = history.size
   while at > 0 and history[at - 1].is_after(new) {
     invariant 0 <= at <= history.size
     invariant every later in history[at..] { meaning.is_later(later, new) }
+
+    invariant meaning.slipped(history, new) == meaning.slipped(history[..at], new) + history[at..]
 
     at -= 1
   }

@@ -71,6 +71,15 @@ pub spec fn is_later(one: Change, other: Change) -> Bool {
     or (one.effective_on == other.effective_on and one.id > other.id)
 }
 
+pub spec fn slipped(history: [Change], new: Change) -> [Change] {
+  last = history.last() else return [new]
+  if is_later(last, new) {
+    slipped(history[..history.size - 1], new) + [last]
+  } else {
+    history + [new]
+  }
+}
+
 pub spec fn entry_after(opening: Coverage, changes: [Change], of: Subject) -> Entry {
   last = changes.last() else return entry(opening, of)
   step(entry_after(opening, changes[..changes.size - 1], of), of, last.action)
