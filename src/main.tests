@@ -90,6 +90,16 @@ test "a new policy has one period, and is charged its annual premium" {
   })
 }
 
+test "a policy can be in the first or the last year that's allowed" {
+  with_server(() => {
+    (ann, year) = (hire("ann", :agent), each("0001", "9998"))
+    expect ann.post("/policies", new_policy().replace("2027", year)).status() == 201
+    body = json.object().put("effective_on", "{year}-03-15").put("action", remove_vehicle("VAN1"))
+    expect ann.post("/policies/1/changes", body.finish()).json_at("adjustment") == "-1060.00"
+    expect ann.get("/policies/1").text_at("timeline.1.starts_on") == "{year}-03-15"
+  })
+}
+
 test "a policy is issued with up to 100 vehicles" {
   with_server(() => {
     ann = hire("ann", :agent)
@@ -335,6 +345,26 @@ test "only an underwriter settles a conflict, and only once" {
     expect settle(uma, held, :reject).status() == 200
     expect settle(uma, held, :drop).text_at("code") == "already_settled"
     expect uma.post("/conflicts/2/settlement", `{"decision":"drop"}`).status() == 404
+  })
+}
+
+test "the database refuses to bill a change twice or while it's held, or to lose its conflict" {
+  with_server(() => {
+    ann = hire("ann", :agent)
+    _ = sale_beneath_two_conflicts(ann)
+    with db.Pool = db.new_pool(), db.Db = test_db.of_scene() {
+      for change_id in [1, 4] {
+        expect db.transaction(
+          tx => tx.execute(
+            "insert into ledger_entry (policy_id, change_id, amount) values (1, {change_id}, 0)"
+          )
+        ) fails _
+      }
+
+      expect db.transaction(tx => tx.execute("delete from conflict")) fails _
+    }
+
+    expect ledger(ann, 1) == ledger_before_sale and ann.get("/conflicts/1").status() == 200
   })
 }
 
