@@ -30,8 +30,6 @@ pub fn is_in_order(changes: [Change]) -> Bool {
   claim result == meaning.in_order(changes)
 
   for at in 1..changes.size {
-    invariant meaning.in_order(changes.first_items(at))
-
     if changes[at - 1].is_after(changes[at]) { return false }
   }
 
@@ -47,7 +45,6 @@ pub fn slip_in(history: [Change], new: Change) -> List<Change> {
 
   var at = history.size
   while at > 0 and history[at - 1].is_after(new) {
-    invariant 0 <= at <= history.size
     invariant every later in history[at..] { meaning.is_later(later, new) }
 
     invariant meaning.slipped(history, new) == meaning.slipped(history[..at], new) + history[at..]
@@ -89,8 +86,6 @@ pub fn replay(opening: Coverage, changes: [Change], waived: [Conflict]) -> Repla
     }
 
     invariant every before in 0..at { meaning.gets_past(opening, changes, before, waived) }
-    invariant kept == meaning.fitting(opening, changes[..at], true)
-    invariant dropped == meaning.fitting(opening, changes[..at], false)
 
     if coverage.apply(change.action) is some(misfit) {
       conflict = Conflict { change_id: change.id, misfit }

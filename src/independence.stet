@@ -46,10 +46,13 @@ pub proof fn arrival_order_is_irrelevant(
   require ids_rise(one), ids_rise(other), story(one, of) == story(other, of)
   claim entry_on(opening, history_of(one), day, of) == entry_on(opening, history_of(other), day, of)
 
+  // The two histories have the same story.
   history_sorts_story(one, of)
   history_sorts_story(other, of)
+
+  // In each, the story is all that matters.
   story_tells_all(opening, history_of(one), day, of)
-  story_tells_all(opening, history_of(other), day, of)
+  story_tells_all(opening, history_of(other), day, of)  // This mirrors the line above.
 }
 
 // ## Steps of the proof

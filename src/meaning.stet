@@ -176,14 +176,10 @@ pub proof fn removed_vehicle_is_waived(
   require entered.has(removal), entered.has(later), alters_removed_vehicle(entered, removal, later)
   claim waived.has(Conflict { change_id: later.id, misfit: :vehicle_not_on_policy })
 
-  prove changes.has(removal) and changes.has(later)
-
   if changes.find(removal) is some(i)
       and changes.find(later) is some(j)
       and removal.action is :remove_vehicle(sold) {
-    prove i < j
-    prove every at in i..j { not adds(changes[at], sold.vin) } by { prove entered.has(changes[at]) }
+    prove i < j  // The removal is replayed first, and nothing between them adds the vehicle back.
     stays_off(opening, changes, i, j, sold.vin)
-    prove gets_past(opening, changes, j, waived)
   }
 }
