@@ -11,6 +11,13 @@ import ./timeline
 pub data Policy { term: Term, opening: Coverage, rates: Rates, history: List<Change> }
 
 pub fn Policy.priced(self) -> Priced {
+  claim timeline.tile(result.periods.map(each => each.period), @term.starts_on, @term.ends_on)
+  claim every period in result.periods.map(each => each.period) {
+    timeline.is_faithful(period, @opening, @history)
+  }
+
+  claim result == rating.price(@rates, @term, result.periods.map(each => each.period))
+
   rating.price(@rates, @term, timeline.periods(@term, @opening, @history))
 }
 

@@ -76,7 +76,7 @@ spec fn exact_cent_days(periods: [PricedPeriod]) -> Int {
 // Each day costs its share of that day's annual premium. It's the running total that's rounded, so
 // the premium doesn't depend on where the periods are divided, and their parts add up to it.
 pub fn price(rates: Rates, term: Term, take periods: List<Period>) -> Priced {
-  claim result.periods.map(each => each.period) == old periods
+  claim identical(result.periods.map(each => each.period), old periods)
   claim every each in result.periods {
     each.annual_premium == rates.annual_premium(each.period.coverage)
   }
@@ -89,7 +89,7 @@ pub fn price(rates: Rates, term: Term, take periods: List<Period>) -> Priced {
 
   var priced = List<PricedPeriod>(), dollar_days: Usd = 0, total: Usd = 0
   for at, period in take periods {
-    invariant priced.map(each => each.period) == (old periods)[..at]
+    invariant identical(priced.map(each => each.period), (old periods)[..at])
     invariant priced.sum(each => each.premium) == total
     invariant dollar_days.units == exact_cent_days(priced)
     invariant 2 * (total.units * term.days() - dollar_days.units).abs() <= term.days()

@@ -14,4 +14,8 @@ pub fn year_from(starts_on: Date) -> Term? {
 
 pub fn Term.has(self, day: Date) -> Bool { @starts_on <= day < @ends_on }
 
-pub fn Term.days(self) -> Int { time.days_between(@starts_on, @ends_on) }
+pub fn Term.days(self) -> Int {
+  claim result == @ends_on.day_number() - @starts_on.day_number()
+
+  time.days_between(@starts_on, @ends_on)
+}

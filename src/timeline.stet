@@ -8,7 +8,11 @@ import ./term { Term }
 // Some days that have the same coverage. As in a Term, `ends_on` isn't one of them.
 pub data Period { starts_on: Date, ends_on: Date, coverage: Coverage } where starts_on < ends_on
 
-pub fn Period.days(self) -> Int { time.days_between(@starts_on, @ends_on) }
+pub fn Period.days(self) -> Int {
+  claim result == @ends_on.day_number() - @starts_on.day_number()
+
+  time.days_between(@starts_on, @ends_on)
+}
 
 // Whether the periods run from one day to another, with no gap or overlap.
 pub spec fn tile(periods: [Period], from: Date, until: Date) -> Bool {
