@@ -13,3 +13,18 @@
 4. On each day, I'm covered for just what the changes up to that day say. A later change that still fits is never lost.
 5. Until an underwriter settles its conflicts, a change alters neither my coverage nor my bill.
 6. Nobody is charged or refunded twice for one change, and no charge or refund is ever rewritten.
+
+## Other rules
+- Changes are independent if they're to different vehicles, drivers or limits, or if they edit one thing on different days or in different fields.
+- A change takes effect as its day begins. Its day can be any in the term, past or future, even once the term is over.
+- Changes on one day go in the order that they were entered. So of two that set the same field, the later entry wins, and an edit that's entered after a removal on the same day is a conflict.
+- A later change that sets a field still fits after a backdated one to that field, and takes over from its own day.
+- Adding a vehicle or a driver that's already on the policy is a conflict, and so is editing or removing one that isn't, even if it never was.
+- An open conflict doesn't hold up other changes. A conflict is shown as it was raised, and settling it replays the policy as it is then.
+- A `drop` takes effect only when the held change is applied, and only if the blocked change still doesn't fit. A dropped or rejected change never comes back, but it can be entered again.
+- A policy may have no vehicles or no drivers. There's no cancellation, renewal or minimum premium.
+- A year from February 29 ends on February 28. A whole term costs the annual premium, whether it has 365 days or 366.
+- Each applied change has one ledger entry, even if it's 0.00, which includes the effect of what it dropped. The ledger says what's due, and the service moves no money.
+- A VIN is up to 17 capital letters and digits, and a license up to 20. A holder's or a driver's name is up to 100 bytes. Values, deductibles and limits are whole dollars up to 100,000,000, and points go up to 100.
+- A policy is issued with up to 100 vehicles and 100 drivers. It can have 500 changes that are applied or held, and the next gets 409 `too_many_changes`.
+- If a write's reply was over 1 MiB, a repeat of its idempotency key gets 409 `already_done` in place of that reply.
