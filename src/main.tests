@@ -201,6 +201,7 @@ test "a policy keeps the rates that it was issued at" {
 
 // This runs many times, with a different crash or lost message inside `simulate` each time.
 test "whatever fails, a retried change is refunded once" {
+  set_time_limit(120s)
   with_server(() => {
     ann = hire("ann", :agent)
     (policy, retrying) = (issue(ann), ann.with_header("idempotency-key", "k"))
