@@ -108,5 +108,41 @@ pub Migrations is db.Schema {
           = (select count(*) from conflict where change_id = policy_change.id and decision is null)
         """,
     ),
+    // A change is saved as held, and only ever goes forward. What it says is never edited.
+    db_rules.on_insert("change_begins_held", "policy_change", "new.status = 'held'"),
+    db_rules.on_update(
+      "change_only_goes_forward",
+      "policy_change",
+      """
+        old.status || ' to ' || new.status
+          in ('held to applied', 'held to rejected', 'applied to dropped')
+        """,
+    ),
+    db_rules.on_update(
+      "change_is_never_edited",
+      "policy_change",
+      """
+        (new.id, new.policy_id, new.effective_on, new.action, new.entered_by, new.entered_at)
+          = (old.id, old.policy_id, old.effective_on, old.action, old.entered_by, old.entered_at)
+        """,
+    ),
+    db_rules.on_delete("change_is_never_erased", "policy_change", "false"),
+    // A conflict is raised as open, and an underwriter settles it once.
+    db_rules.on_insert("conflict_begins_open", "conflict", "new.decision is null"),
+    db_rules.on_update(
+      "conflict_is_settled_once",
+      "conflict",
+      """
+        old.decision is null
+          and (new.id, new.policy_id, new.change_id, new.blocked_id, new.reason)
+            = (old.id, old.policy_id, old.change_id, old.blocked_id, old.reason)
+        """,
+    ),
+    db_rules.on_update(
+      "settled_by_an_underwriter",
+      "conflict",
+      "exists (select 1 from account where id = new.settled_by and role = 'underwriter')",
+    ),
+    db_rules.on_delete("conflict_is_never_erased", "conflict", "false"),
   ]
 }

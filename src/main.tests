@@ -1,6 +1,7 @@
 // These tests run the real server beside an empty database, on a simulated network and clock.
 import json
 import keys { FakeKeys }
+import sql
 import tasks
 import time { Date }
 import server/access_test { Customer }
@@ -12,8 +13,8 @@ import ./model { Model }
 import ./rating { Usd }
 import ./records { Decision }
 import ./samples {
-  Draft, add_vehicle, car, opening, remove_vehicle, set_deductible, set_limit, set_points,
-  set_value, van,
+  Draft, add_vehicle, car, opening, remove_driver, remove_vehicle, set_deductible, set_limit,
+  set_points, set_value, van,
 }
 
 with scenarios
@@ -366,6 +367,129 @@ test "the database refuses to bill a change twice or while it's held, or to lose
     }
 
     expect ledger(ann, 1) == ledger_before_sale and ann.get("/conflicts/1").status() == 200
+  })
+}
+
+// ## Writes that no route should make
+
+// Sends the statements in one transaction, and expects that this rule or constraint refuses them.
+// Naming it keeps one rule from hiding the loss of another.
+fn expect_refused(rule: Str, statements: [sql.Statement]) {
+  with db.Pool = db.new_pool(), db.Db = test_db.of_scene() {
+    db.transaction(tx => for statement in statements { tx.execute(statement) }) catch e {
+      expect "{e.detail()}".trim_suffix(")").words().last() == rule
+      return
+    }
+  }
+
+  panic("the database committed it")
+}
+
+// Makes policy 1, whose changes are dropped, applied, dropped, applied, rejected and held. Its
+// first three conflicts are settled and the fourth is open. Ann is account 2, and Uma is 3.
+fn with_every_status(scene: fn()) {
+  with_server(() => {
+    (ann, uma) = (hire("ann", :agent), hire("uma", :underwriter))
+    _ = settle(uma, settle(uma, sale_beneath_two_conflicts(ann), :drop), :drop)
+    _ = settle(uma, enter(ann, 1, "06-01", set_value("VAN1", 1)), :reject)
+    _ = enter(ann, 1, "02-01", remove_driver("D100"))
+    expect statuses(ann, 1) == ["dropped", "applied", "dropped", "applied", "rejected", "held"]
+    scene()
+  })
+}
+
+test "the database only lets a change go from held to applied or rejected, and then to dropped" {
+  with_every_status(() => {
+    for (id, status) in [(1, "applied"), (2, "applied"), (5, "rejected"), (6, "held")] {
+      expect_refused("change_only_goes_forward", [
+        "update policy_change set status = {status} where id = {id}",
+      ])
+    }
+
+    expect_refused("change_only_goes_forward", [
+      "update policy_change set status = 'applied' where id = 5",
+      "insert into ledger_entry (policy_id, change_id, amount) values (1, 5, 0)",
+    ])
+
+    expect_refused("change_only_goes_forward", [
+      "update policy_change set status = 'held' where id = 5",
+      """
+        insert into conflict (policy_id, change_id, blocked_id, reason)
+        values (1, 5, 5, 'vehicle_not_on_policy')
+        """,
+    ])
+    expect_refused("change_begins_held", [
+      """
+        insert into policy_change (id, policy_id, effective_on, action, status, entered_by)
+        select 7, 1, effective_on, action, 'applied', 2 from policy_change where id = 1
+        """,
+      "insert into ledger_entry (policy_id, change_id, amount) values (1, 7, 0)",
+    ])
+  })
+}
+
+test "the database doesn't let a change be edited or erased" {
+  with_every_status(() => {
+    expect_refused("change_is_never_edited", [
+      "update conflict set decision = 'reject', settled_by = 3, settled_at = now() where id = 4",
+      "update policy_change set status = 'rejected', effective_on = '2027-02-02' where id = 6",
+    ])
+    expect_refused("change_is_never_edited", [
+      "update conflict set decision = 'reject', settled_by = 3, settled_at = now() where id = 4",
+      "update policy_change set status = 'rejected', action = action - 'license' where id = 6",
+    ])
+    expect_refused("change_is_never_erased", [
+      """
+        with erased as (delete from conflict where change_id = 5)
+        delete from policy_change where id = 5
+        """,
+    ])
+  })
+}
+
+test "the database lets only an underwriter settle a conflict, and keeps what was decided" {
+  with_every_status(() => {
+    expect_refused("conflict_is_settled_once", [
+      "update conflict set decision = 'retry' where id = 1",
+    ])
+    expect_refused("conflict_is_settled_once", ["update conflict set blocked_id = 1 where id = 4"])
+    expect_refused("conflict_is_never_erased", ["delete from conflict where id = 1"])
+    expect_refused("conflict_begins_open", [
+      """
+        insert into conflict
+          (policy_id, change_id, blocked_id, reason, decision, settled_by, settled_at)
+        values (1, 6, 2, 'driver_not_on_policy', 'drop', 3, now())
+        """,
+    ])
+
+    for admin_or_agent in [1, 2] {
+      expect_refused("settled_by_an_underwriter", [
+        """
+          update conflict set decision = 'drop', settled_by = {admin_or_agent}, settled_at = now()
+          where id = 4
+          """,
+        """
+          insert into conflict (policy_id, change_id, blocked_id, reason)
+          values (1, 6, 2, 'driver_not_on_policy')
+          """,
+      ])
+    }
+  })
+}
+
+test "the database keeps one open conflict for each held change, and none for any other" {
+  with_every_status(() => {
+    expect_refused("held_by_one_conflict", [
+      "update conflict set decision = 'retry', settled_by = 3, settled_at = now() where id = 4",
+    ])
+    for change_id in [4, 6] {
+      expect_refused("held_by_one_conflict", [
+        """
+          insert into conflict (policy_id, change_id, blocked_id, reason)
+          values (1, {change_id}, 2, 'driver_not_on_policy')
+          """,
+      ])
+    }
   })
 }
 
