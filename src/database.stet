@@ -144,5 +144,28 @@ pub Migrations is db.Schema {
       "exists (select 1 from account where id = new.settled_by and role = 'underwriter')",
     ),
     db_rules.on_delete("conflict_is_never_erased", "conflict", "false"),
+    // A change only leaves a policy by an underwriter's decision to drop it, and then in the very
+    // transaction that bills the change which it made way for. An older decision doesn't count.
+    db_rules.on_update(
+      "dropped_only_by_decision",
+      "policy_change",
+      """
+        new.status <> 'dropped' or exists (
+          select 1 from conflict join ledger_entry on ledger_entry.change_id = conflict.change_id
+          where conflict.policy_id = new.policy_id and conflict.blocked_id = new.id
+            and conflict.change_id <> new.id and conflict.decision = 'drop'
+            and ledger_entry.posted_at = now())
+        """,
+    ),
+    // Dropping a change that's blocked by itself rejects it.
+    db_rules.on_update(
+      "rejected_only_by_decision",
+      "policy_change",
+      """
+        (new.status = 'rejected') = exists (
+          select 1 from conflict where change_id = new.id
+            and (decision = 'reject' or (decision = 'drop' and blocked_id = change_id)))
+        """,
+    ),
   ]
 }

@@ -372,14 +372,18 @@ test "the database refuses to bill a change twice or while it's held, or to lose
 
 // ## Writes that no route should make
 
-// Sends the statements in one transaction, and expects that this rule or constraint refuses them.
-// Naming it keeps one rule from hiding the loss of another.
-fn expect_refused(rule: Str, statements: [sql.Statement]) {
+// Sends the statements to the scene's database, in one transaction.
+fn commit(statements: [sql.Statement]) {
   with db.Pool = db.new_pool(), db.Db = test_db.of_scene() {
-    db.transaction(tx => for statement in statements { tx.execute(statement) }) catch e {
-      expect "{e.detail()}".trim_suffix(")").words().last() == rule
-      return
-    }
+    db.transaction(tx => for statement in statements { tx.execute(statement) })
+  }
+}
+
+// It names the rule or the constraint, so that one can't hide the loss of another.
+fn expect_refused(rule: Str, statements: [sql.Statement]) {
+  commit(statements) catch e {
+    expect "{e.detail()}".trim_suffix(")").words().last() == rule
+    return
   }
 
   panic("the database committed it")
@@ -472,6 +476,53 @@ test "the database lets only an underwriter settle a conflict, and keeps what wa
           insert into conflict (policy_id, change_id, blocked_id, reason)
           values (1, 6, 2, 'driver_not_on_policy')
           """,
+      ])
+    }
+  })
+}
+
+// The statements that settle conflict 4, which holds change 6 at change 2, and put 6 in force.
+fn settling_and_applying(decision: Decision) -> List<sql.Statement> {
+  [
+    "update conflict set decision = {decision}, settled_by = 3, settled_at = now() where id = 4",
+    "update policy_change set status = 'applied' where id = 6",
+    "insert into ledger_entry (policy_id, change_id, amount) values (1, 6, 0)",
+  ]
+}
+
+fn dropping(id: Int) -> List<sql.Statement> {
+  ["update policy_change set status = 'dropped' where id = {id}"]
+}
+
+test "the database only drops the change that an underwriter dropped" {
+  with_every_status(() => {
+    expect_refused("dropped_only_by_decision", dropping(2))
+    expect_refused("dropped_only_by_decision", settling_and_applying(:retry) + dropping(2))
+    expect_refused("dropped_only_by_decision", settling_and_applying(:drop) + dropping(4))
+  })
+}
+
+test "a decision to drop a change doesn't count before the held one is applied" {
+  with_server(() => {
+    _ = settle(hire("uma", :underwriter), sale_beneath_two_conflicts(hire("ann", :agent)), :drop)
+    expect_refused("dropped_only_by_decision", dropping(1))
+  })
+}
+
+test "a decision to drop a change doesn't count once the held one has been applied" {
+  with_every_status(() => {
+    commit(settling_and_applying(:drop))
+    expect_refused("dropped_only_by_decision", dropping(2))
+  })
+}
+
+test "the database rejects a change just when an underwriter did" {
+  with_every_status(() => {
+    expect_refused("rejected_only_by_decision", settling_and_applying(:reject))
+    for decision in [Decision.drop, :retry] {
+      expect_refused("rejected_only_by_decision", [
+        "update conflict set decision = {decision}, settled_by = 3, settled_at = now() where id = 4",
+        "update policy_change set status = 'rejected' where id = 6",
       ])
     }
   })
