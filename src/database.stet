@@ -167,5 +167,53 @@ pub Migrations is db.Schema {
             and (decision = 'reject' or (decision = 'drop' and blocked_id = change_id)))
         """,
     ),
+    // A ledger entry's change, and both of a conflict's, are of that row's own policy.
+    db.step(
+      "key_changes_by_policy",
+      """
+        alter table policy_change add constraint change_of_policy unique (policy_id, id);
+        drop index change_by_policy
+        """,
+    ),
+    db.step(
+      "tie_entries_to_their_policy",
+      """
+        alter table ledger_entry add constraint bills_its_own_policy
+          foreign key (policy_id, change_id) references policy_change (policy_id, id)
+        """,
+    ),
+    db.step(
+      "tie_conflicts_to_their_policy",
+      """
+        alter table conflict
+          add constraint holds_its_own_policy
+            foreign key (policy_id, change_id) references policy_change (policy_id, id),
+          add constraint blocks_its_own_policy
+            foreign key (policy_id, blocked_id) references policy_change (policy_id, id)
+        """,
+    ),
+    // So after a policy is issued, its premium only moves when a change is applied, and nothing
+    // else moves what it's worked out from.
+    db.step(
+      "charge_first_premium_once",
+      "create unique index first_premium_once on ledger_entry (policy_id) where change_id is null",
+    ),
+    db_rules.on_update(
+      "policy_stays_as_issued",
+      "policy",
+      """
+        (new.starts_on, new.ends_on, new.opening, new.rates)
+          = (old.starts_on, old.ends_on, old.opening, old.rates)
+        """,
+    ),
+    db_rules.on_insert(
+      "change_is_within_its_term",
+      "policy_change",
+      """
+        exists (
+          select 1 from policy
+          where id = new.policy_id and starts_on <= new.effective_on and new.effective_on < ends_on)
+        """,
+    ),
   ]
 }

@@ -13,7 +13,7 @@ import ./model { Model }
 import ./rating { Usd }
 import ./records { Decision }
 import ./samples {
-  Draft, add_vehicle, car, opening, remove_driver, remove_vehicle, set_deductible, set_limit,
+  Draft, add_vehicle, car, date, opening, remove_driver, remove_vehicle, set_deductible, set_limit,
   set_points, set_value, van,
 }
 
@@ -112,25 +112,6 @@ test "a policy is issued with up to 100 vehicles" {
   })
 }
 
-test "the database refuses a ledger that doesn't add up, or that's rewritten" {
-  with_server(() => {
-    ann = hire("ann", :agent)
-    policy = issue(ann)
-    with db.Pool = db.new_pool(), db.Db = test_db.of_scene() {
-      db.transaction(tx => tx.execute("insert into ledger_entry (policy_id, amount) values (1, 0)"))
-      expect db.transaction(tx => tx.execute("update policy set premium = premium + 0.01")) fails _
-      expect db.transaction(tx => {
-        tx.execute("insert into ledger_entry (policy_id, amount) values (1, -0.01)")
-      }) fails _
-
-      expect db.transaction(tx => tx.execute("update ledger_entry set amount = 1225")) fails _
-      expect db.transaction(tx => tx.execute("delete from ledger_entry where amount = 0")) fails _
-    }
-
-    expect ledger(ann, policy) == ["2450.00", "0.00"]
-  })
-}
-
 // ## Changes
 
 // `day` is a month and a day in 2027, as in "03-15".
@@ -188,15 +169,20 @@ test "a change has to be to a policy, and inside its term" {
 test "a policy keeps the rates that it was issued at" {
   with_server(() => {
     ann = hire("ann", :agent)
-    policy = issue(ann)
-    with db.Pool = db.new_pool(), db.Db = test_db.of_scene() {
-      // It's as if it had been issued when a point cost 10.
-      db.transaction(
-        tx => tx.execute("update policy set rates = jsonb_set(rates, array['point'], '10')")
-      )
-    }
+    _ = issue(ann)
 
-    expect enter(ann, policy, "01-01", set_points("D100", 1)).json_at("adjustment") == "10.00"
+    // Policy 2 is the same, but it was issued when a point cost 10.
+    commit([
+      """
+        insert into policy (holder, starts_on, ends_on, opening, rates, premium, issued_by)
+        select holder, starts_on, ends_on, opening, jsonb_set(rates, array['point'], '10'), premium,
+          issued_by
+        from policy
+        """,
+      "insert into ledger_entry (policy_id, amount) values (2, 2450)",
+    ])
+    expect enter(ann, 2, "01-01", set_points("D100", 1)).json_at("adjustment") == "10.00"
+    expect enter(ann, 1, "01-01", set_points("D100", 1)).json_at("adjustment") == "45.00"
   })
 }
 
@@ -350,26 +336,6 @@ test "only an underwriter settles a conflict, and only once" {
   })
 }
 
-test "the database refuses to bill a change twice or while it's held, or to lose its conflict" {
-  with_server(() => {
-    ann = hire("ann", :agent)
-    _ = sale_beneath_two_conflicts(ann)
-    with db.Pool = db.new_pool(), db.Db = test_db.of_scene() {
-      for change_id in [1, 4] {
-        expect db.transaction(
-          tx => tx.execute(
-            "insert into ledger_entry (policy_id, change_id, amount) values (1, {change_id}, 0)"
-          )
-        ) fails _
-      }
-
-      expect db.transaction(tx => tx.execute("delete from conflict")) fails _
-    }
-
-    expect ledger(ann, 1) == ledger_before_sale and ann.get("/conflicts/1").status() == 200
-  })
-}
-
 // ## Writes that no route should make
 
 // Sends the statements to the scene's database, in one transaction.
@@ -399,6 +365,96 @@ fn with_every_status(scene: fn()) {
     _ = enter(ann, 1, "02-01", remove_driver("D100"))
     expect statuses(ann, 1) == ["dropped", "applied", "dropped", "applied", "rejected", "held"]
     scene()
+  })
+}
+
+// The statements that settle conflict 4, which holds change 6 at change 2, and put 6 in force.
+fn settling_and_applying(decision: Decision, amount: Usd = 0) -> List<sql.Statement> {
+  [
+    "update conflict set decision = {decision}, settled_by = 3, settled_at = now() where id = 4",
+    "update policy_change set status = 'applied' where id = 6",
+    "insert into ledger_entry (policy_id, change_id, amount) values (1, 6, {amount})",
+  ]
+}
+
+test "the database refuses a ledger that doesn't add up, or that's rewritten" {
+  with_every_status(() => {
+    free = enter(hire("bo", :agent), 1, "01-01", set_points("D100", 0))
+    expect free.json_at("adjustment") == "0.00"
+    expect_refused("ledger_adds_up", ["update policy set premium = premium + 0.01"])
+    expect_refused("ledger_adds_up", settling_and_applying(:drop, amount: -0.01))
+    expect_refused("ledger_is_never_edited", [
+      "update ledger_entry set amount = 21 where change_id in (1, 2)",  // They were 6 and 36.
+    ])
+    expect_refused("ledger_is_never_erased", [
+      """
+        with erased as (delete from ledger_entry where amount = 0 returning *)
+        insert into ledger_entry (policy_id, change_id, amount)
+        select policy_id, change_id, amount from erased
+        """,
+    ])
+  })
+}
+
+test "the database bills an applied change once, a new policy once, and nothing else" {
+  with_every_status(() => {
+    for (change_id, rule) in [
+      (some(1), "billed_once"),
+      (some(2), "billed_once"),
+      (some(5), "billed_when_applied"),
+      (some(6), "billed_when_applied"),
+      (none, "first_premium_once"),
+    ] {
+      expect_refused(rule, [
+        "insert into ledger_entry (policy_id, change_id, amount) values (1, {change_id}, 1)",
+        "update policy set premium = premium + 1",
+      ])
+    }
+
+    expect_refused("billed_when_applied", settling_and_applying(:drop)[..2])
+  })
+}
+
+test "the database keeps a policy as it was issued, and its changes within its term" {
+  with_every_status(() => {
+    expect_refused("policy_stays_as_issued", ["update policy set starts_on = starts_on - 1"])
+    expect_refused("policy_stays_as_issued", ["update policy set ends_on = ends_on + 1"])
+    expect_refused("policy_stays_as_issued", ["update policy set opening = opening - 'drivers'"])
+    expect_refused("policy_stays_as_issued", ["update policy set rates = rates - 'point'"])
+
+    for day in [date("2026-12-31"), date("2028-01-01")] {
+      expect_refused("change_is_within_its_term", [
+        """
+          insert into policy_change (id, policy_id, effective_on, action, status, entered_by)
+          select 7, 1, {day}, action, 'held', 2 from policy_change where id = 1
+          """,
+        """
+          insert into conflict (policy_id, change_id, blocked_id, reason)
+          values (1, 7, 7, 'vehicle_not_on_policy')
+          """,
+      ])
+    }
+  })
+}
+
+test "the database doesn't let an entry or a conflict name another policy's change" {
+  with_every_status(() => {
+    bo = hire("bo", :agent)
+    expect enter(bo, issue(bo), "03-15", remove_vehicle("VAN1")).int_at("change.id") == 7
+    expect_refused(
+      "bills_its_own_policy",
+      settling_and_applying(:drop)[..2]
+        + ["insert into ledger_entry (policy_id, change_id, amount) values (2, 6, 0)"],
+    )
+    for (policy, rule) in [(1, "blocks_its_own_policy"), (2, "holds_its_own_policy")] {
+      expect_refused(rule, [
+        "update conflict set decision = 'retry', settled_by = 3, settled_at = now() where id = 4",
+        """
+          insert into conflict (policy_id, change_id, blocked_id, reason)
+          values ({policy}, 6, 7, 'driver_not_on_policy')
+          """,
+      ])
+    }
   })
 }
 
@@ -479,15 +535,6 @@ test "the database lets only an underwriter settle a conflict, and keeps what wa
       ])
     }
   })
-}
-
-// The statements that settle conflict 4, which holds change 6 at change 2, and put 6 in force.
-fn settling_and_applying(decision: Decision) -> List<sql.Statement> {
-  [
-    "update conflict set decision = {decision}, settled_by = 3, settled_at = now() where id = 4",
-    "update policy_change set status = 'applied' where id = 6",
-    "insert into ledger_entry (policy_id, change_id, amount) values (1, 6, 0)",
-  ]
 }
 
 fn dropping(id: Int) -> List<sql.Statement> {
