@@ -125,6 +125,45 @@ pub spec fn fitting(opening: Coverage, changes: [Change], fits: Bool) -> [Change
     + if (misfit_after(opening, earlier, last.action) is none) == fits { [last] } else { [] }
 }
 
+pub spec fn all_fit(opening: Coverage, changes: [Change]) -> Bool {
+  last = changes.last() else return true
+  earlier = changes[..changes.size - 1]
+  all_fit(opening, earlier) and misfit_after(opening, earlier, last.action) is none
+}
+
+pub proof fn fitting_divides(opening: Coverage, changes: [Change]) {
+  claim is_permutation(fitting(opening, changes, true) + fitting(opening, changes, false), changes)
+
+  if changes.size > 0 { fitting_divides(opening, changes[..changes.size - 1]) }
+}
+
+// A change that doesn't fit does nothing, so leaving it out can't spoil a later one.
+pub proof fn fitting_fits(opening: Coverage, changes: [Change]) {
+  claim all_fit(opening, fitting(opening, changes, true))
+  claim every of: Subject {
+    entry_after(opening, fitting(opening, changes, true), of) == entry_after(opening, changes, of)
+  }
+
+  if changes.size > 0 { fitting_fits(opening, changes[..changes.size - 1]) }
+}
+
+pub proof fn misfits_are_waived(opening: Coverage, changes: [Change], waived: [Conflict]) {
+  require every at in 0..changes.size { gets_past(opening, changes, at, waived) }
+  claim every gone in fitting(opening, changes, false) {
+    any conflict in waived { conflict.change_id == gone.id }
+  }
+
+  if changes.size > 0 {
+    earlier = changes[..changes.size - 1]
+    prove every at in 0..earlier.size {
+      conflict_at(opening, earlier, at) == conflict_at(opening, changes, at)
+    }
+
+    prove gets_past(opening, changes, earlier.size, waived)
+    misfits_are_waived(opening, earlier, waived)
+  }
+}
+
 // ## Removed vehicles
 // These say the rule in the spec's words, without asking what fits.
 

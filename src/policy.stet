@@ -43,11 +43,25 @@ pub fn Policy.revise(self, billed: Usd, change: Change, waived: [Conflict]) -> R
       and billed + revised.adjustment == revised.priced.periods.sum(each => each.premium)
   }
 
-  // Only the history changes, and it has every change that fits.
+  // Only the history changes. It has every change that fits, and `dropped` has the others.
   claim if result is :revised(revised) {
     revised.policy == Policy { ..self, history: revised.policy.history }
       and revised.policy.history
         == meaning.fitting(@opening, history.slip_in(@history, change), true)
+      and revised.dropped == meaning.fitting(@opening, history.slip_in(@history, change), false)
+  }
+
+  // No change is lost, doubled or made up, and none is dropped unless its conflict was waived.
+  claim if result is :revised(revised) {
+    is_permutation(revised.policy.history + revised.dropped, @history + [change])
+      and every gone in revised.dropped {
+        any conflict in waived { conflict.change_id == gone.id }
+      }
+  }
+
+  // What's left in force makes sense from first to last.
+  claim if result is :revised(revised) {
+    meaning.in_order(revised.policy.history) and meaning.all_fit(@opening, revised.policy.history)
   }
 
   // A later change to a removed vehicle blocks the revision, unless that conflict was waived.
@@ -75,6 +89,10 @@ pub fn Policy.revise(self, billed: Usd, change: Change, waived: [Conflict]) -> R
       } by {
         meaning.removed_vehicle_is_waived(@opening, entered, changes, waived, removal, later)
       }
+
+      proof meaning.fitting_divides(@opening, changes)
+      proof meaning.fitting_fits(@opening, changes)
+      proof meaning.misfits_are_waived(@opening, changes, waived)
 
       policy = Policy { ..self, history: finished.kept }
       priced = policy.priced()
