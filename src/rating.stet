@@ -1,6 +1,7 @@
 // What coverage costs: for a whole year, and pro rata over a timeline.
 import json { Json }
 import ./coverage { Coverage, Dollars, Limits, Vehicle }
+import ./tariff
 import ./term { Term }
 import ./timeline { Period }
 
@@ -39,12 +40,18 @@ pub const current_rates = Rates {
 
 // Returns `amount * part / whole`, to the nearest cent. Half a cent goes up.
 fn share(amount: Usd, part: Int, whole: Int) -> Usd {
+  claim if amount >= 0 and part >= 0 and whole > 0 {
+    result.units == tariff.nearest(amount.units * part, whole)
+  }
+
   amount.mul_div(part, whole, :half_up) else panic("rates and amounts are too small to overflow")
 }
 
 fn per_thousand(rate: Rate, amount: Dollars) -> Usd { share(rate, amount, 1_000) }
 
 fn Rates.for_vehicle(self, vehicle: Vehicle, limits: Limits) -> Usd {
+  claim result.units == tariff.vehicle_cents(self, vehicle, limits)
+
   base = match vehicle.kind {
     :car => @car
     :van => @van
@@ -59,6 +66,12 @@ fn Rates.for_vehicle(self, vehicle: Vehicle, limits: Limits) -> Usd {
 }
 
 pub fn Rates.annual_premium(self, coverage: Coverage) -> Usd {
+  claim result.units == tariff.annual_cents(self, coverage)
+
+  // Nobody is paid to be insured, or charged for a policy that covers nothing.
+  claim result >= 0
+  claim if coverage.vehicles.is_empty() and coverage.drivers.is_empty() { result == 0 }
+
   var total: Usd = 0
   for _, vehicle in coverage.vehicles { total += @for_vehicle(vehicle, coverage.limits) }
   for _, driver in coverage.drivers { total += @driver + @point * driver.points }
