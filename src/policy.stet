@@ -3,6 +3,7 @@ import ./coverage { Coverage }
 import ./history { Change, Conflict }
 import ./meaning
 import ./rating { Priced, Rates, Usd }
+import ./tariff
 import ./term { Term }
 import ./timeline
 
@@ -17,6 +18,7 @@ pub fn Policy.priced(self) -> Priced {
   }
 
   claim result == rating.price(@rates, @term, result.periods.map(each => each.period))
+  claim tariff.is_price(result, @rates, @term)
 
   rating.price(@rates, @term, timeline.periods(@term, @opening, @history))
 }

@@ -86,6 +86,13 @@ spec fn exact_cent_days(periods: [PricedPeriod]) -> Int {
   periods.sum(each => each.annual_premium.units * each.period.days())
 }
 
+spec fn is_near_own_share(priced: PricedPeriod, term: Term) -> Bool {
+  own_cent_days =
+    priced.annual_premium.units * tariff.days(priced.period.starts_on, priced.period.ends_on)
+  term_days = tariff.days(term.starts_on, term.ends_on)
+  (priced.premium.units * term_days - own_cent_days).abs() < term_days
+}
+
 // Each day costs its share of that day's annual premium. It's the running total that's rounded, so
 // the premium doesn't depend on where the periods are divided, and their parts add up to it.
 pub fn price(rates: Rates, term: Term, take periods: List<Period>) -> Priced {
@@ -94,11 +101,15 @@ pub fn price(rates: Rates, term: Term, take periods: List<Period>) -> Priced {
     each.annual_premium == rates.annual_premium(each.period.coverage)
   }
 
+  claim tariff.is_price(result, rates, term)
   claim result.periods.sum(each => each.premium) == result.premium
 
   // It's within half a cent of the exact sum of its days.
   claim 2 * (result.premium.units * term.days() - exact_cent_days(result.periods)).abs()
     <= term.days()
+
+  // No period carries another's cost: each is less than a cent from that of its own days.
+  claim every each in result.periods { is_near_own_share(each, term) and each.premium >= 0 }
 
   var priced = List<PricedPeriod>(), dollar_days: Usd = 0, total: Usd = 0
   for at, period in take periods {
@@ -106,11 +117,21 @@ pub fn price(rates: Rates, term: Term, take periods: List<Period>) -> Priced {
     invariant priced.sum(each => each.premium) == total
     invariant dollar_days.units == exact_cent_days(priced)
     invariant 2 * (total.units * term.days() - dollar_days.units).abs() <= term.days()
+    invariant dollar_days >= 0 and dollar_days.units == tariff.cent_days(rates, (old periods)[..at])
+    invariant total.units == tariff.pro_rata_cents(rates, term, (old periods)[..at])
+    invariant every each in priced { is_near_own_share(each, term) and each.premium >= 0 }
+    invariant every i, each in priced {
+      each.premium.units
+        == tariff.pro_rata_cents(rates, term, (old periods)[..i + 1])
+          - tariff.pro_rata_cents(rates, term, (old periods)[..i])
+    }
 
     annual_premium = rates.annual_premium(period.coverage)
     dollar_days += annual_premium * period.days()
     total_so_far = share(dollar_days, 1, term.days())
-    priced.push(PricedPeriod { period, annual_premium, premium: total_so_far - total })
+    next = PricedPeriod { period, annual_premium, premium: total_so_far - total }
+    prove is_near_own_share(next, term) and next.premium >= 0
+    priced.push(next)
     total = total_so_far
   }
 
