@@ -113,6 +113,9 @@ pub fn Coverage.apply(edit self, action: Action) -> Misfit? {
 // Returns the same coverage with its vehicles and drivers in order, so that how it's shown doesn't
 // depend on the order that they were added in.
 pub fn Coverage.sorted(self) -> Coverage {
+  claim result == self
+  claim result.vehicles.keys().is_sorted() and result.drivers.keys().is_sorted()
+
   Coverage {
     vehicles: Map.of(@vehicles.keys().sorted(), vin => (copy vin, @vehicles[vin])),
     drivers: Map.of(@drivers.keys().sorted(), license => (copy license, copy @drivers[license])),

@@ -27,7 +27,31 @@ pub data PolicyView is Json {
 
 pub PolicyView is row_ids.Searchable { skip timeline }  // It's part of the policy.
 
+// Whether a reply has every period, with its own days, coverage and amounts.
+pub spec fn shows(view: PolicyView, priced: Priced) -> Bool {
+  view.premium == priced.premium
+    and view.timeline.size == priced.periods.size
+    and every at, shown in view.timeline {
+      each = priced.periods[at]
+      shown.starts_on == each.period.starts_on
+        and shown.ends_on == each.period.ends_on
+        and shown.coverage == each.period.coverage
+        and shown.annual_premium == each.annual_premium
+        and shown.premium == each.premium
+    }
+}
+
 pub fn of_policy(record: Record, priced: Priced) -> PolicyView {
+  claim shows(result, priced)
+  claim result.id == record.id and result.holder == record.holder
+  claim result.starts_on == record.policy.term.starts_on
+    and result.ends_on == record.policy.term.ends_on
+
+  // Vehicles and drivers are listed in order, whatever order they were added in.
+  claim every shown in result.timeline {
+    shown.coverage.vehicles.keys().is_sorted() and shown.coverage.drivers.keys().is_sorted()
+  }
+
   PolicyView {
     id: record.id,
     holder: record.holder,
