@@ -14,6 +14,19 @@ import ./changes
 import ./conflicts
 import ./database
 import ./policies
+import ./records
+
+// Only these write to the database. Each that writes to an existing policy asks for its lock.
+claim never uses Db.write except [
+  accounts.add_account,
+  accounts.replace_token,
+  records.issue,
+  records.add_change,
+  records.apply,
+  records.raise,
+  records.settle,
+  records.reject,
+]
 
 fn add_routes(edit router: http.Router<Text>) {
   accounts.add_routes(edit router)

@@ -591,6 +591,31 @@ test "the database keeps one open conflict for each held change, and none for an
   })
 }
 
+// The trigger stands for a statement of ours that saves something other than it should.
+test "a premium isn't committed if what's saved isn't what was priced" {
+  with_server(() => {
+    (ann, uma) = (hire("ann", :agent), hire("uma", :underwriter))
+    held = settle(uma, sale_beneath_two_conflicts(ann), :drop)
+    commit([
+      "create function skip() returns trigger language plpgsql as 'begin return null; end'",
+      """
+        create trigger never_drops before update on policy_change
+        for each row when (new.status = 'dropped') execute function skip()
+        """,
+      """
+        create function misprice() returns trigger language plpgsql
+        as 'begin new.rates = jsonb_set(new.rates, array[''van''], ''1''); return new; end'
+        """,
+      "create trigger misprices before insert on policy for each row execute function misprice()",
+    ])
+    expect settle(uma, held, :drop).status() == 500
+    expect statuses(ann, 1) == ["applied", "applied", "applied", "held"]
+    expect ledger(ann, 1) == ledger_before_sale
+    expect ann.post("/policies", new_policy()).status() == 500
+    expect ann.get("/policies").int_at("items.size") == 1
+  })
+}
+
 // ## Several callers at once
 
 test "changes that are entered at once all count" {

@@ -23,7 +23,7 @@ pub fn advance(edit tx: Tx, take locked: Locked, held: ChangeRow) -> Outcome {
       unchanged(locked, held, views.of_conflict(edit tx, locked.by, raised))
     }
     :revised(revised) => {
-      record = records.apply(edit tx, locked, held.id, revised)
+      record = records.apply(edit tx, locked, held, revised)
       Outcome {
         change: ChangeRow { ..held, status: :applied },
         conflict: none,

@@ -11,14 +11,17 @@ import ./timeline
 // force, in order.
 pub data Policy { term: Term, opening: Coverage, rates: Rates, history: List<Change> }
 
-pub fn Policy.priced(self) -> Priced {
-  claim timeline.tile(result.periods.map(each => each.period), @term.starts_on, @term.ends_on)
-  claim every period in result.periods.map(each => each.period) {
-    timeline.is_faithful(period, @opening, @history)
-  }
+// Whether `priced` has each day of the term once, with what the history says of it, at its price.
+pub spec fn Policy.is_priced_as(self, priced: Priced) -> Bool {
+  periods = priced.periods.map(each => each.period)
+  timeline.tile(periods, @term.starts_on, @term.ends_on)
+    and (every period in periods { timeline.is_faithful(period, @opening, @history) })
+    and tariff.is_price(priced, @rates, @term)
+}
 
+pub fn Policy.priced(self) -> Priced {
+  claim @is_priced_as(result)
   claim result == rating.price(@rates, @term, result.periods.map(each => each.period))
-  claim tariff.is_price(result, @rates, @term)
 
   rating.price(@rates, @term, timeline.periods(@term, @opening, @history))
 }
@@ -27,6 +30,16 @@ pub type Revision = blocked(Conflict) | revised(Revised)
 
 // `adjustment` is the premium to collect, or to refund if it's negative.
 pub data Revised { policy: Policy, dropped: List<Change>, priced: Priced, adjustment: Usd }
+
+// Whether this is what comes of putting `change` in force, on a policy that's been billed `billed`.
+pub spec fn Revised.follows(self, before: Policy, billed: Usd, change: Change) -> Bool {
+  changes = meaning.slipped(before.history, change)
+  @policy == Policy { ..before, history: @policy.history }
+    and @policy.history == meaning.fitting(before.opening, changes, true)
+    and @dropped == meaning.fitting(before.opening, changes, false)
+    and @policy.is_priced_as(@priced)
+    and billed + @adjustment == @priced.premium
+}
 
 // Slips `change` beneath later ones, and replays them over the corrected policy. `billed` is the
 // total of the charges and refunds so far. The whole term is priced afresh, and not just the
@@ -46,12 +59,7 @@ pub fn Policy.revise(self, billed: Usd, change: Change, waived: [Conflict]) -> R
   }
 
   // Only the history changes. It has every change that fits, and `dropped` has the others.
-  claim if result is :revised(revised) {
-    revised.policy == Policy { ..self, history: revised.policy.history }
-      and revised.policy.history
-        == meaning.fitting(@opening, history.slip_in(@history, change), true)
-      and revised.dropped == meaning.fitting(@opening, history.slip_in(@history, change), false)
-  }
+  claim if result is :revised(revised) { revised.follows(self, billed, change) }
 
   // No change is lost, doubled or made up, and none is dropped unless its conflict was waived.
   claim if result is :revised(revised) {

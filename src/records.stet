@@ -25,6 +25,10 @@ data PolicyRow is Row {
   premium: Usd,
 }
 
+fn PolicyRow.policy(self, take history: List<Change>) -> Policy {
+  Policy { term: @term, opening: @opening.value, rates: @rates.value, history }
+}
+
 // A held change waits for an underwriter. A dropped one was in force until a backdated change left
 // it making no sense, and a rejected one never was.
 pub type Status = held | applied | dropped | rejected
@@ -73,15 +77,26 @@ pub fn issue(
 ) -> Record {
   policy = Policy { term, opening, rates: rating.current_rates, history: [] }
   premium = policy.priced().premium
-  id = row.required(tx.execute_one<Id<Policies>>("""
+  saved = row.required(tx.execute_one<PolicyRow>("""
     insert into {access.policies(employee)}
       (holder, starts_on, ends_on, opening, rates, premium, issued_by)
     values ({holder}, {term.starts_on}, {term.ends_on}, {json.AsText(opening)},
       {json.AsText(policy.rates)}, {premium}, {employee.id})
-    returning id
+    returning *
     """))
-  tx.execute("insert into {access.ledger(employee)} (policy_id, amount) values ({id}, {premium})")
-  Record { id, holder, policy, billed: premium }
+  check_saved(saved.policy([]) == policy and saved.premium == premium)
+  tx.execute(
+    "insert into {access.ledger(employee)} (policy_id, amount) values ({saved.id}, {premium})"
+  )
+  Record { id: saved.id, holder, policy, billed: premium }
+}
+
+// No proof can see what a statement does. So a premium is only committed once what it was worked
+// out from has been read back.
+fn check_saved(is_as_priced: Bool) {
+  if not is_as_priced {
+    fail error.other("the saved policy isn't the one that was priced")
+  }
 }
 
 pub fn check_exists(edit tx: Tx, employee: Employee, id: Id<Policies>) {
@@ -107,13 +122,7 @@ fn with_history(edit tx: Tx, employee: Employee, found: PolicyRow) -> Record {
     select * from {access.changes(employee)}
     where policy_id = {found.id} and status = 'applied' order by effective_on, id
     """)
-  policy = Policy {
-    term: found.term,
-    opening: found.opening.value,
-    rates: found.rates.value,
-    history: applied.map(each => each.change()),
-  }
-
+  policy = found.policy(applied.map(each => each.change()))
   Record { id: found.id, holder: found.holder, policy, billed: found.premium }
 }
 
@@ -139,10 +148,12 @@ pub fn add_change(edit tx: Tx, locked: Locked, effective_on: Date, action: Actio
 
 // Puts a held change in force, and charges or refunds the difference. Returns the policy as it is
 // now.
-pub fn apply(edit tx: Tx, take locked: Locked, change_id: Id<Changes>, revised: Revised) -> Record {
+pub fn apply(edit tx: Tx, take locked: Locked, held: ChangeRow, revised: Revised) -> Record {
+  proved require revised.follows(locked.record.policy, locked.record.billed, held.change())
+
   changes = access.changes(locked.by)
   dropped = revised.dropped.map(change => change.id)
-  tx.must_change("update {changes} set status = 'applied' where id = {change_id}")
+  tx.must_change("update {changes} set status = 'applied' where id = {held.id}")
   tx.execute("update {changes} set status = 'dropped' where id = any({dropped})")
 
   record = Record { ..locked.record, policy: revised.policy, billed: revised.priced.premium }
@@ -151,8 +162,15 @@ pub fn apply(edit tx: Tx, take locked: Locked, change_id: Id<Changes>, revised: 
   )
   tx.execute("""
     insert into {access.ledger(locked.by)} (policy_id, change_id, amount)
-    values ({record.id}, {change_id}, {revised.adjustment})
+    values ({record.id}, {held.id}, {revised.adjustment})
     """)
+
+  // Ids are enough, since the database lets nobody edit a change or a policy's terms.
+  in_force = tx.all<Int>("""
+    select id from {changes}
+    where policy_id = {record.id} and status = 'applied' order by effective_on, id
+    """)
+  check_saved(in_force == record.policy.history.map(change => change.id))
   record
 }
 

@@ -42,6 +42,7 @@ pub spec fn shows(view: PolicyView, priced: Priced) -> Bool {
 }
 
 pub fn of_policy(record: Record, priced: Priced) -> PolicyView {
+  proved require record.policy.is_priced_as(priced)
   claim shows(result, priced)
   claim result.id == record.id and result.holder == record.holder
   claim result.starts_on == record.policy.term.starts_on
