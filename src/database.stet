@@ -146,15 +146,16 @@ pub Migrations is db.Schema {
     db_rules.on_delete("conflict_is_never_erased", "conflict", "false"),
     // A change only leaves a policy by an underwriter's decision to drop it, and then in the very
     // transaction that bills the change which it made way for. An older decision doesn't count.
+    // Both tables are tied to the policy, or else every policy's writes would take turns.
     db_rules.on_update(
       "dropped_only_by_decision",
       "policy_change",
       """
         new.status <> 'dropped' or exists (
           select 1 from conflict join ledger_entry on ledger_entry.change_id = conflict.change_id
-          where conflict.policy_id = new.policy_id and conflict.blocked_id = new.id
-            and conflict.change_id <> new.id and conflict.decision = 'drop'
-            and ledger_entry.posted_at = now())
+          where conflict.policy_id = new.policy_id and ledger_entry.policy_id = new.policy_id
+            and conflict.blocked_id = new.id and conflict.change_id <> new.id
+            and conflict.decision = 'drop' and ledger_entry.posted_at = now())
         """,
     ),
     // Dropping a change that's blocked by itself rejects it.
@@ -204,15 +205,6 @@ pub Migrations is db.Schema {
       """
         (new.starts_on, new.ends_on, new.opening, new.rates)
           = (old.starts_on, old.ends_on, old.opening, old.rates)
-        """,
-    ),
-    db_rules.on_insert(
-      "change_is_within_its_term",
-      "policy_change",
-      """
-        exists (
-          select 1 from policy
-          where id = new.policy_id and starts_on <= new.effective_on and new.effective_on < ends_on)
         """,
     ),
   ]

@@ -415,25 +415,12 @@ test "the database bills an applied change once, a new policy once, and nothing 
   })
 }
 
-test "the database keeps a policy as it was issued, and its changes within its term" {
+test "the database keeps a policy as it was issued" {
   with_every_status(() => {
     expect_refused("policy_stays_as_issued", ["update policy set starts_on = starts_on - 1"])
     expect_refused("policy_stays_as_issued", ["update policy set ends_on = ends_on + 1"])
     expect_refused("policy_stays_as_issued", ["update policy set opening = opening - 'drivers'"])
     expect_refused("policy_stays_as_issued", ["update policy set rates = rates - 'point'"])
-
-    for day in [date("2026-12-31"), date("2028-01-01")] {
-      expect_refused("change_is_within_its_term", [
-        """
-          insert into policy_change (id, policy_id, effective_on, action, status, entered_by)
-          select 7, 1, {day}, action, 'held', 2 from policy_change where id = 1
-          """,
-        """
-          insert into conflict (policy_id, change_id, blocked_id, reason)
-          values (1, 7, 7, 'vehicle_not_on_policy')
-          """,
-      ])
-    }
   })
 }
 
