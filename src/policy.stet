@@ -2,6 +2,7 @@
 import ./coverage { Coverage }
 import ./history { Change, Conflict }
 import ./meaning
+import ./one_price  // It has the proof that a policy has only one price.
 import ./rating { Priced, Rates, Usd }
 import ./tariff
 import ./term { Term }
@@ -15,6 +16,7 @@ pub data Policy { term: Term, opening: Coverage, rates: Rates, history: List<Cha
 pub spec fn Policy.is_priced_as(self, priced: Priced) -> Bool {
   periods = priced.periods.map(each => each.period)
   timeline.tile(periods, @term.starts_on, @term.ends_on)
+    and timeline.neighbors_differ(periods)
     and (every period in periods { timeline.is_faithful(period, @opening, @history) })
     and tariff.is_price(priced, @rates, @term)
 }

@@ -33,17 +33,22 @@ pub spec fn is_faithful(period: Period, opening: Coverage, changes: [Change]) ->
   }
 }
 
+// Whether a new period only begins where the coverage changes.
+pub spec fn neighbors_differ(periods: [Period]) -> Bool {
+  every at in 1..periods.size { periods[at - 1].coverage != periods[at].coverage }
+}
+
 // Divides the term wherever the coverage changes. `changes` is what a replay kept, so each of them
 // fits.
 pub fn periods(term: Term, opening: Coverage, changes: [Change]) -> List<Period> {
   require history.is_in_order(changes), changes.all(change => term.has(change.effective_on))
-  claim tile(result, term.starts_on, term.ends_on)
+  claim tile(result, term.starts_on, term.ends_on) and neighbors_differ(result)
   claim every period in result { is_faithful(period, opening, changes) }
 
   var found = List<Period>(), coverage = copy opening, since = term.starts_on
   for at, change in changes {
     invariant since == if at == 0 { term.starts_on } else { changes[at - 1].effective_on }
-    invariant tile(found, term.starts_on, since)
+    invariant tile(found, term.starts_on, since) and neighbors_differ(found)
     invariant every period in found { is_faithful(period, opening, changes) }
     invariant every subject: Subject {
       meaning.entry(coverage, subject) == meaning.entry_after(opening, changes[..at], subject)
