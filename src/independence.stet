@@ -1,25 +1,35 @@
-// The proof that independent changes can arrive in any order. Nothing here runs.
+// The proof that a field of a vehicle, a driver or a limit depends only on its own changes. Nothing
+// here runs.
 //
-// Slipping in a change to one thing leaves the order of the changes to any other as it was. So each
-// thing's story in the history depends only on how its own changes arrived, and what a day covers
+// Slipping in a change to one field leaves the order of the changes to any other as it was. So each
+// field's story in the history depends only on how its own changes arrived, and what a day covers
 // depends only on those stories.
 import time { Date }
-import ./coverage { Action, Coverage }
+import ./coverage { Action, Coverage, Vehicle }
 import ./history { Change }
-import ./meaning { Entry, Subject, entry, entry_on, in_order, slipped, step, subject }
+import ./meaning { Entry, Subject, entry_on, in_order, slipped, subject }
 
-// A change without its id, which only says when it arrived.
-pub data Dated { day: Date, action: Action }
+// Only a vehicle has two fields that can be edited.
+pub type Field = deductible | any_other
 
-// The changes that are about one vehicle, driver or limit.
-pub spec fn story(changes: [Change], of: Subject) -> [Dated] {
-  last = changes.last() else return []
-  before = story(changes[..changes.size - 1], of)
-  if subject(last.action) == of {
-    before + [Dated { day: last.effective_on, action: last.action }]
-  } else {
-    before
+// Adding or removing something touches both of its fields.
+pub spec fn touches(action: Action, of: Subject, field: Field) -> Bool {
+  subject(action) == of and match action {
+    :set_deductible(_) => field == :deductible
+    :set_value(_) => field == :any_other
+    else => true
   }
+}
+
+pub spec fn with_id(change: Change, id: Int) -> Change { Change { ..change, id } }
+
+// The changes that touch one field, without their ids, which only say when they arrived.
+pub spec fn story(changes: [Change], of: Subject, field: Field) -> [Change] {
+  claim every change in result { change.id == 0 }
+
+  last = changes.last() else return []
+  before = story(changes[..changes.size - 1], of, field)
+  if touches(last.action, of, field) { before + [with_id(last, 0)] } else { before }
 }
 
 // The history that comes of slipping in each change as it arrives.
@@ -34,8 +44,13 @@ pub spec fn ids_rise(arrivals: [Change]) -> Bool {
   }
 }
 
-// However the changes to other things are mixed in among its own, a vehicle, a driver or a limit is
-// the same on every day.
+pub spec fn same_stories(one: [Change], other: [Change], of: Subject) -> Bool {
+  story(one, of, :deductible) == story(other, of, :deductible)
+    and story(one, of, :any_other) == story(other, of, :any_other)
+}
+
+// However the changes to other things and other fields are mixed in among a field's own, a vehicle,
+// a driver or a limit is the same on every day.
 pub proof fn arrival_order_is_irrelevant(
   opening: Coverage,
   one: [Change],
@@ -43,52 +58,75 @@ pub proof fn arrival_order_is_irrelevant(
   day: Date,
   of: Subject,
 ) {
-  require ids_rise(one), ids_rise(other), story(one, of) == story(other, of)
+  require ids_rise(one), ids_rise(other), same_stories(one, other, of)
   claim entry_on(opening, history_of(one), day, of) == entry_on(opening, history_of(other), day, of)
 
-  // The two histories have the same story.
-  history_sorts_story(one, of)
-  history_sorts_story(other, of)
-
-  // In each, the story is all that matters.
-  story_tells_all(opening, history_of(one), day, of)
-  story_tells_all(opening, history_of(other), day, of)  // This mirrors the line above.
+  history_sorts_story(one, of, :deductible)
+  history_sorts_story(one, of, :any_other)
+  history_sorts_story(other, of, :deductible)
+  history_sorts_story(other, of, :any_other)
+  stories_tell_all(opening, history_of(one), history_of(other), day, of)
 }
 
 // ## Steps of the proof
 
-spec fn placed(events: [Dated], new: Dated) -> [Dated] {
-  last = events.last() else return [new]
-  if last.day > new.day { placed(events[..events.size - 1], new) + [last] } else { events + [new] }
-}
-
-spec fn by_day(events: [Dated]) -> [Dated] {
-  last = events.last() else return []
-  placed(by_day(events[..events.size - 1]), last)
-}
-
-spec fn told(start: Entry, events: [Dated], day: Date, of: Subject) -> Entry {
-  last = events.last() else return start
-  before = told(start, events[..events.size - 1], day, of)
-  if last.day <= day { step(before, of, last.action) } else { before }
-}
-
-proof fn story_tells_all(opening: Coverage, changes: [Change], day: Date, of: Subject) {
-  claim entry_on(opening, changes, day, of) == told(entry(opening, of), story(changes, of), day, of)
-
-  if changes.size > 0 {
-    story_tells_all(opening, changes[..changes.size - 1], day, of)
+// An entry with all but one field blanked.
+pub spec fn only(field: Field, entry: Entry) -> Entry {
+  :vehicle(vehicle) = entry else return entry
+  match field {
+    :deductible => :vehicle(Vehicle { ..vehicle, value: 0 })
+    :any_other => :vehicle(Vehicle { ..vehicle, deductible: 0 })
   }
 }
 
-proof fn story_ends_by(changes: [Change], day: Date, of: Subject) {
-  require every change in changes { change.effective_on <= day }
-  claim every event in story(changes, of) { event.day <= day }
-
-  if changes.size > 0 { story_ends_by(changes[..changes.size - 1], day, of) }
+pub proof fn step_by_field(one: Entry, other: Entry, of: Subject, field: Field, action: Action) {
+  require only(field, one) == only(field, other)
+  claim only(field, meaning.step(one, of, action))
+    == only(field, if touches(action, of, field) { meaning.step(other, of, action) } else { other })
 }
 
-proof fn slipping_keeps_order(changes: [Change], new: Change) {
+proof fn story_tells_field(
+  opening: Coverage,
+  changes: [Change],
+  day: Date,
+  of: Subject,
+  field: Field,
+) {
+  claim only(field, entry_on(opening, changes, day, of))
+    == only(field, entry_on(opening, story(changes, of, field), day, of))
+
+  if changes.last() is some(last) {
+    earlier = changes[..changes.size - 1]
+    story_tells_field(opening, earlier, day, of, field)
+    told = entry_on(opening, story(earlier, of, field), day, of)
+    step_by_field(entry_on(opening, earlier, day, of), told, of, field, last.action)
+  }
+}
+
+pub proof fn stories_tell_all(
+  opening: Coverage,
+  one: [Change],
+  other: [Change],
+  day: Date,
+  of: Subject,
+) {
+  require same_stories(one, other, of)
+  claim entry_on(opening, one, day, of) == entry_on(opening, other, day, of)
+
+  story_tells_field(opening, one, day, of, :deductible)
+  story_tells_field(opening, one, day, of, :any_other)
+  story_tells_field(opening, other, day, of, :deductible)
+  story_tells_field(opening, other, day, of, :any_other)
+}
+
+proof fn story_ends_by(changes: [Change], day: Date, of: Subject, field: Field) {
+  require every change in changes { change.effective_on <= day }
+  claim every change in story(changes, of, field) { change.effective_on <= day }
+
+  if changes.size > 0 { story_ends_by(changes[..changes.size - 1], day, of, field) }
+}
+
+pub proof fn slipping_keeps_order(changes: [Change], new: Change) {
   require in_order(changes)
   claim in_order(slipped(changes, new))
   claim every change in slipped(changes, new) { change == new or changes.has(change) }
@@ -96,34 +134,34 @@ proof fn slipping_keeps_order(changes: [Change], new: Change) {
   if changes.size > 0 { slipping_keeps_order(changes[..changes.size - 1], new) }
 }
 
-proof fn slipping_places_in_story(changes: [Change], new: Change, of: Subject) {
-  require in_order(changes), every change in changes { change.id < new.id }
-  claim story(slipped(changes, new), of)
-    == if subject(new.action) == of {
-      placed(story(changes, of), Dated { day: new.effective_on, action: new.action })
+pub proof fn slipping_places_in_story(changes: [Change], new: Change, of: Subject, field: Field) {
+  require in_order(changes), every change in changes { change.id <= new.id }
+  claim story(slipped(changes, new), of, field)
+    == if touches(new.action, of, field) {
+      slipped(story(changes, of, field), with_id(new, 0))
     } else {
-      story(changes, of)
+      story(changes, of, field)
     }
 
   if changes.last() is some(last) {
     if last.effective_on > new.effective_on {
-      slipping_places_in_story(changes[..changes.size - 1], new, of)
+      slipping_places_in_story(changes[..changes.size - 1], new, of, field)
     } else {
-      story_ends_by(changes, new.effective_on, of)
+      story_ends_by(changes, new.effective_on, of, field)
     }
   }
 }
 
-proof fn history_sorts_story(arrivals: [Change], of: Subject) {
+proof fn history_sorts_story(arrivals: [Change], of: Subject, field: Field) {
   require ids_rise(arrivals)
   claim in_order(history_of(arrivals))
   claim every change in history_of(arrivals) { arrivals.has(change) }
-  claim story(history_of(arrivals), of) == by_day(story(arrivals, of))
+  claim story(history_of(arrivals), of, field) == history_of(story(arrivals, of, field))
 
   if arrivals.last() is some(last) {
     earlier = arrivals[..arrivals.size - 1]
-    history_sorts_story(earlier, of)
+    history_sorts_story(earlier, of, field)
     slipping_keeps_order(history_of(earlier), last)
-    slipping_places_in_story(history_of(earlier), last, of)
+    slipping_places_in_story(history_of(earlier), last, of, field)
   }
 }
