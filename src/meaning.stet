@@ -131,6 +131,23 @@ pub spec fn all_fit(opening: Coverage, changes: [Change]) -> Bool {
   all_fit(opening, earlier) and misfit_after(opening, earlier, last.action) is none
 }
 
+pub proof fn all_fit_if_no_conflict(opening: Coverage, changes: [Change]) {
+  claim all_fit(opening, changes)
+    == every at in 0..changes.size { conflict_at(opening, changes, at) is none }
+  claim if all_fit(opening, changes) { fitting(opening, changes, true) == changes }
+
+  if changes.size > 0 {
+    earlier = changes[..changes.size - 1]
+    prove every at in 0..earlier.size {
+      conflict_at(opening, earlier, at) == conflict_at(opening, changes, at)
+    }
+
+    prove (conflict_at(opening, changes, earlier.size) is none)
+      == (misfit_after(opening, earlier, changes[earlier.size].action) is none)
+    all_fit_if_no_conflict(opening, earlier)
+  }
+}
+
 pub proof fn fitting_divides(opening: Coverage, changes: [Change]) {
   claim is_permutation(fitting(opening, changes, true) + fitting(opening, changes, false), changes)
 

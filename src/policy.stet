@@ -53,6 +53,13 @@ pub fn Policy.revise(self, billed: Usd, change: Change, waived: [Conflict]) -> R
     :finished(_) => result is :revised(_)
   }
 
+  // A change that leaves everything fitting always goes in, and any other needs a waiver.
+  claim if meaning.all_fit(@opening, meaning.slipped(@history, change)) {
+    result is :revised(revised) and revised.policy.history == meaning.slipped(@history, change)
+  } else {
+    result is :blocked(_) or not waived.is_empty()
+  }
+
   // With the adjustment, all that's been billed is the premium of the new timeline.
   claim if result is :revised(revised) {
     revised.priced == revised.policy.priced()
@@ -88,6 +95,7 @@ pub fn Policy.revise(self, billed: Usd, change: Change, waived: [Conflict]) -> R
   }
 
   changes = history.slip_in(@history, change)
+  proof meaning.all_fit_if_no_conflict(@opening, changes)
   match history.replay(@opening, changes, waived) {
     :stopped(conflict) => :blocked(conflict)
     :finished(finished) => {
