@@ -1,7 +1,7 @@
 // A policy's dated changes: the order that they go in, and replaying them to find conflicts.
 import time { Date }
 import ./coverage { Action, Coverage, Misfit }
-import ./independence  // It has the proof that `slip_in` can take changes in any order.
+import ./fit  // It has the proof that `slip_in` can take changes in any order.
 import ./meaning { Subject }
 
 // Ids rise in the order that a policy's changes are entered.
