@@ -1,8 +1,8 @@
 // A policy's dated changes: the order that they go in, and replaying them to find conflicts.
 import time { Date }
 import ./coverage { Action, Coverage, Misfit }
-import ./fit  // It has the proof that `slip_in` can take changes in any order.
 import ./meaning { Subject }
+import ./reordering  // It has the proof that `slip_in` can take changes in any order.
 
 // Ids rise in the order that a policy's changes are entered.
 pub data Change { id: Int, effective_on: Date, action: Action }
