@@ -2,7 +2,6 @@
 import time { Date }
 import ./coverage { Action, Coverage, Misfit }
 import ./meaning { Subject }
-import ./reordering  // It has the proof that `slip_in` can take changes in any order.
 
 // Ids rise in the order that a policy's changes are entered.
 pub data Change { id: Int, effective_on: Date, action: Action }

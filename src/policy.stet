@@ -1,8 +1,8 @@
 // A policy as a plain value, with no database.
+import ./arrivals  // It has the proof that `revise` can take changes in any order.
 import ./coverage { Coverage }
 import ./history { Change, Conflict }
 import ./meaning
-import ./one_price  // It has the proof that a policy has only one price.
 import ./rating { Priced, Rates, Usd }
 import ./tariff
 import ./term { Term }
@@ -36,7 +36,7 @@ pub data Revised { policy: Policy, dropped: List<Change>, priced: Priced, adjust
 // Whether this is what comes of putting `change` in force, on a policy that's been billed `billed`.
 pub spec fn Revised.follows(self, before: Policy, billed: Usd, change: Change) -> Bool {
   changes = meaning.slipped(before.history, change)
-  @policy == Policy { ..before, history: @policy.history }
+  identical(@policy, Policy { ..before, history: @policy.history })
     and @policy.history == meaning.fitting(before.opening, changes, true)
     and @dropped == meaning.fitting(before.opening, changes, false)
     and @policy.is_priced_as(@priced)

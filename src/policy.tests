@@ -73,3 +73,16 @@ test "edits on different days, or to different fields, can arrive in any order" 
 
   expect after_arrivals(edits) == after_arrivals(edits.reversed())
 }
+
+test "a run holds the same changes in either order, and bills the same" {
+  changes = [
+    change(1, "10-20", set_deductible("VAN1", 500)),
+    change(2, "05-27", set_deductible("VAN1", 0)),
+    change(3, "04-01", set_points("D200", 1)),
+    change(4, "03-15", remove_vehicle("VAN1")),
+  ]
+  one = arrivals.enter_all(changed_twice(), 3, changes)
+  other = arrivals.enter_all(changed_twice(), 3, [1, 0, 3, 2].map(at => changes[at]))
+  expect one.held.map(each => each.id) == [3, 4] and other.held.map(each => each.id) == [4, 3]
+  expect one.priced == other.priced and one.billed == 2_492 and other.billed == 2_492
+}
