@@ -8,13 +8,13 @@ import server/access_test { Customer }
 import server/db { Schema }
 import server/scenarios { Reply, TestClient, anonymous, as_user }
 import server/test_db
-import ./coverage { Action, Coverage, Driver }
+import ./coverage { Action, Coverage, Driver, Vehicle }
 import ./model { Model }
 import ./rating { Usd }
 import ./records { Decision }
 import ./samples {
-  Draft, add_vehicle, car, date, opening, remove_driver, remove_vehicle, set_deductible, set_limit,
-  set_points, set_value, van,
+  Day, Draft, add_vehicle, car, date, opening, remove_driver, remove_vehicle, set_deductible,
+  set_limit, set_points, set_value, van,
 }
 
 with scenarios
@@ -688,67 +688,169 @@ test "each route refuses the roles that it isn't for" {
 
 // ## The server against a plain model
 
-data ShownPeriod is json.Json { starts_on: Date, ends_on: Date, premium: Usd, coverage: Coverage }
-data ShownPolicy is json.Json { premium: Usd, timeline: List<ShownPeriod> }
+// In the second, the generated changes' third day is February 29.
+table Year   | starts_on: Str | ends_on: Str | days: Int {
+  calendar   | "2027-01-01"   | "2028-01-01" | 365
+  over_leap  | "2027-12-17"   | "2028-12-17" | 366
+  from_leap  | "2028-02-29"   | "2029-02-28" | 365
+  after_leap | "2028-03-01"   | "2029-03-01" | 365
+  long_ago   | "1999-07-01"   | "2000-07-01" | 366
+}
 
-fn expect_same(client: TestClient, policy: Int, model: Model) {
-  shown = json.decode<ShownPolicy>(client.get("/policies/{policy}").body)
-  days = shown.timeline.flat_map(period => {
-    List.filled(time.days_between(period.starts_on, period.ends_on), copy period.coverage)
-  })
+data ShownPeriod is json.Json {
+  starts_on: Date,
+  ends_on: Date,
+  annual_premium: Usd,
+  premium: Usd,
+  coverage: Coverage,
+}
 
-  expect days == model.each_day()
-  expect shown.premium.units == model.premium_in_cents()
+data ShownPolicy is json.Json { ends_on: Date, premium: Usd, timeline: List<ShownPeriod> }
+
+// A policy on the server, and its model. `change_ids` has the id of each of the model's entries.
+data Twin { id: Int, year: Year, model: Model, change_ids: List<Int> = [] }
+
+fn issue_twin(agent: TestClient, year: Year, coverage: Coverage) -> Twin {
+  body = new_policy(coverage).replace("2027-01-01", year.starts_on)
+  id = agent.post("/policies", body).int_at("id")
+  Twin { id, year, model: Model { opening: coverage, days: year.days } }
+}
+
+fn Twin.day(self, number: Int) -> Date {
+  date(@year.starts_on).plus_days(number) else panic("each Year is an ordinary one")
+}
+
+fn Twin.enter(edit self, agent: TestClient, day: Int, action: Action) {
+  body = json.object().put("effective_on", @day(day)).put("action", action).finish()
+  reply = agent.post("/policies/{@id}/changes", body)
+  before = copy @model
+  @change_ids.push(reply.int_at("change.id"))
+  @model.enter(day, action)
+  expect reply.status() == if @model.open.size > before.open.size { 202 } else { 201 }
+  @expect_outcome(agent, reply, before)
+}
+
+fn Twin.enter_draft(edit self, agent: TestClient, draft: Draft) {
+  @enter(agent, if draft.day == :last { @year.days - 1 } else { draft.day.number }, draft.action())
+}
+
+// `which` is a place among the policy's open conflicts.
+fn Twin.settle(edit self, underwriter: TestClient, which: Int, decision: Decision) {
+  id = underwriter.get("/conflicts?policy_id={@id}").int_at("items.{which}.id")
+  body = json.object().put("decision", decision).finish()
+  reply = underwriter.post("/conflicts/{id}/settlement", body)
+  before = copy @model
+  @model.settle(which, decision)
+  expect reply.status() == 200
+  @expect_outcome(underwriter, reply, before)
+}
+
+fn Twin.expect_outcome(self, client: TestClient, reply: Reply, before: Model) {
+  expect json.decode<Usd>(reply.json_at("adjustment")).units
+    == @model.cents_for(@year.days) - before.cents_for(@year.days)
+  expect reply.json_at("policy") == client.get("/policies/{@id}").body
+
+  var dropped = List<Int>()
+  for at, entry in before.entries {
+    if entry.status == :applied and @model.entries[at].status == :dropped {
+      dropped.push(@change_ids[at])
+    }
+  }
+
+  expect json.decode<List<Int>>(reply.json_at("dropped")).sorted() == dropped
+}
+
+fn Twin.expect_same(self, client: TestClient) {
+  shown = json.decode<ShownPolicy>(client.get("/policies/{@id}").body)
+  var days = List<Coverage>()
+  for period in shown.timeline {
+    first = days.size
+    days.grow_by(time.days_between(period.starts_on, period.ends_on), period.coverage)
+    expect period.starts_on == @day(first)
+    expect period.annual_premium.units == model.annual_cents(period.coverage)
+    expect period.premium.units == @model.cents_for(days.size) - @model.cents_for(first)
+  }
+
+  expect days == @model.each_day() and shown.ends_on == date(@year.ends_on)
+  expect shown.premium.units == @model.cents_for(@year.days)
   expect shown.timeline.sum(period => period.premium) == shown.premium
-  expect ledger(client, policy).sum(amount => json.decode<Usd>(amount)) == shown.premium
-  expect statuses(client, policy) == model.entries.map(entry => copy entry.status.name)
+  expect ledger(client, @id).sum(amount => json.decode<Usd>(amount)) == shown.premium
+  expect statuses(client, @id) == @model.entries.map(entry => copy entry.status.name)
 
-  open = client.get("/conflicts")
-  expect open.int_at("items.size") == model.open.size
-  for at, stop in model.open {
-    expect open.int_at("items.{at}.change.id") == stop.held + 1
-    expect open.int_at("items.{at}.blocked.id") == stop.blocked + 1
+  open = client.get("/conflicts?policy_id={@id}")
+  expect open.int_at("items.size") == @model.open.size
+  for at, stop in @model.open {
+    expect open.int_at("items.{at}.change.id") == @change_ids[stop.held]
+    expect open.int_at("items.{at}.blocked.id") == @change_ids[stop.blocked]
   }
 }
 
-fn settle_in_both(underwriter: TestClient, edit model: Model, which: Int, decision: Decision) {
-  id = underwriter.get("/conflicts").int_at("items.{which}.id")
-  body = json.object().put("decision", decision).finish()
-  expect underwriter.post("/conflicts/{id}/settlement", body).status() == 200
-  model.settle(which, decision)
+type Step = enter(Draft) | settle(which: u8, decision: Decision)
+
+// Takes each step on the policy that it names, and after each compares every policy with its model.
+fn compare_with_models(policies: [(Year, Coverage)], steps: [(Int, Step)]) {
+  with_server(() => {
+    (ann, uma) = (hire("ann", :agent), hire("uma", :underwriter))
+    var twins = policies.map(((year, coverage)) => issue_twin(ann, year, coverage))
+
+    // Starting with later changes on file makes conflicts common.
+    for (day, action) in [
+      (146, set_deductible("VAN1", 500)),
+      (219, set_points("D100", 2)),
+      (292, set_value("VAN1", 26_000)),
+      (73, remove_vehicle("VAN1")),
+    ] {
+      for edit twin in twins { twin.enter(ann, day, action) }
+    }
+
+    for (policy, step) in steps {
+      edit twin = twins[policy]
+      match step {
+        :enter(draft) => twin.enter_draft(ann, draft)
+        :settle(which, decision) => if not twin.model.open.is_empty() {
+          twin.settle(uma, Int(which) % twin.model.open.size, decision)
+        }
+      }
+
+      for each_twin in twins { each_twin.expect_same(ann) }
+      expect ann.get("/conflicts").int_at("items.size") == twins.sum(each => each.model.open.size)
+    }
+
+    for edit twin in twins {
+      while not twin.model.open.is_empty() { twin.settle(uma, 0, :drop) }
+    }
+
+    for twin in twins { twin.expect_same(ann) }
+  })
 }
 
-type Step = enter(Draft) | settle(which: u8, decision: Decision)
 type Steps = List<Step> where it.size <= 24
 
 test "the server agrees with a policy that's worked out a day at a time" (steps: Steps) {
   set_time_limit(5m)
-  with_server(() => {
-    (ann, uma) = (hire("ann", :agent), hire("uma", :underwriter))
-    var model = Model {}
+  compare_with_models([(:calendar, opening())], steps.map(step => (0, step)))
+}
 
-    // Starting with later changes on file makes conflicts common.
-    _ = sale_beneath_two_conflicts(ann)
-    model.enter(146, set_deductible("VAN1", 500))
-    model.enter(219, set_points("D100", 2))
-    model.enter(292, set_value("VAN1", 26_000))
-    model.enter(73, remove_vehicle("VAN1"))
+type StepsOnTwo = List<(Bool, Step)> where it.size <= 16
 
-    for step in steps {
-      match step {
-        :enter(draft) => {
-          _ = enter(ann, 1, draft.day.text, draft.action())
-          model.enter(draft.day.number, draft.action())
-        }
-        :settle(which, decision) => if not model.open.is_empty() {
-          settle_in_both(uma, edit model, Int(which) % model.open.size, decision)
-        }
-      }
+test "two policies in any years each agree with their own model" (
+  one: Year,
+  other: Year,
+  steps: StepsOnTwo,
+) {
+  set_time_limit(5m)
 
-      expect_same(ann, 1, model)
-    }
+  // They share a van and a driver, so that a change which reached the wrong one would fit.
+  var second = opening()
+  second.vehicles["CAR2"] = Vehicle { kind: :truck, value: 77_777, deductible: 250 }
+  second.limits.property_damage = 33_333
+  compare_with_models(
+    [(one, opening()), (other, second)],
+    steps.map(((is_second, step)) => (if is_second { 1 } else { 0 }, step)),
+  )
+}
 
-    while not model.open.is_empty() { settle_in_both(uma, edit model, 0, :drop) }
-    expect_same(ann, 1, model)
-  })
+test "in each kind of year, changes on its first, last and leap days agree with the model" {
+  drafts = Day.all.map(day => Draft { day, thing: :maria, verb: :edit_one, amount: day.number + 1 })
+  compare_with_models([(each(Year.all), opening())], drafts.map(draft => (0, Step.enter(draft))))
 }

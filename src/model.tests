@@ -1,15 +1,14 @@
 // A slow, plain policy that's written from the spec, and calls none of the service's logic. It goes
-// through 2027 a day at a time. main.tests compares the server with it.
+// through its term a day at a time. main.tests compares the server with it.
 import ./coverage { Action, Coverage, Vehicle }
 import ./records { Decision, Status }
-import ./samples { opening }
 
 // `day` counts from 0. `drops` has the places of the entries that may be dropped for this one.
 pub data Entry { day: Int, action: Action, status: Status = :held, drops: List<Int> = [] }
 
 // Both are places in `entries`.
 pub data Stop { held: Int, blocked: Int }
-pub data Model { entries: List<Entry> = [], open: List<Stop> = [] }
+pub data Model { opening: Coverage, days: Int, entries: List<Entry> = [], open: List<Stop> = [] }
 
 fn fits(before: Coverage, action: Action) -> Bool {
   match action {
@@ -42,8 +41,8 @@ fn perform(edit now: Coverage, action: Action) {
 }
 
 fn Model.try_out(edit self, held: Int) {
-  var now = opening(), dropped = List<Int>()
-  for day in 0..365 {
+  var now = copy @opening, dropped = List<Int>()
+  for day in 0..@days {
     for at, entry in @entries {
       if entry.day != day or not (at == held or entry.status == :applied) { continue }
       if fits(now, entry.action) {
@@ -78,8 +77,8 @@ pub fn Model.settle(edit self, which: Int, decision: Decision) {
 }
 
 pub fn Model.each_day(self) -> List<Coverage> {
-  var now = opening(), days = List<Coverage>()
-  for day in 0..365 {
+  var now = copy @opening, days = List<Coverage>()
+  for day in 0..@days {
     for entry in @entries {
       if entry.day == day and entry.status == :applied { perform(edit now, entry.action) }
     }
@@ -94,7 +93,7 @@ fn rounded(numerator: Int, denominator: Int) -> Int {
   (2 * numerator + denominator) / (2 * denominator)
 }
 
-fn annual_cents(now: Coverage) -> Int {
+pub fn annual_cents(now: Coverage) -> Int {
   limits = rounded(200 * now.limits.bodily_injury, 1_000)
     + rounded(150 * now.limits.property_damage, 1_000)
     + rounded(600 * now.limits.medical, 1_000)
@@ -107,4 +106,7 @@ fn annual_cents(now: Coverage) -> Int {
     + now.drivers.values().sum(each => 12_000 + 4_500 * each.points)
 }
 
-pub fn Model.premium_in_cents(self) -> Int { rounded(@each_day().sum(annual_cents), 365) }
+// What the term's first `days` cost together.
+pub fn Model.cents_for(self, days: Int) -> Int {
+  rounded(@each_day()[..days].sum(annual_cents), @days)
+}
