@@ -651,6 +651,29 @@ test "when two underwriters settle a conflict at once, one decision stands" {
   })
 }
 
+test "when a sale's settlement races a later change to the van, one of them is held" {
+  with_server(() => {
+    (ann, uma) = (hire("ann", :agent), hire("uma", :underwriter))
+    held = settle(uma, sale_beneath_two_conflicts(ann), :drop)
+    replies = simulate(only: [], () => tasks.map_index(2, at => match at {
+      0 => settle(uma, held, :drop)
+      else => enter(ann, 1, "04-01", set_value("VAN1", 1))
+    }))
+
+    is_sold = replies[0].text_at("change.status") == "applied"
+    expect replies[if is_sold { 1 } else { 0 }].int_at("conflict.blocked.id") == 5
+    expect statuses(ann, 1)
+      == if is_sold {
+        ["dropped", "applied", "dropped", "applied", "held"]
+      } else {
+        ["applied", "applied", "applied", "held", "applied"]
+      }
+
+    expect ann.get("/policies/1").json_at("premium")
+      == ann.get("/policies/1/ledger").json_at("total")
+  })
+}
+
 test "whatever fails, a settlement is done whole, and once" {
   set_time_limit(120s)
   with_server(() => {
@@ -853,4 +876,36 @@ test "two policies in any years each agree with their own model" (
 test "in each kind of year, changes on its first, last and leap days agree with the model" {
   drafts = Day.all.map(day => Draft { day, thing: :maria, verb: :edit_one, amount: day.number + 1 })
   compare_with_models([(each(Year.all), opening())], drafts.map(draft => (0, Step.enter(draft))))
+}
+
+// ## Order of arrival
+
+type Drafts = List<Draft> where it.size <= 12
+
+test "independent changes that arrive in another order give the very same reply" (
+  year: Year,
+  drafts: Drafts,
+) {
+  set_time_limit(5m)
+  with_server(() => {
+    ann = hire("ann", :agent)
+    var one = issue_twin(ann, year, opening()), other = issue_twin(ann, year, opening())
+    for draft in drafts { one.enter_draft(ann, draft) }
+
+    // The sort is stable, so a thing's changes keep their order. A limit's are all edits, so only
+    // those on one day have to.
+    for draft in drafts.sorted_by(
+      each => (-Int(each.thing), if each.thing == :limits { -each.day.number } else { 0 })
+    ) {
+      other.enter_draft(ann, draft)
+    }
+
+    for field in ["timeline", "premium"] {
+      expect ann.get("/policies/1").json_at(field) == ann.get("/policies/2").json_at(field)
+    }
+
+    expect ann.get("/policies/1/ledger").json_at("total")
+      == ann.get("/policies/2/ledger").json_at("total")
+    expect statuses(ann, 1).sorted() == statuses(ann, 2).sorted()
+  })
 }
