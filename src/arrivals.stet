@@ -28,6 +28,8 @@ pub fn enter_all(policy: Policy, first_id: Int, arrivals: [Change]) -> Run {
   for at, change in arrivals {
     invariant run.policy.is_priced_as(run.priced) and run.billed == run.priced.premium
     invariant run.is_like(policy, office_after(policy, arrivals[..at]))
+
+    // The history goes on making sense, and the next id is above all of its own.
     invariant is_ready(policy.opening, run.policy.history, first_id + at)
 
     new = Change { ..change, id: first_id + at }
@@ -95,10 +97,7 @@ spec fn without_ids(changes: [Change]) -> [Change] { changes.map(change => with_
 proof fn ids_tell_nothing(changes: [Change]) {
   claim tell_alike(changes, without_ids(changes))
 
-  if changes.size > 0 {
-    ids_tell_nothing(changes[..changes.size - 1])
-    prove without_ids(changes)[..changes.size - 1] == without_ids(changes[..changes.size - 1])
-  }
+  if changes.size > 0 { ids_tell_nothing(changes[..changes.size - 1]) }
 }
 
 proof fn office_is_ready(policy: Policy, first_id: Int) {

@@ -4,8 +4,7 @@ import time { Date }
 import ./coverage { Action, Coverage }
 import ./history { Change }
 import ./independence {
-  Field, only, slipping_keeps_order, slipping_places_in_story, step_by_field, story, touches,
-  with_id,
+  Field, only, slipping_keeps_order, slipping_places_in_story, story, touches, with_id,
 }
 import ./meaning { Subject, all_fit, entry_after, entry_on, in_order, misfit, slipped, subject }
 
@@ -78,11 +77,8 @@ proof fn story_leaves_field(opening: Coverage, changes: [Change], of: Subject, f
   claim only(field, entry_after(opening, changes, of))
     == only(field, entry_after(opening, story(changes, of, field), of))
 
-  if changes.last() is some(last) {
-    earlier = changes[..changes.size - 1]
-    story_leaves_field(opening, earlier, of, field)
-    told = entry_after(opening, story(earlier, of, field), of)
-    step_by_field(entry_after(opening, earlier, of), told, of, field, last.action)
+  if changes.size > 0 {
+    story_leaves_field(opening, changes[..changes.size - 1], of, field)
   }
 }
 
@@ -105,10 +101,6 @@ pub proof fn stories_fit(opening: Coverage, changes: [Change]) {
     } by {
       story_leaves_field(opening, earlier, of, field)
     }
-
-    // The last change is in at least one story.
-    own = if last.action is :set_deductible(_) { Field.deductible } else { Field.any_other }
-    prove fits or not all_fit(opening, story(changes, subject(last.action), own))
   }
 }
 

@@ -79,12 +79,6 @@ pub spec fn only(field: Field, entry: Entry) -> Entry {
   }
 }
 
-pub proof fn step_by_field(one: Entry, other: Entry, of: Subject, field: Field, action: Action) {
-  require only(field, one) == only(field, other)
-  claim only(field, meaning.step(one, of, action))
-    == only(field, if touches(action, of, field) { meaning.step(other, of, action) } else { other })
-}
-
 proof fn story_tells_field(
   opening: Coverage,
   changes: [Change],
@@ -95,11 +89,8 @@ proof fn story_tells_field(
   claim only(field, entry_on(opening, changes, day, of))
     == only(field, entry_on(opening, story(changes, of, field), day, of))
 
-  if changes.last() is some(last) {
-    earlier = changes[..changes.size - 1]
-    story_tells_field(opening, earlier, day, of, field)
-    told = entry_on(opening, story(earlier, of, field), day, of)
-    step_by_field(entry_on(opening, earlier, day, of), told, of, field, last.action)
+  if changes.size > 0 {
+    story_tells_field(opening, changes[..changes.size - 1], day, of, field)
   }
 }
 

@@ -136,16 +136,7 @@ pub proof fn all_fit_if_no_conflict(opening: Coverage, changes: [Change]) {
     == every at in 0..changes.size { conflict_at(opening, changes, at) is none }
   claim if all_fit(opening, changes) { fitting(opening, changes, true) == changes }
 
-  if changes.size > 0 {
-    earlier = changes[..changes.size - 1]
-    prove every at in 0..earlier.size {
-      conflict_at(opening, earlier, at) == conflict_at(opening, changes, at)
-    }
-
-    prove (conflict_at(opening, changes, earlier.size) is none)
-      == (misfit_after(opening, earlier, changes[earlier.size].action) is none)
-    all_fit_if_no_conflict(opening, earlier)
-  }
+  if changes.size > 0 { all_fit_if_no_conflict(opening, changes[..changes.size - 1]) }
 }
 
 pub proof fn fitting_divides(opening: Coverage, changes: [Change]) {
@@ -171,13 +162,7 @@ pub proof fn misfits_are_waived(opening: Coverage, changes: [Change], waived: [C
   }
 
   if changes.size > 0 {
-    earlier = changes[..changes.size - 1]
-    prove every at in 0..earlier.size {
-      conflict_at(opening, earlier, at) == conflict_at(opening, changes, at)
-    }
-
-    prove gets_past(opening, changes, earlier.size, waived)
-    misfits_are_waived(opening, earlier, waived)
+    misfits_are_waived(opening, changes[..changes.size - 1], waived)
   }
 }
 

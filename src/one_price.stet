@@ -56,10 +56,6 @@ proof fn share_a_day(opening: Coverage, changes: [Change], one: Period, other: P
   require one.starts_on <= day < one.ends_on, other.starts_on <= day < other.ends_on
   claim one.coverage == other.coverage
 
-  prove every of: Subject {
-    entry(one.coverage, of) == entry_on(opening, changes, day, of)
-  }
-
   same_coverage(one.coverage, other.coverage)
 }
 

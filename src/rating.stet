@@ -119,7 +119,6 @@ pub fn price(rates: Rates, term: Term, take periods: List<Period>) -> Priced {
     invariant 2 * (total.units * term.days() - dollar_days.units).abs() <= term.days()
     invariant dollar_days >= 0 and dollar_days.units == tariff.cent_days(rates, (old periods)[..at])
     invariant total.units == tariff.pro_rata_cents(rates, term, (old periods)[..at])
-    invariant every each in priced { is_near_own_share(each, term) and each.premium >= 0 }
     invariant every i, each in priced {
       each.premium.units
         == tariff.pro_rata_cents(rates, term, (old periods)[..i + 1])

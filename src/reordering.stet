@@ -63,7 +63,6 @@ pub proof fn reordering_is_harmless(
     moving_last_is_harmless(opening, office, one, at)
     reordering_is_harmless(opening, office, one.without(at), earlier)
     stays_ready(opening, office, one.without(at))
-    stays_ready(opening, office, earlier)
     receive_alike(
       opening,
       office.receive_all(opening, one.without(at)),
@@ -108,7 +107,7 @@ pub proof fn slip_alike(opening: Coverage, one: [Change], other: [Change], new: 
     slipping_places_in_story(other, with_id(new, 0), of, field)
   }
 
-  stories_fit(opening, slipped(one, new))
+  stories_fit(opening, slipped(one, new))  // The stories alone decide whether each of these fits.
   stories_fit(opening, slipped(other, with_id(new, 0)))
 }
 
@@ -180,7 +179,6 @@ proof fn moving_last_is_harmless(opening: Coverage, office: Office, arrivals: [C
     rest = office.receive_all(opening, earlier.without(at))
     moving_last_is_harmless(opening, office, earlier, at)
     stays_ready(opening, office, earlier)
-    stays_ready(opening, office, earlier.without(at))
     is_ready_again(opening, rest, arrivals[at])
     receive_alike(
       opening,
@@ -190,8 +188,6 @@ proof fn moving_last_is_harmless(opening: Coverage, office: Office, arrivals: [C
     )
     swapping_is_harmless(opening, rest, arrivals[at], last)
     prove arrivals.without(at) == earlier.without(at) + [last]
-  } else {
-    prove arrivals.without(at) == earlier
   }
 }
 
@@ -200,8 +196,4 @@ proof fn overtakes_only_independent(one: [Change], other: [Change], at: Int) {
   require is_reordering(one, other), 0 <= at < one.size, other.last() == some(one[at])
   claim every later in at + 1..one.size { are_independent(one[at], one[later]) }
   claim is_reordering(one.without(at), other[..other.size - 1])
-
-  prove every later in at + 1..one.size { are_independent(one[at], one[later]) } by {
-    prove other.has(one[later])
-  }
 }

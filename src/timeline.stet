@@ -72,6 +72,18 @@ pub fn periods(term: Term, opening: Coverage, changes: [Change]) -> List<Period>
 
 // Changes may leave the coverage as it was, and then the last period just goes on.
 fn extend(edit found: List<Period>, take next: Period) {
+  // It keeps the periods faithful to whatever history they and `next` were faithful to.
+  claim every opening: Coverage {
+    every changes: List<Change> {
+      if (every period in old found { is_faithful(period, opening, changes) })
+          and is_faithful(next, opening, changes)
+          and ((old found).is_empty()
+            or (old found)[(old found).size - 1].ends_on == next.starts_on) {
+        every period in found { is_faithful(period, opening, changes) }
+      }
+    }
+  }
+
   if edit found.last() is some(last) and last.coverage == next.coverage {
     last.ends_on = next.ends_on
   } else {
