@@ -16,6 +16,20 @@ pub data Outcome is Json {
 // Replays the policy with a held change in it. Either that finishes and the change is put in force,
 // or it stops and a conflict is raised.
 pub fn advance(edit tx: Tx, take locked: Locked, held: ChangeRow) -> Outcome {
+  // The adjustment that's reported takes the bill to the premium that's shown. If a conflict is
+  // reported, it has been raised, and nothing was applied or billed.
+  claim if succeeds {
+    if result.conflict is none {
+      (old locked).record.billed + result.adjustment == result.policy.premium
+        and records.apply.calls.size == 1
+    } else {
+      result.adjustment == 0
+        and result.dropped.is_empty()
+        and records.raise.calls.size == 1
+        and records.apply never called
+    }
+  }
+
   waived = records.waived_for(edit tx, locked, held.id)
   match locked.record.policy.revise(locked.record.billed, held.change(), waived) {
     :blocked(conflict) => {
