@@ -21,6 +21,7 @@
 - A later change that sets a field still fits after a backdated one to that field, and takes over from its own day.
 - Adding a vehicle or a driver that's already on the policy is a conflict, and so is editing or removing one that isn't, even if it never was.
 - An open conflict doesn't hold up other changes. A conflict is shown as it was raised, and settling it replays the policy as it is then.
+- A replay has the applied changes and one held one, so two held changes can't go in together. To put a sale and a buy-back beneath a later edit to that vehicle, drop the edit and enter it again.
 - A `drop` takes effect only when the held change is applied, and only if the blocked change still doesn't fit. A dropped or rejected change never comes back, but it can be entered again.
 - A policy may have no vehicles or no drivers. There's no cancellation, renewal or minimum premium.
 - A year from February 29 ends on February 28. A whole term costs the annual premium, whether it has 365 days or 366.

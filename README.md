@@ -75,14 +75,37 @@ A conflict has the held `change`, the `blocked` one that the replay stopped at, 
 | `retry` | The replay is run again, as after an agent has entered a missing vehicle |
 
 ## What's proved
-These are about the code that works out a revision, for every call that returns.
-- A later change to a removed vehicle blocks the revision, unless the vehicle was added back first or that very conflict was waived. Waiving only what an underwriter dropped is only tested.
-- A replay stops at the first change that doesn't fit and wasn't waived, and nowhere else. If it finishes, every change that fits is carried forward, in order.
-- A timeline has each day of the term once, and each day covers just what the changes up to it say.
-- Among changes that go in with no conflict, how those to different vehicles, drivers and limits are interleaved makes no difference to any day's coverage. That the premium is the same too is only tested, as is the order of changes to one vehicle's different fields or days.
-- What was billed before, plus the adjustment, is the new timeline's premium, and is the sum of its periods' premiums. That premium is within half a cent of the exact pro rata sum of the periods' annual premiums. Working out an annual premium from the rates is only tested.
+These hold for every call that returns. They start from a policy that's been loaded, and end at the values that are saved or put in a reply. No proof covers the SQL or the JSON.
 
-## What's checked at run time, or only tested
-- At each commit, the database checks that a policy's ledger adds up to its saved premium, that no entry is edited or erased, that a change is billed once if it was applied and otherwise never, and that a held change has one open conflict.
-- Loading, saving, settling and the JSON are tested against a plain model that goes through the year a day at a time, on generated changes and settlements.
+**Conflicts**
+- A later change to a removed vehicle blocks the revision, unless the vehicle was added back first or that very conflict was waived. Looking up an underwriter's waivers is only tested, but the database checks each drop against them.
+- A change that leaves everything fitting always goes in. A replay stops at the first change that doesn't fit and wasn't waived, and nowhere else.
+- If it finishes, every change that fits is carried forward, in order, and the rest are listed as dropped. None is lost or doubled, each dropped one had a conflict waived, and what's left still makes sense.
+- When a replay stops, a conflict is raised, the reply's adjustment is 0.00, and the function that applies and bills a change isn't called.
+
+**Order of arrival**
+- If independent changes, as NOTES.md defines them, arrive in another order, the same ones are held, and the timeline, each period's premium and the total that's billed are the same. That's proved of a loop that revises a policy once for each change, so it leaves out settlements in between, and the limit of 500 changes. That the server acts as that loop does is only tested.
+
+**Coverage and money**
+- A timeline has each day of the term once, and each day covers just what the changes up to it say. A new period only begins where the coverage changes. Working out the term's last day is only tested.
+- An annual premium is what the policy's rates say for each of its vehicles and drivers, and is never negative.
+- A timeline's premium is the exact pro rata sum of its days, rounded to the nearest cent. Its periods' premiums add up to that, and each is less than a cent from the cost of its own days.
+- What was billed before, plus the adjustment, is the new timeline's premium.
+- A route can only apply a change with a revision of the policy that it locked, at that revision's own price. A policy in a reply has its own timeline, with every period's days, coverage and amounts, and with vehicles and drivers in order.
+
+The compiler also checks that only the functions listed in src/main.stet write to the database.
+
+## What's checked at run time
+Before it commits a premium, the service reads back what that was worked out from: a new policy's term, coverage and rates, or the ids of the changes that are now in force. If those aren't what it priced, the request fails with 500 and saves nothing. The database can't work out a premium itself, so nothing would notice if a later release priced the same changes differently.
+
+At each commit, the database checks that:
+- A policy's ledger adds up to its saved premium, and no entry is edited or erased. A policy has at most one first premium, and a change is billed once if it was applied and otherwise never.
+- A policy's term, opening coverage and rates are never edited. A change is never erased, and only its status is edited: from held to applied or rejected, and from applied to dropped.
+- A held change has one open conflict. A conflict is settled once, by an underwriter, and is never erased or otherwise edited.
+- A change is only rejected by an underwriter's decision, and can't be applied after that decision. It's only dropped by one too, in the transaction that bills the change which it made way for.
+- A ledger entry's change, and both of a conflict's, are of that same policy.
+
+## What's only tested
+- Loading, saving, settling and the JSON are tested against a plain model that goes through the term a day at a time, on generated changes and settlements. That's done for one policy and for two side by side, in years of 365 and 366 days that start on several dates, including February 29.
+- Each of the database's rules above has a test with a write that it refuses.
 - Tests also cover roles, callers who race, and retries after crashes and lost replies. test/largest.py builds the largest policy through two real servers.
