@@ -91,7 +91,8 @@ These hold for every call that returns. They start from a policy that's been loa
 - An annual premium is what the policy's rates say for each of its vehicles and drivers, and is never negative.
 - A timeline's premium is the exact pro rata sum of its days, rounded to the nearest cent. Its periods' premiums add up to that, and each is less than a cent from the cost of its own days.
 - What was billed before, plus the adjustment, is the new timeline's premium.
-- A route can only apply a change with a revision of the policy that it locked, at that revision's own price. A policy in a reply has its own timeline, with every period's days, coverage and amounts, and with vehicles and drivers in order.
+- A route can only apply a change with a revision of the policy that it locked, at that revision's own price.
+- The function that shows a policy is only given that policy's own timeline. It copies every period's days, coverage and amounts, with vehicles and drivers in order. Which policy a route shows is only tested.
 
 The compiler also checks that only the functions listed in src/main.stet write to the database.
 
