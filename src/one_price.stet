@@ -88,19 +88,25 @@ proof fn same_periods(
 
   tiles_run_forward(one, from, until)
   tiles_run_forward(other, from, until)
-  if one.size > 0 and other.size > 0 {
+  prove one.is_empty() == other.is_empty()
+  if one.size > 0 {
     share_a_day(opening, changes, one[0], other[0], from)
-    if one[0].ends_on < other[0].ends_on {
-      share_a_day(opening, changes, one[1], other[0], one[0].ends_on)
-    } else if other[0].ends_on < one[0].ends_on {
-      share_a_day(opening, changes, one[0], other[1], other[0].ends_on)
-    } else {
-      same_periods(opening, changes, one[1..], other[1..], one[0].ends_on, until)
-      prove every at in 1..one.size { one[at] == other[at] } by {
-        prove one[1..][at - 1] == other[1..][at - 1]
+    prove one[0].ends_on == other[0].ends_on by {
+      if one[0].ends_on < other[0].ends_on {
+        share_a_day(opening, changes, one[1], other[0], one[0].ends_on)
+      } else if other[0].ends_on < one[0].ends_on {
+        share_a_day(opening, changes, one[0], other[1], other[0].ends_on)
       }
     }
+
+    same_periods(opening, changes, one[1..], other[1..], one[0].ends_on, until)
+    same_first_and_rest(one, other)
   }
+}
+
+proof fn same_first_and_rest(one: [Period], other: [Period]) {
+  require one.size > 0, other.size > 0, one[0] == other[0], one[1..] == other[1..]
+  claim one == other
 }
 
 proof fn same_annual_cents(rates: Rates, one: Coverage, other: Coverage) {
