@@ -6,7 +6,7 @@ import tasks
 import time { Date }
 import server/access_test { Customer }
 import server/db { Schema }
-import server/scenarios { Reply, TestClient, anonymous, as_user }
+import server/scenarios { Reply, TestClient, anonymous, as_user, start }
 import server/test_db
 import ./coverage { Action, Coverage, Driver, Vehicle }
 import ./model { Model }
@@ -65,6 +65,36 @@ test "only an admin hands out tokens, and a new token ends the last one" {
     expect ann.post("/policies", new_policy()).status() == 201
     expect admin().post("/accounts/2/token", "").status() == 201
     expect ann.post("/policies", new_policy()).status() == 401
+  })
+}
+
+// `GET /policies` refuses an admin with 403, so only 401 says that the token is unknown.
+fn signs_in(token: Str) -> Bool { with_token("anyone", token).get("/policies").status() != 401 }
+
+fn restart_with_admin_token(token: Str) {
+  Keys.put("ADMIN_TOKEN", token.bytes)
+  start([])
+}
+
+test "the first admin's token is only replaced by setting ADMIN_TOKEN" {
+  with_server(() => {
+    refusal = admin().post("/accounts/1/token", "")
+    expect refusal.status() == 409 and refusal.text_at("code") == "token_is_a_setting"
+    expect signs_in(admin_token)
+
+    restart_with_admin_token("the admin's next token")
+    expect signs_in("the admin's next token") and not signs_in(admin_token)
+  })
+}
+
+test "an upgrade ends a token that was stored for the first admin, and no other" {
+  stored: List<Sql> = [
+    "update account set token_hash = sha256('first') where id = 1",
+    "insert into account (name, role, token_hash) values ('Al', 'admin', sha256('second'))",
+  ]
+  test_db.run(main, database.Migrations.steps[..27], inserts: stored, () => {
+    expect signs_in("second") and signs_in(admin_token)
+    expect not signs_in("first")
   })
 }
 
