@@ -98,6 +98,36 @@ test "an upgrade ends a token that was stored for the first admin, and no other"
   })
 }
 
+type AccountId = Int where 1 <= it <= 4
+type TokenStep = ask_for_token(AccountId) | set_admin_token
+type TokenSteps = List<TokenStep> where it.size <= 8
+
+test "however tokens are replaced, just the latest of each account's works" (steps: TokenSteps) {
+  set_time_limit(120s)
+  with_server(() => {
+    for role in Role.all { _ = hire(role.name, role) }
+
+    var latest: Map<Int, Text> = Map.of_pairs([(1, copy admin_token)])
+    var every_token: List<Text> = [copy admin_token]
+    for at, step in steps {
+      match step {
+        :ask_for_token(id) => {
+          reply = with_token("admin", latest[1]).post("/accounts/{id}/token", "")
+          if id != 1 { expect reply.status() == 201 }
+          if reply.status() == 201 { latest[id] = reply.text_at("token") }
+        }
+        :set_admin_token => {
+          latest[1] = "the admin's token from step {at}"
+          restart_with_admin_token(latest[1])
+        }
+      }
+
+      for _, token in latest { every_token.push_unique(token) }
+      for token in every_token { expect signs_in(token) == latest.values().has(token) }
+    }
+  })
+}
+
 test "an agent issues a policy for a year, and an admin or a stranger can't" {
   with_server(() => {
     ann = hire("ann", :agent)
