@@ -13,6 +13,7 @@
 4. On each day, I'm covered for just what the changes up to that day say. A later change that still fits is never lost.
 5. Until an underwriter settles its conflicts, a change alters neither my coverage nor my bill.
 6. Nobody is charged or refunded twice for one change, and no charge or refund is ever rewritten.
+7. Once an account's token has been replaced, no earlier one of its tokens works.
 
 ## Other rules
 - Changes are independent if they're to different vehicles, drivers or limits, or if they edit one thing on different days or in different fields.
@@ -28,4 +29,5 @@
 - Each applied change has one ledger entry, even if it's 0.00, which includes the effect of what it dropped. The ledger says what's due, and the service moves no money.
 - A VIN is up to 17 capital letters and digits, and a license up to 20. A holder's or a driver's name is up to 100 bytes. Values, deductibles and limits are whole dollars up to 100,000,000, and points go up to 100.
 - A policy is issued with up to 100 vehicles and 100 drivers. It can have 500 changes that are applied or held, and the next gets 409 `too_many_changes`.
+- Changing `ADMIN_TOKEN` doesn't end other accounts' tokens, even those of admins that were added with it.
 - If a write's reply was over 1 MiB, a repeat of its idempotency key gets 409 `already_done` in place of that reply.

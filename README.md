@@ -8,7 +8,7 @@ Postgres 14 or later has to be installed. `stet build` writes tmp/main.
     export ADMIN_TOKEN=$(openssl rand -hex 16)
     kit/bin/with-database tmp/main &
 
-That serves http://127.0.0.1:8080 from a development database in data/. In production, run the program by itself, and set `DATABASE_URL`, `ADMIN_TOKEN`, `HOST`, `PORT` and `HOSTS` (the names that it answers to). Several copies can share a database.
+That serves http://127.0.0.1:8080 from a development database in data/. In production, run the program by itself, and set `DATABASE_URL`, `ADMIN_TOKEN`, `HOST`, `PORT` and `HOSTS` (the names that it answers to). Several copies can share a database. To replace the first admin's token, change `ADMIN_TOKEN` and restart every copy.
 
 ## An example
 ```sh
@@ -43,7 +43,7 @@ post $UMA /conflicts/1/settlement '{"decision": "drop"}'
 | Route | Who | What it does |
 |-|-|-|
 | `POST /accounts` | admin | Adds an `agent`, an `underwriter` or an `admin` |
-| `POST /accounts/:id/token` | admin | Gives an account a new token, and ends its last one |
+| `POST /accounts/:id/token` | admin | Gives an account a new token, and ends its last one. Account 1 gets 409, since its token is `ADMIN_TOKEN` |
 | `POST /policies` | agent, underwriter | Issues a policy for a year, and charges its premium |
 | `GET /policies`, `GET /policies/:id` | agent, underwriter | Lists policies, or shows one with its `timeline` |
 | `POST /policies/:id/changes` | agent, underwriter | Enters a change. It's 201 if that's applied, and 202 if it's held |
@@ -105,8 +105,10 @@ At each commit, the database checks that:
 - A held change has one open conflict. A conflict is settled once, by an underwriter, and is never erased or otherwise edited.
 - A change is only rejected by an underwriter's decision, and can't be applied after that decision. It's only dropped by one too, in the transaction that bills the change which it made way for.
 - A ledger entry's change, and both of a conflict's, are of that same policy.
+- No token is stored for account 1.
 
 ## What's only tested
 - Loading, saving, settling and the JSON are tested against a plain model that goes through the term a day at a time, on generated changes and settlements. That's done for one policy and for two side by side, in years of 365 and 366 days that start on several dates, including February 29.
 - Each of the database's rules above has a test with a write that it refuses.
+- Only an account's latest token works. That's tested on generated runs of new tokens and changes of `ADMIN_TOKEN`.
 - Tests also cover roles, callers who race, and retries after crashes and lost replies. test/largest.py builds the largest policy through two real servers.

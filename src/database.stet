@@ -207,5 +207,13 @@ pub Migrations is db.Schema {
           = (old.starts_on, old.ends_on, old.opening, old.rates)
         """,
     ),
+    // The first admin's token is ADMIN_TOKEN. A stored one would outlast a change of that setting.
+    db.step(
+      "store_no_token_for_first_admin",
+      """
+        update account set token_hash = null where id = 1;
+        alter table account add constraint token_is_a_setting check (id <> 1 or token_hash is null)
+        """,
+    ).ignorable(),
   ]
 }

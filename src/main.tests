@@ -475,6 +475,12 @@ test "the database bills an applied change once, a new policy once, and nothing 
   })
 }
 
+test "the database stores no token for the first admin" {
+  with_server(() => {
+    expect_refused("token_is_a_setting", ["update account set token_hash = 'x' where id = 1"])
+  })
+}
+
 test "the database keeps a policy as it was issued" {
   with_every_status(() => {
     expect_refused("policy_stays_as_issued", ["update policy set starts_on = starts_on - 1"])
