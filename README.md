@@ -81,7 +81,7 @@ These hold for every call that returns. They start from a policy that's been loa
 - A later change to a removed vehicle blocks the revision, unless the vehicle was added back first or that very conflict was waived. Looking up an underwriter's waivers is only tested, but the database checks each drop against them.
 - A change that leaves everything fitting always goes in. A replay stops at the first change that doesn't fit and wasn't waived, and nowhere else.
 - If it finishes, every change that fits is carried forward, in order, and the rest are listed as dropped. None is lost or doubled, each dropped one had a conflict waived, and what's left still makes sense.
-- When a replay stops, a conflict is raised, the reply's adjustment is 0.00, and the function that applies and bills a change isn't called.
+- When a replay stops, that conflict is raised, the reply shows the timeline as it was with an adjustment of 0.00, and the function that applies and bills a change isn't called. When it finishes, the change is applied, and the reply shows the new timeline and just the changes that were dropped. That a route starts the replay, and for the right change, is only tested.
 
 **Order of arrival**
 - If independent changes, as NOTES.md defines them, arrive in another order, the same ones are held, and the timeline, each period's premium and the total that's billed are the same. That's proved of a loop that revises a policy once for each change, so it leaves out settlements in between, and the limit of 500 changes. That the server acts as that loop does is only tested.

@@ -1,6 +1,7 @@
 // Taking a held change as far as it can go, and what its agent or underwriter is then told.
 import json { Json }
 import server/db { Tx }
+import ./meaning
 import ./rating { Usd }
 import ./records { ChangeRow, Locked }
 import ./views { ConflictView, PolicyView }
@@ -28,6 +29,29 @@ pub fn advance(edit tx: Tx, take locked: Locked, held: ChangeRow) -> Outcome {
         and records.raise.calls.size == 1
         and records.apply never called
     }
+  }
+
+  // It does what the replay says, given just the waivers that were looked up for this change.
+  claim if succeeds {
+    before = (old locked).record
+    any records.waived_for(change_id: id) returned waivers {
+      id == held.id and match before.policy.revise(before.billed, held.change(), waivers) {
+        :blocked(stop) => result.conflict is not none
+          and records.raise(change_id: held.id, conflict: stop) called
+          and views.shows(result.policy, before.policy.priced())
+        :revised(revision) => result.conflict is none
+          and records.apply(held: held, revised: revision) called
+          and result.dropped == revision.dropped.map(change => change.id)
+          and views.shows(result.policy, revision.priced)
+      }
+    }
+  }
+
+  // Nobody waits for an underwriter over a change that leaves everything fitting.
+  claim if succeeds {
+    policy = (old locked).record.policy
+    not meaning.all_fit(policy.opening, meaning.slipped(policy.history, held.change()))
+      or result.conflict is none
   }
 
   waived = records.waived_for(edit tx, locked, held.id)
