@@ -2,9 +2,13 @@
 
 ## Open questions
 - **What are the real rates?** The spec gives none, so those in src/rating.stet are made up. A policy keeps the rates that it was issued at, so new ones only affect new policies.
-- **Should underwriters approve every change?** The spec says that they "approve the risk" and "settle conflicts". Here they only settle conflicts, and a change that raises none takes effect at once.
+- **Should underwriters approve every change?** The spec says that they "approve the risk" and "settle conflicts". Here they only settle conflicts, even over changes that they entered themselves, and a change that raises none takes effect at once.
 - **Is buying a vehicle back "a later change to a removed vehicle"?** Here it isn't: it puts the vehicle on the policy afresh, and changes after that day fit again.
 - **Does a policy belong to one agent?** Here every agent and underwriter works on every policy.
+- **Should changes on one day go in the order that they were entered?** Here they do, even a held one. So an edit that arrives before its vehicle is added on the same day never passes a `retry`, and has to be entered again. And an edit on the day of a sale is only a conflict if it's entered after the sale. The alternative is to put a day's additions first and its removals last, but then a vehicle couldn't be removed and added back on one day.
+- **Should several changes be able to go in together?** Here a replay takes one held change. Correcting a vehicle's kind or a driver's name takes a removal and an addition, as a sale and a buy-back do. To put those beneath a later edit, an underwriter has to drop that edit, and someone has to enter it again. Between the two, the policy shows no coverage for that vehicle or driver, and a refund. The alternative is to enter and settle a list of changes as one.
+- **Is 500 changes enough for the largest fleet?** The spec has no limit. At 500, even a sale is refused, and the vehicle goes on being charged for. Of two independent changes, only the first to arrive gets the last place. A higher limit needs smaller replies, since each period repeats the whole coverage, and the largest is now 40 MB.
+- **What should happen if a release changes the formula for a premium?** A policy keeps its rates but not the formula. It would show the new premium while its ledger had the old, and its next change would bill the difference with no warning. The alternatives are to save a formula's version with each policy, or to refuse changes to one whose premium has moved.
 
 ## Rules that must always hold
 1. A later change to a removed vehicle is always raised as a conflict.
@@ -22,7 +26,6 @@
 - A later change that sets a field still fits after a backdated one to that field, and takes over from its own day.
 - Adding a vehicle or a driver that's already on the policy is a conflict, and so is editing or removing one that isn't, even if it never was.
 - An open conflict doesn't hold up other changes. A conflict is shown as it was raised, and settling it replays the policy as it is then.
-- A replay has the applied changes and one held one, so two held changes can't go in together. To put a sale and a buy-back beneath a later edit to that vehicle, drop the edit and enter it again.
 - A `drop` takes effect only when the held change is applied, and only if the blocked change still doesn't fit. A dropped or rejected change never comes back, but it can be entered again.
 - A policy may have no vehicles or no drivers. There's no cancellation, renewal or minimum premium.
 - A year from February 29 ends on February 28. A whole term costs the annual premium, whether it has 365 days or 366.

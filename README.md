@@ -72,7 +72,7 @@ A conflict has the held `change`, the `blocked` one that the replay stopped at, 
 |-|-|
 | `drop` | The replay goes on without the blocked change, to the end or to the next conflict. If the held change is the blocked one, it's rejected |
 | `reject` | The held change is given up, and the policy stays as it was |
-| `retry` | The replay is run again, as after an agent has entered a missing vehicle |
+| `retry` | The replay is run again, as after an agent has entered a missing vehicle. If the vehicle was added on the held change's own day, that change still comes before it, so reject the change and enter it again |
 
 ## What's proved
 These hold for every call that returns. They start from a policy that's been loaded, and end at the values that are saved or put in a reply. No proof covers the SQL or the JSON.

@@ -366,6 +366,45 @@ test "a change that arrived before its vehicle goes through on a retry" {
   })
 }
 
+test "a change that arrived before its vehicle, and is on the same day, has to be entered again" {
+  with_server(() => {
+    (ann, uma) = (hire("ann", :agent), hire("uma", :underwriter))
+    policy = issue(ann)
+    held = enter(ann, policy, "03-15", set_deductible("VAN2", 500))
+    _ = enter(ann, policy, "03-15", add_vehicle("VAN2", van))
+    still_held = settle(uma, held, :retry)
+    expect still_held.text_at("conflict.reason") == "vehicle_not_on_policy"
+    _ = settle(uma, still_held, :reject)
+    expect enter(ann, policy, "03-15", set_deductible("VAN2", 500)).json_at("adjustment") == "8.00"
+  })
+}
+
+test "correcting a vehicle's kind beneath a later edit means entering that edit again" {
+  with_server(() => {
+    (ann, uma) = (hire("ann", :agent), hire("uma", :underwriter))
+    policy = issue(ann)
+    _ = enter(ann, policy, "05-27", set_deductible("VAN1", 500))
+    removal = enter(ann, policy, "01-01", remove_vehicle("VAN1"))
+    addition = enter(ann, policy, "01-01", add_vehicle("VAN1", Vehicle { ..van, kind: :truck }))
+    expect settle(uma, settle(uma, removal, :retry), :drop).json_at("dropped") == "[1]"
+    expect settle(uma, addition, :retry).json_at("policy.premium") == "2570.00"
+    expect enter(ann, policy, "05-27", set_deductible("VAN1", 500)).json_at("adjustment") == "6.00"
+  })
+}
+
+test "an edit on the day of a sale is only a conflict if it's entered after the sale" {
+  with_server(() => {
+    ann = hire("ann", :agent)
+    (edit_first, sale_first) = (issue(ann), issue(ann))
+    actions = [set_deductible("VAN1", 500), remove_vehicle("VAN1")]
+    for action in actions { _ = enter(ann, edit_first, "03-15", action) }
+    for action in actions.reversed() { _ = enter(ann, sale_first, "03-15", action) }
+    expect ledger(ann, edit_first) == ["2450.00", "8.00", "-1068.00"]
+    expect statuses(ann, edit_first) == ["applied", "applied"]
+    expect statuses(ann, sale_first) == ["applied", "held"]
+  })
+}
+
 test "dropping a change that's blocked by itself rejects it, even if it would now fit" {
   with_server(() => {
     (ann, uma) = (hire("ann", :agent), hire("uma", :underwriter))
