@@ -435,6 +435,69 @@ test "only an underwriter settles a conflict, and only once" {
   })
 }
 
+// ## The limit on changes
+
+// A filler takes up a place, and leaves the policy as it was issued.
+const filler = set_limit(:medical, 5_000)
+
+fn enter_fillers(agent: TestClient, policy: Int, count: Int) {
+  for _ in 0..count {
+    reply = enter(agent, policy, "01-01", filler)
+    expect reply.status() == 201 and reply.json_at("adjustment") == "0.00"
+  }
+}
+
+fn expect_full(agent: TestClient, policy: Int, premium: Str) {
+  refusal = enter(agent, policy, "01-01", filler)
+  expect refusal.status() == 409 and refusal.text_at("code") == "too_many_changes"
+  expect agent.get("/policies/{policy}").json_at("premium") == premium
+  expect agent.get("/policies/{policy}/ledger").json_at("total") == premium
+}
+
+test "a van and a driver come off a full policy" {
+  set_time_limit(120s)
+  with_server(() => {
+    ann = hire("ann", :agent)
+    policy = issue(ann)
+    enter_fillers(ann, policy, 500)
+    sale = enter(ann, policy, "03-15", remove_vehicle("VAN1"))
+    expect sale.status() == 201 and sale.json_at("adjustment") == "-1060.00"
+    leaving = enter(ann, policy, "07-01", remove_driver("D100"))
+    expect leaving.status() == 201 and leaving.json_at("adjustment") == "-60.49"
+    expect_full(ann, policy, premium: "1329.51")
+  })
+}
+
+test "a sale leaves room for a full policy's other changes" {
+  set_time_limit(120s)
+  with_server(() => {
+    ann = hire("ann", :agent)
+    policy = issue(ann)
+    expect enter(ann, policy, "03-15", remove_vehicle("VAN1")).status() == 201
+    enter_fillers(ann, policy, 500)
+    expect_full(ann, policy, premium: "1390.00")
+  })
+}
+
+test "a sale is held on a full policy, and the edit that's dropped for it frees a place" {
+  set_time_limit(120s)
+  with_server(() => {
+    (ann, uma) = (hire("ann", :agent), hire("uma", :underwriter))
+    policy = issue(ann)
+    enter_fillers(ann, policy, 499)
+    later = enter(ann, policy, "05-27", set_deductible("VAN1", 500))
+    expect later.status() == 201 and later.json_at("adjustment") == "6.00"
+
+    sale = enter(ann, policy, "03-15", remove_vehicle("VAN1"))
+    expect sale.status() == 202 and sale.text_at("conflict.reason") == "vehicle_not_on_policy"
+    expect sale.json_at("conflict.blocked") == later.json_at("change")
+    expect settle(uma, sale, :drop).json_at("adjustment") == "-1066.00"
+
+    enter_fillers(ann, policy, 1)
+    expect_full(ann, policy, premium: "1390.00")
+  })
+}
+
 // ## Writes that no route should make
 
 // Sends the statements to the scene's database, in one transaction.
