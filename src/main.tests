@@ -914,6 +914,12 @@ fn Twin.day(self, number: Int) -> Date {
 fn Twin.enter(edit self, agent: TestClient, day: Int, action: Action) {
   body = json.object().put("effective_on", @day(day)).put("action", action).finish()
   reply = agent.post("/policies/{@id}/changes", body)
+  expect (reply.status() != 409) == @model.has_room_for(action)
+  if reply.status() == 409 {
+    expect reply.text_at("code") == "too_many_changes"
+    return
+  }
+
   before = copy @model
   @change_ids.push(reply.int_at("change.id"))
   @model.enter(day, action)
@@ -978,6 +984,15 @@ fn Twin.expect_same(self, client: TestClient) {
 
 type Step = enter(Draft) | settle(which: u8, decision: Decision)
 
+fn Twin.take_step(edit self, agent: TestClient, underwriter: TestClient, step: Step) {
+  match step {
+    :enter(draft) => @enter_draft(agent, draft)
+    :settle(which, decision) => if not @model.open.is_empty() {
+      @settle(underwriter, Int(which) % @model.open.size, decision)
+    }
+  }
+}
+
 // Takes each step on the policy that it names, and after each compares every policy with its model.
 fn compare_with_models(policies: [(Year, Coverage)], steps: [(Int, Step)]) {
   with_server(() => {
@@ -995,14 +1010,7 @@ fn compare_with_models(policies: [(Year, Coverage)], steps: [(Int, Step)]) {
     }
 
     for (policy, step) in steps {
-      edit twin = twins[policy]
-      match step {
-        :enter(draft) => twin.enter_draft(ann, draft)
-        :settle(which, decision) => if not twin.model.open.is_empty() {
-          twin.settle(uma, Int(which) % twin.model.open.size, decision)
-        }
-      }
-
+      twins[policy].take_step(ann, uma, step)
       for each_twin in twins { each_twin.expect_same(ann) }
       expect ann.get("/conflicts").int_at("items.size") == twins.sum(each => each.model.open.size)
     }
@@ -1044,6 +1052,45 @@ test "two policies in any years each agree with their own model" (
 test "in each kind of year, changes on its first, last and leap days agree with the model" {
   drafts = Day.all.map(day => Draft { day, thing: :maria, verb: :edit_one, amount: day.number + 1 })
   compare_with_models([(each(Year.all), opening())], drafts.map(draft => (0, Step.enter(draft))))
+}
+
+// Saves fillers straight to the database, which is much quicker than entering them.
+fn Twin.fill(edit self, count: Int) {
+  @model.fillers += count
+  commit([
+    """
+      insert into policy_change (policy_id, effective_on, action, status, entered_by)
+      select id, starts_on, {json.AsText(filler)}, 'held', issued_by
+      from policy, generate_series(1, {count}) where id = {@id}
+      """,
+    """
+      with applied as (update policy_change set status = 'applied' where policy_id = {@id} returning *)
+      insert into ledger_entry (policy_id, change_id, amount) select policy_id, id, 0 from applied
+      """,
+  ])
+}
+
+type Room = Int where 0 <= it <= 3
+type FewSteps = List<Step> where it.size <= 12
+
+test "near its limit, a policy takes every removal, and other changes while it has room" (
+  room: Room,
+  steps: FewSteps,
+) {
+  set_time_limit(5m)
+  with_server(() => {
+    (ann, uma) = (hire("ann", :agent), hire("uma", :underwriter))
+    var twin = issue_twin(ann, :calendar, opening())
+    twin.fill(500 - room)
+    for step in steps { twin.take_step(ann, uma, step) }
+
+    // Whatever came before, these can be reported, and the rest of the room can be used.
+    for action in [remove_vehicle("VAN1"), remove_driver("D100")] { twin.enter(ann, 73, action) }
+    for _ in 0..=room { twin.enter(ann, 0, filler) }
+    total = ann.get("/policies/{twin.id}/ledger").json_at("total")
+    expect json.decode<Usd>(total).units == twin.model.cents_for(twin.year.days)
+    expect_full(ann, twin.id, premium: total)
+  })
 }
 
 // ## Order of arrival

@@ -8,7 +8,15 @@ pub data Entry { day: Int, action: Action, status: Status = :held, drops: List<I
 
 // Both are places in `entries`.
 pub data Stop { held: Int, blocked: Int }
-pub data Model { opening: Coverage, days: Int, entries: List<Entry> = [], open: List<Stop> = [] }
+
+// `fillers` counts applied changes that alter nothing, and so are left out of `entries`.
+pub data Model {
+  opening: Coverage,
+  days: Int,
+  fillers: Int = 0,
+  entries: List<Entry> = [],
+  open: List<Stop> = [],
+}
 
 fn fits(before: Coverage, action: Action) -> Bool {
   match action {
@@ -57,6 +65,13 @@ fn Model.try_out(edit self, held: Int) {
 
   @entries[held].status = :applied
   for at in dropped { @entries[at].status = :dropped }
+}
+
+// A removal is always taken. Of the other types, a policy can have 500 that are applied or held.
+pub fn Model.has_room_for(self, action: Action) -> Bool {
+  others = @entries.filter(entry => entry.action is not :remove_vehicle(_) | :remove_driver(_))
+  action is :remove_vehicle(_) | :remove_driver(_)
+    or @fillers + others.count(entry => entry.status is :applied | :held) < 500
 }
 
 pub fn Model.enter(edit self, day: Int, action: Action) {
