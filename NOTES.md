@@ -1,7 +1,7 @@
 # Notes
 
 ## Open questions
-- **Is 500 changes enough for the largest fleet?** The spec has no limit. At 500, even a sale is refused, and the vehicle goes on being charged for. Of two independent changes, only the first to arrive gets the last place. A higher limit needs smaller replies, since each period repeats the whole coverage, and the largest is now 40 MB.
+None.
 
 ## Rules that must always hold
 1. A later change to a removed vehicle is always raised as a conflict.
@@ -12,6 +12,7 @@
 6. Nobody is charged or refunded twice for one change, and no charge or refund is ever rewritten.
 7. Once an account's token has been ended or replaced, no earlier one of its tokens ever works.
 8. Every policy that opened before still opens, at the same premium. No release may change the formula for a policy that's been issued.
+9. However many changes my policy has, I can report that a vehicle or a driver has gone.
 
 ## Other rules
 - The rates are the made-up ones in src/rating.stet. A policy keeps those that it was issued at.
@@ -31,5 +32,5 @@
 - A year from February 29 ends as February 28 begins, so it covers 365 days. A whole term costs the annual premium, whether it has 365 days or 366.
 - Each applied change has one ledger entry, even if it's 0.00, which includes the effect of what it dropped. The ledger says what's due, and the service moves no money.
 - A VIN is up to 17 capital letters and digits, and a license up to 20. A holder's or a driver's name is up to 100 bytes. Values, deductibles and limits are whole dollars up to 100,000,000, and points go up to 100.
-- A policy is issued with up to 100 vehicles and 100 drivers. It can have 500 changes that are applied or held, and the next gets 409 `too_many_changes`.
+- A policy is issued with up to 100 vehicles and 100 drivers. It can have 500 applied or held changes other than removals, and the next of those gets 409 `too_many_changes`. A removal never counts, and is never refused for that limit.
 - If a write's reply was over 1 MiB, a repeat of its idempotency key gets 409 `already_done` in place of that reply.

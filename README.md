@@ -84,7 +84,7 @@ These hold for every call that returns. They start from a policy that's been loa
 - When a replay stops, that conflict is raised, the reply shows the timeline as it was with an adjustment of 0.00, and the function that applies and bills a change isn't called. When it finishes, the change is applied, and the reply shows the new timeline and just the changes that were dropped. That a route starts the replay, and for the right change, is only tested.
 
 **Order of arrival**
-- If independent changes, as NOTES.md defines them, arrive in another order, the same ones are held, and the timeline, each period's premium and the total that's billed are the same. That's proved of a loop that revises a policy once for each change, so it leaves out settlements in between, and the limit of 500 changes. That the server acts as that loop does is only tested.
+- If independent changes, as NOTES.md defines them, arrive in another order, the same ones are held, and the timeline, each period's premium and the total that's billed are the same. That's proved of a loop that revises a policy once for each change, so it leaves out settlements in between, and the limit of 500 changes other than removals. That the server acts as that loop does is only tested.
 
 **Coverage and money**
 - A timeline has each day of the term once, and each day covers just what the changes up to it say. A new period only begins where the coverage changes. Working out the term's last day is only tested.
@@ -109,6 +109,7 @@ At each commit, the database checks that:
 
 ## What's only tested
 - Loading, saving, settling and the JSON are tested against a plain model that goes through the term a day at a time, on generated changes and settlements. That's done for one policy and for two side by side, in years of 365 and 366 days that start on several dates, including February 29.
+- A removal is taken however many changes a policy has, and other changes stop at 500. That's tested against the model too, on policies that are full or nearly so.
 - Each of the database's rules above has a test with a write that it refuses.
 - Only an account's latest token works. That's tested on generated runs of new tokens and changes of `ADMIN_TOKEN`.
-- Tests also cover roles, callers who race, and retries after crashes and lost replies. test/largest.py builds the largest policy through two real servers.
+- Tests also cover roles, callers who race, and retries after crashes and lost replies. test/largest.py builds the largest policy through two real servers, with 500 additions and 700 removals. slow/largest_reply.sh, which the gate doesn't run, does that with the names that take most room, for a reply of 51 MB.

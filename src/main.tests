@@ -498,6 +498,22 @@ test "a sale is held on a full policy, and the edit that's dropped for it frees 
   })
 }
 
+test "when changes race for a policy's last place, one gets it, and a sale needs none" {
+  set_time_limit(120s)
+  with_server(() => {
+    ann = hire("ann", :agent)
+    var twin = issue_twin(ann, :calendar, opening())
+    twin.fill(499)
+    actions = [filler, filler, remove_vehicle("VAN1")]
+    answers = simulate(only: [], () => {
+      tasks.map_index(3, at => enter(ann, 1, "03-15", actions[at]).status())
+    })
+
+    expect answers[..2].sorted() == [201, 409] and answers[2] == 201
+    expect_full(ann, 1, premium: "1390.00")
+  })
+}
+
 // ## Writes that no route should make
 
 // Sends the statements to the scene's database, in one transaction.

@@ -126,18 +126,24 @@ fn with_history(edit tx: Tx, employee: Employee, found: PolicyRow) -> Record {
   Record { id: found.id, holder: found.holder, policy, billed: found.premium }
 }
 
-// Every change replays the whole history, and may add to each period of the reply.
+// Every change replays the whole history, and may add to each period of the reply. Removals needn't
+// count, since each that's in force takes off something that was issued or added.
 const max_changes = 500
 
-// Saves a change as held. It gets its id under the lock, so a policy's ids are in order of arrival.
-pub fn add_change(edit tx: Tx, locked: Locked, effective_on: Date, action: Action) -> ChangeRow {
+fn check_has_room(edit tx: Tx, locked: Locked) {
   live = row.required(tx.one<Int>("""
     select count(*) from {access.changes(locked.by)}
     where policy_id = {locked.record.id} and status in ('applied', 'held')
+      and action ->> 'type' not in ('remove_vehicle', 'remove_driver')
     """))
   if live >= max_changes {
     fail error.conflict("A policy may have up to {max_changes} changes.", code: "too_many_changes")
   }
+}
+
+// Saves a change as held. It gets its id under the lock, so a policy's ids are in order of arrival.
+pub fn add_change(edit tx: Tx, locked: Locked, effective_on: Date, action: Action) -> ChangeRow {
+  if action is not :remove_vehicle(_) | :remove_driver(_) { check_has_room(edit tx, locked) }
 
   row.required(tx.execute_one<ChangeRow>("""
     insert into {access.changes(locked.by)} (policy_id, effective_on, action, status, entered_by)

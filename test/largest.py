@@ -1,7 +1,8 @@
 #!/usr/bin/env python3
 """Builds the largest policy that the limits allow, through two copies of the real server at once.
 
-It then slips a sale beneath all of its changes, and reads it back after a restart.
+It then slips a sale beneath all of its changes, and reads it back after a restart. Each
+driver's name is 100 of the character in NAME_OF, which slow/largest_reply.sh sets.
 """
 import json
 import os
@@ -18,7 +19,7 @@ PORTS = [int(os.environ["PORT"]), int(os.environ["PORT"]) + 1]
 MOST = 100_000_000
 START = date(2028, 1, 1)  # It's a leap year, so there can be 366 periods.
 TRUCK = {"kind": "truck", "value": MOST, "deductible": 0}
-DRIVER = {"name": "n" * 100, "points": 100}
+DRIVER = {"name": os.environ.get("NAME_OF", "n") * 100, "points": 100}
 
 http = urllib.request.build_opener(urllib.request.ProxyHandler({}))
 servers = []
@@ -70,6 +71,18 @@ def change(day, **action):
     return {"effective_on": str(START + timedelta(day)), "action": action}
 
 
+def add_driver(day, license):
+    return change(day, type="add_driver", license=license, driver=DRIVER)
+
+
+def remove_driver(day, license):
+    return change(day, type="remove_driver", license=license)
+
+
+def sell(day, vin):
+    return change(day, type="remove_vehicle", vin=vin)
+
+
 def main():
     start(0)
     start(1)
@@ -81,32 +94,47 @@ def main():
     }
     call(agent, "/policies", {"holder": "Fleet", "starts_on": str(START), "coverage": coverage}, 201)
 
-    # Those on the first day come first, since they keep the replies small for longer.
-    def add_driver(n):
-        new = change(max(n - 132, 0), type="add_driver", license=f"E{n:019}", driver=DRIVER)
-        call(agent, "/policies/1/changes", new, 201, server=n % 2)
+    def enter_all(changes):
+        def enter(n):
+            call(agent, "/policies/1/changes", changes[n], 201, server=n % 2)
 
-    with ThreadPoolExecutor(4) as pool:
-        list(pool.map(add_driver, range(498)))
+        with ThreadPoolExecutor(4) as pool:
+            list(pool.map(enter, range(len(changes))))
 
-    vin = f"V{0:016}"
-    call(agent, "/policies/1/changes", change(365, type="set_value", vin=vin, value=1), 201)
-    sale = change(0, type="remove_vehicle", vin=vin)
-    held = call_json(agent, "/policies/1/changes", sale, 202)
-    assert call_json(agent, "/policies/1/changes", sale, 409)["code"] == "too_many_changes"
+    # Most drivers are on it all year. The rest come and go a day apart, and the vehicles are sold in
+    # between, so that each day is a period. Those come last, to keep the replies small for longer.
+    vins = list(coverage["vehicles"])
+    added = [f"E{n:019}" for n in range(500)]
+    brief, lasting, spare = added[:133], added[133:499], added[499]
+    enter_all([add_driver(0, license) for license in lasting])
+    enter_all([remove_driver(365, license) for license in [*coverage["drivers"], *lasting]])
+    enter_all([add_driver(1 + n, license) for n, license in enumerate(brief)])
+    enter_all([sell(134 + n, vin) for n, vin in enumerate(vins[1:])])
+    enter_all([remove_driver(233 + n, license) for n, license in enumerate(brief)])
+
+    edit = change(365, type="set_value", vin=vins[0], value=1)
+    edit_id = call_json(agent, "/policies/1/changes", edit, 201)["change"]["id"]
+    refusal = call_json(agent, "/policies/1/changes", add_driver(0, spare), 409)
+    assert refusal["code"] == "too_many_changes"
+    held = call_json(agent, "/policies/1/changes", sell(0, vins[0]), 202)
 
     began = time.monotonic()
     reply = call(underwriter, f"/conflicts/{held['conflict']['id']}/settlement", {"decision": "drop"})
     print(f"a settlement took {time.monotonic() - began:.2f} s, for {len(reply) / 1e6:.0f} MB")
     settled = json.loads(reply, parse_float=Decimal)
-    assert settled["dropped"] == [499] and settled["adjustment"] < 0
+    assert settled["dropped"] == [edit_id] and settled["adjustment"] < 0
+
+    # That freed a place, so 500 additions and 700 removals end up in force.
+    enter_all([add_driver(0, spare)])
+    last = call_json(agent, "/policies/1/changes", remove_driver(365, spare), 201)
 
     stop_all()
     start(0)
     policy = call_json(agent, "/policies/1")
     entries = call_json(agent, "/policies/1/ledger")["entries"]
-    assert policy == settled["policy"] and len(policy["timeline"]) == 366 and len(entries) == 501
-    assert len(policy["timeline"][-1]["coverage"]["drivers"]) == 598
+    assert policy == last["policy"] and len(policy["timeline"]) == 366 and len(entries) == 1202
+    assert len(policy["timeline"][133]["coverage"]["drivers"]) == 600
+    assert policy["timeline"][-1]["annual_premium"] == 0
     assert sum(period["premium"] for period in policy["timeline"]) == policy["premium"]
     assert sum(entry["amount"] for entry in entries) == policy["premium"]
 
