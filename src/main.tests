@@ -13,8 +13,8 @@ import ./model { Model }
 import ./rating { Usd }
 import ./records { Decision }
 import ./samples {
-  Day, Draft, add_vehicle, car, date, opening, remove_driver, remove_vehicle, set_deductible,
-  set_limit, set_points, set_value, van,
+  Day, Draft, add_driver, add_vehicle, car, date, opening, remove_driver, remove_vehicle,
+  set_deductible, set_limit, set_points, set_value, van,
 }
 
 with scenarios
@@ -256,6 +256,124 @@ test "whatever fails, a retried change is refunded once" {
     sale = enter(retrying, policy, "03-15", remove_vehicle("VAN1"))
     expect sale.status() == 201 and sale.json_at("adjustment") == "-1060.00"
     expect ledger(ann, policy) == ["2450.00", "-1060.00"] and statuses(ann, policy) == ["applied"]
+  })
+}
+
+// ## Names
+
+// Each place where a request gives a new name.
+table Named      | field: Str {
+  holder         | "holder"
+  opening_driver | "coverage.drivers.D100.name"
+  added_driver   | "action.driver.name"
+  account        | "name"
+}
+
+// A driver is added to policy 1. The name goes in as text, so it needn't be one that's allowed.
+fn send_name(agent: TestClient, place: Named, name: Str) -> Reply {
+  quoted = json.quote(name)
+  match place {
+    :holder =>
+      agent.post("/policies", new_policy().replace(`"holder":"Maria Diaz"`, "\"holder\":{quoted}"))
+    :opening_driver =>
+      agent.post("/policies", new_policy().replace(`"name":"Maria Diaz"`, "\"name\":{quoted}"))
+    :added_driver => {
+      body = json.object().put("effective_on", "2027-03-15").put("action", add_driver("D200"))
+      agent.post("/policies/1/changes", body.finish().replace(`"Leo Diaz"`, quoted))
+    }
+    :account =>
+      admin().post("/accounts", json.object().put("name", name).put("role", "agent").finish())
+  }
+}
+
+fn expect_name(place: Named, name: Str, is_accepted: Bool) {
+  with_server(() => {
+    ann = hire("ann", :agent)
+    _ = issue(ann)
+    reply = send_name(ann, place, name)
+    if is_accepted {
+      expect reply.status() == 201
+    } else {
+      expect reply.status() == 400 and reply.text_at("field") == place.field
+    }
+  })
+}
+
+test "a name with a line break or a control character is refused, along with its field" {
+  expect_name(
+    each(Named.all),
+    each("a\u{2028}b", "a\u{85}b", "a\nb", "a\u{0}b"),
+    is_accepted: false,
+  )
+}
+
+test "a name may have accents, punctuation and a no-break space" {
+  expect_name(each(Named.all), each("Zoë O'Neil-Ng", "Maria\u{A0}Diaz"), is_accepted: true)
+}
+
+test "an account's name is up to 100 characters, and any other is up to 100 bytes" {
+  place = each(Named.all)
+  longest = "ë".repeat(if place == :account { 100 } else { 50 })
+  name = each(copy longest, longest + "n", "")
+  expect_name(place, name, is_accepted: name == longest)
+}
+
+// An account, a policy and a held second addition of D100, with names that an older release took.
+const names_saved_before: List<Sql> = [
+  "insert into account (name, role) values ('Al' || chr(10) || 'Bo', 'agent')",
+  """
+    with issued as (
+      insert into policy (holder, starts_on, ends_on, opening, rates, premium, issued_by)
+      values ('a' || chr(8232) || 'b', '2027-01-01', '2028-01-01',
+        '\{"vehicles": \{"CAR1": \{"kind": "car", "value": 20500, "deductible": 500\},
+            "VAN1": \{"kind": "van", "value": 31000, "deductible": 1000\}\},
+          "drivers": \{"D100": \{"name": "c\\u007Fd", "points": 0\}\},
+          "limits": \{"bodily_injury": 100000, "property_damage": 50000, "medical": 5000\}\}',
+        '\{"car": 300, "van": 420, "truck": 540, "driver": 120, "point": 45, "damage": 20,
+          "bodily_injury": 2, "property_damage": 1.50, "medical": 6\}',
+        2450, 2)
+      returning id)
+    insert into ledger_entry (policy_id, amount) select id, 2450 from issued
+    """,
+  """
+    with held as (
+      insert into policy_change (policy_id, effective_on, action, status, entered_by)
+      values (1, '2027-02-01',
+        '\{"type": "add_driver", "license": "D100", "driver": \{"name": "e\\u0085f", "points": 0\}\}',
+        'held', 2)
+      returning id)
+    insert into conflict (policy_id, change_id, blocked_id, reason)
+    select 1, id, id, 'driver_already_on_policy' from held
+    """,
+]
+
+fn with_names_saved_before(scene: fn()) {
+  test_db.run(main, database.Migrations.steps, inserts: names_saved_before, scene)
+}
+
+test "a name that's already saved is shown as it was, and holds nothing up" {
+  with_names_saved_before(() => {
+    uma = hire("uma", :underwriter)
+    shown = uma.get("/policies/1")
+    expect shown.text_at("holder") == "a\u{2028}b" and shown.json_at("premium") == "2450.00"
+    expect shown.text_at("timeline.0.coverage.drivers.D100.name") == "c\u{7F}d"
+    expect uma.get("/policies").text_at("items.0.holder") == "a\u{2028}b"
+    expect uma.get("/policies/1/changes").text_at("items.0.action.driver.name") == "e\u{85}f"
+    expect uma.get("/conflicts/1").text_at("change.action.driver.name") == "e\u{85}f"
+
+    rejected = uma.post("/conflicts/1/settlement", `{"decision":"reject"}`)
+    expect rejected.status() == 200 and rejected.text_at("change.status") == "rejected"
+    sale = enter(uma, 1, "03-15", remove_vehicle("VAN1"))
+    expect sale.status() == 201 and sale.json_at("adjustment") == "-1060.00"
+  })
+}
+
+test "a held driver whose name was saved before can still be applied" {
+  with_names_saved_before(() => {
+    uma = hire("uma", :underwriter)
+    expect enter(uma, 1, "01-15", remove_driver("D100")).status() == 201
+    applied = uma.post("/conflicts/1/settlement", `{"decision":"retry"}`)
+    expect applied.text_at("policy.timeline.2.coverage.drivers.D100.name") == "e\u{85}f"
   })
 }
 
