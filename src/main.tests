@@ -311,6 +311,30 @@ test "a name may have accents, punctuation and a no-break space" {
   expect_name(each(Named.all), each("Zoë O'Neil-Ng", "Maria\u{A0}Diaz"), is_accepted: true)
 }
 
+// This is written apart from the code's own rule.
+fn is_barred(code: Int) -> Bool {
+  code <= 0x1F or 0x7F <= code <= 0x9F or code == 0x2028 or code == 0x2029
+}
+
+test "each barred character is refused anywhere in any new name, and its neighbors aren't" {
+  set_time_limit(120s)
+  (place, (before, after)) = (each(Named.all), each(("", "ë"), ("a", "b"), ("ë", "")))
+  with_server(() => {
+    ann = hire("ann", :agent)
+    _ = issue(ann)
+    for code in List.filled_by(0xA2, code => code) + [0x2027, 0x2028, 0x2029, 0x202A, 0x1F690] {
+      character = Char.of(u32(code)) else panic("each code is a character's")
+      reply = send_name(ann, place, "{before}{character}{after}")
+      if is_barred(code) {
+        expect reply.status() == 400 and reply.text_at("field") == place.field
+      } else {
+        expect reply.status() == 201
+        if place == :added_driver { _ = enter(ann, 1, "03-15", remove_driver("D200")) }
+      }
+    }
+  })
+}
+
 test "an account's name is up to 100 characters, and any other is up to 100 bytes" {
   place = each(Named.all)
   longest = "ë".repeat(if place == :account { 100 } else { 50 })
