@@ -110,6 +110,7 @@ At each commit, the database checks that:
 ## What's only tested
 - Loading, saving, settling and the JSON are tested against a plain model that goes through the term a day at a time, on generated changes and settlements. That's done for one policy and for two side by side, in years of 365 and 366 days that start on several dates, including February 29.
 - A removal is taken however many changes a policy has, and other changes stop at 500. That's tested against the model too, on policies that are full or nearly so.
+- A new name is on one line. Each barred character is tried in each place that takes a name, and so is a policy whose saved names have some.
 - Each of the database's rules above has a test with a write that it refuses.
 - Only an account's latest token works. That's tested on generated runs of new tokens and changes of `ADMIN_TOKEN`.
 - Tests also cover roles, callers who race, and retries after crashes and lost replies. test/largest.py builds the largest policy through two real servers, with 500 additions and 700 removals. slow/largest_reply.sh, which the gate doesn't run, does that with the names that take most room, for a reply of 51 MB.

@@ -8,6 +8,7 @@ import server/http { Created, Staff }
 import server/row
 import server/verbs { Verbs }
 import ./access { Role }
+import ./names
 
 pub fn add_routes(edit router: http.Router<Text>) {
   router.change("POST /accounts", add_account)
@@ -16,7 +17,7 @@ pub fn add_routes(edit router: http.Router<Text>) {
   router.change("POST /accounts/:id/token", replace_token, key: :ignored)
 }
 
-type Name = Text where 1 <= it.char_count() <= 100
+type Name = Text where 1 <= it.char_count() <= 100, names.is_one_line(it), "must be on one line"
 
 data NewAccount is Json { name: Name, role: Role }
 data Added is Json, Row { id: Int }

@@ -9,6 +9,7 @@ import server/row_ids { Id }
 import server/verbs { Verbs }
 import ./access { Employee, Policies }
 import ./coverage { Action }
+import ./names
 import ./outcomes { Outcome }
 import ./records { ChangeRow }
 
@@ -20,6 +21,8 @@ pub fn add_routes(edit router: http.Router<Text>) {
 data NewChange is Json { effective_on: Date, action: Action }
 
 fn enter(employee: Employee, edit tx: Tx, id: Id<Policies>, new: NewChange) -> Entered {
+  if new.action is :add_driver(add) { names.check_new("action.driver.name", add.driver.name) }
+
   locked = records.lock(edit tx, employee, id)
   if not locked.record.policy.term.has(new.effective_on) {
     fail error.with_field(error.bad_request("must be within the policy's term"), "effective_on")

@@ -12,6 +12,7 @@ fn is_code(text: Str, max_size: Int) -> Bool {
   1 <= text.size <= max_size and text.bytes.all(byte => byte is 'A'..='Z' | '0'..='9')
 }
 
+// Saved drivers have to go on passing this, so the rule for a new name is in names.stet.
 pub type Name = Text where is_name(it), "must be a name of up to 100 bytes, on one line"
 
 fn is_name(text: Str) -> Bool {

@@ -10,6 +10,7 @@ import server/row_ids { Id }
 import server/verbs { Verbs }
 import ./access { Employee, Policies }
 import ./coverage { Coverage, Name }
+import ./names
 import ./rating { Usd }
 import ./records
 import ./term
@@ -30,6 +31,11 @@ type Opening = Coverage
 data NewPolicy is Json { holder: Name, starts_on: Date, coverage: Opening }
 
 fn issue(employee: Employee, edit tx: Tx, new: NewPolicy) -> Created<PolicyView> {
+  names.check_new("holder", new.holder)
+  for license, driver in new.coverage.drivers {
+    names.check_new("coverage.drivers.{license}.name", driver.name)
+  }
+
   year = error.check_field("starts_on", term.year_from(new.starts_on), "is out of range")
   record = records.issue(edit tx, employee, new.holder, year, new.coverage)
   Created(views.of_policy(record, record.policy.priced()))
