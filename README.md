@@ -43,6 +43,7 @@ post $UMA /conflicts/1/settlement '{"decision": "drop"}'
 | Route | Who | What it does |
 |-|-|-|
 | `POST /accounts` | admin | Adds an `agent`, an `underwriter` or an `admin` |
+| `GET /accounts` | admin | Lists each account's `id`, `name` and `role`, and `has_token`, which is true if it has a token that works |
 | `POST /accounts/:id/token` | admin | Gives an account a new token, and ends its last one. Account 1 gets 409, since its token is `ADMIN_TOKEN` |
 | `POST /policies` | agent, underwriter | Issues a policy for a year, and charges its premium |
 | `GET /policies`, `GET /policies/:id` | agent, underwriter | Lists policies, or shows one with its `timeline` |

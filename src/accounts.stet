@@ -1,10 +1,11 @@
-// An admin adds accounts, and hands out their tokens.
+// An admin adds and lists accounts, and hands out their tokens.
 import error
 import json { Json }
 import sql { Row }
 import server/auth
-import server/db { Tx }
+import server/db { Page, Tx }
 import server/http { Created, Staff }
+import server/owned
 import server/row
 import server/verbs { Verbs }
 import ./access { Role }
@@ -12,6 +13,7 @@ import ./names
 
 pub fn add_routes(edit router: http.Router<Text>) {
   router.change("POST /accounts", add_account)
+  router.read("GET /accounts", list)
 
   // A token is never stored, so a retry can't be sent the same one. It gets a new one.
   router.change("POST /accounts/:id/token", replace_token, key: :ignored)
@@ -27,6 +29,17 @@ fn add_account(admin: Staff<Text>, edit tx: Tx, new: NewAccount) -> Created<Adde
     insert into {access.accounts_for_admin(admin)} (name, role) values ({new.name}, {new.role})
     returning *
     """)))
+}
+
+data Summary is Json, Row { id: Int, name: Text, role: Role, has_token: Bool }
+
+// The first admin's token isn't stored, but there always is one.
+fn list(admin: Staff<Text>, paging: owned.Wanted<100>) -> Page<Summary> {
+  summaries: sql.Rows<Summary> = """
+    select id, name, role, id = {access.first_admin_id} or token_hash is not null as has_token
+    from {access.accounts_for_admin(admin)}
+    """
+  db.page<Summary>(summaries, "id", paging.page())
 }
 
 // The account's last token stops working.

@@ -57,6 +57,38 @@ fn ledger(client: TestClient, policy: Int) -> List<Text> {
   List.filled_by(reply.int_at("entries.size"), at => reply.json_at("entries.{at}.amount"))
 }
 
+test "an admin lists every account, and sees which have a token" {
+  with_server(() => {
+    (ann, eve) = (hire("Ann", :agent), hire("Eve", :admin))
+    _ = admin().post("/accounts", `{"name":"Uma","role":"underwriter"}`)
+    listed = [
+      `{"id":1,"name":"admin","role":"admin","has_token":true}`,
+      `{"id":2,"name":"Ann","role":"agent","has_token":true}`,
+      `{"id":3,"name":"Eve","role":"admin","has_token":true}`,
+      `{"id":4,"name":"Uma","role":"underwriter","has_token":false}`,
+    ]
+    for reader in [admin(), eve] {
+      expect reader.get("/accounts").json_at("items") == "[{listed.join(",")}]"
+    }
+
+    expect ann.get("/accounts").status() == 403 and anonymous().get("/accounts").status() == 401
+  })
+}
+
+test "accounts are listed in pages of 100, by rising id" {
+  with_server(() => {
+    commit(["insert into account (name, role) select 'Al', 'agent' from generate_series(2, 101)"])
+    _ = admin().post("/accounts/2/token", "")  // This moves its row to the table's end.
+    first = admin().get("/accounts")
+    expect first.int_at("items.size") == 100
+    for at in 0..100 { expect first.int_at("items.{at}.id") == at + 1 }
+
+    last = admin().get("/accounts?after={first.text_at("next")}")
+    expect last.int_at("items.size") == 1 and last.int_at("items.0.id") == 101
+    expect not last.body.contains("next")
+  })
+}
+
 test "only an admin hands out tokens, and a new token ends the last one" {
   with_server(() => {
     ann = hire("ann", :agent)
@@ -384,6 +416,7 @@ test "a name that's already saved is shown as it was, and holds nothing up" {
     expect uma.get("/policies").text_at("items.0.holder") == "a\u{2028}b"
     expect uma.get("/policies/1/changes").text_at("items.0.action.driver.name") == "e\u{85}f"
     expect uma.get("/conflicts/1").text_at("change.action.driver.name") == "e\u{85}f"
+    expect admin().get("/accounts").text_at("items.1.name") == "Al\nBo"
 
     rejected = uma.post("/conflicts/1/settlement", `{"decision":"reject"}`)
     expect rejected.status() == 200 and rejected.text_at("change.status") == "rejected"
