@@ -8,7 +8,7 @@ Postgres 14 or later has to be installed. `stet build` writes tmp/main.
     export ADMIN_TOKEN=$(openssl rand -hex 16)
     kit/bin/with-database tmp/main &
 
-That serves http://127.0.0.1:8080 from a development database in data/. In production, run the program by itself, and set `DATABASE_URL`, `ADMIN_TOKEN`, `HOST`, `PORT` and `HOSTS` (the names that it answers to). Several copies can share a database. To replace the first admin's token, change `ADMIN_TOKEN` and restart every copy.
+That serves http://127.0.0.1:8080 from a development database in data/. In production, run the program by itself, and set `DATABASE_URL`, `ADMIN_TOKEN`, `HOST`, `PORT` and `HOSTS` (the names that it answers to). Several copies can share a database. To replace the first admin's token, change `ADMIN_TOKEN` and restart every copy. If it had leaked, go through `GET /accounts` next, since the tokens that were handed out with it still work until they're ended or replaced.
 
 ## An example
 ```sh
@@ -45,6 +45,7 @@ post $UMA /conflicts/1/settlement '{"decision": "drop"}'
 | `POST /accounts` | admin | Adds an `agent`, an `underwriter` or an `admin` |
 | `GET /accounts` | admin | Lists each account's `id`, `name` and `role`, and `has_token`, which is true if it has a token that works |
 | `POST /accounts/:id/token` | admin | Gives an account a new token, and ends its last one. Account 1 gets 409, since its token is `ADMIN_TOKEN` |
+| `DELETE /accounts/:id/token` | admin | Ends an account's token, and gives out no new one. It's 204 even if there was none, and 409 for account 1 |
 | `POST /policies` | agent, underwriter | Issues a policy for a year, and charges its premium |
 | `GET /policies`, `GET /policies/:id` | agent, underwriter | Lists policies, or shows one with its `timeline` |
 | `POST /policies/:id/changes` | agent, underwriter | Enters a change. It's 201 if that's applied, and 202 if it's held |
@@ -113,5 +114,5 @@ At each commit, the database checks that:
 - A removal is taken however many changes a policy has, and other changes stop at 500. That's tested against the model too, on policies that are full or nearly so.
 - A new name is on one line. Each barred character is tried in each place that takes a name, and so is a policy whose saved names have some.
 - Each of the database's rules above has a test with a write that it refuses.
-- Only an account's latest token works. That's tested on generated runs of new tokens and changes of `ADMIN_TOKEN`.
+- Only an account's latest token works, and only until it's ended. That and `has_token` are tested on generated runs of new tokens, ended ones and changes of `ADMIN_TOKEN`.
 - Tests also cover roles, callers who race, and retries after crashes and lost replies. test/largest.py builds the largest policy through two real servers, with 500 additions and 700 removals. slow/largest_reply.sh, which the gate doesn't run, does that with the names that take most room, for a reply of 51 MB.

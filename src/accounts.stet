@@ -1,4 +1,4 @@
-// An admin adds and lists accounts, and hands out their tokens.
+// An admin adds and lists accounts, and hands out and ends their tokens.
 import error
 import json { Json }
 import sql { Row }
@@ -17,6 +17,7 @@ pub fn add_routes(edit router: http.Router<Text>) {
 
   // A token is never stored, so a retry can't be sent the same one. It gets a new one.
   router.change("POST /accounts/:id/token", replace_token, key: :ignored)
+  router.change("DELETE /accounts/:id/token", end_token)
 }
 
 type Name = Text where 1 <= it.char_count() <= 100, names.is_one_line(it), "must be on one line"
@@ -42,18 +43,26 @@ fn list(admin: Staff<Text>, paging: owned.Wanted<100>) -> Page<Summary> {
   db.page<Summary>(summaries, "id", paging.page())
 }
 
-// The account's last token stops working.
-fn replace_token(admin: Staff<Text>, edit tx: Tx, id: Int) -> http.Response {
+fn check_token_is_stored(id: Int) {
   if id == access.first_admin_id {
     fail error.conflict(
       "That account's token is ADMIN_TOKEN. To replace it, change that setting and restart.",
       code: "token_is_a_setting",
     )
   }
+}
 
+// The account's last token stops working.
+fn replace_token(admin: Staff<Text>, edit tx: Tx, id: Int) -> http.Response {
+  check_token_is_stored(id)
   token = auth.new_token()
   tx.must_change(
     "update {access.accounts_for_admin(admin)} set token_hash = {token.hash} where id = {id}"
   )
   http.json_with_token(201, "token", token)
+}
+
+fn end_token(admin: Staff<Text>, edit tx: Tx, id: Int) {
+  check_token_is_stored(id)
+  tx.must_change("update {access.accounts_for_admin(admin)} set token_hash = null where id = {id}")
 }

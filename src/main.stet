@@ -20,6 +20,7 @@ import ./records
 claim never uses Db.write except [
   accounts.add_account,
   accounts.replace_token,
+  accounts.end_token,
   records.issue,
   records.add_change,
   records.apply,

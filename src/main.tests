@@ -33,11 +33,14 @@ fn with_token(name: Str, token: Str) -> TestClient {
 
 fn admin() -> TestClient { with_token("admin", admin_token) }
 
+fn add_account(name: Str, role: Role) -> Int {
+  admin().post("/accounts", json.object().put("name", name).put("role", role).finish()).int_at("id")
+}
+
+fn new_token(id: Int) -> Text { admin().post("/accounts/{id}/token", "").text_at("token") }
+
 fn hire(name: Str, role: Role) -> TestClient {
-  id = admin()
-    .post("/accounts", json.object().put("name", name).put("role", role).finish())
-    .int_at("id")
-  with_token(name, admin().post("/accounts/{id}/token", "").text_at("token"))
+  with_token(name, new_token(add_account(name, role)))
 }
 
 // ## Accounts and policies
@@ -100,6 +103,52 @@ test "only an admin hands out tokens, and a new token ends the last one" {
   })
 }
 
+test "an admin shuts an account out, and a new token lets it in again" {
+  with_server(() => {
+    (ann, eve, uma) = (hire("Ann", :agent), hire("Eve", :admin), hire("Uma", :underwriter))
+    for other in [ann, uma] { expect other.delete("/accounts/3/token").status() == 403 }
+    expect anonymous().delete("/accounts/3/token").status() == 401
+    expect eve.get("/accounts").status() == 200
+
+    for _ in 0..2 { expect admin().delete("/accounts/3/token").status() == 204 }
+    expect eve.get("/accounts").status() == 401
+    expect admin().get("/accounts").json_at("items.2.has_token") == "false"
+
+    again = with_token("Eve", new_token(3))
+    expect again.get("/accounts").status() == 200 and eve.get("/accounts").status() == 401
+
+    refusal = admin().delete("/accounts/1/token")
+    expect refusal.status() == 409 and refusal.text_at("code") == "token_is_a_setting"
+    expect admin().delete("/accounts/99/token").status() == 404
+
+    expect again.delete("/accounts/3/token").status() == 204
+    expect again.get("/accounts").status() == 401
+  })
+}
+
+test "what an account entered or settled stays when it's shut out" {
+  with_every_status(() => {
+    bo = hire("bo", :agent)
+    paths = ["/policies/1", "/policies/1/changes", "/policies/1/ledger", "/conflicts?state=settled"]
+    before = paths.map(path => bo.get(path).body)
+    for id in [2, 3] {
+      expect admin().delete("/accounts/{id}/token").status() == 204
+    }
+
+    expect paths.map(path => bo.get(path).body) == before
+  })
+}
+
+test "a retry of a request to end a token leaves a later token alone" {
+  with_server(() => {
+    (ann, retrying) = (hire("ann", :agent), admin().with_header("idempotency-key", "k"))
+    expect retrying.delete("/accounts/2/token").status() == 204
+    later = new_token(2)
+    expect retrying.delete("/accounts/2/token").status() == 204
+    expect signs_in(later) and ann.get("/policies").status() == 401
+  })
+}
+
 // `GET /policies` refuses an admin with 403, so only 401 says that the token is unknown.
 fn signs_in(token: Str) -> Bool { with_token("anyone", token).get("/policies").status() != 401 }
 
@@ -131,22 +180,32 @@ test "an upgrade ends a token that was stored for the first admin, and no other"
 }
 
 type AccountId = Int where 1 <= it <= 4
-type TokenStep = ask_for_token(AccountId) | set_admin_token
+type TokenStep = ask_for_token(AccountId) | end_token(AccountId) | set_admin_token
 type TokenSteps = List<TokenStep> where it.size <= 8
 
-test "however tokens are replaced, just the latest of each account's works" (steps: TokenSteps) {
+test "however tokens are ended or replaced, just the latest of each account's works" (
+  steps: TokenSteps,
+) {
   set_time_limit(120s)
   with_server(() => {
-    for role in Role.all { _ = hire(role.name, role) }
-
     var latest: Map<Int, Text> = Map.of_pairs([(1, copy admin_token)])
-    var every_token: List<Text> = [copy admin_token]
+    for role in Role.all {
+      id = add_account(role.name, role)
+      latest[id] = new_token(id)
+    }
+
+    var every_token = latest.values()
     for at, step in steps {
       match step {
         :ask_for_token(id) => {
           reply = with_token("admin", latest[1]).post("/accounts/{id}/token", "")
           if id != 1 { expect reply.status() == 201 }
           if reply.status() == 201 { latest[id] = reply.text_at("token") }
+        }
+        :end_token(id) => {
+          reply = with_token("admin", latest[1]).delete("/accounts/{id}/token")
+          expect reply.status() == if id == 1 { 409 } else { 204 }
+          if id != 1 { _ = latest.swap_remove(id) }
         }
         :set_admin_token => {
           latest[1] = "the admin's token from step {at}"
@@ -156,6 +215,10 @@ test "however tokens are replaced, just the latest of each account's works" (ste
 
       for _, token in latest { every_token.push_unique(token) }
       for token in every_token { expect signs_in(token) == latest.values().has(token) }
+      listed = with_token("admin", latest[1]).get("/accounts")
+      for id in 1..=4 {
+        expect listed.json_at("items.{id - 1}.has_token") == "{latest.has(id)}"
+      }
     }
   })
 }
