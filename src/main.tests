@@ -6,7 +6,7 @@ import tasks
 import time { Date }
 import server/access_test { Customer }
 import server/db { Schema }
-import server/scenarios { Reply, TestClient, anonymous, as_user, start }
+import server/scenarios { Reply, TestClient, anonymous, as_user, start, wait }
 import server/test_db
 import ./coverage { Action, Coverage, Driver, Vehicle }
 import ./model { Model }
@@ -1106,6 +1106,40 @@ test "whatever fails, a settlement is done whole, and once" {
     expect settle(retrying, held, :drop).json_at("adjustment") == "-1046.00"
     expect statuses(ann, 1) == ["dropped", "applied", "dropped", "applied"]
     expect ledger(ann, 1) == ledger_before_sale + ["-1046.00"]
+  })
+}
+
+// Sends a request whose body takes a second to arrive, and does `meanwhile` in that time.
+fn while_on_its_way(
+  sender: TestClient,
+  method: Str,
+  path: Str,
+  body: Str,
+  meanwhile: concurrent fn() -> Reply,
+) -> (Reply, Reply) {
+  replies = tasks.map_index(2, at => match at {
+    0 => sender.with_slow_body(1s).call(method, path, body)
+    else => {
+      wait(300ms)
+      meanwhile()
+    }
+  })
+
+  (replies[0], replies[1])
+}
+
+test "an admin who's shut out can't get back in by a request that was on its way" {
+  with_server(() => {
+    eve = hire("eve", :admin)
+    (late, ending) = while_on_its_way(
+      eve,
+      "POST",
+      "/accounts/2/token",
+      "\{    \}",
+      () => admin().delete("/accounts/2/token"),
+    )
+    expect ending.status() == 204 and late.status() == 401
+    expect admin().get("/accounts").json_at("items.1.has_token") == "false"
   })
 }
 
