@@ -1143,6 +1143,60 @@ test "an admin who's shut out can't get back in by a request that was on its way
   })
 }
 
+test "no write saves anything if its token was ended or replaced while it was on its way" {
+  sale = json.object().put("effective_on", "2027-03-15").put("action", remove_vehicle("CAR1"))
+  writes: List<(Role, Text, Text, Text)> = [
+    (:admin, "POST", "/accounts", `{"name":"Al","role":"admin"}`),
+    (:admin, "POST", "/accounts/2/token", "\{    \}"),
+    (:admin, "DELETE", "/accounts/2/token", "\{    \}"),
+    (:agent, "POST", "/policies", new_policy()),
+    (:agent, "POST", "/policies/1/changes", sale.finish()),
+    (:underwriter, "POST", "/conflicts/1/settlement", `{"decision":"reject"}`),
+  ]
+  (role, method, path, body) = writes[each(0..writes.size)]
+  ending_method = each("DELETE", "POST")
+  with_server(() => {
+    (ann, leaver) = (hire("ann", :agent), hire("leaver", role))
+    _ = sale_beneath_two_conflicts(ann)
+    (late, ending) = while_on_its_way(leaver, method, path, body, () => {
+      admin().call(ending_method, "/accounts/3/token", "")
+    })
+
+    expect ending.status() == if ending_method == "POST" { 201 } else { 204 }
+    expect late.status() == 401
+    expect admin().get("/accounts").int_at("items.size") == 3
+    expect ann.get("/policies").int_at("items.size") == 1
+    expect statuses(ann, 1) == ["applied", "applied", "applied", "held"]
+  })
+}
+
+test "an admin who asks for a new token while being shut out ends up with none" {
+  with_server(() => {
+    eve = hire("eve", :admin)
+    answers = simulate(only: [], () => tasks.map_index(2, at => match at {
+      0 => eve.post("/accounts/2/token", "").status()
+      else => admin().delete("/accounts/2/token").status()
+    }))
+
+    expect answers[0] is 201 | 401 and answers[1] == 204
+    expect admin().get("/accounts").json_at("items.1.has_token") == "false"
+  })
+}
+
+test "when two admins shut each other out at once, one of them stays" {
+  with_server(() => {
+    admins = [hire("eve", :admin), hire("al", :admin)]
+    answers = simulate(only: [], () => {
+      tasks.map_index(2, at => admins[at].delete("/accounts/{3 - at}/token").status())
+    })
+
+    expect answers.sorted() == [204, 401]
+    for at in 0..2 {
+      expect (admins[at].get("/accounts").status() == 200) == (answers[at] == 204)
+    }
+  })
+}
+
 // ## Roles
 
 fn set_up_office(name: Str) -> Customer {
