@@ -19,6 +19,7 @@ None.
 - Underwriters only settle conflicts, and don't approve other changes. Every agent and underwriter works on every policy.
 - Admins are trusted with the tokens that they hand out.
 - An admin can list every account, and end the token of any but account 1, including their own. The account stays, along with all that it entered or settled, and a new token lets it in again.
+- Ending or replacing a token waits for the writes that have begun with it. One that's still on its way saves nothing, and gets 401, or 503 if it took some seconds to arrive. A read that has already signed in is answered.
 - A repeat of a `DELETE`'s idempotency key gets the first reply, like any other retry. So it doesn't end a token that was given out since.
 - Changes are independent if they're to different vehicles, drivers or limits, or if they edit one thing on different days or in different fields.
 - A change may be dated on any day of the term, even once that's over. It takes effect as its day begins.

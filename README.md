@@ -115,4 +115,5 @@ At each commit, the database checks that:
 - A new name is on one line. Each barred character is tried in each place that takes a name, and so is a policy whose saved names have some.
 - Each of the database's rules above has a test with a write that it refuses.
 - Only an account's latest token works, and only until it's ended. That and `has_token` are tested on generated runs of new tokens, ended ones and changes of `ADMIN_TOKEN`.
+- No write is saved once its token has been ended or replaced. That's tested with a slow request to each route that writes, and with admins who race.
 - Tests also cover roles, callers who race, and retries after crashes and lost replies. test/largest.py builds the largest policy through two real servers, with 500 additions and 700 removals. slow/largest_reply.sh, which the gate doesn't run, does that with the names that take most room, for a reply of 51 MB.

@@ -8,10 +8,10 @@ import server/http { Created, Staff }
 import server/owned
 import server/row
 import server/verbs { Verbs }
-import ./access { Role }
+import ./access { Bearer, Role }
 import ./names
 
-pub fn add_routes(edit router: http.Router<Text>) {
+pub fn add_routes(edit router: http.Router<Bearer>) {
   router.change("POST /accounts", add_account)
   router.read("GET /accounts", list)
 
@@ -25,17 +25,21 @@ type Name = Text where 1 <= it.char_count() <= 100, names.is_one_line(it), "must
 data NewAccount is Json { name: Name, role: Role }
 data Added is Json, Row { id: Int }
 
-fn add_account(admin: Staff<Text>, edit tx: Tx, new: NewAccount) -> Created<Added> {
-  Created(row.required(tx.execute_one<Added>("""
-    insert into {access.accounts_for_admin(admin)} (name, role) values ({new.name}, {new.role})
-    returning *
-    """)))
+fn add_account(admin: Staff<Bearer>, edit tx: Tx, new: NewAccount) -> Created<Added> {
+  accounts = access.lock_accounts(edit tx, admin)
+  Created(
+    row.required(
+      tx.execute_one<Added>(
+        "insert into {accounts} (name, role) values ({new.name}, {new.role}) returning *"
+      )
+    )
+  )
 }
 
 data Summary is Json, Row { id: Int, name: Text, role: Role, has_token: Bool }
 
 // The first admin's token isn't stored, but there always is one.
-fn list(admin: Staff<Text>, paging: owned.Wanted<100>) -> Page<Summary> {
+fn list(admin: Staff<Bearer>, paging: owned.Wanted<100>) -> Page<Summary> {
   summaries: sql.Rows<Summary> = """
     select id, name, role, id = {access.first_admin_id} or token_hash is not null as has_token
     from {access.accounts_for_admin(admin)}
@@ -43,26 +47,24 @@ fn list(admin: Staff<Text>, paging: owned.Wanted<100>) -> Page<Summary> {
   db.page<Summary>(summaries, "id", paging.page())
 }
 
-fn check_token_is_stored(id: Int) {
+fn replace_token(admin: Staff<Bearer>, edit tx: Tx, id: Int) -> http.Response {
+  token = auth.new_token()
+  set_token(edit tx, admin, id, token.hash)
+  http.json_with_token(201, "token", token)
+}
+
+fn end_token(admin: Staff<Bearer>, edit tx: Tx, id: Int) { set_token(edit tx, admin, id, none) }
+
+// The account's last token stops working, even for a write that's already on its way.
+fn set_token(edit tx: Tx, admin: Staff<Bearer>, id: Int, hash: [u8; 32]?) {
   if id == access.first_admin_id {
     fail error.conflict(
       "That account's token is ADMIN_TOKEN. To replace it, change that setting and restart.",
       code: "token_is_a_setting",
     )
   }
-}
 
-// The account's last token stops working.
-fn replace_token(admin: Staff<Text>, edit tx: Tx, id: Int) -> http.Response {
-  check_token_is_stored(id)
-  token = auth.new_token()
-  tx.must_change(
-    "update {access.accounts_for_admin(admin)} set token_hash = {token.hash} where id = {id}"
-  )
-  http.json_with_token(201, "token", token)
-}
-
-fn end_token(admin: Staff<Text>, edit tx: Tx, id: Int) {
-  check_token_is_stored(id)
-  tx.must_change("update {access.accounts_for_admin(admin)} set token_hash = null where id = {id}")
+  accounts = access.lock_accounts(edit tx, admin)
+  access.lock_token(edit tx, id)
+  tx.must_change("update {accounts} set token_hash = {hash} where id = {id}")
 }

@@ -7,13 +7,13 @@ import server/http { Accepted, Created, Reply }
 import server/owned
 import server/row_ids { Id }
 import server/verbs { Verbs }
-import ./access { Employee, Policies }
+import ./access { Bearer, Employee, Policies }
 import ./coverage { Action }
 import ./names
 import ./outcomes { Outcome }
 import ./records { ChangeRow }
 
-pub fn add_routes(edit router: http.Router<Text>) {
+pub fn add_routes(edit router: http.Router<Bearer>) {
   router.change("POST /policies/:id/changes", enter)
   router.query("GET /policies/:id/changes", list)
 }

@@ -6,12 +6,12 @@ import server/http
 import server/owned
 import server/row_ids { Id }
 import server/verbs { Verbs }
-import ./access { Conflicts, Employee, Underwriter }
+import ./access { Bearer, Conflicts, Employee, Underwriter }
 import ./outcomes { Outcome }
 import ./records { ConflictRow, Decision }
 import ./views { ConflictView }
 
-pub fn add_routes(edit router: http.Router<Text>) {
+pub fn add_routes(edit router: http.Router<Bearer>) {
   router.query("GET /conflicts", list)
   router.query("GET /conflicts/:id", show)
   router.change("POST /conflicts/:id/settlement", settle)

@@ -8,7 +8,7 @@ import system
 import server/config
 import server/db { Db }
 import server/http
-import ./access { Role }
+import ./access { Bearer, Role }
 import ./accounts
 import ./changes
 import ./conflicts
@@ -19,8 +19,8 @@ import ./records
 // Only these write to the database. Each that writes to an existing policy asks for its lock.
 claim never uses Db.write except [
   accounts.add_account,
-  accounts.replace_token,
-  accounts.end_token,
+  accounts.set_token,
+  access.hold_token,  // It only takes a lock.
   records.issue,
   records.add_change,
   records.apply,
@@ -29,7 +29,7 @@ claim never uses Db.write except [
   records.reject,
 ]
 
-fn add_routes(edit router: http.Router<Text>) {
+fn add_routes(edit router: http.Router<Bearer>) {
   accounts.add_routes(edit router)
 
   // The largest timeline takes about 0.1 s to build and write, which is too near the usual limit.

@@ -8,7 +8,7 @@ import server/http { Created }
 import server/owned
 import server/row_ids { Id }
 import server/verbs { Verbs }
-import ./access { Employee, Policies }
+import ./access { Bearer, Employee, Policies }
 import ./coverage { Coverage, Name }
 import ./names
 import ./rating { Usd }
@@ -16,7 +16,7 @@ import ./records
 import ./term
 import ./views { PolicyView }
 
-pub fn add_routes(edit router: http.Router<Text>) {
+pub fn add_routes(edit router: http.Router<Bearer>) {
   router.change("POST /policies", issue)
   router.read("GET /policies", list)
   router.query("GET /policies/:id", show)

@@ -75,6 +75,7 @@ pub fn issue(
   term: Term,
   opening: Coverage,
 ) -> Record {
+  access.hold_token(edit tx, employee)
   policy = Policy { term, opening, rates: rating.current_rates, history: [] }
   premium = policy.priced().premium
   saved = row.required(tx.execute_one<PolicyRow>("""
@@ -113,6 +114,7 @@ pub fn load(edit tx: Tx, employee: Employee, id: Id<Policies>) -> Record {
 pub check Locked { pub readonly record: Record, pub readonly by: Employee }
 
 pub fn lock(edit tx: Tx, employee: Employee, id: Id<Policies>) -> Locked {
+  access.hold_token(edit tx, employee)
   found = error.found(tx.find_for_update<PolicyRow>(access.policies(employee), id))
   Locked { record: with_history(edit tx, employee, found), by: employee }
 }
