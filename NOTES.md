@@ -13,6 +13,8 @@ None.
 7. Once an account's token has been ended or replaced, no earlier one of its tokens ever works.
 8. Every policy that opened before still opens, at the same premium. No release may change the formula for a policy that's been issued.
 9. However many changes my policy has, I can report that a vehicle or a driver has gone.
+10. If a newly entered change is withdrawn straight after it's applied, my timeline and premium are exactly as they were just before it was applied, even if it dropped later changes.
+11. I'm never covered or billed for two versions of one change, even when agents correct it at once.
 
 ## Other rules
 - The rates are the made-up ones in src/rating.stet. A policy keeps those that it was issued at.
@@ -23,17 +25,23 @@ None.
 - A repeat of a `DELETE`'s idempotency key gets the first reply, like any other retry. So it doesn't end a token that was given out since.
 - Changes are independent if they're to different vehicles, drivers or limits, or if they edit one thing on different days or in different fields.
 - A change may be dated on any day of the term, even once that's over. It takes effect as its day begins.
-- Changes on one day go in the order that they were entered, even held ones. So of two that set the same field, the later entry wins, and an edit that's entered after a removal on the same day is a conflict.
+- Changes on one day go in the order that they were entered, even held ones, and a correction goes as if it had been entered when its first version was. So of two that set the same field, the later entry wins, and an edit that's entered after a removal on the same day is a conflict.
 - A later change that sets a field still fits after a backdated one to that field, and takes over from its own day.
 - Adding a vehicle or a driver that's already on the policy is a conflict, and so is editing or removing one that isn't, even if it never was.
 - Buying a vehicle back is no conflict. It goes on the policy afresh, and changes after that fit again.
 - Held changes go in one at a time, and an open conflict holds up no other change.
 - A conflict is shown as it was raised, and settling it replays the policy as it is then.
-- A `drop` takes effect only when the held change is applied, and only if the blocked change still doesn't fit. A dropped or rejected change never comes back, but it can be entered again.
+- A `drop` takes effect only when the held change is applied, and only if the blocked change still doesn't fit. A rejected change never comes back, and a dropped one only does by the rules below, but either can be entered again.
+- Only a change that's `applied`, and isn't a withdrawal, can be corrected or withdrawn. Any other gets 409 `not_in_force`, whatever type of action is sent. A correction is checked as a new change is, and may alter all but its action's `type`.
+- A correction or a withdrawal is replayed without its original. Once it's applied, the original is `corrected` or `withdrawn` for good. So withdrawing a correction takes the whole change off, and brings back no earlier version.
+- While a correction or a withdrawal is held, and after it's rejected, the original stays in force, and can be dropped, corrected or withdrawn. If it isn't in force when the held change is replayed again, that blocks itself with the reason `not_in_force`.
+- That replay also tries, in its old place, each change that was last dropped for the original or for an earlier version of it, even by an older release. One that fits is `applied` again along with the new change, under its old id, and a later change that it leaves not fitting is a conflict. One that doesn't fit stays dropped, and raises no conflict.
+- A `drop` is for one version of a change, and for one held change. If either is corrected, the new version needs a decision of its own.
 - A policy may have no vehicles or no drivers. There's no cancellation, renewal or minimum premium.
 - A year from February 29 ends as February 28 begins, so it covers 365 days. A whole term costs the annual premium, whether it has 365 days or 366.
-- Each applied change has one ledger entry, even if it's 0.00, which includes the effect of what it dropped. The ledger says what's due, and the service moves no money.
+- Each applied change has one ledger entry, even if it's 0.00, which includes the effect of what it replaced, dropped or brought back. A change that comes back gets no further entry. The ledger says what's due, and the service moves no money.
 - A VIN is up to 17 capital letters and digits, and a license up to 20. A holder's or a driver's name is up to 100 bytes, and an account's up to 100 characters. Values, deductibles and limits are whole dollars up to 100,000,000, and points go up to 100.
 - A new holder's, driver's or account's name gets 400 with its `field` if it has any of U+0000 to U+001F, U+007F to U+009F, U+2028 or U+2029. A name that's already saved is shown as it was saved, and holds up no change or settlement.
-- A policy is issued with up to 100 vehicles and 100 drivers. It can have 500 applied or held changes other than removals, and the next of those gets 409 `too_many_changes`. A removal never counts, and is never refused for that limit.
+- A policy is issued with up to 100 vehicles and 100 drivers. It can have 500 applied or held changes other than removals, and the next of those gets 409 `too_many_changes`. A removal never counts, and is never refused for that limit when it's entered.
+- An applied correction counts toward the 500 in place of its original. A held one doesn't count, and a withdrawal never does. Either is only refused for the limit if what comes back would take the policy past it, and then the request or the settlement gets 409 `too_many_changes` and saves nothing.
 - If a write's reply was over 1 MiB, a repeat of its idempotency key gets 409 `already_done` in place of that reply.
