@@ -1,4 +1,5 @@
 // The tables, and the rules that the database keeps whichever route writes to them.
+import sql
 import server/db
 import server/db_rules
 import server/idempotency_sql
@@ -215,5 +216,58 @@ pub Migrations is db.Schema {
         alter table account add constraint token_is_a_setting check (id <> 1 or token_hash is null)
         """,
     ).ignorable(),
+    // A dropped change says which change it made way for. An older build wouldn't save that.
+    db.step(
+      "add_dropped_for",
+      """
+        alter table policy_change add dropped_for bigint,
+          add constraint dropped_for_its_own_policy
+            foreign key (policy_id, dropped_for) references policy_change (policy_id, id),
+          add constraint dropped_for_a_change
+            check ((status = 'dropped') = (dropped_for is not null)) not valid;
+        create index dropped_changes on policy_change (dropped_for) where dropped_for is not null
+        """,
+    ).block_rollback(),
+    // These two would refuse the fill, so they're added again after it.
+    db_rules.drop("change_only_goes_forward"),
+    db_rules.drop("dropped_only_by_decision"),
+    db.step("fill_dropped_for", fill_dropped_for),
+    db.step(
+      "check_dropped_for",
+      "alter table policy_change validate constraint dropped_for_a_change",
+    ),
+    db_rules.on_update(
+      "change_moves_in_order",
+      "policy_change",
+      """
+        old.status || ' to ' || new.status
+          in ('held to applied', 'held to rejected', 'applied to dropped')
+        """,
+    ),
+    db_rules.on_update(
+      "dropped_as_decided",
+      "policy_change",
+      """
+        new.status <> 'dropped' or exists (
+          select 1 from conflict join ledger_entry on ledger_entry.change_id = conflict.change_id
+          where conflict.policy_id = new.policy_id and ledger_entry.policy_id = new.policy_id
+            and conflict.blocked_id = new.id and conflict.change_id <> new.id
+            and conflict.change_id = new.dropped_for
+            and conflict.decision = 'drop' and ledger_entry.posted_at = now())
+        """,
+    ),
   ]
 }
+
+// Works out what each change was dropped for, from before that was saved. It may have been waived
+// for several changes, and it was the first of those to be billed. It can't have fitted again by
+// then: that takes an addition or a removal just beneath it, which would have dropped it sooner.
+pub const fill_dropped_for: Sql = """
+  update policy_change set dropped_for = (
+    select conflict.change_id
+    from conflict join ledger_entry on ledger_entry.change_id = conflict.change_id
+    where conflict.policy_id = policy_change.policy_id and conflict.blocked_id = policy_change.id
+      and conflict.decision = 'drop'
+    order by ledger_entry.id limit 1)
+  where status = 'dropped'
+  """

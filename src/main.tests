@@ -870,17 +870,19 @@ test "the database doesn't let an entry or a conflict name another policy's chan
 test "the database only lets a change go from held to applied or rejected, and then to dropped" {
   with_every_status(() => {
     for (id, status) in [(1, "applied"), (2, "applied"), (5, "rejected"), (6, "held")] {
-      expect_refused("change_only_goes_forward", [
-        "update policy_change set status = {status} where id = {id}",
+      expect_refused("change_moves_in_order", [
+        "update policy_change set status = {status}, dropped_for = null where id = {id}",
       ])
     }
 
-    expect_refused("change_only_goes_forward", [
+    // These two break an older rule as well, which would be named first.
+    commit(["drop trigger st_rule_rejected_only_by_decision_1 on policy_change"])
+    expect_refused("change_moves_in_order", [
       "update policy_change set status = 'applied' where id = 5",
       "insert into ledger_entry (policy_id, change_id, amount) values (1, 5, 0)",
     ])
 
-    expect_refused("change_only_goes_forward", [
+    expect_refused("change_moves_in_order", [
       "update policy_change set status = 'held' where id = 5",
       """
         insert into conflict (policy_id, change_id, blocked_id, reason)
@@ -946,29 +948,39 @@ test "the database lets only an underwriter settle a conflict, and keeps what wa
   })
 }
 
-fn dropping(id: Int) -> List<sql.Statement> {
-  ["update policy_change set status = 'dropped' where id = {id}"]
+fn dropping(id: Int, for_id: Int? = 6) -> List<sql.Statement> {
+  ["update policy_change set status = 'dropped', dropped_for = {for_id} where id = {id}"]
 }
 
 test "the database only drops the change that an underwriter dropped" {
   with_every_status(() => {
-    expect_refused("dropped_only_by_decision", dropping(2))
-    expect_refused("dropped_only_by_decision", settling_and_applying(:retry) + dropping(2))
-    expect_refused("dropped_only_by_decision", settling_and_applying(:drop) + dropping(4))
+    expect_refused("dropped_as_decided", dropping(2))
+    expect_refused("dropped_as_decided", settling_and_applying(:retry) + dropping(2))
+    expect_refused("dropped_as_decided", settling_and_applying(:drop) + dropping(4))
+  })
+}
+
+test "the database keeps what a change was dropped for" {
+  with_every_status(() => {
+    expect_refused("dropped_as_decided", settling_and_applying(:drop) + dropping(2, for_id: 4))
+    expect_refused("dropped_for_a_change", settling_and_applying(:drop) + dropping(2, for_id: none))
+    bo = hire("bo", :agent)
+    expect enter(bo, issue(bo), "03-15", remove_vehicle("VAN1")).int_at("change.id") == 7
+    expect_refused("dropped_for_its_own_policy", dropping(2, for_id: 7))
   })
 }
 
 test "a decision to drop a change doesn't count before the held one is applied" {
   with_server(() => {
     _ = settle(hire("uma", :underwriter), sale_beneath_two_conflicts(hire("ann", :agent)), :drop)
-    expect_refused("dropped_only_by_decision", dropping(1))
+    expect_refused("dropped_as_decided", dropping(1, for_id: 4))
   })
 }
 
 test "a decision to drop a change doesn't count once the held one has been applied" {
   with_every_status(() => {
     commit(settling_and_applying(:drop))
-    expect_refused("dropped_only_by_decision", dropping(2))
+    expect_refused("dropped_as_decided", dropping(2))
   })
 }
 
@@ -1432,6 +1444,69 @@ test "near its limit, a policy takes every removal, and other changes while it h
     total = ann.get("/policies/{twin.id}/ledger").json_at("total")
     expect json.decode<Usd>(total).units == twin.model.cents_for(twin.year.days)
     expect_full(ann, twin.id, premium: total)
+  })
+}
+
+// ## Changes that an older release dropped
+
+// Each dropped change's id, and that of the change which it made way for.
+fn drops() -> List<Text> {
+  test_db.rows(
+    "select id || ' for ' || dropped_for from policy_change where status = 'dropped' order by id"
+  ).map(row => row[0] else "unknown")
+}
+
+// Forgets what each change was dropped for, and has the upgrade work that out.
+fn drops_after_upgrade() -> List<Text> {
+  commit([
+    "alter table policy_change disable trigger user, drop constraint dropped_for_a_change",
+    "update policy_change set dropped_for = null",
+    "{database.fill_dropped_for}",
+  ])
+  drops()
+}
+
+test "an upgrade finds which of three sales dropped a change that was waived for them all" {
+  with_server(() => {
+    (ann, uma) = (hire("ann", :agent), hire("uma", :underwriter))
+    _ = enter(ann, issue(ann), "10-20", set_deductible("VAN1", 500))
+    _ = enter(ann, 1, "12-31", set_value("VAN1", 1))
+    sales = ["02-01", "06-01", "01-15"].map(day => enter(ann, 1, day, remove_vehicle("VAN1")))
+    waived_once = sales.map(sale => settle(uma, sale, :drop))
+
+    // Each sale that goes in drops the one before it.
+    for at in [1, 0, 2] {
+      var reply = waived_once[at]
+      while reply.text_at("change.status") == "held" { reply = settle(uma, reply, :drop) }
+    }
+
+    expect drops() == ["1 for 4", "2 for 4", "3 for 5", "4 for 3"]
+    expect drops_after_upgrade() == ["1 for 4", "2 for 4", "3 for 5", "4 for 3"]
+  })
+}
+
+// Each enters a change to the van, or else drops at one of the open conflicts.
+type Drops = List<(Draft, u8?)> where it.size <= 24
+
+test "an upgrade finds what each change was dropped for, however the drops were mixed" (
+  steps: Drops,
+) {
+  set_time_limit(5m)
+  with_server(() => {
+    (ann, uma) = (hire("ann", :agent), hire("uma", :underwriter))
+    var twin = issue_twin(ann, :calendar, opening())
+    for day in [146, 292] { twin.enter(ann, day, set_value("VAN1", 1)) }
+    for day in [100, 73] { twin.enter(ann, day, remove_vehicle("VAN1")) }
+    for (draft, which) in steps {
+      twin.take_step(ann, uma, match which {
+        some(at) => :settle(at, :drop)
+        none => :enter(Draft { ..draft, thing: :owned_van })
+      })
+    }
+
+    while not twin.model.open.is_empty() { twin.settle(uma, 0, :drop) }
+    saved = drops()
+    expect drops_after_upgrade() == saved
   })
 }
 

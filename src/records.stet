@@ -162,7 +162,9 @@ pub fn apply(edit tx: Tx, take locked: Locked, held: ChangeRow, revised: Revised
   changes = access.changes(locked.by)
   dropped = revised.dropped.map(change => change.id)
   tx.must_change("update {changes} set status = 'applied' where id = {held.id}")
-  tx.execute("update {changes} set status = 'dropped' where id = any({dropped})")
+  tx.execute(
+    "update {changes} set status = 'dropped', dropped_for = {held.id} where id = any({dropped})"
+  )
 
   record = Record { ..locked.record, policy: revised.policy, billed: revised.priced.premium }
   tx.must_change(
