@@ -2,7 +2,7 @@
 // in. Only tests run anything here.
 import time
 import ./fit { is_ready }
-import ./history { Change }
+import ./history { Amendment, Change }
 import ./independence { with_id }
 import ./one_price
 import ./policy { Policy }
@@ -14,9 +14,9 @@ import ./meaning
 pub data Run { policy: Policy, priced: Priced, billed: Usd, held: List<Change> }
 
 // Enters each change in turn, as the service does while nobody settles a conflict. They're given
-// new ids as they arrive, starting at `first_id`.
-pub fn enter_all(policy: Policy, first_id: Int, arrivals: [Change]) -> Run {
-  proved require is_ready(policy.opening, policy.history, first_id)
+// new ids as they arrive, starting at `next_id`.
+pub fn enter_all(policy: Policy, next_id: Int, arrivals: [Change]) -> Run {
+  proved require is_ready(policy.opening, policy.history, next_id)
 
   // However many changes there are, the charges and refunds add up to the last timeline's premium.
   claim result.policy.is_priced_as(result.priced) and result.billed == result.priced.premium
@@ -24,15 +24,15 @@ pub fn enter_all(policy: Policy, first_id: Int, arrivals: [Change]) -> Run {
 
   priced = policy.priced()
   var run = Run { policy, billed: priced.premium, priced, held: [] }
-  proof office_is_ready(policy, first_id)
+  proof office_is_ready(policy, next_id)
   for at, change in arrivals {
     invariant run.policy.is_priced_as(run.priced) and run.billed == run.priced.premium
     invariant run.is_like(policy, office_after(policy, arrivals[..at]))
 
     // The history goes on making sense, and the next id is above all of its own.
-    invariant is_ready(policy.opening, run.policy.history, first_id + at)
+    invariant is_ready(policy.opening, run.policy.history, next_id + at)
 
-    new = Change { ..change, id: first_id + at }
+    new = Change { ..change, id: next_id + at, first_id: next_id + at }
     proof {
       reordering.stays_ready(policy.opening, office_after(policy, []), arrivals[..at])
       reordering.slip_alike(
@@ -44,7 +44,7 @@ pub fn enter_all(policy: Policy, first_id: Int, arrivals: [Change]) -> Run {
       independence.slipping_keeps_order(run.policy.history, new)
     }
 
-    match run.policy.revise(run.billed, new, []) {
+    match run.policy.revise(run.billed, Amendment.of(new), []) {
       :blocked(_) => run.held.push(change)
       :revised(revised) => {
         run.policy = revised.policy
@@ -60,22 +60,22 @@ pub fn enter_all(policy: Policy, first_id: Int, arrivals: [Change]) -> Run {
 // The same changes are held, and the timeline, each of its premiums and the bill are the same.
 pub proof fn independent_changes_commute(
   policy: Policy,
-  first_id: Int,
+  next_id: Int,
   one: [Change],
   other: [Change],
 ) {
-  require is_ready(policy.opening, policy.history, first_id), is_reordering(one, other)
-  claim if enter_all(policy, first_id, one) returns first
-      and enter_all(policy, first_id, other) returns second {
+  require is_ready(policy.opening, policy.history, next_id), is_reordering(one, other)
+  claim if enter_all(policy, next_id, one) returns first
+      and enter_all(policy, next_id, other) returns second {
     first.priced == second.priced
       and first.billed == second.billed
       and is_permutation(first.held, second.held)
   }
 
-  office_is_ready(policy, first_id)
+  office_is_ready(policy, next_id)
   reordering.reordering_is_harmless(policy.opening, office_after(policy, []), one, other)
-  if enter_all(policy, first_id, one) returns first
-      and enter_all(policy, first_id, other) returns second {
+  if enter_all(policy, next_id, one) returns first
+      and enter_all(policy, next_id, other) returns second {
     alike_runs_agree(policy, first, second, office_after(policy, one), office_after(policy, other))
   }
 }
@@ -100,8 +100,8 @@ proof fn ids_tell_nothing(changes: [Change]) {
   if changes.size > 0 { ids_tell_nothing(changes[..changes.size - 1]) }
 }
 
-proof fn office_is_ready(policy: Policy, first_id: Int) {
-  require is_ready(policy.opening, policy.history, first_id)
+proof fn office_is_ready(policy: Policy, next_id: Int) {
+  require is_ready(policy.opening, policy.history, next_id)
   claim is_ready(policy.opening, without_ids(policy.history), 0)
   claim tell_alike(policy.history, without_ids(policy.history))
 

@@ -58,12 +58,14 @@ pub data SetPoints { license: License, points: Points }
 pub data RemoveDriver { license: License }
 pub data SetLimit { limit: Limit, amount: Dollars }
 
-// Why an action makes no sense for a coverage.
+// Why an action makes no sense for a coverage. The last is for a correction or a withdrawal whose
+// original has left the policy.
 pub type Misfit =
   | vehicle_not_on_policy
   | vehicle_already_on_policy
   | driver_not_on_policy
   | driver_already_on_policy
+  | not_in_force
 
 pub Misfit is Row
 

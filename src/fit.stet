@@ -25,7 +25,7 @@ pub spec fn are_independent(one: Change, other: Change) -> Bool {
 pub spec fn is_ready(opening: Coverage, history: [Change], next_id: Int) -> Bool {
   in_order(history)
     and all_fit(opening, history)
-    and every change in history { change.id <= next_id }
+    and every change in history { change.first_id <= next_id }
 }
 
 pub spec fn goes_in(opening: Coverage, history: [Change], new: Change) -> Bool {
@@ -38,7 +38,7 @@ pub proof fn fit_is_independent(
   first: Change,
   second: Change,
 ) {
-  require is_ready(opening, history, first.id), first.id <= second.id
+  require is_ready(opening, history, first.first_id), first.first_id <= second.first_id
   require are_independent(first, second), goes_in(opening, history, first)
   claim goes_in(opening, slipped(history, first), second) == goes_in(opening, history, second)
 
@@ -126,7 +126,7 @@ proof fn edit_keeps_presence(
 }
 
 proof fn edit_goes_in(opening: Coverage, history: [Change], new: Change) {
-  require is_edit(new.action), is_ready(opening, history, new.id)
+  require is_edit(new.action), is_ready(opening, history, new.first_id)
   claim goes_in(opening, history, new)
     == (misfit(entry_on(opening, history, new.effective_on, subject(new.action)), new.action)
       is none)

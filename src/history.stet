@@ -3,8 +3,15 @@ import time { Date }
 import ./coverage { Action, Coverage, Misfit }
 import ./meaning { Subject }
 
-// Ids rise in the order that a policy's changes are entered.
-pub data Change { id: Int, effective_on: Date, action: Action }
+// Ids rise in the order that a policy's changes are entered. `first_id` is that of a change's first
+// version, which is its own unless it's a correction.
+pub data Change { id: Int, first_id: Int, effective_on: Date, action: Action }
+
+// What the held change with this id asks for. A new change has just a `change`, a withdrawal has
+// just the id that it `replaces`, and a correction has both.
+pub data Amendment { id: Int, change: Change?, replaces: Int? = none }
+
+pub fn Amendment.of(change: Change) -> Amendment { Amendment { id: change.id, change } }
 
 // A change that makes no sense where it stands.
 pub data Conflict { change_id: Int, misfit: Misfit }
@@ -14,12 +21,12 @@ pub type Replay = stopped(Conflict) | finished(Finished)
 // `kept` is the history from now on, and `dropped` has the changes that left it.
 pub data Finished { kept: List<Change>, dropped: List<Change> }
 
-// Changes go by date, and those on one day go in the order that they were entered.
+// Changes go by date, and those on one day go in the order that they were first entered.
 fn Change.is_after(self, other: Change) -> Bool {
   claim result == meaning.is_later(self, other)
 
   if @effective_on == other.effective_on {
-    @id > other.id
+    @first_id > other.first_id
   } else {
     @effective_on > other.effective_on
   }
@@ -54,6 +61,16 @@ pub fn slip_in(history: [Change], new: Change) -> List<Change> {
   var changes = copy history
   changes.insert(at, new)
   changes
+}
+
+// Returns the changes that an amendment's replay goes through, in order.
+pub fn line_up(history: [Change], amendment: Amendment) -> List<Change> {
+  require is_in_order(history)
+  claim result == meaning.lined_up(history, amendment)
+  claim is_permutation(result, meaning.offered(history, amendment)) and meaning.in_order(result)
+
+  changes = history.filter(change => amendment.replaces != change.id)
+  if amendment.change is some(new) { slip_in(changes, new) } else { changes }
 }
 
 // Applies each change in turn, and stops at the first that doesn't fit. If that very conflict is in

@@ -21,11 +21,11 @@ pub spec fn touches(action: Action, of: Subject, field: Field) -> Bool {
   }
 }
 
-pub spec fn with_id(change: Change, id: Int) -> Change { Change { ..change, id } }
+pub spec fn with_id(change: Change, id: Int) -> Change { Change { ..change, id, first_id: id } }
 
 // The changes that touch one field, without their ids, which only say when they arrived.
 pub spec fn story(changes: [Change], of: Subject, field: Field) -> [Change] {
-  claim every change in result { change.id == 0 }
+  claim every change in result { change.id == 0 and change.first_id == 0 }
 
   last = changes.last() else return []
   before = story(changes[..changes.size - 1], of, field)
@@ -40,7 +40,7 @@ pub spec fn history_of(arrivals: [Change]) -> [Change] {
 
 pub spec fn ids_rise(arrivals: [Change]) -> Bool {
   every i in 0..arrivals.size {
-    every j in i + 1..arrivals.size { arrivals[i].id < arrivals[j].id }
+    every j in i + 1..arrivals.size { arrivals[i].first_id < arrivals[j].first_id }
   }
 }
 
@@ -126,7 +126,7 @@ pub proof fn slipping_keeps_order(changes: [Change], new: Change) {
 }
 
 pub proof fn slipping_places_in_story(changes: [Change], new: Change, of: Subject, field: Field) {
-  require in_order(changes), every change in changes { change.id <= new.id }
+  require in_order(changes), every change in changes { change.first_id <= new.first_id }
   claim story(slipped(changes, new), of, field)
     == if touches(new.action, of, field) {
       slipped(story(changes, of, field), with_id(new, 0))

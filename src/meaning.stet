@@ -2,7 +2,7 @@
 // the code edits a whole coverage. Nothing here runs, and it calls none of the code that it judges.
 import time { Date }
 import ./coverage { Action, Coverage, Dollars, Driver, License, Limit, Misfit, Vehicle, Vin }
-import ./history { Change, Conflict }
+import ./history { Amendment, Change, Conflict }
 
 // Something that a change can be about, and what a coverage says of it.
 pub type Subject = vehicle(Vin) | driver(License) | limit(Limit)
@@ -68,7 +68,7 @@ pub spec fn step(before: Entry, of: Subject, action: Action) -> Entry {
 
 pub spec fn is_later(one: Change, other: Change) -> Bool {
   one.effective_on > other.effective_on
-    or (one.effective_on == other.effective_on and one.id > other.id)
+    or (one.effective_on == other.effective_on and one.first_id > other.first_id)
 }
 
 pub spec fn slipped(history: [Change], new: Change) -> [Change] {
@@ -78,6 +78,28 @@ pub spec fn slipped(history: [Change], new: Change) -> [Change] {
   } else {
     history + [new]
   }
+}
+
+// Whether an amendment is a new change, or what it replaces is still in force.
+pub spec fn has_original(history: [Change], amendment: Amendment) -> Bool {
+  id = amendment.replaces else return true
+  any change in history { change.id == id }
+}
+
+pub spec fn without_original(history: [Change], amendment: Amendment) -> [Change] {
+  history.filter(change => amendment.replaces != change.id)
+}
+
+// The changes that an amendment's replay goes through, in no order.
+pub spec fn offered(history: [Change], amendment: Amendment) -> [Change] {
+  others = without_original(history, amendment)
+  if amendment.change is some(new) { others + [new] } else { others }
+}
+
+// The same, in order.
+pub spec fn lined_up(history: [Change], amendment: Amendment) -> [Change] {
+  others = without_original(history, amendment)
+  if amendment.change is some(new) { slipped(others, new) } else { others }
 }
 
 pub spec fn entry_after(opening: Coverage, changes: [Change], of: Subject) -> Entry {

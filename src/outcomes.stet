@@ -35,7 +35,7 @@ pub fn advance(edit tx: Tx, take locked: Locked, held: ChangeRow) -> Outcome {
   claim if succeeds {
     before = (old locked).record
     any records.waived_for(change_id: id) returned waivers {
-      id == held.id and match before.policy.revise(before.billed, held.change(), waivers) {
+      id == held.id and match before.policy.revise(before.billed, held.amendment(), waivers) {
         :blocked(stop) => result.conflict is not none
           and records.raise(change_id: held.id, conflict: stop) called
           and views.shows(result.policy, before.policy.priced())
@@ -50,12 +50,13 @@ pub fn advance(edit tx: Tx, take locked: Locked, held: ChangeRow) -> Outcome {
   // Nobody waits for an underwriter over a change that leaves everything fitting.
   claim if succeeds {
     policy = (old locked).record.policy
-    not meaning.all_fit(policy.opening, meaning.slipped(policy.history, held.change()))
+    not meaning.has_original(policy.history, held.amendment())
+      or not meaning.all_fit(policy.opening, meaning.lined_up(policy.history, held.amendment()))
       or result.conflict is none
   }
 
   waived = records.waived_for(edit tx, locked, held.id)
-  match locked.record.policy.revise(locked.record.billed, held.change(), waived) {
+  match locked.record.policy.revise(locked.record.billed, held.amendment(), waived) {
     :blocked(conflict) => {
       raised = records.raise(edit tx, locked, held.id, conflict)
       unchanged(locked, held, views.of_conflict(edit tx, locked.by, raised))

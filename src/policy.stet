@@ -1,7 +1,7 @@
 // A policy as a plain value, with no database.
 import ./arrivals  // It has the proof that `revise` can take changes in any order.
 import ./coverage { Coverage }
-import ./history { Change, Conflict }
+import ./history { Amendment, Change, Conflict }
 import ./meaning
 import ./rating { Priced, Rates, Usd }
 import ./tariff
@@ -33,29 +33,36 @@ pub type Revision = blocked(Conflict) | revised(Revised)
 // `adjustment` is the premium to collect, or to refund if it's negative.
 pub data Revised { policy: Policy, dropped: List<Change>, priced: Priced, adjustment: Usd }
 
-// Whether this is what comes of putting `change` in force, on a policy that's been billed `billed`.
-pub spec fn Revised.follows(self, before: Policy, billed: Usd, change: Change) -> Bool {
-  changes = meaning.slipped(before.history, change)
-  identical(@policy, Policy { ..before, history: @policy.history })
+// Whether this is what comes of applying an amendment, to a policy that's been billed `billed`.
+pub spec fn Revised.follows(self, before: Policy, billed: Usd, amendment: Amendment) -> Bool {
+  changes = meaning.lined_up(before.history, amendment)
+  meaning.has_original(before.history, amendment)
+    and identical(@policy, Policy { ..before, history: @policy.history })
     and @policy.history == meaning.fitting(before.opening, changes, true)
     and @dropped == meaning.fitting(before.opening, changes, false)
     and @policy.is_priced_as(@priced)
     and billed + @adjustment == @priced.premium
 }
 
-// Slips `change` beneath later ones, and replays them over the corrected policy. `billed` is the
-// total of the charges and refunds so far. The whole term is priced afresh, and not just the
-// difference, so rounding can't pile up from one change to the next.
-pub fn Policy.revise(self, billed: Usd, change: Change, waived: [Conflict]) -> Revision {
-  // It's blocked just where the replay stops.
-  claim match history.replay(@opening, history.slip_in(@history, change), waived) {
-    :stopped(conflict) => result == :blocked(conflict)
-    :finished(_) => result is :revised(_)
+// Takes out what the amendment replaces, slips its change beneath later ones, and replays them over
+// the corrected policy. `billed` is the total of the charges and refunds so far. The whole term is
+// priced afresh, and not just the difference, so rounding can't pile up from one change to the
+// next.
+pub fn Policy.revise(self, billed: Usd, amendment: Amendment, waived: [Conflict]) -> Revision {
+  // It's blocked by itself if its original is gone, and otherwise just where the replay stops.
+  claim if meaning.has_original(@history, amendment) {
+    match history.replay(@opening, history.line_up(@history, amendment), waived) {
+      :stopped(conflict) => result == :blocked(conflict)
+      :finished(_) => result is :revised(_)
+    }
+  } else {
+    result == :blocked(Conflict { change_id: amendment.id, misfit: :not_in_force })
   }
 
   // A change that leaves everything fitting always goes in, and any other needs a waiver.
-  claim if meaning.all_fit(@opening, meaning.slipped(@history, change)) {
-    result is :revised(revised) and revised.policy.history == meaning.slipped(@history, change)
+  claim if meaning.has_original(@history, amendment)
+      and meaning.all_fit(@opening, meaning.lined_up(@history, amendment)) {
+    result is :revised(revised) and revised.policy.history == meaning.lined_up(@history, amendment)
   } else {
     result is :blocked(_) or not waived.is_empty()
   }
@@ -68,11 +75,11 @@ pub fn Policy.revise(self, billed: Usd, change: Change, waived: [Conflict]) -> R
   }
 
   // Only the history changes. It has every change that fits, and `dropped` has the others.
-  claim if result is :revised(revised) { revised.follows(self, billed, change) }
+  claim if result is :revised(revised) { revised.follows(self, billed, amendment) }
 
   // No change is lost, doubled or made up, and none is dropped unless its conflict was waived.
   claim if result is :revised(revised) {
-    is_permutation(revised.policy.history + revised.dropped, @history + [change])
+    is_permutation(revised.policy.history + revised.dropped, meaning.offered(@history, amendment))
       and every gone in revised.dropped {
         any conflict in waived { conflict.change_id == gone.id }
       }
@@ -85,21 +92,25 @@ pub fn Policy.revise(self, billed: Usd, change: Change, waived: [Conflict]) -> R
 
   // A later change to a removed vehicle blocks the revision, unless that conflict was waived.
   claim if result is :revised(_) {
-    every removal in @history + [change] {
-      every later in @history + [change] {
-        if meaning.alters_removed_vehicle(@history + [change], removal, later) {
+    every removal in meaning.offered(@history, amendment) {
+      every later in meaning.offered(@history, amendment) {
+        if meaning.alters_removed_vehicle(meaning.offered(@history, amendment), removal, later) {
           waived.has(Conflict { change_id: later.id, misfit: :vehicle_not_on_policy })
         }
       }
     }
   }
 
-  changes = history.slip_in(@history, change)
+  if amendment.replaces is some(id) and not @history.any(change => change.id == id) {
+    return :blocked(Conflict { change_id: amendment.id, misfit: :not_in_force })
+  }
+
+  changes = history.line_up(@history, amendment)
   proof meaning.all_fit_if_no_conflict(@opening, changes)
   match history.replay(@opening, changes, waived) {
     :stopped(conflict) => :blocked(conflict)
     :finished(finished) => {
-      spec entered = @history + [change]
+      spec entered = meaning.offered(@history, amendment)
       prove every removal in entered {
         every later in entered {
           if meaning.alters_removed_vehicle(entered, removal, later) {

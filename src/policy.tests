@@ -14,20 +14,41 @@ fn changed_twice() -> Policy {
 
 test "a backdated sale is refunded from its own day, beneath the later changes" {
   expect changed_twice().priced().premium == 2_482
-  revision = changed_twice().revise(2_482, change(3, "03-15", remove_vehicle("VAN1")), [])
+  revision =
+    changed_twice().revise(2_482, Amendment.of(change(3, "03-15", remove_vehicle("VAN1"))), [])
   :revised(revised) = revision else panic("nothing conflicts")
   expect revised.policy.history.map(each => each.id) == [3, 1, 2]
   expect revised.priced.premium == 1_422 and revised.adjustment == -1_060
 }
 
 test "a dropped change's refund is taken back" {
-  sale = change(3, "03-15", remove_vehicle("CAR1"))
+  sale = Amendment.of(change(3, "03-15", remove_vehicle("CAR1")))
   conflict = Conflict { change_id: 2, misfit: :vehicle_not_on_policy }
   expect changed_twice().revise(2_482, sale, []) == :blocked(conflict)
 
   :revised(revised) = changed_twice().revise(2_482, sale, [conflict]) else panic("it's waived")
   expect revised.dropped.map(each => each.id) == [2]
   expect revised.adjustment == -804 + 4
+}
+
+test "a withdrawn change's premium is refunded" {
+  revision = changed_twice().revise(2_482, Amendment { id: 3, change: none, replaces: 1 }, [])
+  :revised(revised) = revision else panic("nothing conflicts")
+  expect revised.policy.history.map(each => each.id) == [2] and revised.dropped.is_empty()
+  expect revised.adjustment == -36
+}
+
+test "a correction takes its first version's place on its day" {
+  correction = Change { ..change(3, "08-08", set_points("D100", 3)), first_id: 1 }
+  revision = changed_twice().revise(2_482, Amendment { id: 3, change: correction, replaces: 1 }, [])
+  :revised(revised) = revision else panic("nothing conflicts")
+  expect revised.policy.history.map(each => each.id) == [3, 2] and revised.adjustment == 18
+}
+
+test "an amendment blocks itself if its original isn't in force, even if that was waived" {
+  conflict = Conflict { change_id: 4, misfit: :not_in_force }
+  expect changed_twice().revise(2_482, Amendment { id: 4, change: none, replaces: 3 }, [conflict])
+    == :blocked(conflict)
 }
 
 // Enters the drafts in turn, and drops whatever conflicts. Returns the policy and all that's
@@ -38,7 +59,11 @@ fn after_arrivals(drafts: [Draft]) -> (Priced, Usd) {
   for id, draft in drafts {
     var waived = List<Conflict>()
     loop {
-      match policy.revise(billed, change(id, draft.day.text, draft.action()), waived) {
+      match policy.revise(
+        billed,
+        Amendment.of(change(id, draft.day.text, draft.action())),
+        waived,
+      ) {
         :blocked(conflict) => waived.push(conflict)
         :revised(revised) => {
           policy = revised.policy

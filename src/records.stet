@@ -8,7 +8,7 @@ import server/row
 import server/row_ids { Id }
 import ./access { Changes, Conflicts, Employee, Policies, Underwriter }
 import ./coverage { Action, Coverage, Misfit }
-import ./history { Change, Conflict }
+import ./history { Amendment, Change, Conflict }
 import ./policy { Policy, Revised }
 import ./rating { Rates, Usd }
 import ./term { Term }
@@ -47,8 +47,10 @@ pub ChangeRow is Json
 pub ChangeRow is row_ids.Searchable { skip action }  // It's part of the row.
 
 pub fn ChangeRow.change(self) -> Change {
-  Change { id: @id.value, effective_on: @effective_on, action: @action.value }
+  Change { id: @id.value, first_id: @id.value, effective_on: @effective_on, action: @action.value }
 }
+
+pub fn ChangeRow.amendment(self) -> Amendment { Amendment.of(@change()) }
 
 // An underwriter may drop the change that the replay stopped at, reject the held change, or retry
 // the replay once the policy has been put right in another way.
@@ -157,7 +159,7 @@ pub fn add_change(edit tx: Tx, locked: Locked, effective_on: Date, action: Actio
 // Puts a held change in force, and charges or refunds the difference. Returns the policy as it is
 // now.
 pub fn apply(edit tx: Tx, take locked: Locked, held: ChangeRow, revised: Revised) -> Record {
-  proved require revised.follows(locked.record.policy, locked.record.billed, held.change())
+  proved require revised.follows(locked.record.policy, locked.record.billed, held.amendment())
 
   changes = access.changes(locked.by)
   dropped = revised.dropped.map(change => change.id)

@@ -12,11 +12,11 @@ import ./independence {
 import ./meaning { Subject, slipped }
 
 // Whether `other` has the same changes as `one`, and each only overtakes those that it's
-// independent of. Here an id just gives a change's place in `one`.
+// independent of. Here `first_id` just gives a change's place in `one`.
 pub spec fn is_reordering(one: [Change], other: [Change]) -> Bool {
   ids_rise(one) and is_permutation(one, other) and every i in 0..other.size {
     every j in i + 1..other.size {
-      other[i].id < other[j].id or are_independent(other[i], other[j])
+      other[i].first_id < other[j].first_id or are_independent(other[i], other[j])
     }
   }
 }
@@ -94,7 +94,7 @@ proof fn is_ready_again(opening: Coverage, office: Office, new: Change) {
 
 // Histories with the same stories take a change in the same way, whatever their ids are.
 pub proof fn slip_alike(opening: Coverage, one: [Change], other: [Change], new: Change) {
-  require is_ready(opening, one, new.id), is_ready(opening, other, 0), tell_alike(one, other)
+  require is_ready(opening, one, new.first_id), is_ready(opening, other, 0), tell_alike(one, other)
   claim tell_alike(slipped(one, new), slipped(other, with_id(new, 0)))
   claim goes_in(opening, one, new) == goes_in(opening, other, with_id(new, 0))
 
@@ -126,8 +126,8 @@ proof fn days_commute(changes: [Change], one: Change, other: Change) {
 }
 
 proof fn slips_commute(history: [Change], one: Change, other: Change) {
-  require meaning.in_order(history), every change in history { change.id <= 0 }
-  require one.id == 0, other.id == 0, are_independent(one, other)
+  require meaning.in_order(history), every change in history { change.first_id <= 0 }
+  require one == with_id(one, 0), other == with_id(other, 0), are_independent(one, other)
   claim tell_alike(slipped(slipped(history, one), other), slipped(slipped(history, other), one))
 
   slipping_keeps_order(history, one)

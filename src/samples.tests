@@ -47,7 +47,7 @@ pub fn set_limit(limit: Limit, amount: Dollars) -> Action { :set_limit(SetLimit 
 
 // `day` is a month and a day in 2027, as in "03-15".
 pub fn change(id: Int, day: Str, action: Action) -> Change {
-  Change { id, effective_on: date("2027-{day}"), action }
+  Change { id, first_id: id, effective_on: date("2027-{day}"), action }
 }
 
 pub fn year_2027() -> Term {
