@@ -143,7 +143,7 @@ pub type Changes {}
 
 Changes is tables.Shared {
   name = "policy_change"
-  fixed = ["policy_id", "effective_on", "action"]
+  fixed = ["policy_id", "effective_on", "action", "replaces", "first_id"]
 }
 
 pub Changes is row_ids.Table {

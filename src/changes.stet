@@ -1,4 +1,4 @@
-// The routes that enter a policy's changes and list them.
+// The routes that enter a policy's changes, withdraw them and list them.
 import error
 import json { Json }
 import time { Date }
@@ -7,15 +7,17 @@ import server/http { Accepted, Created, Reply }
 import server/owned
 import server/row_ids { Id }
 import server/verbs { Verbs }
-import ./access { Bearer, Employee, Policies }
+import ./access { Bearer, Changes, Employee, Policies }
 import ./coverage { Action }
+import ./history { Change }
 import ./names
 import ./outcomes { Outcome }
-import ./records { ChangeRow }
+import ./records { ChangeRow, Locked }
 
 pub fn add_routes(edit router: http.Router<Bearer>) {
   router.change("POST /policies/:id/changes", enter)
   router.query("GET /policies/:id/changes", list)
+  router.change("POST /changes/:id/withdrawal", withdraw)
 }
 
 data NewChange is Json { effective_on: Date, action: Action }
@@ -30,6 +32,21 @@ fn enter(employee: Employee, edit tx: Tx, id: Id<Policies>, new: NewChange) -> E
 
   held = records.add_change(edit tx, locked, new.effective_on, new.action)
   Entered { outcome: outcomes.advance(edit tx, locked, held) }
+}
+
+data Withdrawal is Json {}
+
+fn withdraw(employee: Employee, edit tx: Tx, id: Id<Changes>, _: Withdrawal) -> Entered {
+  locked = records.lock_by_change(edit tx, employee, id)
+  original = in_force(locked, id)
+  held = records.add_replacement(edit tx, locked, original, original.effective_on, none)
+  Entered { outcome: outcomes.advance(edit tx, locked, held) }
+}
+
+// The history has just the changes that are applied and aren't withdrawals.
+fn in_force(locked: Locked, id: Id<Changes>) -> Change {
+  locked.record.policy.history.first_where(change => change.id == id.value)
+    else fail error.conflict("That change isn't in force.", code: "not_in_force")
 }
 
 // It's 201 if the change is in force, and 202 if it's held.

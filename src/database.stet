@@ -240,8 +240,8 @@ pub Migrations is db.Schema {
       "change_moves_in_order",
       "policy_change",
       """
-        old.status || ' to ' || new.status
-          in ('held to applied', 'held to rejected', 'applied to dropped')
+        old.status || ' to ' || new.status in ('held to applied', 'held to rejected',
+          'applied to dropped', 'applied to corrected', 'applied to withdrawn')
         """,
     ),
     db_rules.on_update(
@@ -256,6 +256,41 @@ pub Migrations is db.Schema {
             and conflict.decision = 'drop' and ledger_entry.posted_at = now())
         """,
     ),
+    // A correction or a withdrawal has the id of the change that it `replaces`, and of that one's
+    // first version. A withdrawal has no action. An older build would misread both.
+    db.step(
+      "add_replaces",
+      """
+        alter table policy_change add replaces bigint, add first_id bigint,
+          alter action drop not null,
+          drop constraint policy_change_status_check,
+          add constraint policy_change_status_check
+            check (status in ('held', 'applied', 'dropped', 'rejected', 'corrected', 'withdrawn')),
+          add constraint replaces_or_is_new
+            check ((replaces is null and first_id is null and action is not null)
+              or (replaces is not null and first_id is not null))
+        """,
+    ).block_rollback(),
+    db_rules.always(
+      "billed_if_ever_applied",
+      "policy_change",
+      """
+        (status not in ('held', 'rejected'))
+          = exists (select 1 from ledger_entry where change_id = policy_change.id)
+        """,
+    ),
+    db_rules.drop("billed_when_applied"),
+    db_rules.on_update(
+      "change_stays_as_entered",
+      "policy_change",
+      """
+        (new.id, new.policy_id, new.effective_on, new.action, new.replaces, new.first_id,
+            new.entered_by, new.entered_at)
+          is not distinct from (old.id, old.policy_id, old.effective_on, old.action, old.replaces,
+            old.first_id, old.entered_by, old.entered_at)
+        """,
+    ),
+    db_rules.drop("change_is_never_edited"),
   ]
 }
 

@@ -23,6 +23,7 @@ claim never uses Db.write except [
   access.hold_token,  // It only takes a lock.
   records.issue,
   records.add_change,
+  records.add_replacement,
   records.apply,
   records.raise,
   records.settle,

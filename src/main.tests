@@ -673,6 +673,58 @@ test "only an underwriter settles a conflict, and only once" {
   })
 }
 
+// ## Corrections and withdrawals
+
+fn withdraw(agent: TestClient, change: Int) -> Reply {
+  agent.post("/changes/{change}/withdrawal", "\{\}")
+}
+
+fn expect_reply(reply: Reply, status: Int, adjustment: Str) {
+  expect reply.status() == status and reply.json_at("adjustment") == adjustment
+}
+
+fn expect_not_in_force(reply: Reply) {
+  expect reply.status() == 409 and reply.text_at("code") == "not_in_force"
+}
+
+test "a withdrawal refunds a change, which stays in the list" {
+  with_server(() => {
+    (ann, uma) = (hire("ann", :agent), hire("uma", :underwriter))
+    issued = ann.post("/policies", new_policy())
+    points = enter(ann, 1, "04-10", set_points("D100", 2))
+    expect not points.json_at("change").contains("replaces")
+
+    undone = withdraw(each(ann, uma), 1)
+    expect_reply(undone, 201, "-65.59")
+    expect undone.int_at("change.replaces") == 1 and undone.json_at("policy") == issued.body
+    expect undone.text_at("change.effective_on") == "2027-04-10"
+    expect not undone.body.contains("action") and not undone.body.contains("first_id")
+    expect ann.get("/policies/1/changes").json_at("items.1") == undone.json_at("change")
+
+    for id in [1, 2] { expect_not_in_force(withdraw(ann, id)) }
+    expect withdraw(ann, 999_999).status() == 404 and withdraw(admin(), 1).status() == 403
+    expect statuses(ann, 1) == ["withdrawn", "applied"]
+    expect ledger(ann, 1) == ["2450.00", "65.59", "-65.59"]
+  })
+}
+
+test "withdrawing a vehicle's addition is held at a later change to it" {
+  with_server(() => {
+    (ann, uma) = (hire("ann", :agent), hire("uma", :underwriter))
+    _ = enter(ann, issue(ann), "03-01", add_vehicle("VAN2", van))
+    later = enter(ann, 1, "05-27", set_deductible("VAN2", 500))
+    held = withdraw(ann, 1)
+    expect_reply(held, 202, "0.00")
+    expect held.json_at("conflict.blocked") == later.json_at("change")
+    expect held.json_at("policy") == later.json_at("policy")
+    expect_not_in_force(withdraw(ann, 3))
+    expect statuses(ann, 1) == ["applied", "applied", "held"]
+
+    expect settle(uma, held, :drop).json_at("policy.premium") == "2450.00"
+    expect statuses(ann, 1) == ["withdrawn", "dropped", "applied"]
+  })
+}
+
 // ## The limit on changes
 
 // A filler takes up a place, and leaves the policy as it was issued.
@@ -817,8 +869,8 @@ test "the database bills an applied change once, a new policy once, and nothing 
     for (change_id, rule) in [
       (some(1), "billed_once"),
       (some(2), "billed_once"),
-      (some(5), "billed_when_applied"),
-      (some(6), "billed_when_applied"),
+      (some(5), "billed_if_ever_applied"),
+      (some(6), "billed_if_ever_applied"),
       (none, "first_premium_once"),
     ] {
       expect_refused(rule, [
@@ -827,7 +879,7 @@ test "the database bills an applied change once, a new policy once, and nothing 
       ])
     }
 
-    expect_refused("billed_when_applied", settling_and_applying(:drop)[..2])
+    expect_refused("billed_if_ever_applied", settling_and_applying(:drop)[..2])
   })
 }
 
@@ -901,11 +953,11 @@ test "the database only lets a change go from held to applied or rejected, and t
 
 test "the database doesn't let a change be edited or erased" {
   with_every_status(() => {
-    expect_refused("change_is_never_edited", [
+    expect_refused("change_stays_as_entered", [
       "update conflict set decision = 'reject', settled_by = 3, settled_at = now() where id = 4",
       "update policy_change set status = 'rejected', effective_on = '2027-02-02' where id = 6",
     ])
-    expect_refused("change_is_never_edited", [
+    expect_refused("change_stays_as_entered", [
       "update conflict set decision = 'reject', settled_by = 3, settled_at = now() where id = 4",
       "update policy_change set status = 'rejected', action = action - 'license' where id = 6",
     ])
@@ -1163,6 +1215,7 @@ test "no write saves anything if its token was ended or replaced while it was on
     (:admin, "DELETE", "/accounts/2/token", "\{    \}"),
     (:agent, "POST", "/policies", new_policy()),
     (:agent, "POST", "/policies/1/changes", sale.finish()),
+    (:agent, "POST", "/changes/2/withdrawal", "\{    \}"),
     (:underwriter, "POST", "/conflicts/1/settlement", `{"decision":"reject"}`),
   ]
   (role, method, path, body) = writes[each(0..writes.size)]
@@ -1228,7 +1281,11 @@ fn set_up_office(name: Str) -> Customer {
 // This finds each route by itself, including any that's added later.
 test "each route refuses the roles that it isn't for" {
   set_time_limit(5m)
-  access_test.run(with_server, set_up_office, [:shared("/policies/*"), :shared("/conflicts/*")])
+  access_test.run(with_server, set_up_office, [
+    :shared("/policies/*"),
+    :shared("/changes/*"),
+    :shared("/conflicts/*"),
+  ])
 }
 
 // ## The server against a plain model

@@ -30,27 +30,36 @@ fn PolicyRow.policy(self, take history: List<Change>) -> Policy {
 }
 
 // A held change waits for an underwriter. A dropped one was in force until a backdated change left
-// it making no sense, and a rejected one never was.
-pub type Status = held | applied | dropped | rejected
+// it making no sense, and a rejected one never was. A corrected or withdrawn one has been replaced
+// for good.
+pub type Status = held | applied | dropped | rejected | corrected | withdrawn
 pub Status is Row
 
+// A withdrawal has no `action`. Only a correction or a withdrawal has `replaces` and `first_id`.
 pub data ChangeRow is Row {
   id: Id<Changes>,
   effective_on: Date,
-  action: json.AsText<Action>,
+  action: json.AsText<Action>?,
+  replaces: Id<Changes>?,
+  first_id: Int?,
   status: Status,
   entered_by: Int,
   entered_at: Moment,
 }
 
-pub ChangeRow is Json
+pub ChangeRow is Json { skip first_id }
 pub ChangeRow is row_ids.Searchable { skip action }  // It's part of the row.
 
-pub fn ChangeRow.change(self) -> Change {
-  Change { id: @id.value, first_id: @id.value, effective_on: @effective_on, action: @action.value }
+// Returns none for a withdrawal, which is never part of a history.
+fn ChangeRow.change(self) -> Change? {
+  action = try @action
+  first_id = @first_id else @id.value
+  Change { id: @id.value, first_id, effective_on: @effective_on, action: action.value }
 }
 
-pub fn ChangeRow.amendment(self) -> Amendment { Amendment.of(@change()) }
+pub fn ChangeRow.amendment(self) -> Amendment {
+  Amendment { id: @id.value, change: @change(), replaces: @replaces?.value }
+}
 
 // An underwriter may drop the change that the replay stopped at, reject the held change, or retry
 // the replay once the policy has been put right in another way.
@@ -121,12 +130,21 @@ pub fn lock(edit tx: Tx, employee: Employee, id: Id<Policies>) -> Locked {
   Locked { record: with_history(edit tx, employee, found), by: employee }
 }
 
+// Locks the policy that a change is to.
+pub fn lock_by_change(edit tx: Tx, employee: Employee, id: Id<Changes>) -> Locked {
+  policy_id =
+    tx.one<Id<Policies>>("select policy_id from {access.changes(employee)} where id = {id}")
+  lock(edit tx, employee, error.found(policy_id))
+}
+
+const replay_order: Sql = "effective_on, coalesce(first_id, id)"
+
 fn with_history(edit tx: Tx, employee: Employee, found: PolicyRow) -> Record {
   applied = tx.all<ChangeRow>("""
     select * from {access.changes(employee)}
-    where policy_id = {found.id} and status = 'applied' order by effective_on, id
+    where policy_id = {found.id} and status = 'applied' order by {replay_order}
     """)
-  policy = found.policy(applied.map(each => each.change()))
+  policy = found.policy(applied.filter_map(each => each.change()))
   Record { id: found.id, holder: found.holder, policy, billed: found.premium }
 }
 
@@ -156,6 +174,23 @@ pub fn add_change(edit tx: Tx, locked: Locked, effective_on: Date, action: Actio
     """))
 }
 
+// Saves a correction as held, or with no `action`, a withdrawal.
+pub fn add_replacement(
+  edit tx: Tx,
+  locked: Locked,
+  original: Change,
+  effective_on: Date,
+  action: Action?,
+) -> ChangeRow {
+  row.required(tx.execute_one<ChangeRow>("""
+    insert into {access.changes(locked.by)}
+      (policy_id, effective_on, action, replaces, first_id, status, entered_by)
+    values ({locked.record.id}, {effective_on}, {action.map(each => json.AsText(each))},
+      {original.id}, {original.first_id}, 'held', {locked.by.id})
+    returning *
+    """))
+}
+
 // Puts a held change in force, and charges or refunds the difference. Returns the policy as it is
 // now.
 pub fn apply(edit tx: Tx, take locked: Locked, held: ChangeRow, revised: Revised) -> Record {
@@ -163,6 +198,11 @@ pub fn apply(edit tx: Tx, take locked: Locked, held: ChangeRow, revised: Revised
 
   changes = access.changes(locked.by)
   dropped = revised.dropped.map(change => change.id)
+  if held.replaces is some(original) {
+    status: Status = if held.action is none { :withdrawn } else { :corrected }
+    tx.must_change("update {changes} set status = {status} where id = {original}")
+  }
+
   tx.must_change("update {changes} set status = 'applied' where id = {held.id}")
   tx.execute(
     "update {changes} set status = 'dropped', dropped_for = {held.id} where id = any({dropped})"
@@ -180,7 +220,8 @@ pub fn apply(edit tx: Tx, take locked: Locked, held: ChangeRow, revised: Revised
   // Ids are enough, since the database lets nobody edit a change or a policy's terms.
   in_force = tx.all<Int>("""
     select id from {changes}
-    where policy_id = {record.id} and status = 'applied' order by effective_on, id
+    where policy_id = {record.id} and status = 'applied' and action is not null
+    order by {replay_order}
     """)
   check_saved(in_force == record.policy.history.map(change => change.id))
   record
