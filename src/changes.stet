@@ -1,4 +1,4 @@
-// The routes that enter a policy's changes, withdraw them and list them.
+// The routes that enter a policy's changes, correct or withdraw them, and list them.
 import error
 import json { Json }
 import time { Date }
@@ -13,24 +13,45 @@ import ./history { Change }
 import ./names
 import ./outcomes { Outcome }
 import ./records { ChangeRow, Locked }
+import ./term { Term }
 
 pub fn add_routes(edit router: http.Router<Bearer>) {
   router.change("POST /policies/:id/changes", enter)
   router.query("GET /policies/:id/changes", list)
+  router.change("POST /changes/:id/correction", correct)
   router.change("POST /changes/:id/withdrawal", withdraw)
 }
 
 data NewChange is Json { effective_on: Date, action: Action }
 
-fn enter(employee: Employee, edit tx: Tx, id: Id<Policies>, new: NewChange) -> Entered {
-  if new.action is :add_driver(add) { names.check_new("action.driver.name", add.driver.name) }
+fn NewChange.check_name(self) {
+  if @action is :add_driver(add) { names.check_new("action.driver.name", add.driver.name) }
+}
 
-  locked = records.lock(edit tx, employee, id)
-  if not locked.record.policy.term.has(new.effective_on) {
+fn NewChange.check_day(self, term: Term) {
+  if not term.has(@effective_on) {
     fail error.with_field(error.bad_request("must be within the policy's term"), "effective_on")
   }
+}
 
+fn enter(employee: Employee, edit tx: Tx, id: Id<Policies>, new: NewChange) -> Entered {
+  new.check_name()
+  locked = records.lock(edit tx, employee, id)
+  new.check_day(locked.record.policy.term)
   held = records.add_change(edit tx, locked, new.effective_on, new.action)
+  Entered { outcome: outcomes.advance(edit tx, locked, held) }
+}
+
+fn correct(employee: Employee, edit tx: Tx, id: Id<Changes>, new: NewChange) -> Entered {
+  new.check_name()
+  locked = records.lock_by_change(edit tx, employee, id)
+  new.check_day(locked.record.policy.term)
+  original = in_force(locked, id)
+  if not new.action.has_type_of(original.action) {
+    fail error.with_field(error.bad_request("must be the same as the original's"), "action.type")
+  }
+
+  held = records.add_replacement(edit tx, locked, original, new.effective_on, new.action)
   Entered { outcome: outcomes.advance(edit tx, locked, held) }
 }
 

@@ -49,6 +49,19 @@ pub Action is Json {
   is_saved = true
 }
 
+pub fn Action.has_type_of(self, other: Action) -> Bool {
+  match self {
+    :add_vehicle(_) => other is :add_vehicle(_)
+    :set_value(_) => other is :set_value(_)
+    :set_deductible(_) => other is :set_deductible(_)
+    :remove_vehicle(_) => other is :remove_vehicle(_)
+    :add_driver(_) => other is :add_driver(_)
+    :set_points(_) => other is :set_points(_)
+    :remove_driver(_) => other is :remove_driver(_)
+    :set_limit(_) => other is :set_limit(_)
+  }
+}
+
 pub data AddVehicle { vin: Vin, vehicle: Vehicle }
 pub data SetValue { vin: Vin, value: Dollars }
 pub data SetDeductible { vin: Vin, deductible: Dollars }

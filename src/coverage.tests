@@ -1,6 +1,6 @@
 import ./samples {
-  add_driver, add_vehicle, car, opening, remove_driver, remove_vehicle, set_deductible, set_limit,
-  set_points, set_value, van,
+  Draft, Thing, Verb, add_driver, add_vehicle, car, opening, remove_driver, remove_vehicle,
+  set_deductible, set_limit, set_points, set_value, van,
 }
 
 fn opening_after(actions: [Action]) -> Coverage {
@@ -68,3 +68,17 @@ test "a coverage can't list a vehicle twice" {
   expect json.decode<Coverage>(json.encode(opening())) == opening()
   expect json.decode<Coverage>(json.encode(opening()).replace("VAN1", "CAR1")) fails _
 }
+
+test "two actions have the same type just if their JSON says so" {
+  actions = [Thing.owned_van, :new_car, :maria, :limits].flat_map(thing => {
+    Verb.all.map(verb => Draft { day: :first, thing, verb, amount: 1 }.action())
+  })
+
+  for one in actions {
+    for other in actions {
+      expect one.has_type_of(other) == (type_in_json(one) == type_in_json(other))
+    }
+  }
+}
+
+fn type_in_json(action: Action) -> Text { json.parse(json.encode(action)).at("type").text() }

@@ -675,6 +675,11 @@ test "only an underwriter settles a conflict, and only once" {
 
 // ## Corrections and withdrawals
 
+fn correct(agent: TestClient, change: Int, day: Str, action: Action) -> Reply {
+  body = json.object().put("effective_on", "2027-{day}").put("action", action).finish()
+  agent.post("/changes/{change}/correction", body)
+}
+
 fn withdraw(agent: TestClient, change: Int) -> Reply {
   agent.post("/changes/{change}/withdrawal", "\{\}")
 }
@@ -685,6 +690,18 @@ fn expect_reply(reply: Reply, status: Int, adjustment: Str) {
 
 fn expect_not_in_force(reply: Reply) {
   expect reply.status() == 409 and reply.text_at("code") == "not_in_force"
+}
+
+const sell_van = remove_vehicle("VAN1")
+
+// Makes policy 1 as README.md's example does. Change 1 is the points, 2 is the deductible, and 3 is
+// the sale that dropped it. Returns the policy as it was before the sale.
+fn example(agent: TestClient, underwriter: TestClient) -> Text {
+  _ = enter(agent, issue(agent), "04-10", set_points("D100", 2))
+  before = enter(agent, 1, "05-27", set_deductible("VAN1", 500)).json_at("policy")
+  sold = settle(underwriter, enter(agent, 1, "03-15", sell_van), :drop)
+  expect sold.json_at("policy.premium") == "1455.59"
+  before
 }
 
 test "a withdrawal refunds a change, which stays in the list" {
@@ -722,6 +739,107 @@ test "withdrawing a vehicle's addition is held at a later change to it" {
 
     expect settle(uma, held, :drop).json_at("policy.premium") == "2450.00"
     expect statuses(ann, 1) == ["withdrawn", "dropped", "applied"]
+  })
+}
+
+test "a van that was entered as a car is corrected beneath an edit on its day, and then withdrawn" {
+  with_server(() => {
+    (ann, uma) = (hire("ann", :agent), hire("uma", :underwriter))
+    as_car = add_vehicle("VAN2", Vehicle { ..van, kind: :car })
+    expect_reply(enter(ann, issue(ann), "03-01", as_car), 201, "1010.22")
+    expect_reply(enter(ann, 1, "03-01", set_deductible("VAN2", 500)), 201, "8.38")
+
+    as_van = correct(ann, 1, "03-01", add_vehicle("VAN2", van))
+    expect_reply(as_van, 201, "100.61")
+    expect as_van.int_at("change.replaces") == 1 and as_van.json_at("policy.premium") == "3569.21"
+    expect as_van.text_at("policy.timeline.1.starts_on") == "2027-03-01"
+    expect as_van.json_at("policy.timeline.1.coverage.vehicles.VAN2")
+      == json.encode(Vehicle { ..van, deductible: 500 })
+    expect ann.get("/policies/1").body == as_van.json_at("policy")
+    expect ann.get("/conflicts").int_at("items.size") == 0
+
+    held = withdraw(ann, 3)
+    expect_reply(held, 202, "0.00")
+    expect held.text_at("conflict.reason") == "vehicle_not_on_policy"
+    expect held.int_at("conflict.blocked.id") == 2
+    _ = settle(uma, held, :reject)
+    expect statuses(ann, 1) == ["corrected", "applied", "applied", "rejected"]
+
+    again = withdraw(ann, 3)
+    expect again.status() == 202
+    done = settle(uma, again, :drop)
+    expect_reply(done, 200, "-1119.21")
+    expect done.json_at("dropped") == "[2]" and done.int_at("policy.timeline.size") == 1
+    expect done.json_at("policy.premium") == "2450.00"
+    expect statuses(ann, 1) == ["corrected", "dropped", "withdrawn", "rejected", "applied"]
+  })
+}
+
+test "a held correction blocks itself once its original has been corrected by another" {
+  with_server(() => {
+    (ann, uma) = (hire("ann", :agent), hire("uma", :underwriter))
+    _ = enter(ann, issue(ann), "05-27", set_deductible("VAN1", 500))
+    expect enter(ann, 1, "06-15", sell_van).json_at("policy.premium") == "1724.49"
+    march = correct(ann, 2, "03-15", sell_van)
+    expect march.status() == 202 and march.int_at("conflict.blocked.id") == 1
+    expect_reply(correct(ann, 2, "07-01", sell_van), 201, "58.52")
+
+    stale = settle(uma, march, :drop)
+    expect stale.text_at("conflict.reason") == "not_in_force"
+    expect stale.json_at("conflict.blocked") == march.json_at("change")
+    rejected = settle(uma, stale, :drop)
+    expect rejected.json_at("policy.premium") == "1783.01"
+    expect statuses(ann, 1) == ["applied", "corrected", "rejected", "applied"]
+  })
+}
+
+test "a drop of one version of a change doesn't drop its correction" {
+  with_server(() => {
+    (ann, uma) = (hire("ann", :agent), hire("uma", :underwriter))
+    _ = enter(ann, issue(ann), "05-27", set_deductible("VAN1", 500))
+    sale = enter(ann, 1, "03-15", sell_van)
+    corrected = correct(ann, 1, "05-28", set_deductible("VAN1", 500))
+    expect settle(uma, sale, :drop).json_at("conflict.blocked") == corrected.json_at("change")
+  })
+}
+
+fn expect_bad_field(reply: Reply, field: Str) {
+  expect reply.status() == 400 and reply.text_at("field") == field
+}
+
+test "a correction or a withdrawal that's refused saves nothing" {
+  with_server(() => {
+    (ann, uma) = (hire("ann", :agent), hire("uma", :underwriter))
+    _ = example(ann, uma)
+    expect enter(ann, 1, "06-01", set_value("VAN1", 1)).status() == 202
+    expect enter(ann, 1, "06-01", add_driver("D200")).int_at("change.id") == 5
+    paths = ["/policies/1", "/policies/1/changes", "/policies/1/ledger", "/conflicts"]
+    before = paths.map(path => ann.get(path).body)
+
+    expect_bad_field(correct(ann, 3, "03-15", set_value("VAN1", 1)), "action.type")
+    next_year = json.object().put("effective_on", "2028-01-01").put("action", sell_van).finish()
+    expect_bad_field(ann.post("/changes/3/correction", next_year), "effective_on")
+    expect_bad_field(
+      ann.post("/changes/3/withdrawal", `{"effective_on":"2027-06-01"}`),
+      "effective_on",
+    )
+    leo = json.object().put("effective_on", "2027-06-01").put("action", add_driver("D200")).finish()
+    expect_bad_field(
+      ann.post("/changes/5/correction", leo.replace("Leo ", "Leo\u{2028}")),
+      "action.driver.name",
+    )
+
+    for dropped_or_held in [2, 4] {
+      expect_not_in_force(withdraw(ann, dropped_or_held))
+      expect_not_in_force(correct(ann, dropped_or_held, "02-01", set_value("VAN1", 1)))
+    }
+
+    for (caller, id, status) in [(ann, 999_999, 404), (admin(), 3, 403)] {
+      expect withdraw(caller, id).status() == status
+      expect correct(caller, id, "04-15", sell_van).status() == status
+    }
+
+    expect paths.map(path => ann.get(path).body) == before
   })
 }
 
@@ -1209,12 +1327,14 @@ test "an admin who's shut out can't get back in by a request that was on its way
 
 test "no write saves anything if its token was ended or replaced while it was on its way" {
   sale = json.object().put("effective_on", "2027-03-15").put("action", remove_vehicle("CAR1"))
+  points = json.object().put("effective_on", "2027-03-15").put("action", set_points("D100", 1))
   writes: List<(Role, Text, Text, Text)> = [
     (:admin, "POST", "/accounts", `{"name":"Al","role":"admin"}`),
     (:admin, "POST", "/accounts/2/token", "\{    \}"),
     (:admin, "DELETE", "/accounts/2/token", "\{    \}"),
     (:agent, "POST", "/policies", new_policy()),
     (:agent, "POST", "/policies/1/changes", sale.finish()),
+    (:agent, "POST", "/changes/2/correction", points.finish()),
     (:agent, "POST", "/changes/2/withdrawal", "\{    \}"),
     (:underwriter, "POST", "/conflicts/1/settlement", `{"decision":"reject"}`),
   ]
