@@ -241,7 +241,7 @@ pub Migrations is db.Schema {
       "policy_change",
       """
         old.status || ' to ' || new.status in ('held to applied', 'held to rejected',
-          'applied to dropped', 'applied to corrected', 'applied to withdrawn')
+          'applied to dropped', 'dropped to applied', 'applied to corrected', 'applied to withdrawn')
         """,
     ),
     db_rules.on_update(
@@ -291,6 +291,25 @@ pub Migrations is db.Schema {
         """,
     ),
     db_rules.drop("change_is_never_edited"),
+    db.step(
+      "index_later_versions",
+      "create index later_versions on policy_change (first_id) where first_id is not null",
+    ),
+    // A dropped change only comes back in the transaction that bills a later version of the change
+    // which it made way for, or its withdrawal.
+    db_rules.on_update(
+      "restored_by_a_replacement",
+      "policy_change",
+      """
+        old.status <> 'dropped' or exists (
+          select 1 from policy_change mistake, policy_change replacement, ledger_entry
+          where mistake.policy_id = new.policy_id and replacement.policy_id = new.policy_id
+            and ledger_entry.policy_id = new.policy_id and mistake.id = old.dropped_for
+            and replacement.first_id = coalesce(mistake.first_id, mistake.id)
+            and replacement.id > mistake.id
+            and ledger_entry.change_id = replacement.id and ledger_entry.posted_at = now())
+        """,
+    ),
   ]
 }
 

@@ -8,8 +8,14 @@ import ./meaning { Subject }
 pub data Change { id: Int, first_id: Int, effective_on: Date, action: Action }
 
 // What the held change with this id asks for. A new change has just a `change`, a withdrawal has
-// just the id that it `replaces`, and a correction has both.
-pub data Amendment { id: Int, change: Change?, replaces: Int? = none }
+// just the id that it `replaces`, and a correction has both. `restorable` has the changes that were
+// dropped for what it replaces, which come back if they fit.
+pub data Amendment {
+  id: Int,
+  change: Change?,
+  replaces: Int? = none,
+  restorable: List<Change> = [],
+}
 
 pub fn Amendment.of(change: Change) -> Amendment { Amendment { id: change.id, change } }
 
@@ -43,7 +49,7 @@ pub fn is_in_order(changes: [Change]) -> Bool {
 }
 
 // Returns the history with `new` beneath every change that comes after it.
-pub fn slip_in(history: [Change], new: Change) -> List<Change> {
+pub fn slip_in(take history: List<Change>, new: Change) -> List<Change> {
   require is_in_order(history)
   claim is_permutation(result, history + [new])
   claim meaning.in_order(result)
@@ -58,7 +64,7 @@ pub fn slip_in(history: [Change], new: Change) -> List<Change> {
     at -= 1
   }
 
-  var changes = copy history
+  var changes = history
   changes.insert(at, new)
   changes
 }
@@ -69,30 +75,41 @@ pub fn line_up(history: [Change], amendment: Amendment) -> List<Change> {
   claim result == meaning.lined_up(history, amendment)
   claim is_permutation(result, meaning.offered(history, amendment)) and meaning.in_order(result)
 
-  changes = history.filter(change => amendment.replaces != change.id)
+  var changes = history.filter(change => amendment.replaces != change.id)
+  for dropped in amendment.restorable { changes = slip_in(changes, dropped) }
   if amendment.change is some(new) { slip_in(changes, new) } else { changes }
 }
 
 // Applies each change in turn, and stops at the first that doesn't fit. If that very conflict is in
 // `waived`, it drops the change and goes on. A change that fits is kept even so, since the policy
-// may have been corrected since an underwriter gave up on it.
-pub fn replay(opening: Coverage, changes: [Change], waived: [Conflict]) -> Replay {
-  // It stops at the first change that doesn't fit and isn't waived, and nowhere else.
+// may have been corrected since an underwriter gave up on it. One that's in `restorable` has been
+// dropped already, so if it doesn't fit it's just passed over.
+pub fn replay(
+  opening: Coverage,
+  changes: [Change],
+  waived: [Conflict],
+  restorable: [Change] = [],
+) -> Replay {
+  // It stops at the first change that doesn't fit and isn't waived or restorable, and nowhere else.
   claim if result is :stopped(conflict) {
     not waived.has(conflict) and any at in 0..changes.size {
       meaning.conflict_at(opening, changes, at) == conflict
-        and every before in 0..at { meaning.gets_past(opening, changes, before, waived) }
+        and not restorable.has(changes[at])
+        and every before in 0..at {
+          meaning.gets_past(opening, changes, before, waived, restorable)
+        }
     }
   }
 
   claim if result is :finished(_) {
-    every at in 0..changes.size { meaning.gets_past(opening, changes, at, waived) }
+    every at in 0..changes.size { meaning.gets_past(opening, changes, at, waived, restorable) }
   }
 
-  // Each change that fits is carried forward, in order, and the others are reported as dropped.
+  // Each change that fits is carried forward, in order, and the others that were in force are
+  // reported as dropped.
   claim if result is :finished(finished) {
     finished.kept == meaning.fitting(opening, changes, true)
-      and finished.dropped == meaning.fitting(opening, changes, false)
+      and finished.dropped == meaning.newly_dropped(opening, changes, restorable)
   }
 
   var coverage = copy opening, kept = List<Change>(), dropped = List<Change>()
@@ -101,9 +118,12 @@ pub fn replay(opening: Coverage, changes: [Change], waived: [Conflict]) -> Repla
       meaning.entry(coverage, subject) == meaning.entry_after(opening, changes[..at], subject)
     }
 
-    invariant every before in 0..at { meaning.gets_past(opening, changes, before, waived) }
+    invariant every before in 0..at {
+      meaning.gets_past(opening, changes, before, waived, restorable)
+    }
 
     if coverage.apply(change.action) is some(misfit) {
+      if restorable.has(change) { continue }
       conflict = Conflict { change_id: change.id, misfit }
       if not waived.has(conflict) { return :stopped(conflict) }
       dropped.push(change)

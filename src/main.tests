@@ -694,12 +694,13 @@ fn expect_not_in_force(reply: Reply) {
 
 const sell_van = remove_vehicle("VAN1")
 
-// Makes policy 1 as README.md's example does. Change 1 is the points, 2 is the deductible, and 3 is
+// Makes a policy as README.md's example does. Change 1 is the points, 2 is the deductible, and 3 is
 // the sale that dropped it. Returns the policy as it was before the sale.
 fn example(agent: TestClient, underwriter: TestClient) -> Text {
-  _ = enter(agent, issue(agent), "04-10", set_points("D100", 2))
-  before = enter(agent, 1, "05-27", set_deductible("VAN1", 500)).json_at("policy")
-  sold = settle(underwriter, enter(agent, 1, "03-15", sell_van), :drop)
+  policy = issue(agent)
+  _ = enter(agent, policy, "04-10", set_points("D100", 2))
+  before = enter(agent, policy, "05-27", set_deductible("VAN1", 500)).json_at("policy")
+  sold = settle(underwriter, enter(agent, policy, "03-15", sell_van), :drop)
   expect sold.json_at("policy.premium") == "1455.59"
   before
 }
@@ -840,6 +841,111 @@ test "a correction or a withdrawal that's refused saves nothing" {
     }
 
     expect paths.map(path => ann.get(path).body) == before
+  })
+}
+
+// ## What a mistake dropped
+
+test "a sale is corrected twice, and the deductible that it dropped comes back once it fits" {
+  with_server(() => {
+    (ann, uma) = (hire("ann", :agent), hire("uma", :underwriter))
+    _ = example(ann, uma)
+    april = correct(ann, 3, "04-15", sell_van)
+    expect_reply(april, 201, "112.53")
+    expect april.json_at("restored") == "[]" and april.json_at("dropped") == "[]"
+    expect statuses(ann, 1) == ["applied", "dropped", "corrected", "applied"]
+    expect ann.get("/conflicts").int_at("items.size") == 0
+
+    june = correct(ann, 4, "06-15", sell_van)
+    expect_reply(june, 201, "221.96")
+    expect june.json_at("restored") == "[2]" and june.int_at("change.replaces") == 4
+    expect june.text_at("policy.timeline.2.starts_on") == "2027-05-27"
+    expect june.text_at("policy.timeline.2.ends_on") == "2027-06-15"
+    expect june.int_at("policy.timeline.2.coverage.vehicles.VAN1.deductible") == 500
+    expect not june.json_at("policy.timeline.3").contains("VAN1")
+    expect statuses(ann, 1) == ["applied", "applied", "corrected", "corrected", "applied"]
+    expect ledger(ann, 1) == ["2450.00", "65.59", "6.00", "-1066.00", "112.53", "221.96"]
+    expect june.json_at("policy.premium") == "1790.08"
+  })
+}
+
+// Withdraws the example's sale, and returns the policy that's left.
+fn undo_the_sale(agent: TestClient) -> Text {
+  retrying = agent.with_header("idempotency-key", "k")
+  undone = withdraw(retrying, 3)
+  expect_reply(undone, 201, "1066.00")
+  expect undone.json_at("restored") == "[2]" and undone.json_at("policy.premium") == "2521.59"
+
+  repeat = withdraw(retrying, 3)
+  expect repeat.status() == 201 and repeat.body == undone.body
+  for id in [3, 4] {
+    expect_not_in_force(withdraw(agent, id))
+    expect_not_in_force(correct(agent, id, "06-15", sell_van))
+  }
+
+  expect statuses(agent, 1) == ["applied", "applied", "withdrawn", "applied"]
+  expect ledger(agent, 1) == ["2450.00", "65.59", "6.00", "-1066.00", "1066.00"]
+  undone.json_at("policy")
+}
+
+test "withdrawing a sale puts the policy back as it was" {
+  with_server(() => {
+    (ann, uma) = (hire("ann", :agent), hire("uma", :underwriter))
+    before = example(ann, uma)
+    expect undo_the_sale(ann) == before
+  })
+}
+
+test "a change that comes back can leave a later one in conflict" {
+  with_server(() => {
+    (ann, uma) = (hire("ann", :agent), hire("uma", :underwriter))
+    _ = enter(ann, issue(ann), "06-15", sell_van)
+    _ = settle(uma, enter(ann, 1, "03-15", sell_van), :drop)
+
+    // June's sale comes back beneath the correction itself.
+    july = correct(ann, 2, "07-01", sell_van)
+    expect july.json_at("conflict.blocked") == july.json_at("change")
+    expect july.json_at("restored") == "[]"
+    expect statuses(ann, 1) == ["dropped", "applied", "held"]
+
+    // It comes back beneath an edit too, once that has been moved there.
+    _ = enter(ann, 1, "04-01", add_vehicle("VAN1", van))
+    _ = enter(ann, 1, "10-20", set_value("VAN1", 1))
+    earlier = correct(ann, 2, "03-01", sell_van)
+    expect earlier.int_at("conflict.blocked.id") == 5
+    done = settle(uma, earlier, :drop)
+    expect done.json_at("restored") == "[1]" and done.json_at("dropped") == "[5]"
+  })
+}
+
+test "a change only comes back for the one that it was last dropped for" {
+  with_server(() => {
+    (ann, uma) = (hire("ann", :agent), hire("uma", :underwriter))
+    _ = example(ann, uma)
+    expect correct(ann, 3, "06-15", sell_van).json_at("restored") == "[2]"
+
+    // May's sale drops the deductible again, and June's sale too.
+    may = settle(uma, settle(uma, enter(ann, 1, "05-01", sell_van), :drop), :drop)
+    expect may.json_at("dropped") == "[2,4]"
+    expect_not_in_force(withdraw(ann, 4))
+    expect withdraw(ann, 1).json_at("restored") == "[]"
+    expect withdraw(ann, 5).json_at("restored") == "[2,4]"
+  })
+}
+
+test "a held correction goes on if its original was dropped and has come back" {
+  with_server(() => {
+    (ann, uma) = (hire("ann", :agent), hire("uma", :underwriter))
+    _ = enter(ann, issue(ann), "05-27", set_deductible("VAN1", 500))
+    held = correct(ann, 1, "05-27", set_deductible("VAN2", 500))
+    _ = settle(uma, enter(ann, 1, "03-15", sell_van), :drop)
+    stale = settle(uma, held, :retry)
+    expect stale.text_at("conflict.reason") == "not_in_force"
+
+    _ = withdraw(ann, 3)
+    _ = enter(ann, 1, "03-01", add_vehicle("VAN2", van))
+    expect settle(uma, stale, :retry).text_at("change.status") == "applied"
+    expect statuses(ann, 1) == ["corrected", "applied", "withdrawn", "applied", "applied"]
   })
 }
 
@@ -1037,9 +1143,9 @@ test "the database doesn't let an entry or a conflict name another policy's chan
   })
 }
 
-test "the database only lets a change go from held to applied or rejected, and then to dropped" {
+test "the database only lets a change's status move in order" {
   with_every_status(() => {
-    for (id, status) in [(1, "applied"), (2, "applied"), (5, "rejected"), (6, "held")] {
+    for (id, status) in [(1, "withdrawn"), (2, "applied"), (5, "rejected"), (6, "held")] {
       expect_refused("change_moves_in_order", [
         "update policy_change set status = {status}, dropped_for = null where id = {id}",
       ])
@@ -1137,6 +1243,20 @@ test "the database keeps what a change was dropped for" {
     bo = hire("bo", :agent)
     expect enter(bo, issue(bo), "03-15", remove_vehicle("VAN1")).int_at("change.id") == 7
     expect_refused("dropped_for_its_own_policy", dropping(2, for_id: 7))
+  })
+}
+
+test "the database only restores a change as the one that it made way for is replaced" {
+  with_every_status(() => {
+    restoring: List<sql.Statement> = [
+      "update policy_change set status = 'applied', dropped_for = null where id = 1",
+    ]
+    expect_refused("restored_by_a_replacement", restoring)
+    expect_refused("restored_by_a_replacement", settling_and_applying(:drop) + restoring)
+
+    // An earlier correction doesn't count.
+    expect correct(hire("bo", :agent), 4, "03-16", sell_van).json_at("restored") == "[]"
+    expect_refused("restored_by_a_replacement", restoring)
   })
 }
 
@@ -1641,6 +1761,44 @@ fn drops_after_upgrade() -> List<Text> {
     "{database.fill_dropped_for}",
   ])
   drops()
+}
+
+// README.md's example, as the release before corrections saved it.
+const example_saved_before: List<Sql> = [
+  "insert into account (name, role) values ('Ann', 'agent'), ('Uma', 'underwriter')",
+  """
+    do $$ begin
+    insert into policy (holder, starts_on, ends_on, opening, rates, premium, issued_by)
+    values ('Maria Diaz', '2027-01-01', '2028-01-01',
+      '\{"vehicles": \{"CAR1": \{"kind": "car", "value": 20500, "deductible": 500\},
+          "VAN1": \{"kind": "van", "value": 31000, "deductible": 1000\}\},
+        "drivers": \{"D100": \{"name": "Maria Diaz", "points": 0\}\},
+        "limits": \{"bodily_injury": 100000, "property_damage": 50000, "medical": 5000\}\}',
+      '\{"car": 300, "van": 420, "truck": 540, "driver": 120, "point": 45, "damage": 20,
+        "bodily_injury": 2, "property_damage": 1.50, "medical": 6\}',
+      1455.59, 2);
+    insert into policy_change (policy_id, effective_on, action, status, entered_by) values
+      (1, '2027-04-10', '\{"type": "set_points", "license": "D100", "points": 2\}', 'held', 2),
+      (1, '2027-05-27', '\{"type": "set_deductible", "vin": "VAN1", "deductible": 500\}', 'held', 2),
+      (1, '2027-03-15', '\{"type": "remove_vehicle", "vin": "VAN1"\}', 'held', 2);
+    insert into conflict (policy_id, change_id, blocked_id, reason)
+    values (1, 3, 2, 'vehicle_not_on_policy');
+    update conflict set decision = 'drop', settled_by = 3, settled_at = now();
+    update policy_change set status = 'applied';
+    update policy_change set status = 'dropped' where id = 2;
+    insert into ledger_entry (policy_id, change_id, amount)
+    values (1, null, 2450), (1, 1, 65.59), (1, 2, 6), (1, 3, -1066);
+    end $$
+    """,
+]
+
+test "withdrawing a sale brings back what an older release dropped for it" {
+  test_db.run(main, database.Migrations.steps[..28], inserts: example_saved_before, () => {
+    ann = with_token("ann", new_token(2))
+    expect ann.get("/policies/1").json_at("premium") == "1455.59"
+    undone = undo_the_sale(ann)
+    expect undone.replace(`"id":1`, `"id":2`) == example(ann, with_token("uma", new_token(3)))
+  })
 }
 
 test "an upgrade finds which of three sales dropped a change that was waived for them all" {

@@ -80,6 +80,11 @@ pub spec fn slipped(history: [Change], new: Change) -> [Change] {
   }
 }
 
+pub spec fn all_slipped(history: [Change], others: [Change]) -> [Change] {
+  last = others.last() else return history
+  slipped(all_slipped(history, others[..others.size - 1]), last)
+}
+
 // Whether an amendment is a new change, or what it replaces is still in force.
 pub spec fn has_original(history: [Change], amendment: Amendment) -> Bool {
   id = amendment.replaces else return true
@@ -92,13 +97,13 @@ pub spec fn without_original(history: [Change], amendment: Amendment) -> [Change
 
 // The changes that an amendment's replay goes through, in no order.
 pub spec fn offered(history: [Change], amendment: Amendment) -> [Change] {
-  others = without_original(history, amendment)
+  others = without_original(history, amendment) + amendment.restorable
   if amendment.change is some(new) { others + [new] } else { others }
 }
 
 // The same, in order.
 pub spec fn lined_up(history: [Change], amendment: Amendment) -> [Change] {
-  others = without_original(history, amendment)
+  others = all_slipped(without_original(history, amendment), amendment.restorable)
   if amendment.change is some(new) { slipped(others, new) } else { others }
 }
 
@@ -134,9 +139,15 @@ pub spec fn conflict_at(opening: Coverage, changes: [Change], at: Int) -> Confli
   Conflict { change_id: change.id, misfit: try misfit_after(opening, changes[..at], change.action) }
 }
 
-pub spec fn gets_past(opening: Coverage, changes: [Change], at: Int, waived: [Conflict]) -> Bool {
+pub spec fn gets_past(
+  opening: Coverage,
+  changes: [Change],
+  at: Int,
+  waived: [Conflict],
+  restorable: [Change],
+) -> Bool {
   conflict = conflict_at(opening, changes, at) else return true
-  waived.has(conflict)
+  waived.has(conflict) or restorable.has(changes[at])
 }
 
 // The changes that fit where they stand, or with `fits` false, those that don't.
@@ -145,6 +156,11 @@ pub spec fn fitting(opening: Coverage, changes: [Change], fits: Bool) -> [Change
   earlier = changes[..changes.size - 1]
   fitting(opening, earlier, fits)
     + if (misfit_after(opening, earlier, last.action) is none) == fits { [last] } else { [] }
+}
+
+// Those that don't fit, and hadn't been dropped already.
+pub spec fn newly_dropped(opening: Coverage, changes: [Change], restorable: [Change]) -> [Change] {
+  fitting(opening, changes, false).filter(change => not restorable.has(change))
 }
 
 pub spec fn all_fit(opening: Coverage, changes: [Change]) -> Bool {
@@ -177,14 +193,19 @@ pub proof fn fitting_fits(opening: Coverage, changes: [Change]) {
   if changes.size > 0 { fitting_fits(opening, changes[..changes.size - 1]) }
 }
 
-pub proof fn misfits_are_waived(opening: Coverage, changes: [Change], waived: [Conflict]) {
-  require every at in 0..changes.size { gets_past(opening, changes, at, waived) }
+pub proof fn misfits_are_waived(
+  opening: Coverage,
+  changes: [Change],
+  waived: [Conflict],
+  restorable: [Change],
+) {
+  require every at in 0..changes.size { gets_past(opening, changes, at, waived, restorable) }
   claim every gone in fitting(opening, changes, false) {
-    any conflict in waived { conflict.change_id == gone.id }
+    restorable.has(gone) or any conflict in waived { conflict.change_id == gone.id }
   }
 
   if changes.size > 0 {
-    misfits_are_waived(opening, changes[..changes.size - 1], waived)
+    misfits_are_waived(opening, changes[..changes.size - 1], waived, restorable)
   }
 }
 
@@ -231,13 +252,15 @@ pub proof fn removed_vehicle_is_waived(
   entered: [Change],
   changes: [Change],
   waived: [Conflict],
+  restorable: [Change],
   removal: Change,
   later: Change,
 ) {
   require is_permutation(changes, entered), in_order(changes)
-  require every at in 0..changes.size { gets_past(opening, changes, at, waived) }
+  require every at in 0..changes.size { gets_past(opening, changes, at, waived, restorable) }
   require entered.has(removal), entered.has(later), alters_removed_vehicle(entered, removal, later)
-  claim waived.has(Conflict { change_id: later.id, misfit: :vehicle_not_on_policy })
+  claim restorable.has(later)
+    or waived.has(Conflict { change_id: later.id, misfit: :vehicle_not_on_policy })
 
   if changes.find(removal) is some(i)
       and changes.find(later) is some(j)

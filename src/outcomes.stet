@@ -10,6 +10,7 @@ pub data Outcome is Json {
   change: ChangeRow,
   conflict: ConflictView?,  // What the change is held by, if it is.
   dropped: List<Int>,       // The ids of later changes that have just left the policy.
+  restored: List<Int>,      // The ids of dropped changes that have just come back.
   adjustment: Usd,          // The premium to collect, or to refund if it's negative.
   policy: PolicyView,
 }
@@ -26,23 +27,30 @@ pub fn advance(edit tx: Tx, take locked: Locked, held: ChangeRow) -> Outcome {
     } else {
       result.adjustment == 0
         and result.dropped.is_empty()
+        and result.restored.is_empty()
         and records.raise.calls.size == 1
         and records.apply never called
     }
   }
 
-  // It does what the replay says, given just the waivers that were looked up for this change.
+  // It does what the replay says, given just the waivers and the dropped changes that were looked
+  // up for this change.
   claim if succeeds {
     before = (old locked).record
     any records.waived_for(change_id: id) returned waivers {
-      id == held.id and match before.policy.revise(before.billed, held.amendment(), waivers) {
-        :blocked(stop) => result.conflict is not none
-          and records.raise(change_id: held.id, conflict: stop) called
-          and views.shows(result.policy, before.policy.priced())
-        :revised(revision) => result.conflict is none
-          and records.apply(held: held, revised: revision) called
-          and result.dropped == revision.dropped.map(change => change.id)
-          and views.shows(result.policy, revision.priced)
+      any records.restorable_by(held: asking) returned found {
+        id == held.id
+          and asking == held
+          and match before.policy.revise(before.billed, held.amendment(found), waivers) {
+            :blocked(stop) => result.conflict is not none
+              and records.raise(change_id: held.id, conflict: stop) called
+              and views.shows(result.policy, before.policy.priced())
+            :revised(revision) => result.conflict is none
+              and records.apply(held: held.amendment(found), revised: revision) called
+              and result.dropped == revision.dropped.map(change => change.id)
+              and result.restored == revision.restored.map(change => change.id)
+              and views.shows(result.policy, revision.priced)
+          }
       }
     }
   }
@@ -50,23 +58,30 @@ pub fn advance(edit tx: Tx, take locked: Locked, held: ChangeRow) -> Outcome {
   // Nobody waits for an underwriter over a change that leaves everything fitting.
   claim if succeeds {
     policy = (old locked).record.policy
-    not meaning.has_original(policy.history, held.amendment())
-      or not meaning.all_fit(policy.opening, meaning.lined_up(policy.history, held.amendment()))
-      or result.conflict is none
+    any records.restorable_by(_, _, _) returned found {
+      not meaning.has_original(policy.history, held.amendment(found))
+        or not meaning.all_fit(
+          policy.opening,
+          meaning.lined_up(policy.history, held.amendment(found)),
+        )
+        or result.conflict is none
+    }
   }
 
   waived = records.waived_for(edit tx, locked, held.id)
-  match locked.record.policy.revise(locked.record.billed, held.amendment(), waived) {
+  amendment = held.amendment(records.restorable_by(edit tx, locked, held))
+  match locked.record.policy.revise(locked.record.billed, amendment, waived) {
     :blocked(conflict) => {
       raised = records.raise(edit tx, locked, held.id, conflict)
       unchanged(locked, held, views.of_conflict(edit tx, locked.by, raised))
     }
     :revised(revised) => {
-      record = records.apply(edit tx, locked, held, revised)
+      record = records.apply(edit tx, locked, amendment, revised)
       Outcome {
         change: ChangeRow { ..held, status: :applied },
         conflict: none,
         dropped: revised.dropped.map(change => change.id),
+        restored: revised.restored.map(change => change.id),
         adjustment: revised.adjustment,
         policy: views.of_policy(record, revised.priced),
       }
@@ -82,5 +97,5 @@ pub fn reject(edit tx: Tx, locked: Locked, held: ChangeRow) -> Outcome {
 
 fn unchanged(locked: Locked, change: ChangeRow, take conflict: ConflictView?) -> Outcome {
   policy = views.of_policy(locked.record, locked.record.policy.priced())
-  Outcome { change, conflict, dropped: [], adjustment: 0, policy }
+  Outcome { change, conflict, dropped: [], restored: [], adjustment: 0, policy }
 }

@@ -31,7 +31,13 @@ pub fn Policy.priced(self) -> Priced {
 pub type Revision = blocked(Conflict) | revised(Revised)
 
 // `adjustment` is the premium to collect, or to refund if it's negative.
-pub data Revised { policy: Policy, dropped: List<Change>, priced: Priced, adjustment: Usd }
+pub data Revised {
+  policy: Policy,
+  dropped: List<Change>,
+  restored: List<Change>,
+  priced: Priced,
+  adjustment: Usd,
+}
 
 // Whether this is what comes of applying an amendment, to a policy that's been billed `billed`.
 pub spec fn Revised.follows(self, before: Policy, billed: Usd, amendment: Amendment) -> Bool {
@@ -39,7 +45,8 @@ pub spec fn Revised.follows(self, before: Policy, billed: Usd, amendment: Amendm
   meaning.has_original(before.history, amendment)
     and identical(@policy, Policy { ..before, history: @policy.history })
     and @policy.history == meaning.fitting(before.opening, changes, true)
-    and @dropped == meaning.fitting(before.opening, changes, false)
+    and @dropped == meaning.newly_dropped(before.opening, changes, amendment.restorable)
+    and @restored == @policy.history.filter(change => amendment.restorable.has(change))
     and @policy.is_priced_as(@priced)
     and billed + @adjustment == @priced.premium
 }
@@ -51,7 +58,12 @@ pub spec fn Revised.follows(self, before: Policy, billed: Usd, amendment: Amendm
 pub fn Policy.revise(self, billed: Usd, amendment: Amendment, waived: [Conflict]) -> Revision {
   // It's blocked by itself if its original is gone, and otherwise just where the replay stops.
   claim if meaning.has_original(@history, amendment) {
-    match history.replay(@opening, history.line_up(@history, amendment), waived) {
+    match history.replay(
+      @opening,
+      history.line_up(@history, amendment),
+      waived,
+      amendment.restorable,
+    ) {
       :stopped(conflict) => result == :blocked(conflict)
       :finished(_) => result is :revised(_)
     }
@@ -64,7 +76,7 @@ pub fn Policy.revise(self, billed: Usd, amendment: Amendment, waived: [Conflict]
       and meaning.all_fit(@opening, meaning.lined_up(@history, amendment)) {
     result is :revised(revised) and revised.policy.history == meaning.lined_up(@history, amendment)
   } else {
-    result is :blocked(_) or not waived.is_empty()
+    result is :blocked(_) or not waived.is_empty() or not amendment.restorable.is_empty()
   }
 
   // With the adjustment, all that's been billed is the premium of the new timeline.
@@ -74,12 +86,17 @@ pub fn Policy.revise(self, billed: Usd, amendment: Amendment, waived: [Conflict]
       and billed + revised.adjustment == revised.priced.periods.sum(each => each.premium)
   }
 
-  // Only the history changes. It has every change that fits, and `dropped` has the others.
+  // Only the history changes. It has every change that fits, and `dropped` has those that left it.
   claim if result is :revised(revised) { revised.follows(self, billed, amendment) }
 
   // No change is lost, doubled or made up, and none is dropped unless its conflict was waived.
   claim if result is :revised(revised) {
-    is_permutation(revised.policy.history + revised.dropped, meaning.offered(@history, amendment))
+    still_dropped = meaning.fitting(@opening, meaning.lined_up(@history, amendment), false)
+      .filter(change => amendment.restorable.has(change))
+    is_permutation(
+      revised.policy.history + revised.dropped + still_dropped,
+      meaning.offered(@history, amendment),
+    )
       and every gone in revised.dropped {
         any conflict in waived { conflict.change_id == gone.id }
       }
@@ -90,12 +107,14 @@ pub fn Policy.revise(self, billed: Usd, amendment: Amendment, waived: [Conflict]
     meaning.in_order(revised.policy.history) and meaning.all_fit(@opening, revised.policy.history)
   }
 
-  // A later change to a removed vehicle blocks the revision, unless that conflict was waived.
+  // A later change to a removed vehicle blocks the revision, unless that conflict was waived, or
+  // the change had been dropped already.
   claim if result is :revised(_) {
     every removal in meaning.offered(@history, amendment) {
       every later in meaning.offered(@history, amendment) {
         if meaning.alters_removed_vehicle(meaning.offered(@history, amendment), removal, later) {
-          waived.has(Conflict { change_id: later.id, misfit: :vehicle_not_on_policy })
+          amendment.restorable.has(later)
+            or waived.has(Conflict { change_id: later.id, misfit: :vehicle_not_on_policy })
         }
       }
     }
@@ -107,28 +126,32 @@ pub fn Policy.revise(self, billed: Usd, amendment: Amendment, waived: [Conflict]
 
   changes = history.line_up(@history, amendment)
   proof meaning.all_fit_if_no_conflict(@opening, changes)
-  match history.replay(@opening, changes, waived) {
+  match history.replay(@opening, changes, waived, amendment.restorable) {
     :stopped(conflict) => :blocked(conflict)
     :finished(finished) => {
       spec entered = meaning.offered(@history, amendment)
       prove every removal in entered {
         every later in entered {
           if meaning.alters_removed_vehicle(entered, removal, later) {
-            waived.has(Conflict { change_id: later.id, misfit: :vehicle_not_on_policy })
+            amendment.restorable.has(later)
+              or waived.has(Conflict { change_id: later.id, misfit: :vehicle_not_on_policy })
           }
         }
       } by {
-        meaning.removed_vehicle_is_waived(@opening, entered, changes, waived, removal, later)
+        meaning.removed_vehicle_is_waived(
+          @opening, entered, changes, waived, amendment.restorable, removal, later,
+        )
       }
 
       proof meaning.fitting_divides(@opening, changes)
       proof meaning.fitting_fits(@opening, changes)
-      proof meaning.misfits_are_waived(@opening, changes, waived)
+      proof meaning.misfits_are_waived(@opening, changes, waived, amendment.restorable)
 
       policy = Policy { ..self, history: finished.kept }
+      restored = policy.history.filter(change => amendment.restorable.has(change))
       priced = policy.priced()
       adjustment = priced.premium - billed
-      :revised(Revised { policy, dropped: finished.dropped, priced, adjustment })
+      :revised(Revised { policy, dropped: finished.dropped, restored, priced, adjustment })
     }
   }
 }

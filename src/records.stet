@@ -57,8 +57,8 @@ fn ChangeRow.change(self) -> Change? {
   Change { id: @id.value, first_id, effective_on: @effective_on, action: action.value }
 }
 
-pub fn ChangeRow.amendment(self) -> Amendment {
-  Amendment { id: @id.value, change: @change(), replaces: @replaces?.value }
+pub fn ChangeRow.amendment(self, take restorable: List<Change>) -> Amendment {
+  Amendment { id: @id.value, change: @change(), replaces: @replaces?.value, restorable }
 }
 
 // An underwriter may drop the change that the replay stopped at, reject the held change, or retry
@@ -193,13 +193,13 @@ pub fn add_replacement(
 
 // Puts a held change in force, and charges or refunds the difference. Returns the policy as it is
 // now.
-pub fn apply(edit tx: Tx, take locked: Locked, held: ChangeRow, revised: Revised) -> Record {
-  proved require revised.follows(locked.record.policy, locked.record.billed, held.amendment())
+pub fn apply(edit tx: Tx, take locked: Locked, held: Amendment, revised: Revised) -> Record {
+  proved require revised.follows(locked.record.policy, locked.record.billed, held)
 
   changes = access.changes(locked.by)
   dropped = revised.dropped.map(change => change.id)
   if held.replaces is some(original) {
-    status: Status = if held.action is none { :withdrawn } else { :corrected }
+    status: Status = if held.change is none { :withdrawn } else { :corrected }
     tx.must_change("update {changes} set status = {status} where id = {original}")
   }
 
@@ -207,6 +207,12 @@ pub fn apply(edit tx: Tx, take locked: Locked, held: ChangeRow, revised: Revised
   tx.execute(
     "update {changes} set status = 'dropped', dropped_for = {held.id} where id = any({dropped})"
   )
+  if not revised.restored.is_empty() {
+    restored = revised.restored.map(change => change.id)
+    tx.execute(
+      "update {changes} set status = 'applied', dropped_for = null where id = any({restored})"
+    )
+  }
 
   record = Record { ..locked.record, policy: revised.policy, billed: revised.priced.premium }
   tx.must_change(
@@ -262,6 +268,18 @@ pub fn waived_for(edit tx: Tx, locked: Locked, change_id: Id<Changes>) -> List<C
   tx.all<ConflictRow>(
     "select * from {access.conflicts(locked.by)} where change_id = {change_id} and decision = 'drop'"
   ).map(conflict => Conflict { change_id: conflict.blocked_id.value, misfit: conflict.reason })
+}
+
+// Returns the changes that were last dropped for any version of what this held one replaces.
+pub fn restorable_by(edit tx: Tx, locked: Locked, held: ChangeRow) -> List<Change> {
+  first_id = held.first_id else return []
+  changes = access.changes(locked.by)
+  tx.all<ChangeRow>("""
+    select * from {changes} where policy_id = {locked.record.id} and dropped_for in (
+      select id from {changes} where id = {first_id} or first_id = {first_id})
+    order by {replay_order}
+    """)
+    .filter_map(each => each.change())
 }
 
 pub fn reject(edit tx: Tx, locked: Locked, change_id: Id<Changes>) {
