@@ -961,9 +961,12 @@ fn enter_fillers(agent: TestClient, policy: Int, count: Int) {
   }
 }
 
-fn expect_full(agent: TestClient, policy: Int, premium: Str) {
-  refusal = enter(agent, policy, "01-01", filler)
+fn expect_too_many(refusal: Reply) {
   expect refusal.status() == 409 and refusal.text_at("code") == "too_many_changes"
+}
+
+fn expect_full(agent: TestClient, policy: Int, premium: Str) {
+  expect_too_many(enter(agent, policy, "01-01", filler))
   expect agent.get("/policies/{policy}").json_at("premium") == premium
   expect agent.get("/policies/{policy}/ledger").json_at("total") == premium
 }
@@ -1025,6 +1028,49 @@ test "when changes race for a policy's last place, one gets it, and a sale needs
 
     expect answers[..2].sorted() == [201, 409] and answers[2] == 201
     expect_full(ann, 1, premium: "1390.00")
+  })
+}
+
+test "a full policy takes corrections and withdrawals, unless too much would come back" {
+  set_time_limit(120s)
+  with_server(() => {
+    (ann, uma) = (hire("ann", :agent), hire("uma", :underwriter))
+    _ = example(ann, uma)
+    enter_fillers(ann, 1, 499)
+    expect_full(ann, 1, premium: "1455.59")
+    expect_reply(correct(ann, 4, "02-01", filler), 201, "0.00")
+
+    before = test_db.read_rows()
+    expect_too_many(withdraw(ann, 3))
+    expect_too_many(correct(ann, 3, "06-15", sell_van))
+    expect test_db.read_rows() == before
+
+    expect withdraw(ann, 5).status() == 201
+    expect_reply(withdraw(ann, 3), 201, "1066.00")
+    expect_full(ann, 1, premium: "2521.59")
+  })
+}
+
+test "a settlement that would bring back too much saves nothing, and can be made later" {
+  set_time_limit(120s)
+  with_server(() => {
+    (ann, uma) = (hire("ann", :agent), hire("uma", :underwriter))
+    _ = example(ann, uma)
+    _ = enter(ann, 1, "08-08", remove_vehicle("CAR1"))
+    held = correct(ann, 3, "03-15", remove_vehicle("CAR1"))
+
+    // These two are held, and neither takes a place.
+    expect correct(ann, 1, "04-10", set_points("D200", 2)).status() == 202
+    expect held.status() == 202
+    enter_fillers(ann, 1, 499)
+
+    before = test_db.read_rows()
+    expect_too_many(settle(uma, held, :drop))
+    expect test_db.read_rows() == before
+
+    expect withdraw(ann, 7).status() == 201
+    done = settle(uma, held, :drop)
+    expect done.json_at("restored") == "[2]" and done.json_at("dropped") == "[4]"
   })
 }
 

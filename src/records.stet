@@ -152,20 +152,25 @@ fn with_history(edit tx: Tx, employee: Employee, found: PolicyRow) -> Record {
 // count, since each that's in force takes off something that was issued or added.
 const max_changes = 500
 
-fn check_has_room(edit tx: Tx, locked: Locked) {
+// Fails unless the policy would be within its limit with `more` changes. A held correction doesn't
+// count, since its original does, and a withdrawal has no action to count.
+fn check_has_room(edit tx: Tx, locked: Locked, more: Int) {
   live = row.required(tx.one<Int>("""
     select count(*) from {access.changes(locked.by)}
-    where policy_id = {locked.record.id} and status in ('applied', 'held')
+    where policy_id = {locked.record.id}
+      and (status = 'applied' or (status = 'held' and replaces is null))
       and action ->> 'type' not in ('remove_vehicle', 'remove_driver')
     """))
-  if live >= max_changes {
+  if live + more > max_changes {
     fail error.conflict("A policy may have up to {max_changes} changes.", code: "too_many_changes")
   }
 }
 
 // Saves a change as held. It gets its id under the lock, so a policy's ids are in order of arrival.
 pub fn add_change(edit tx: Tx, locked: Locked, effective_on: Date, action: Action) -> ChangeRow {
-  if action is not :remove_vehicle(_) | :remove_driver(_) { check_has_room(edit tx, locked) }
+  if action is not :remove_vehicle(_) | :remove_driver(_) {
+    check_has_room(edit tx, locked, more: 1)
+  }
 
   row.required(tx.execute_one<ChangeRow>("""
     insert into {access.changes(locked.by)} (policy_id, effective_on, action, status, entered_by)
@@ -212,6 +217,7 @@ pub fn apply(edit tx: Tx, take locked: Locked, held: Amendment, revised: Revised
     tx.execute(
       "update {changes} set status = 'applied', dropped_for = null where id = any({restored})"
     )
+    check_has_room(edit tx, locked, more: 0)  // A failure undoes the whole request.
   }
 
   record = Record { ..locked.record, policy: revised.policy, billed: revised.priced.premium }
