@@ -310,6 +310,35 @@ pub Migrations is db.Schema {
             and ledger_entry.change_id = replacement.id and ledger_entry.posted_at = now())
         """,
     ),
+    // A change is corrected or withdrawn just when one replacement of it has been applied. So only
+    // its latest version can be in force, or come back after a drop.
+    db.step(
+      "index_replacements",
+      "create index replacements on policy_change (replaces) where replaces is not null",
+    ),
+    db_rules.always(
+      "replaced_once",
+      "policy_change",
+      """
+        (status in ('corrected', 'withdrawn'))::int = (
+          select count(*) from policy_change replacement
+          where replacement.replaces = policy_change.id
+            and replacement.status not in ('held', 'rejected'))
+        """,
+    ),
+    db_rules.on_insert(
+      "replaces_its_like",
+      "policy_change",
+      """
+        new.replaces is null or exists (
+          select 1 from policy_change original
+          where original.policy_id = new.policy_id and original.id = new.replaces
+            and coalesce(original.first_id, original.id) = new.first_id
+            and original.action is not null
+            and original.status not in ('held', 'rejected')
+            and (new.action is null or new.action -> 'type' = original.action -> 'type'))
+        """,
+    ),
   ]
 }
 

@@ -1348,6 +1348,67 @@ test "the database keeps one open conflict for each held change, and none for an
   })
 }
 
+// The statements that save change 9, as a copy of `like` that replaces `original`, and apply it.
+fn replacing(original: Int, first_id: Int?, like: Int, policy: Int = 1) -> List<sql.Statement> {
+  [
+    """
+      insert into policy_change
+        (id, policy_id, effective_on, action, replaces, first_id, status, entered_by)
+      select 9, {policy}, effective_on, action, {original}, {first_id}, 'held', 2
+      from policy_change where id = {like}
+      """,
+    "update policy_change set status = 'applied' where id = 9",
+    "insert into ledger_entry (policy_id, change_id, amount) values ({policy}, 9, 0)",
+  ]
+}
+
+fn marking(id: Int, status: Str) -> List<sql.Statement> {
+  ["update policy_change set status = {status} where id = {id}"]
+}
+
+test "the database never has two versions of a change in force, and a replaced one stays so" {
+  with_every_status(() => {
+    expect_refused("replaced_once", replacing(2, first_id: 2, like: 2))
+    expect_refused("replaced_once", replacing(1, first_id: 1, like: 1))  // It could come back.
+    for status in ["corrected", "withdrawn"] { expect_refused("replaced_once", marking(2, status)) }
+
+    bo = hire("bo", :agent)
+    expect correct(bo, 2, "08-09", set_points("D100", 2)).status() == 201
+    expect_refused("replaced_once", replacing(2, first_id: 2, like: 2))
+    expect withdraw(bo, 7).status() == 201
+    for id in [2, 7] {
+      expect_refused("change_moves_in_order", marking(id, "applied"))
+    }
+  })
+}
+
+test "the database ties a correction to its original's policy, type and first version" {
+  with_every_status(() => {
+    bo = hire("bo", :agent)
+    expect issue(bo) == 2
+    for wrong in [
+      replacing(2, first_id: 2, like: 2, policy: 2),
+      replacing(2, first_id: 2, like: 1),
+      replacing(2, first_id: 1, like: 2),
+    ] {
+      expect_refused("replaces_its_like", wrong + marking(2, "corrected"))
+    }
+
+    expect_refused("replaces_or_is_new", replacing(2, first_id: none, like: 2))
+    expect_refused("change_stays_as_entered", [
+      "update conflict set decision = 'reject', settled_by = 3, settled_at = now() where id = 4",
+      "update policy_change set status = 'rejected', replaces = 2, first_id = 2 where id = 6",
+    ])
+
+    // Nothing replaces a withdrawal.
+    expect withdraw(bo, 2).int_at("change.id") == 7
+    expect_refused(
+      "replaces_its_like",
+      replacing(7, first_id: 2, like: 7) + marking(7, "withdrawn"),
+    )
+  })
+}
+
 // The trigger stands for a statement of ours that saves something other than it should.
 test "a premium isn't committed if what's saved isn't what was priced" {
   with_server(() => {
@@ -1454,6 +1515,57 @@ test "whatever fails, a settlement is done whole, and once" {
     expect settle(retrying, held, :drop).json_at("adjustment") == "-1046.00"
     expect statuses(ann, 1) == ["dropped", "applied", "dropped", "applied"]
     expect ledger(ann, 1) == ledger_before_sale + ["-1046.00"]
+  })
+}
+
+test "when two agents correct a sale at once, one correction stands" {
+  with_server(() => {
+    agents = [hire("ann", :agent), hire("bo", :agent)]
+    _ = example(agents[0], hire("uma", :underwriter))
+    replies = simulate(only: [], () => {
+      tasks.map_index(2, at => correct(agents[at], 3, ["04-15", "06-15"][at], sell_van))
+    })
+
+    winner = if replies[0].status() == 201 { 0 } else { 1 }
+    expect replies[winner].status() == 201
+    expect_not_in_force(replies[1 - winner])
+    premium = ["1568.12", "1790.08"][winner]
+    expect agents[0].get("/policies/1").json_at("premium") == premium
+    expect agents[0].get("/policies/1/ledger").json_at("total") == premium
+  })
+}
+
+test "when a held correction's settlement races a withdrawal, one of them replaces the sale" {
+  with_server(() => {
+    (ann, uma) = (hire("ann", :agent), hire("uma", :underwriter))
+    _ = enter(ann, issue(ann), "05-27", set_deductible("VAN1", 500))
+    _ = enter(ann, 1, "06-15", sell_van)
+    march = correct(ann, 2, "03-15", sell_van)
+    replies = simulate(only: [], () => tasks.map_index(2, at => match at {
+      0 => settle(uma, march, :drop)
+      else => withdraw(ann, 2)
+    }))
+
+    if replies[1].status() == 201 {
+      expect replies[0].text_at("conflict.reason") == "not_in_force"
+      expect statuses(ann, 1) == ["applied", "withdrawn", "held", "applied"]
+    } else {
+      expect_not_in_force(replies[1])
+      expect statuses(ann, 1) == ["dropped", "corrected", "applied"]
+    }
+  })
+}
+
+test "whatever fails, a retried correction is done whole, and once" {
+  set_time_limit(120s)
+  with_server(() => {
+    ann = hire("ann", :agent)
+    _ = example(ann, hire("uma", :underwriter))
+    retrying = ann.with_header("idempotency-key", "k")
+    _ = simulate(() => correct(retrying, 3, "06-15", sell_van))
+    expect_reply(correct(retrying, 3, "06-15", sell_van), 201, "334.49")
+    expect statuses(ann, 1) == ["applied", "applied", "corrected", "applied"]
+    expect ledger(ann, 1) == ["2450.00", "65.59", "6.00", "-1066.00", "334.49"]
   })
 }
 
