@@ -13,7 +13,7 @@ import ./model { Model }
 import ./rating { Usd }
 import ./records { Decision }
 import ./samples {
-  Day, Draft, add_driver, add_vehicle, car, date, opening, remove_driver, remove_vehicle,
+  Day, Draft, Verb, add_driver, add_vehicle, car, date, opening, remove_driver, remove_vehicle,
   set_deductible, set_limit, set_points, set_value, van,
 }
 
@@ -1736,8 +1736,38 @@ fn Twin.enter(edit self, agent: TestClient, day: Int, action: Action) {
   @expect_outcome(agent, reply, before)
 }
 
+fn Twin.day_of(self, draft: Draft) -> Int {
+  if draft.day == :last { @year.days - 1 } else { draft.day.number }
+}
+
 fn Twin.enter_draft(edit self, agent: TestClient, draft: Draft) {
-  @enter(agent, if draft.day == :last { @year.days - 1 } else { draft.day.number }, draft.action())
+  @enter(agent, @day_of(draft), draft.action())
+}
+
+// Corrects the model's entry at `original`, or with no draft, withdraws it.
+fn Twin.replace(edit self, agent: TestClient, original: Int, draft: Draft?) {
+  before = copy @model
+  (id, entry) = (@change_ids[original], before.entries[original])
+  day = draft.map(each => @day_of(each)) else entry.day
+  action = draft.map(each => each.action_like(entry.action else filler))
+  reply = if action is some(sent) {
+    body = json.object().put("effective_on", @day(day)).put("action", sent).finish()
+    agent.post("/changes/{id}/correction", body)
+  } else {
+    withdraw(agent, id)
+  }
+
+  if not before.is_in_force(original) { return expect_not_in_force(reply) }
+  @model.replace(original, day, action)
+  if @model.room() < 0 {
+    @model = before
+    return expect_too_many(reply)
+  }
+
+  @change_ids.push(reply.int_at("change.id"))
+  expect reply.status() == if @model.open.size > before.open.size { 202 } else { 201 }
+  expect reply.int_at("change.replaces") == id
+  @expect_outcome(agent, reply, before)
 }
 
 // `which` is a place among the policy's open conflicts.
@@ -1747,6 +1777,11 @@ fn Twin.settle(edit self, underwriter: TestClient, which: Int, decision: Decisio
   reply = underwriter.post("/conflicts/{id}/settlement", body)
   before = copy @model
   @model.settle(which, decision)
+  if @model.room() < 0 {
+    @model = before
+    return expect_too_many(reply)
+  }
+
   expect reply.status() == 200
   @expect_outcome(underwriter, reply, before)
 }
@@ -1764,6 +1799,17 @@ fn Twin.expect_outcome(self, client: TestClient, reply: Reply, before: Model) {
   }
 
   expect json.decode<List<Int>>(reply.json_at("dropped")).sorted() == dropped
+
+  var restored = List<Int>()
+  for day in 0..@year.days {
+    for at in before.on_day(day) {
+      if before.entries[at].status == :dropped and @model.entries[at].status == :applied {
+        restored.push(@change_ids[at])
+      }
+    }
+  }
+
+  expect reply.json_at("restored") == json.encode(restored)
 }
 
 fn Twin.expect_same(self, client: TestClient) {
@@ -1788,10 +1834,14 @@ fn Twin.expect_same(self, client: TestClient) {
   for at, stop in @model.open {
     expect open.int_at("items.{at}.change.id") == @change_ids[stop.held]
     expect open.int_at("items.{at}.blocked.id") == @change_ids[stop.blocked]
+    expect (open.text_at("items.{at}.reason") == "not_in_force") == stop.is_original_gone
   }
 }
 
-type Step = enter(Draft) | settle(which: u8, decision: Decision)
+type Step =
+  | enter(Draft)
+  | settle(which: u8, decision: Decision)
+  | replace(which: u8, correction: Draft?)
 
 fn Twin.take_step(edit self, agent: TestClient, underwriter: TestClient, step: Step) {
   match step {
@@ -1799,7 +1849,15 @@ fn Twin.take_step(edit self, agent: TestClient, underwriter: TestClient, step: S
     :settle(which, decision) => if not @model.open.is_empty() {
       @settle(underwriter, Int(which) % @model.open.size, decision)
     }
+    // It counts back from the latest, so that small numbers pick corrections of corrections.
+    :replace(which, correction) => if not @change_ids.is_empty() {
+      @replace(agent, @change_ids.size - 1 - Int(which) % @change_ids.size, correction)
+    }
   }
+}
+
+fn Twin.drop_at_every_conflict(edit self, underwriter: TestClient) {
+  while not @model.open.is_empty() { @settle(underwriter, 0, :drop) }
 }
 
 // Takes each step on the policy that it names, and after each compares every policy with its model.
@@ -1824,9 +1882,7 @@ fn compare_with_models(policies: [(Year, Coverage)], steps: [(Int, Step)]) {
       expect ann.get("/conflicts").int_at("items.size") == twins.sum(each => each.model.open.size)
     }
 
-    for edit twin in twins {
-      while not twin.model.open.is_empty() { twin.settle(uma, 0, :drop) }
-    }
+    for edit twin in twins { twin.drop_at_every_conflict(uma) }
 
     for twin in twins { twin.expect_same(ann) }
   })
@@ -1863,6 +1919,70 @@ test "in each kind of year, changes on its first, last and leap days agree with 
   compare_with_models([(each(Year.all), opening())], drafts.map(draft => (0, Step.enter(draft))))
 }
 
+// Enters two edits to the van, and a sale that drops them.
+fn Twin.sell_beneath_edits(edit self, agent: TestClient, underwriter: TestClient) {
+  @enter(agent, 74, set_deductible("VAN1", 500))
+  @enter(agent, 292, set_value("VAN1", 26_000))
+  @enter(agent, 73, sell_van)
+  @drop_at_every_conflict(underwriter)
+}
+
+// The same step, with any draft made one for the van, so that drops and restorations are common.
+fn Step.on_the_van(self) -> Step {
+  match self {
+    :enter(draft) => :enter(Draft { ..draft, thing: :owned_van })
+    :replace(which, some(draft)) => :replace(which, Draft { ..draft, thing: :owned_van })
+    else => self
+  }
+}
+
+// Each step says whether an underwriter then drops whatever is in the way.
+type StepsWithDrops = List<(Step, Bool)> where it.size <= 16
+
+test "the server agrees with the model as changes are dropped and come back" (
+  steps: StepsWithDrops,
+) {
+  set_time_limit(5m)
+  with_server(() => {
+    (ann, uma) = (hire("ann", :agent), hire("uma", :underwriter))
+    var twin = issue_twin(ann, :calendar, opening())
+    twin.sell_beneath_edits(ann, uma)
+    for (step, drops_all) in steps {
+      twin.take_step(ann, uma, step.on_the_van())
+      if drops_all { twin.drop_at_every_conflict(uma) }
+      twin.expect_same(ann)
+    }
+  })
+}
+
+// This asks nothing of the model, which only keeps track of the conflicts.
+test "whatever came before, withdrawing a change that's just been applied undoes it" (
+  steps: StepsWithDrops,
+  draft: Draft,
+) {
+  set_time_limit(5m)
+  with_server(() => {
+    (ann, uma) = (hire("ann", :agent), hire("uma", :underwriter))
+    var twin = issue_twin(ann, :calendar, opening())
+    twin.sell_beneath_edits(ann, uma)
+    for (step, drops_all) in steps {
+      twin.take_step(ann, uma, step.on_the_van())
+      if drops_all { twin.drop_at_every_conflict(uma) }
+    }
+
+    before = ann.get("/policies/1").body
+    for verb in Verb.all {
+      var reply = enter(ann, 1, draft.day.text, Draft { ..draft, thing: :owned_van, verb }.action())
+      while reply.text_at("change.status") == "held" { reply = settle(uma, reply, :drop) }
+      if reply.text_at("change.status") == "rejected" { continue }
+
+      undone = withdraw(ann, reply.int_at("change.id"))
+      expect undone.status() == 201 and undone.json_at("policy") == before
+      expect undone.json_at("restored") == reply.json_at("dropped")
+    }
+  })
+}
+
 // Saves fillers straight to the database, which is much quicker than entering them.
 fn Twin.fill(edit self, count: Int) {
   @model.fillers += count
@@ -1896,6 +2016,27 @@ test "near its limit, a policy takes every removal, and other changes while it h
     // Whatever came before, these can be reported, and the rest of the room can be used.
     for action in [remove_vehicle("VAN1"), remove_driver("D100")] { twin.enter(ann, 73, action) }
     for _ in 0..=room { twin.enter(ann, 0, filler) }
+    total = ann.get("/policies/{twin.id}/ledger").json_at("total")
+    expect json.decode<Usd>(total).units == twin.model.cents_for(twin.year.days)
+    expect_full(ann, twin.id, premium: total)
+  })
+}
+
+test "near its limit, a policy brings back what was dropped just when it has room" (
+  room: Room,
+  steps: FewSteps,
+) {
+  set_time_limit(5m)
+  with_server(() => {
+    (ann, uma) = (hire("ann", :agent), hire("uma", :underwriter))
+    var twin = issue_twin(ann, :calendar, opening())
+    twin.fill(497)
+    twin.sell_beneath_edits(ann, uma)
+    for _ in room..3 { twin.enter(ann, 0, filler) }
+    for step in steps { twin.take_step(ann, uma, step.on_the_van()) }
+    twin.replace(ann, 2, none)  // That's the sale.
+
+    while twin.model.room() > 0 { twin.enter(ann, 0, filler) }
     total = ann.get("/policies/{twin.id}/ledger").json_at("total")
     expect json.decode<Usd>(total).units == twin.model.cents_for(twin.year.days)
     expect_full(ann, twin.id, premium: total)
@@ -1997,7 +2138,7 @@ test "an upgrade finds what each change was dropped for, however the drops were 
       })
     }
 
-    while not twin.model.open.is_empty() { twin.settle(uma, 0, :drop) }
+    twin.drop_at_every_conflict(uma)
     saved = drops()
     expect drops_after_upgrade() == saved
   })

@@ -4,10 +4,18 @@ import ./coverage { Action, Coverage, Vehicle }
 import ./records { Decision, Status }
 
 // `day` counts from 0. `drops` has the places of the entries that may be dropped for this one.
-pub data Entry { day: Int, action: Action, status: Status = :held, drops: List<Int> = [] }
+// `versions` has those of its earlier versions, from first to last. A withdrawal has no action.
+pub data Entry {
+  day: Int,
+  action: Action?,
+  status: Status = :held,
+  drops: List<Int> = [],
+  versions: List<Int> = [],
+  last_dropped_for: Int? = none,
+}
 
 // Both are places in `entries`.
-pub data Stop { held: Int, blocked: Int }
+pub data Stop { held: Int, blocked: Int, is_original_gone: Bool = false }
 
 // `fillers` counts applied changes that alter nothing, and so are left out of `entries`.
 pub data Model {
@@ -48,13 +56,38 @@ fn perform(edit now: Coverage, action: Action) {
   }
 }
 
+// The places of one day's entries, in the order that their first versions were entered.
+pub fn Model.on_day(self, day: Int) -> List<Int> {
+  List
+    .filled_by(@entries.size, at => at)
+    .filter(at => @entries[at].day == day)
+    .sorted_by(at => @entries[at].versions.first() else at)
+}
+
+pub fn Model.is_in_force(self, at: Int) -> Bool {
+  @entries[at].status == :applied and @entries[at].action is not none
+}
+
 fn Model.try_out(edit self, held: Int) {
-  var now = copy @opening, dropped = List<Int>()
+  versions = copy @entries[held].versions
+  if versions.last() is some(original) and not @is_in_force(original) {
+    return @open.push(Stop { held, blocked: held, is_original_gone: true })
+  }
+
+  var now = copy @opening, dropped = List<Int>(), restored = List<Int>()
   for day in 0..@days {
-    for at, entry in @entries {
-      if entry.day != day or not (at == held or entry.status == :applied) { continue }
-      if fits(now, entry.action) {
-        perform(edit now, entry.action)
+    for at in @on_day(day) {
+      entry = @entries[at]
+      action = entry.action else continue
+      if entry.status == :dropped {
+        if versions.any(version => entry.last_dropped_for == version) and fits(now, action) {
+          perform(edit now, action)
+          restored.push(at)
+        }
+      } else if versions.has(at) or not (at == held or entry.status == :applied) {
+        continue
+      } else if fits(now, action) {
+        perform(edit now, action)
       } else if @entries[held].drops.has(at) {
         dropped.push(at)
       } else {
@@ -64,18 +97,38 @@ fn Model.try_out(edit self, held: Int) {
   }
 
   @entries[held].status = :applied
-  for at in dropped { @entries[at].status = :dropped }
+  for at in restored { @entries[at].status = :applied }
+  for at in dropped {
+    @entries[at].status = :dropped
+    @entries[at].last_dropped_for = held
+  }
+
+  if versions.last() is some(original) {
+    @entries[original].status = if @entries[held].action is none { :withdrawn } else { :corrected }
+  }
 }
+
+fn Entry.counts(self) -> Bool {
+  action = @action else return false
+  if action is :remove_vehicle(_) | :remove_driver(_) { return false }
+  @status == :applied or (@status == :held and @versions.is_empty())
+}
+
+pub fn Model.room(self) -> Int { 500 - @fillers - @entries.count(entry => entry.counts()) }
 
 // A removal is always taken. Of the other types, a policy can have 500 that are applied or held.
 pub fn Model.has_room_for(self, action: Action) -> Bool {
-  others = @entries.filter(entry => entry.action is not :remove_vehicle(_) | :remove_driver(_))
-  action is :remove_vehicle(_) | :remove_driver(_)
-    or @fillers + others.count(entry => entry.status is :applied | :held) < 500
+  action is :remove_vehicle(_) | :remove_driver(_) or @room() > 0
 }
 
 pub fn Model.enter(edit self, day: Int, action: Action) {
   @entries.push(Entry { day, action })
+  @try_out(@entries.size - 1)
+}
+
+// With no action, it's a withdrawal.
+pub fn Model.replace(edit self, original: Int, day: Int, take action: Action?) {
+  @entries.push(Entry { day, action, versions: @entries[original].versions + [original] })
   @try_out(@entries.size - 1)
 }
 
@@ -94,8 +147,10 @@ pub fn Model.settle(edit self, which: Int, decision: Decision) {
 pub fn Model.each_day(self) -> List<Coverage> {
   var now = copy @opening, days = List<Coverage>()
   for day in 0..@days {
-    for entry in @entries {
-      if entry.day == day and entry.status == :applied { perform(edit now, entry.action) }
+    for at in @on_day(day) {
+      if @entries[at].status == :applied and @entries[at].action is some(action) {
+        perform(edit now, action)
+      }
     }
 
     days.push(now)

@@ -74,6 +74,15 @@ pub table Thing | name_on_policy: Str {
 pub type Verb = add | edit_one | edit_another | remove
 pub data Draft { day: Day, thing: Thing, verb: Verb, amount: Dollars }
 
+// The draft's action, or the nearest to it that has the same type as `original`.
+pub fn Draft.action_like(self, original: Action) -> Action {
+  Thing.all
+      .sorted_by(thing => thing != @thing)
+      .flat_map(thing => Verb.all.map(verb => Draft { ..self, thing, verb }.action()))
+      .first_where(action => action.has_type_of(original))
+    else panic("some draft has each type")
+}
+
 pub fn Draft.action(self) -> Action {
   name = @thing.name_on_policy
   match (@thing, @verb) {
