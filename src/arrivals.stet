@@ -42,6 +42,7 @@ pub fn enter_all(policy: Policy, next_id: Int, arrivals: [Change]) -> Run {
         new,
       )
       independence.slipping_keeps_order(run.policy.history, new)
+      meaning.new_change_is_slipped(run.policy.history, new)
     }
 
     match run.policy.revise(run.billed, Amendment.of(new), []) {

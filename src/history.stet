@@ -76,7 +76,15 @@ pub fn line_up(history: [Change], amendment: Amendment) -> List<Change> {
   claim is_permutation(result, meaning.offered(history, amendment)) and meaning.in_order(result)
 
   var changes = history.filter(change => amendment.replaces != change.id)
-  for dropped in amendment.restorable { changes = slip_in(changes, dropped) }
+  spec others = meaning.without_original(history, amendment)
+  for at, dropped in amendment.restorable {
+    invariant changes == meaning.all_slipped(others, amendment.restorable[..at])
+    invariant is_permutation(changes, others + amendment.restorable[..at])
+    invariant meaning.in_order(changes)
+
+    changes = slip_in(changes, dropped)
+  }
+
   if amendment.change is some(new) { slip_in(changes, new) } else { changes }
 }
 

@@ -107,6 +107,12 @@ pub spec fn lined_up(history: [Change], amendment: Amendment) -> [Change] {
   if amendment.change is some(new) { slipped(others, new) } else { others }
 }
 
+pub proof fn new_change_is_slipped(history: [Change], new: Change) {
+  claim lined_up(history, Amendment.of(new)) == slipped(history, new)
+
+  prove without_original(history, Amendment.of(new)) == history
+}
+
 pub spec fn entry_after(opening: Coverage, changes: [Change], of: Subject) -> Entry {
   last = changes.last() else return entry(opening, of)
   step(entry_after(opening, changes[..changes.size - 1], of), of, last.action)
