@@ -7,6 +7,7 @@ import ./rating { Priced, Rates, Usd }
 import ./tariff
 import ./term { Term }
 import ./timeline
+import ./undoing  // It has the proof that a withdrawal undoes a change.
 
 // `opening` is the coverage that it was issued with, and `history` has the changes that are in
 // force, in order.
@@ -100,6 +101,15 @@ pub fn Policy.revise(self, billed: Usd, amendment: Amendment, waived: [Conflict]
       and every gone in revised.dropped {
         any conflict in waived { conflict.change_id == gone.id }
       }
+  }
+
+  // What was replaced is out, and nothing is in but the new change and those that may come back.
+  claim if result is :revised(revised) {
+    every change in revised.policy.history {
+      amendment.change == change
+        or amendment.restorable.has(change)
+        or (@history.has(change) and amendment.replaces != change.id)
+    }
   }
 
   // What's left in force makes sense from first to last.

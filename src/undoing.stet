@@ -1,0 +1,123 @@
+// The proof that withdrawing a change straight after it's applied puts the policy back as it was.
+// Nothing here runs.
+import ./history { Amendment, Change, Conflict }
+import ./independence
+import ./meaning { all_fit, in_order, is_later, lined_up, offered }
+import ./policy { Policy, Revised }
+import ./rating { Usd }
+
+// Whether a policy's history makes sense, has one version of each change, and doesn't have `new`.
+spec fn is_ready_for(policy: Policy, new: Change) -> Bool {
+  in_order(policy.history)
+    and all_fit(policy.opening, policy.history)
+    and policy.history.all_distinct(change => change.first_id)
+    and every change in policy.history { change.id != new.id }
+}
+
+// Whether it withdraws `new`, and is given what that dropped, in any order.
+spec fn withdraws(withdrawal: Amendment, new: Change, applied: Revised) -> Bool {
+  applied.policy.history.has(new)
+    and withdrawal.change is none
+    and withdrawal.replaces == new.id
+    and is_permutation(withdrawal.restorable, applied.dropped)
+}
+
+// It needs no underwriter, and the history, the timeline, its premiums and the bill are as before.
+pub proof fn withdrawal_undoes(
+  policy: Policy,
+  billed: Usd,
+  new: Change,
+  waived: [Conflict],
+  withdrawal: Amendment,
+) {
+  require is_ready_for(policy, new)
+  claim if policy.priced() returns before
+      and policy.revise(billed, Amendment.of(new), waived) returns first
+      and first is :revised(applied)
+      and withdraws(withdrawal, new, applied)
+      and applied.policy.revise(applied.priced.premium, withdrawal, []) returns second {
+    second is :revised(undone)
+      and identical(undone.policy, policy)
+      and undone.priced == before
+      and billed + applied.adjustment + undone.adjustment == before.premium
+  }
+
+  if policy.revise(billed, Amendment.of(new), waived) returns first
+      and first is :revised(applied)
+      and withdraws(withdrawal, new, applied) {
+    nothing_is_lost(policy, billed, new, applied)
+    all_is_offered_again(policy.history, new, applied.policy.history, applied.dropped, withdrawal)
+    lines_up_in_order(applied.policy.history, withdrawal)
+    one_order(lined_up(applied.policy.history, withdrawal), policy.history)
+  }
+}
+
+// ## Steps of the proof
+
+proof fn nothing_is_lost(policy: Policy, billed: Usd, new: Change, applied: Revised) {
+  require applied.follows(policy, billed, Amendment.of(new))
+  claim is_permutation(applied.policy.history + applied.dropped, policy.history + [new])
+
+  changes = meaning.slipped(policy.history, new)
+  meaning.new_change_is_slipped(policy.history, new)
+  slipping_adds_one(policy.history, new)
+  meaning.fitting_divides(policy.opening, changes)
+  prove applied.dropped == meaning.fitting(policy.opening, changes, false)
+}
+
+proof fn all_is_offered_again(
+  history: [Change],
+  new: Change,
+  kept: [Change],
+  dropped: [Change],
+  withdrawal: Amendment,
+) {
+  require is_permutation(kept + dropped, history + [new]), kept.has(new)
+  require every change in history { change.id != new.id }
+  require withdrawal.change is none, withdrawal.replaces == new.id
+  require is_permutation(withdrawal.restorable, dropped)
+  claim is_permutation(offered(kept, withdrawal), history)
+
+  permutation_filter(kept + dropped, history + [new], change => withdrawal.replaces != change.id)
+  permutation_count_of(kept + dropped, history + [new], new)
+  prove not dropped.has(new)
+  prove every change in dropped { history.has(change) }
+  prove meaning.without_original(dropped, withdrawal) == dropped
+  prove meaning.without_original(history + [new], withdrawal) == history
+}
+
+proof fn lines_up_in_order(history: [Change], withdrawal: Amendment) {
+  require in_order(history), withdrawal.change is none
+  claim in_order(lined_up(history, withdrawal))
+  claim is_permutation(lined_up(history, withdrawal), offered(history, withdrawal))
+
+  slipping_all_in(meaning.without_original(history, withdrawal), withdrawal.restorable)
+}
+
+proof fn slipping_all_in(history: [Change], others: [Change]) {
+  require in_order(history)
+  claim in_order(meaning.all_slipped(history, others))
+  claim is_permutation(meaning.all_slipped(history, others), history + others)
+
+  if others.last() is some(last) {
+    earlier = others[..others.size - 1]
+    slipping_all_in(history, earlier)
+    independence.slipping_keeps_order(meaning.all_slipped(history, earlier), last)
+    slipping_adds_one(meaning.all_slipped(history, earlier), last)
+  }
+}
+
+proof fn slipping_adds_one(history: [Change], new: Change) {
+  claim is_permutation(meaning.slipped(history, new), history + [new])
+
+  if history.size > 0 { slipping_adds_one(history[..history.size - 1], new) }
+}
+
+// No two changes tie, so they can only be put in order in one way.
+proof fn one_order(one: [Change], other: [Change]) {
+  require is_permutation(one, other), in_order(one), in_order(other)
+  require other.all_distinct(change => change.first_id)
+  claim one == other
+
+  permutation_sorted(one, other, (a, b) => is_later(b, a))
+}
