@@ -26,6 +26,7 @@ pub fn enter_all(policy: Policy, next_id: Int, arrivals: [Change]) -> Run {
   var run = Run { policy, billed: priced.premium, priced, held: [] }
   proof office_is_ready(policy, next_id)
   for at, change in arrivals {
+    // After each change, what's been billed is the timeline's premium.
     invariant run.policy.is_priced_as(run.priced) and run.billed == run.priced.premium
     invariant run.is_like(policy, office_after(policy, arrivals[..at]))
 
@@ -41,7 +42,6 @@ pub fn enter_all(policy: Policy, next_id: Int, arrivals: [Change]) -> Run {
         office_after(policy, arrivals[..at]).history,
         new,
       )
-      independence.slipping_keeps_order(run.policy.history, new)
       meaning.new_change_is_slipped(run.policy.history, new)
     }
 

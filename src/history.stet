@@ -80,7 +80,6 @@ pub fn line_up(history: [Change], amendment: Amendment) -> List<Change> {
   for at, dropped in amendment.restorable {
     invariant changes == meaning.all_slipped(others, amendment.restorable[..at])
     invariant is_permutation(changes, others + amendment.restorable[..at])
-    invariant meaning.in_order(changes)
 
     changes = slip_in(changes, dropped)
   }

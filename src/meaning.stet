@@ -109,8 +109,6 @@ pub spec fn lined_up(history: [Change], amendment: Amendment) -> [Change] {
 
 pub proof fn new_change_is_slipped(history: [Change], new: Change) {
   claim lined_up(history, Amendment.of(new)) == slipped(history, new)
-
-  prove without_original(history, Amendment.of(new)) == history
 }
 
 pub spec fn entry_after(opening: Coverage, changes: [Change], of: Subject) -> Entry {

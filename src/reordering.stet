@@ -157,6 +157,7 @@ proof fn swapping_is_harmless(opening: Coverage, office: Office, one: Change, ot
 
   (first, second) = (with_id(one, 0), with_id(other, 0))
   if goes_in(opening, office.history, first) {
+    // Whichever goes in first doesn't alter whether the other does.
     fit_is_independent(opening, office.history, first, second)
   }
 

@@ -78,8 +78,6 @@ proof fn all_is_offered_again(
   require is_permutation(withdrawal.restorable, dropped)
   claim is_permutation(offered(kept, withdrawal), history)
 
-  permutation_filter(kept + dropped, history + [new], change => withdrawal.replaces != change.id)
-  permutation_count_of(kept + dropped, history + [new], new)
   prove not dropped.has(new)
   prove every change in dropped { history.has(change) }
   prove meaning.without_original(dropped, withdrawal) == dropped
