@@ -1,7 +1,8 @@
 #!/usr/bin/env python3
 """Builds the largest policy that the limits allow, through two copies of the real server at once.
 
-It then slips a sale beneath all of its changes, and reads it back after a restart. Each
+It then slips a sale beneath all of its changes, corrects and withdraws that, and reads the policy
+back after a restart. On a second policy, one withdrawal brings back 500 changes. Each
 driver's name is 100 of the character in NAME_OF, which slow/largest_reply.sh sets.
 """
 import json
@@ -83,6 +84,23 @@ def sell(day, vin):
     return change(day, type="remove_vehicle", vin=vin)
 
 
+def bring_back_the_most(agent, underwriter, coverage):
+    call(agent, "/policies", {"holder": "One", "starts_on": str(START), "coverage": coverage}, 201)
+    edits = [change(1 + n // 2, type="set_value", vin="V", value=n // 100) for n in range(500)]
+    ids = [call_json(agent, "/policies/2/changes", each, 201)["change"]["id"] for each in edits]
+    before = call_json(agent, "/policies/2")
+
+    sale = call_json(agent, "/policies/2/changes", sell(0, "V"), 202)
+    while "conflict" in sale:
+        path = f"/conflicts/{sale['conflict']['id']}/settlement"
+        sale = call_json(underwriter, path, {"decision": "drop"})
+
+    began = time.monotonic()
+    undone = call_json(agent, f"/changes/{sale['change']['id']}/withdrawal", {}, 201)
+    print(f"bringing back 500 changes took {time.monotonic() - began:.2f} s")
+    assert sale["dropped"] == ids == undone["restored"] and undone["policy"] == before
+
+
 def main():
     start(0)
     start(1)
@@ -124,6 +142,17 @@ def main():
     settled = json.loads(reply, parse_float=Decimal)
     assert settled["dropped"] == [edit_id] and settled["adjustment"] < 0
 
+    def replace(change_id, kind, body):
+        began = time.monotonic()
+        reply = call(agent, f"/changes/{change_id}/{kind}", body, 201)
+        print(f"a {kind} took {time.monotonic() - began:.2f} s, for {len(reply) / 1e6:.0f} MB")
+        return json.loads(reply, parse_float=Decimal)
+
+    # The edit comes back when the sale is moved past it, and is then withdrawn.
+    moved = replace(held["change"]["id"], "correction", sell(365, vins[0]))
+    assert moved["restored"] == [edit_id]
+    assert replace(edit_id, "withdrawal", {})["adjustment"] == 0
+
     # That freed a place, so 500 additions and 700 removals end up in force.
     enter_all([add_driver(0, spare)])
     last = call_json(agent, "/policies/1/changes", remove_driver(365, spare), 201)
@@ -132,11 +161,13 @@ def main():
     start(0)
     policy = call_json(agent, "/policies/1")
     entries = call_json(agent, "/policies/1/ledger")["entries"]
-    assert policy == last["policy"] and len(policy["timeline"]) == 366 and len(entries) == 1202
+    assert policy == last["policy"] and len(policy["timeline"]) == 366 and len(entries) == 1204
     assert len(policy["timeline"][133]["coverage"]["drivers"]) == 600
     assert policy["timeline"][-1]["annual_premium"] == 0
     assert sum(period["premium"] for period in policy["timeline"]) == policy["premium"]
     assert sum(entry["amount"] for entry in entries) == policy["premium"]
+
+    bring_back_the_most(agent, underwriter, {**coverage, "vehicles": {"V": TRUCK}, "drivers": {}})
 
 
 try:
