@@ -310,33 +310,18 @@ pub Migrations is db.Schema {
             and ledger_entry.change_id = replacement.id and ledger_entry.posted_at = now())
         """,
     ),
-    // A change is corrected or withdrawn just when one replacement of it has been applied. So only
-    // its latest version can be in force, or come back after a drop.
+    // Only one version of a change is in force, or can come back after a drop. An applied
+    // withdrawal keeps that place for good.
     db.step(
-      "index_replacements",
-      "create index replacements on policy_change (replaces) where replaces is not null",
-    ),
-    db_rules.always(
-      "replaced_once",
-      "policy_change",
+      "keep_one_version",
       """
-        (status in ('corrected', 'withdrawn'))::int = (
-          select count(*) from policy_change replacement
-          where replacement.replaces = policy_change.id
-            and replacement.status not in ('held', 'rejected'))
-        """,
-    ),
-    db_rules.on_insert(
-      "replaces_its_like",
-      "policy_change",
-      """
-        new.replaces is null or exists (
-          select 1 from policy_change original
-          where original.policy_id = new.policy_id and original.id = new.replaces
-            and coalesce(original.first_id, original.id) = new.first_id
-            and original.action is not null
-            and original.status not in ('held', 'rejected')
-            and (new.action is null or new.action -> 'type' = original.action -> 'type'))
+        create unique index one_version_in_force on policy_change ((coalesce(first_id, id)))
+          where status in ('applied', 'dropped');
+        alter table policy_change
+          add constraint replaces_in_its_own_policy
+            foreign key (policy_id, replaces) references policy_change (policy_id, id),
+          add constraint began_in_its_own_policy
+            foreign key (policy_id, first_id) references policy_change (policy_id, id)
         """,
     ),
   ]

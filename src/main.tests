@@ -1348,17 +1348,17 @@ test "the database keeps one open conflict for each held change, and none for an
   })
 }
 
-// The statements that save change 9, as a copy of `like` that replaces `original`, and apply it.
-fn replacing(original: Int, first_id: Int?, like: Int, policy: Int = 1) -> List<sql.Statement> {
+// The statements that save change 9, as policy 1's correction of `original`, and apply it.
+fn replacing(original: Int, first_id: Int?) -> List<sql.Statement> {
   [
     """
       insert into policy_change
         (id, policy_id, effective_on, action, replaces, first_id, status, entered_by)
-      select 9, {policy}, effective_on, action, {original}, {first_id}, 'held', 2
-      from policy_change where id = {like}
+      select 9, 1, effective_on, action, {original}, {first_id}, 'held', 2
+      from policy_change where id = {original}
       """,
     "update policy_change set status = 'applied' where id = 9",
-    "insert into ledger_entry (policy_id, change_id, amount) values ({policy}, 9, 0)",
+    "insert into ledger_entry (policy_id, change_id, amount) values (1, 9, 0)",
   ]
 }
 
@@ -1368,44 +1368,32 @@ fn marking(id: Int, status: Str) -> List<sql.Statement> {
 
 test "the database never has two versions of a change in force, and a replaced one stays so" {
   with_every_status(() => {
-    expect_refused("replaced_once", replacing(2, first_id: 2, like: 2))
-    expect_refused("replaced_once", replacing(1, first_id: 1, like: 1))  // It could come back.
-    for status in ["corrected", "withdrawn"] { expect_refused("replaced_once", marking(2, status)) }
+    expect_refused("one_version_in_force", replacing(2, first_id: 2))
+    expect_refused("one_version_in_force", replacing(1, first_id: 1))  // It could come back.
 
     bo = hire("bo", :agent)
     expect correct(bo, 2, "08-09", set_points("D100", 2)).status() == 201
-    expect_refused("replaced_once", replacing(2, first_id: 2, like: 2))
+    expect_refused("one_version_in_force", replacing(2, first_id: 2))
     expect withdraw(bo, 7).status() == 201
+    expect_refused("one_version_in_force", replacing(7, first_id: 2))
     for id in [2, 7] {
-      expect_refused("change_moves_in_order", marking(id, "applied"))
+      expect_refused("one_version_in_force", marking(id, "applied"))
+      expect_refused("change_moves_in_order", marking(8, "withdrawn") + marking(id, "applied"))
     }
   })
 }
 
-test "the database ties a correction to its original's policy, type and first version" {
+test "the database ties a correction to its original's policy, for good" {
   with_every_status(() => {
     bo = hire("bo", :agent)
-    expect issue(bo) == 2
-    for wrong in [
-      replacing(2, first_id: 2, like: 2, policy: 2),
-      replacing(2, first_id: 2, like: 1),
-      replacing(2, first_id: 1, like: 2),
-    ] {
-      expect_refused("replaces_its_like", wrong + marking(2, "corrected"))
-    }
-
-    expect_refused("replaces_or_is_new", replacing(2, first_id: none, like: 2))
+    expect enter(bo, issue(bo), "03-15", sell_van).int_at("change.id") == 7
+    expect_refused("replaces_in_its_own_policy", replacing(7, first_id: 2))
+    expect_refused("began_in_its_own_policy", replacing(2, first_id: 7))
+    expect_refused("replaces_or_is_new", replacing(2, first_id: none))
     expect_refused("change_stays_as_entered", [
       "update conflict set decision = 'reject', settled_by = 3, settled_at = now() where id = 4",
       "update policy_change set status = 'rejected', replaces = 2, first_id = 2 where id = 6",
     ])
-
-    // Nothing replaces a withdrawal.
-    expect withdraw(bo, 2).int_at("change.id") == 7
-    expect_refused(
-      "replaces_its_like",
-      replacing(7, first_id: 2, like: 7) + marking(7, "withdrawn"),
-    )
   })
 }
 
