@@ -1,6 +1,6 @@
 # Policy changes out of order
 
-An HTTP service on Postgres for car insurance. Agents enter dated changes to a policy's vehicles, drivers and limits, in any order. The service slips each beneath the later ones, replays those, and replies with the new coverage timeline and the premium to collect or refund. If the replay reaches a change that no longer makes sense, it stops and holds the new change for an underwriter.
+An HTTP service on Postgres for car insurance. Agents enter dated changes to a policy's vehicles, drivers and limits, in any order. The service slips each beneath the later ones, replays those, and replies with the new coverage timeline and the premium to collect or refund. If the replay reaches a change that no longer makes sense, it stops and holds the new change for an underwriter. A change that was a mistake can be corrected or withdrawn, and what it dropped then comes back.
 
 ## Running it
 Postgres 14 or later has to be installed. `stet build` writes tmp/main.
@@ -9,6 +9,8 @@ Postgres 14 or later has to be installed. `stet build` writes tmp/main.
     kit/bin/with-database tmp/main &
 
 That serves http://127.0.0.1:8080 from a development database in data/. In production, run the program by itself, and set `DATABASE_URL`, `ADMIN_TOKEN`, `HOST`, `PORT` and `HOSTS` (the names that it answers to). Several copies can share a database. To replace the first admin's token, change `ADMIN_TOKEN` and restart every copy. If it had leaked, go through `GET /accounts` next, since the tokens that were handed out with it still work until they're ended or replaced.
+
+To upgrade from a release that had no corrections, stop every copy of it first, since it would misread them. It won't start on that database again.
 
 ## An example
 ```sh
@@ -37,6 +39,10 @@ post $ANN /policies/1/changes '{"effective_on": "2027-03-15",
 
 # May's change is dropped, April's is carried forward, and the adjustment is -1066.00.
 post $UMA /conflicts/1/settlement '{"decision": "drop"}'
+
+# The sale was really in June. May's change comes back, and the adjustment is 334.49.
+post $ANN /changes/3/correction '{"effective_on": "2027-06-15",
+  "action": {"type": "remove_vehicle", "vin": "VAN1"}}'
 ```
 
 ## Routes
@@ -49,14 +55,18 @@ post $UMA /conflicts/1/settlement '{"decision": "drop"}'
 | `POST /policies` | agent, underwriter | Issues a policy for a year, and charges its premium |
 | `GET /policies`, `GET /policies/:id` | agent, underwriter | Lists policies, or shows one with its `timeline` |
 | `POST /policies/:id/changes` | agent, underwriter | Enters a change. It's 201 if that's applied, and 202 if it's held |
-| `GET /policies/:id/changes` | agent, underwriter | Lists changes as `applied`, `held`, `dropped` or `rejected` |
+| `POST /changes/:id/correction` | agent, underwriter | Enters a new version of an applied change, with an `effective_on` and an `action` of the same `type`. It's 201 or 202, as above |
+| `POST /changes/:id/withdrawal` | agent, underwriter | Takes an applied change off the policy, given `{}`. It's 201 or 202, as above |
+| `GET /policies/:id/changes` | agent, underwriter | Lists changes as `applied`, `held`, `dropped`, `rejected`, `corrected` or `withdrawn` |
 | `GET /policies/:id/ledger` | agent, underwriter | Shows every charge and refund, and their `total` |
 | `GET /conflicts`, `GET /conflicts/:id` | agent, underwriter | Lists open conflicts, or shows one. The list takes `?policy_id=` and `?state=settled` |
 | `POST /conflicts/:id/settlement` | underwriter | Settles a conflict |
 
 A list has `items`, and a `next` to pass as `?after=` if there are more. Send an `idempotency-key` header with a write to make it safe to retry for a day.
 
-A change or a settlement replies with the `change`, the `conflict` that holds it if there is one, the ids of any changes that were `dropped`, the `policy` with its timeline, and the `adjustment`, which is an amount to collect if it's positive and to refund if it's negative. An `ends_on` is the first day that isn't included.
+A change or a settlement replies with the `change`, the `conflict` that holds it if there is one, the ids of any changes that were `dropped`, those that were `restored` in the order of the replay, the `policy` with its timeline, and the `adjustment`, which is an amount to collect if it's positive and to refund if it's negative. An `ends_on` is the first day that isn't included.
+
+A correction or a withdrawal is a new change, which `replaces` its original. A withdrawal has the original's `effective_on`, and no `action`. NOTES.md has their rules.
 
 | An action's `type` | Its fields |
 |-|-|
@@ -68,7 +78,7 @@ A change or a settlement replies with the `change`, the `conflict` that holds it
 | `remove_driver` | `license` |
 | `set_limit` | `limit` (`bodily_injury`, `property_damage` or `medical`) and `amount` |
 
-A conflict has the held `change`, the `blocked` one that the replay stopped at, and the `reason`. Those are one change if it doesn't fit itself, as when it's to a van that was already reported sold.
+A conflict has the held `change`, the `blocked` one that the replay stopped at, and the `reason`. Those are one change if it doesn't fit itself, as when it's to a van that was already reported sold, or if what it replaces is `not_in_force` any more.
 
 | `decision` | What happens |
 |-|-|
@@ -80,13 +90,20 @@ A conflict has the held `change`, the `blocked` one that the replay stopped at, 
 These hold for every call that returns. They start from a policy that's been loaded, and end at the values that are saved or put in a reply. No proof covers the SQL or the JSON.
 
 **Conflicts**
+
+These cover corrections and withdrawals too. A dropped change that's tried again, and still doesn't fit, is passed over and blocks nothing.
 - A later change to a removed vehicle blocks the revision, unless the vehicle was added back first or that very conflict was waived. Looking up an underwriter's waivers is only tested, but the database checks each drop against them.
-- A change that leaves everything fitting always goes in. A replay stops at the first change that doesn't fit and wasn't waived, and nowhere else.
+- A change that leaves everything fitting always goes in, so long as anything that it replaces is in force. A replay stops at the first change that doesn't fit and wasn't waived, and nowhere else.
 - If it finishes, every change that fits is carried forward, in order, and the rest are listed as dropped. None is lost or doubled, each dropped one had a conflict waived, and what's left still makes sense.
-- When a replay stops, that conflict is raised, the reply shows the timeline as it was with an adjustment of 0.00, and the function that applies and bills a change isn't called. When it finishes, the change is applied, and the reply shows the new timeline and just the changes that were dropped. That a route starts the replay, and for the right change, is only tested.
+- When a replay stops, that conflict is raised, the reply shows the timeline as it was with an adjustment of 0.00, and the function that applies and bills a change isn't called. When it finishes, the change is applied, and the reply shows the new timeline and just the changes that were dropped or restored. That a route starts the replay, and for the right change, is only tested.
+
+**Corrections and withdrawals**
+- One whose original isn't in force blocks itself. Otherwise the original is left out of the new timeline.
+- Of the dropped changes that are tried again, just those that fit come back, each in its old place. No other change does. Finding which ones to try, and a correction's first version, is only tested.
+- If a new change is withdrawn straight after it's applied, and the changes that it dropped are the ones tried again, there's no conflict, and the changes in force, the timeline, its premiums and the total that's billed are as they were. That's proved of a policy whose changes all fit, with one version of each. It leaves out the limit of 500.
 
 **Order of arrival**
-- If independent changes, as NOTES.md defines them, arrive in another order, the same ones are held, and the timeline, each period's premium and the total that's billed are the same. That's proved of a loop that revises a policy once for each change, so it leaves out settlements in between, and the limit of 500 changes other than removals. That the server acts as that loop does is only tested.
+- If independent changes, as NOTES.md defines them, arrive in another order, the same ones are held, and the timeline, each period's premium and the total that's billed are the same. That's proved of a loop that revises a policy once for each change, so it leaves out settlements, corrections and withdrawals in between, and the limit of 500 changes other than removals. That the server acts as that loop does is only tested.
 
 **Coverage and money**
 - A timeline has each day of the term once, and each day covers just what the changes up to it say. A new period only begins where the coverage changes. Working out the term's last day is only tested.
@@ -102,18 +119,21 @@ The compiler also checks that only the functions listed in src/main.stet write t
 Before it commits a premium, the service reads back what that was worked out from: a new policy's term, coverage and rates, or the ids of the changes that are now in force. If those aren't what it priced, the request fails with 500 and saves nothing. The database can't work out a premium itself, so nothing would notice if a later release priced the same changes differently.
 
 At each commit, the database checks that:
-- A policy's ledger adds up to its saved premium, and no entry is edited or erased. A policy has at most one first premium, and a change is billed once if it was applied and otherwise never.
-- A policy's term, opening coverage and rates are never edited. A change is never erased, and only its status is edited: from held to applied or rejected, and from applied to dropped.
+- A policy's ledger adds up to its saved premium, and no entry is edited or erased. A policy has at most one first premium, and a change is billed once if it was ever applied and otherwise never.
+- A policy's term, opening coverage and rates are never edited. A change is never erased, and only its status is edited, along with what it was dropped for: from held to applied or rejected, from applied to dropped, corrected or withdrawn, and from dropped to applied.
+- Of the changes that name one first version, only one is applied or dropped.
 - A held change has one open conflict. A conflict is settled once, by an underwriter, and is never erased or otherwise edited.
-- A change is only rejected by an underwriter's decision, and can't be applied after that decision. It's only dropped by one too, in the transaction that bills the change which it made way for.
-- A ledger entry's change, and both of a conflict's, are of that same policy.
+- A change is only rejected by an underwriter's decision, and can't be applied after that decision. It's only dropped by one too, in the transaction that bills the change which it made way for. It only comes back in one that bills a correction or a withdrawal of that change, or of a later version of it.
+- A ledger entry's change, both of a conflict's, and those that a change replaces or was dropped for, are of that same policy.
 - No token is stored for account 1.
 
 ## What's only tested
-- Loading, saving, settling and the JSON are tested against a plain model that goes through the term a day at a time, on generated changes and settlements. That's done for one policy and for two side by side, in years of 365 and 366 days that start on several dates, including February 29.
-- A removal is taken however many changes a policy has, and other changes stop at 500. That's tested against the model too, on policies that are full or nearly so.
+- Loading, saving, settling and the JSON are tested against a plain model that goes through the term a day at a time, on generated changes, corrections, withdrawals and settlements. That's done for one policy and for two side by side, in years of 365 and 366 days that start on several dates, including February 29.
+- A removal is taken however many changes a policy has, and other changes stop at 500, as do those that come back. That's tested against the model too, on policies that are full or nearly so.
+- Withdrawing a change that's just been applied undoes it. That's tested through the server as well, after generated runs.
+- An upgrade works out what each change had been dropped for. That's compared with what the server now saves, on generated runs.
 - A new name is on one line. Each barred character is tried in each place that takes a name, and so is a policy whose saved names have some.
 - Each of the database's rules above has a test with a write that it refuses.
 - Only an account's latest token works, and only until it's ended. That and `has_token` are tested on generated runs of new tokens, ended ones and changes of `ADMIN_TOKEN`.
 - No write is saved once its token has been ended or replaced. That's tested with a slow request to each route that writes, and with admins who race.
-- Tests also cover roles, callers who race, and retries after crashes and lost replies. test/largest.py builds the largest policy through two real servers, with 500 additions and 700 removals. slow/largest_reply.sh, which the gate doesn't run, does that with the names that take most room, for a reply of 51 MB.
+- Tests also cover roles, callers who race, and retries after crashes and lost replies. test/largest.py builds the largest policy through two real servers, with 500 additions and 700 removals, and corrects and withdraws changes on it. It also brings back 500 changes at once. slow/largest_reply.sh, which the gate doesn't run, does that with the names that take most room, for a reply of 51 MB.
