@@ -1,7 +1,7 @@
 # Notes
 
 ## Open questions
-None.
+- What should an adjustment do if it would take a driver below 0 points or above 100? The ticket doesn't say. For now it's applied, and the points stop at 0 or 100. Holding it as a conflict would break rule 2: from 0 points, April's 3 on and July's 2 off would both go in if they arrived in that order, but July's would be held if it came first. The cost is that nobody is told when part of an adjustment has no effect. By rule 8, another answer could only be for adjustments that are entered after it.
 
 ## Rules that must always hold
 1. A later change to a removed vehicle is always raised as a conflict.
@@ -15,6 +15,8 @@ None.
 9. However many changes my policy has, I can report that a vehicle or a driver has gone.
 10. If a newly entered change is withdrawn straight after it's applied, my timeline and premium are exactly as they were just before it was applied, even if it dropped later changes.
 11. I'm never covered or billed for two versions of one change, even when agents correct it at once.
+12. A driver never has fewer than 0 points or more than 100.
+13. No change leaves my policy without an entry in my ledger that accounts for it.
 
 ## Other rules
 - The rates are the made-up ones in src/rating.stet. A policy keeps those that it was issued at.
@@ -27,6 +29,8 @@ None.
 - A change may be dated on any day of the term, even once that's over. It takes effect as its day begins.
 - Changes on one day go in the order that they were entered, even held ones, and a correction goes as if it had been entered when its first version was. So of two that set the same field, the later entry wins, and an edit that's entered after a removal on the same day is a conflict.
 - A later change that sets a field still fits after a backdated one to that field, and takes over from its own day.
+- An adjustment is an edit of a driver's points. Its `by` is a whole number from -100 to 100, other than 0. Each replay adds that to the points that the driver has just before it, so a backdated change carries through it, up to the next `set_points`.
+- Points stop at 0 and at 100 after each adjustment, and what's left over isn't carried on. So from 1 point, 2 off and then 3 on leave 3. That's never a conflict, and the change is still shown with the `by` that was entered.
 - Adding a vehicle or a driver that's already on the policy is a conflict, and so is editing or removing one that isn't, even if it never was.
 - Buying a vehicle back is no conflict. It goes on the policy afresh, and changes after that fit again.
 - Held changes go in one at a time, and an open conflict holds up no other change.
