@@ -121,6 +121,7 @@ Before it commits a premium, the service reads back what that was worked out fro
 At each commit, the database checks that:
 - A policy's ledger adds up to its saved premium, and no entry is edited or erased. A policy has at most one first premium, and a change is billed once if it was ever applied and otherwise never.
 - A policy's term, opening coverage and rates are never edited. A change is never erased, and only its status is edited, along with what it was dropped for: from held to applied or rejected, from applied to dropped, corrected or withdrawn, and from dropped to applied.
+- A change only becomes `corrected` or `withdrawn` in the transaction that applies and bills its own correction or withdrawal, whichever the status says.
 - Of the changes that name one first version, only one is applied or dropped.
 - A held change has one open conflict. A conflict is settled once, by an underwriter, and is never erased or otherwise edited.
 - A change is only rejected by an underwriter's decision, and can't be applied after that decision. It's only dropped by one too, in the transaction that bills the change which it made way for. It only comes back in one that bills a correction or a withdrawal of that change, or of a later version of it.

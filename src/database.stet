@@ -324,6 +324,22 @@ pub Migrations is db.Schema {
             foreign key (policy_id, first_id) references policy_change (policy_id, id)
         """,
     ),
+    // A change is only corrected or withdrawn in the transaction that applies and bills its own
+    // correction or withdrawal, whichever its status says.
+    db_rules.on_update(
+      "replaced_as_billed",
+      "policy_change",
+      """
+        new.status not in ('corrected', 'withdrawn') or exists (
+          select 1 from policy_change replacement, ledger_entry
+          where replacement.policy_id = new.policy_id and ledger_entry.policy_id = new.policy_id
+            and replacement.replaces = new.id
+            and replacement.first_id = coalesce(new.first_id, new.id)
+            and (replacement.action is null) = (new.status = 'withdrawn')
+            and replacement.status = 'applied'
+            and ledger_entry.change_id = replacement.id and ledger_entry.posted_at = now())
+        """,
+    ),
   ]
 }
 

@@ -1348,13 +1348,15 @@ test "the database keeps one open conflict for each held change, and none for an
   })
 }
 
-// The statements that save change 9, as policy 1's correction of `original`, and apply it.
-fn replacing(original: Int, first_id: Int?) -> List<sql.Statement> {
+// The statements that save change 9, as policy 1's correction or withdrawal of `original`, and
+// apply it.
+fn replacing(original: Int, first_id: Int?, is_withdrawal: Bool = false) -> List<sql.Statement> {
   [
     """
       insert into policy_change
         (id, policy_id, effective_on, action, replaces, first_id, status, entered_by)
-      select 9, 1, effective_on, action, {original}, {first_id}, 'held', 2
+      select 9, 1, effective_on, case when not {is_withdrawal} then action end, {original},
+        {first_id}, 'held', 2
       from policy_change where id = {original}
       """,
     "update policy_change set status = 'applied' where id = 9",
@@ -1394,6 +1396,69 @@ test "the database ties a correction to its original's policy, for good" {
       "update conflict set decision = 'reject', settled_by = 3, settled_at = now() where id = 4",
       "update policy_change set status = 'rejected', replaces = 2, first_id = 2 where id = 6",
     ])
+  })
+}
+
+fn expect_cannot_be_marked(id: Int) {
+  for status in ["withdrawn", "corrected"] {
+    expect_refused("replaced_as_billed", marking(id, status))
+  }
+}
+
+test "a stray write can't mark a sale withdrawn or corrected, even while a correction is held" {
+  with_server(() => {
+    ann = hire("ann", :agent)
+    expect_reply(enter(ann, issue(ann), "03-15", sell_van), 201, "-1060.00")
+    expect_cannot_be_marked(1)
+    expect correct(ann, 1, "03-15", remove_vehicle("VAN9")).status() == 202
+    expect_cannot_be_marked(1)
+    expect ann.get("/policies/1").json_at("premium") == "1390.00"
+
+    expect_reply(withdraw(ann, 1), 201, "1060.00")
+    expect ledger(ann, 1) == ["2450.00", "-1060.00", "1060.00"]
+  })
+}
+
+test "the database only marks a change as what its replacement is, and as that's billed" {
+  (is_withdrawal, right, wrong) =
+    each((true, "withdrawn", "corrected"), (false, "corrected", "withdrawn"))
+  with_every_status(() => {
+    replacement = replacing(2, first_id: 2, is_withdrawal: is_withdrawal)
+    expect_refused("replaced_as_billed", marking(2, wrong) + replacement)
+    unbilled = marking(2, right) + replacement[..2]
+    expect_refused("billed_if_ever_applied", unbilled)
+    expect_refused(
+      "replaced_as_billed",
+      unbilled + [
+        """
+          insert into ledger_entry (policy_id, change_id, amount, posted_at)
+          values (1, 9, 0, now() - interval '1 second')
+          """,
+      ],
+    )
+    commit(marking(2, right) + replacement)
+  })
+}
+
+test "the database doesn't mark a change for what's billed for another" {
+  with_every_status(() => {
+    correcting = marking(2, "corrected")
+    expect_refused("replaced_as_billed", correcting + settling_and_applying(:drop))
+    expect_refused(
+      "replaced_as_billed",
+      correcting + marking(4, "corrected") + replacing(4, first_id: 4),
+    )
+
+    // Each of these names change 2 in just one of its two columns.
+    expect_refused("replaced_as_billed", correcting + replacing(4, first_id: 2))
+    expect_refused("replaced_as_billed", correcting + replacing(2, first_id: 5))
+
+    // A correction or a withdrawal doesn't stand for one of itself.
+    bo = hire("bo", :agent)
+    expect correct(bo, 2, "08-09", set_points("D100", 2)).int_at("change.id") == 7
+    expect_cannot_be_marked(7)
+    expect withdraw(bo, 7).int_at("change.id") == 8
+    expect_cannot_be_marked(8)
   })
 }
 
