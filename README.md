@@ -75,6 +75,7 @@ A correction or a withdrawal is a new change, which `replaces` its original. A w
 | `remove_vehicle` | `vin` |
 | `add_driver` | `license`, and a `driver` with `name` and `points` |
 | `set_points` | `license` and `points` |
+| `adjust_points` | `license`, and `by`, a whole number from -100 to 100 other than 0. From its day the driver has that many more points, or fewer if it's negative, stopping at 0 and at 100 |
 | `remove_driver` | `license` |
 | `set_limit` | `limit` (`bodily_injury`, `property_damage` or `medical`) and `amount` |
 

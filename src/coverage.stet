@@ -22,6 +22,9 @@ fn is_name(text: Str) -> Bool {
 pub type Dollars = Int where 0 <= it <= 100_000_000
 pub type Points = Int where 0 <= it <= 100  // Penalty points on a driver's license.
 
+pub type PointsDelta = Int
+  where -100 <= it <= 100 and it != 0, "must be a whole number from -100 to 100, other than 0"
+
 pub type Kind = car | van | truck
 pub data Vehicle is Json { kind: Kind, value: Dollars, deductible: Dollars }
 pub data Driver is Json { name: Name, points: Points }
@@ -32,7 +35,7 @@ pub data Limits is Json { bodily_injury: Dollars, property_damage: Dollars, medi
 pub data Coverage { vehicles: Map<Vin, Vehicle>, drivers: Map<License, Driver>, limits: Limits }
 pub Coverage is Json { is_saved = true }
 
-// Each action that edits something sets just one field. So when it's carried forward over a
+// Each action that edits something alters just one field. So when it's carried forward over a
 // backdated change to another field, it can't put the old value back.
 pub type Action =
   | add_vehicle(AddVehicle)
@@ -43,6 +46,7 @@ pub type Action =
   | set_points(SetPoints)
   | remove_driver(RemoveDriver)
   | set_limit(SetLimit)
+  | adjust_points(AdjustPoints)
 
 pub Action is Json {
   tag = :member("type")
@@ -59,6 +63,7 @@ pub fn Action.has_type_of(self, other: Action) -> Bool {
     :set_points(_) => other is :set_points(_)
     :remove_driver(_) => other is :remove_driver(_)
     :set_limit(_) => other is :set_limit(_)
+    :adjust_points(_) => other is :adjust_points(_)
   }
 }
 
@@ -70,6 +75,7 @@ pub data AddDriver { license: License, driver: Driver }
 pub data SetPoints { license: License, points: Points }
 pub data RemoveDriver { license: License }
 pub data SetLimit { limit: Limit, amount: Dollars }
+pub data AdjustPoints { license: License, by: PointsDelta }
 
 // Why an action makes no sense for a coverage. The last is for a correction or a withdrawal whose
 // original has left the policy.
@@ -120,6 +126,12 @@ pub fn Coverage.apply(edit self, action: Action) -> Misfit? {
       :bodily_injury => @limits.bodily_injury = set.amount
       :property_damage => @limits.property_damage = set.amount
       :medical => @limits.medical = set.amount
+    }
+    // The points stop at either end. If that were a conflict, whether an adjustment is held would
+    // depend on which other days' edits had arrived before it.
+    :adjust_points(adjust) => {
+      edit driver = @drivers.get(adjust.license) else return :driver_not_on_policy
+      driver.points = (driver.points + adjust.by).clamp(0, 100)
     }
   }
 

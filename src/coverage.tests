@@ -1,6 +1,6 @@
 import ./samples {
-  Draft, Thing, Verb, add_driver, add_vehicle, car, opening, remove_driver, remove_vehicle,
-  set_deductible, set_limit, set_points, set_value, van,
+  Draft, Thing, Verb, add_driver, add_vehicle, adjust_points, car, opening, remove_driver,
+  remove_vehicle, set_deductible, set_limit, set_points, set_value, van,
 }
 
 fn opening_after(actions: [Action]) -> Coverage {
@@ -33,6 +33,18 @@ test "each action changes what it names, and nothing else" {
   }
 }
 
+fn points_after(start: Points, adjustments: [PointsDelta]) -> Points {
+  actions = [set_points("D100", start)] + adjustments.map(by => adjust_points("D100", by))
+  opening_after(actions).drivers["D100"].points
+}
+
+test "points stop at 0 and at 100, and what's left over isn't carried on" {
+  expect points_after(2, [-2]) == 0 and points_after(2, [-3]) == 0 and points_after(0, [-100]) == 0
+  expect points_after(98, [2]) == 100 and points_after(98, [3]) == 100
+  expect points_after(100, [100]) == 100 and points_after(100, [-100]) == 0
+  expect points_after(1, [-2, 3]) == 3 and points_after(99, [2, -3]) == 97
+}
+
 fn misfit_of(action: Action) -> Misfit? {
   var coverage = opening()
   misfit = coverage.apply(action)
@@ -47,6 +59,7 @@ test "an action that doesn't fit says why, and changes nothing" {
   expect misfit_of(remove_vehicle("CAR2")) == :vehicle_not_on_policy
   expect misfit_of(add_driver("D100")) == :driver_already_on_policy
   expect misfit_of(set_points("D200", 1)) == :driver_not_on_policy
+  expect misfit_of(adjust_points("D200", 1)) == :driver_not_on_policy
   expect misfit_of(remove_driver("D200")) == :driver_not_on_policy
 }
 

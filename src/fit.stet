@@ -9,7 +9,7 @@ import ./independence {
 import ./meaning { Subject, all_fit, entry_after, entry_on, in_order, misfit, slipped, subject }
 
 pub spec fn is_edit(action: Action) -> Bool {
-  action is :set_value(_) | :set_deductible(_) | :set_points(_) | :set_limit(_)
+  action is :set_value(_) | :set_deductible(_) | :set_points(_) | :adjust_points(_) | :set_limit(_)
 }
 
 // They're to different things, or they edit one thing on different days or in different fields.

@@ -13,8 +13,8 @@ import ./model { Model }
 import ./rating { Usd }
 import ./records { Decision }
 import ./samples {
-  Day, Draft, Verb, add_driver, add_vehicle, car, date, opening, remove_driver, remove_vehicle,
-  set_deductible, set_limit, set_points, set_value, van,
+  Day, Draft, Verb, add_driver, add_vehicle, adjust_points, car, date, opening, remove_driver,
+  remove_vehicle, set_deductible, set_limit, set_points, set_value, van,
 }
 
 with scenarios
@@ -946,6 +946,121 @@ test "a held correction goes on if its original was dropped and has come back" {
     _ = enter(ann, 1, "03-01", add_vehicle("VAN2", van))
     expect settle(uma, stale, :retry).text_at("change.status") == "applied"
     expect statuses(ann, 1) == ["corrected", "applied", "withdrawn", "applied", "applied"]
+  })
+}
+
+// ## Adjusting points
+
+fn adjust(agent: TestClient, policy: Int, day: Str, by: Int) -> Reply {
+  enter(agent, policy, day, adjust_points("D100", by))
+}
+
+// D100's points in each period.
+fn points_by_period(client: TestClient, policy: Int) -> List<Int> {
+  shown = client.get("/policies/{policy}")
+  List.filled_by(
+    shown.int_at("timeline.size"),
+    at => shown.int_at("timeline.{at}.coverage.drivers.D100.points"),
+  )
+}
+
+test "adjustments add up, and are listed as they were entered" {
+  with_server(() => {
+    ann = hire("ann", :agent)
+    expect_reply(adjust(ann, issue(ann), "04-10", 2), 201, "65.59")
+    expect_reply(adjust(ann, 1, "07-01", 3), 201, "68.05")
+    expect_reply(adjust(ann, 1, "10-01", -2), 201, "-22.68")
+    expect points_by_period(ann, 1) == [0, 2, 5, 3]
+      and ann.get("/policies/1").json_at("premium") == "2560.96"
+
+    listed = ann.get("/policies/1/changes")
+    expect List.filled_by(listed.int_at("items.size"), at => listed.json_at("items.{at}.action"))
+      == [
+        `{"type":"adjust_points","license":"D100","by":2}`,
+        `{"type":"adjust_points","license":"D100","by":3}`,
+        `{"type":"adjust_points","license":"D100","by":-2}`,
+      ]
+  })
+}
+
+test "an adjustment adds to a total that was set on its day, and a later total takes over" {
+  with_server(() => {
+    ann = hire("ann", :agent)
+    expect_reply(enter(ann, issue(ann), "03-01", set_points("D100", 4)), 201, "150.90")
+    expect_reply(adjust(ann, 1, "03-01", 1), 201, "37.73")
+    expect points_by_period(ann, 1) == [0, 5]
+    expect_reply(enter(ann, 1, "09-01", set_points("D100", 1)), 201, "-60.16")
+    expect points_by_period(ann, 1) == [0, 5, 1]
+      and ann.get("/policies/1").json_at("premium") == "2578.47"
+  })
+}
+
+test "an adjustment to a driver who isn't on the policy blocks itself" {
+  with_server(() => {
+    ann = hire("ann", :agent)
+    held = enter(ann, issue(ann), "04-10", adjust_points("D999", 2))
+    expect_reply(held, 202, "0.00")
+    expect held.text_at("conflict.reason") == "driver_not_on_policy"
+    expect held.json_at("conflict.blocked") == held.json_at("change")
+  })
+}
+
+test "an adjustment is dropped for its driver's removal, and comes back when that's withdrawn" {
+  with_server(() => {
+    (ann, uma) = (hire("ann", :agent), hire("uma", :underwriter))
+    adjusted = adjust(ann, issue(ann), "04-10", 2)
+    held = enter(ann, 1, "03-01", remove_driver("D100"))
+    expect held.status() == 202 and held.text_at("conflict.reason") == "driver_not_on_policy"
+    expect held.json_at("conflict.blocked") == adjusted.json_at("change")
+    expect_reply(settle(uma, held, :drop), 200, "-166.19")
+
+    undone = withdraw(ann, 2)
+    expect_reply(undone, 201, "166.19")
+    expect undone.json_at("restored") == "[1]" and points_by_period(ann, 1) == [0, 2]
+  })
+}
+
+test "an adjustment is corrected by another, and then withdrawn" {
+  with_server(() => {
+    ann = hire("ann", :agent)
+    _ = adjust(ann, issue(ann), "04-10", 2)
+    expect_bad_field(correct(ann, 1, "04-10", set_points("D100", 3)), "action.type")
+    expect_reply(correct(ann, 1, "04-10", adjust_points("D100", 3)), 201, "32.79")
+    undone = withdraw(ann, 2)
+    expect_reply(undone, 201, "-98.38")
+    expect undone.json_at("policy.premium") == "2450.00"
+  })
+}
+
+test "an adjustment has to be a whole number from -100 to 100, other than 0" {
+  with_server(() => {
+    ann = hire("ann", :agent)
+    expect adjust(ann, issue(ann), "04-10", 100).status() == 201
+    expect adjust(ann, 1, "07-01", -100).status() == 201
+    before = test_db.read_rows()
+    bad = ["0", "-0", "101", "-101", "1.5", "99999999999999999999", `"3"`, "null", "true"]
+    for rest in bad.map(by => ",\"by\":{by}") + [""] {
+      body = `{"effective_on":"2027-04-10","action":{"type":"adjust_points","license":"D100"`
+        + "{rest}\}\}"
+      for path in ["/policies/1/changes", "/changes/1/correction"] {
+        expect_bad_field(ann.post(path, body), "action.by")
+      }
+    }
+
+    expect test_db.read_rows() == before
+  })
+}
+
+test "an adjustment takes one of the 500 places, and a full policy refuses the next" {
+  set_time_limit(120s)
+  with_server(() => {
+    ann = hire("ann", :agent)
+    var twin = issue_twin(ann, :calendar, opening())
+    twin.fill(499)
+    expect adjust(ann, 1, "04-10", 2).status() == 201
+    before = test_db.read_rows()
+    expect_too_many(adjust(ann, 1, "07-01", 1))
+    expect test_db.read_rows() == before
   })
 }
 

@@ -1,7 +1,9 @@
 // What changes mean, for claims to use. It follows one vehicle, driver or limit at a time, where
 // the code edits a whole coverage. Nothing here runs, and it calls none of the code that it judges.
 import time { Date }
-import ./coverage { Action, Coverage, Dollars, Driver, License, Limit, Misfit, Vehicle, Vin }
+import ./coverage {
+  Action, Coverage, Dollars, Driver, License, Limit, Misfit, Points, Vehicle, Vin,
+}
 import ./history { Amendment, Change, Conflict }
 
 // Something that a change can be about, and what a coverage says of it.
@@ -18,6 +20,7 @@ pub spec fn subject(action: Action) -> Subject {
     :set_points(set) => :driver(set.license)
     :remove_driver(remove) => :driver(remove.license)
     :set_limit(set) => :limit(set.limit)
+    :adjust_points(adjust) => :driver(adjust.license)
   }
 }
 
@@ -45,9 +48,13 @@ pub spec fn misfit(before: Entry, action: Action) -> Misfit? {
     (:add_vehicle(_), false) => :vehicle_already_on_policy
     (:set_value(_) | :set_deductible(_) | :remove_vehicle(_), true) => :vehicle_not_on_policy
     (:add_driver(_), false) => :driver_already_on_policy
-    (:set_points(_) | :remove_driver(_), true) => :driver_not_on_policy
+    (:set_points(_) | :adjust_points(_) | :remove_driver(_), true) => :driver_not_on_policy
     else => none
   }
+}
+
+pub spec fn nearest_points(sum: Int) -> Points {
+  if sum < 0 { 0 } else if sum > 100 { 100 } else { sum }
 }
 
 // What an action makes of the entry for `of`. It's left alone unless the action is about it and
@@ -60,6 +67,8 @@ pub spec fn step(before: Entry, of: Subject, action: Action) -> Entry {
     (:set_deductible(set), :vehicle(was)) => :vehicle(Vehicle { ..was, deductible: set.deductible })
     (:add_driver(add), :absent) => :driver(add.driver)
     (:set_points(set), :driver(was)) => :driver(Driver { ..was, points: set.points })
+    (:adjust_points(adjust), :driver(was)) =>
+      :driver(Driver { ..was, points: nearest_points(was.points + adjust.by) })
     (:remove_vehicle(_) | :remove_driver(_), _) => :absent
     (:set_limit(set), _) => :amount(set.amount)
     else => before

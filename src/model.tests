@@ -36,6 +36,7 @@ fn fits(before: Coverage, action: Action) -> Bool {
     :set_points(set) => before.drivers.has(set.license)
     :remove_driver(remove) => before.drivers.has(remove.license)
     :set_limit(_) => true
+    :adjust_points(adjust) => before.drivers.has(adjust.license)
   }
 }
 
@@ -52,6 +53,12 @@ fn perform(edit now: Coverage, action: Action) {
       if set.limit == :bodily_injury { now.limits.bodily_injury = set.amount }
       if set.limit == :property_damage { now.limits.property_damage = set.amount }
       if set.limit == :medical { now.limits.medical = set.amount }
+    }
+    // A point at a time, for as long as there's one to take off, or room for one more.
+    :adjust_points(adjust) => for _ in 0..adjust.by.abs() {
+      edit driver = now.drivers[adjust.license]
+      if adjust.by < 0 and driver.points > 0 { driver.points -= 1 }
+      if adjust.by > 0 and driver.points < 100 { driver.points += 1 }
     }
   }
 }

@@ -1,8 +1,9 @@
 // Values that several files of tests use.
 import time { Date }
 import ./coverage {
-  Action, AddDriver, AddVehicle, Coverage, Dollars, Driver, License, Limit, Limits, Points,
-  RemoveDriver, RemoveVehicle, SetDeductible, SetLimit, SetPoints, SetValue, Vehicle, Vin,
+  Action, AddDriver, AddVehicle, AdjustPoints, Coverage, Dollars, Driver, License, Limit, Limits,
+  Points, PointsDelta, RemoveDriver, RemoveVehicle, SetDeductible, SetLimit, SetPoints, SetValue,
+  Vehicle, Vin,
 }
 import ./history { Change }
 import ./term { Term }
@@ -39,6 +40,10 @@ pub fn add_driver(license: License) -> Action {
 
 pub fn set_points(license: License, points: Points) -> Action {
   :set_points(SetPoints { license, points })
+}
+
+pub fn adjust_points(license: License, by: PointsDelta) -> Action {
+  :adjust_points(AdjustPoints { license, by })
 }
 
 pub fn remove_driver(license: License) -> Action { :remove_driver(RemoveDriver { license }) }
@@ -91,7 +96,9 @@ pub fn Draft.action(self) -> Action {
     (:owned_van | :new_car, :edit_another) => set_deductible(name, @amount)
     (:owned_van | :new_car, :remove) => remove_vehicle(name)
     (:maria | :leo, :add) => add_driver(name)
-    (:maria | :leo, :edit_one | :edit_another) => set_points(name, @amount % 101)
+    (:maria | :leo, :edit_one) => set_points(name, @amount % 101)
+    (:maria | :leo, :edit_another) =>
+      adjust_points(name, (@amount / 2 % 100 + 1) * if @amount % 2 == 0 { 1 } else { -1 })
     (:maria | :leo, :remove) => remove_driver(name)
     (:limits, _) => set_limit(Limit.all[Int(@verb) % 3], @amount)
   }
