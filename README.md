@@ -104,7 +104,11 @@ These cover corrections and withdrawals too. A dropped change that's tried again
 - If a new change is withdrawn straight after it's applied, and the changes that it dropped are the ones tried again, there's no conflict, and the changes in force, the timeline, its premiums and the total that's billed are as they were. That's proved of a policy whose changes all fit, with one version of each. It leaves out the limit of 500.
 
 **Order of arrival**
-- If independent changes, as NOTES.md defines them, arrive in another order, the same ones are held, and the timeline, each period's premium and the total that's billed are the same. That's proved of a loop that revises a policy once for each change, so it leaves out settlements, corrections and withdrawals in between, and the limit of 500 changes other than removals. That the server acts as that loop does is only tested.
+- If independent changes, as NOTES.md defines them, arrive in another order, the same ones are held, and the timeline, each period's premium and the total that's billed are the same. That includes adjustments on different days, even those that stop at 0 or 100. It's proved of a loop that revises a policy once for each change, so it leaves out settlements, corrections and withdrawals in between, and the limit of 500 changes other than removals. That the server acts as that loop does is only tested.
+
+**Points**
+- A driver's points are from 0 to 100 by their type, and applying an action never panics on that range.
+- An adjustment to a driver who's on the policy always fits. It moves the points by just its `by` if that leaves them from 0 to 100, and otherwise to the end that it would have passed. Refusing a bad `by` is only tested.
 
 **Coverage and money**
 - A timeline has each day of the term once, and each day covers just what the changes up to it say. A new period only begins where the coverage changes. Working out the term's last day is only tested.

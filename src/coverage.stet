@@ -95,6 +95,18 @@ pub fn Coverage.apply(edit self, action: Action) -> Misfit? {
     meaning.entry(self, subject) == meaning.step(meaning.entry(old self, subject), subject, action)
   }
 
+  // So no sum of points is ever outside the range of `Points`.
+  claim never panics
+
+  // An adjustment is never held for its size. It counts in full if it can, and otherwise never
+  // moves the points the wrong way, or further than it says.
+  claim if action is :adjust_points(adjust) and (old @drivers).get(adjust.license) is some(was) {
+    result is none
+      and @drivers.get(adjust.license) is some(now)
+      and min(adjust.by, 0) <= now.points - was.points <= max(adjust.by, 0)
+      and (now.points == was.points + adjust.by or not (0 <= was.points + adjust.by <= 100))
+  }
+
   match action {
     :add_vehicle(add) => {
       if @vehicles.has(add.vin) { return :vehicle_already_on_policy }

@@ -13,8 +13,8 @@ import ./model { Model }
 import ./rating { Usd }
 import ./records { Decision }
 import ./samples {
-  Day, Draft, Verb, add_driver, add_vehicle, adjust_points, car, date, opening, remove_driver,
-  remove_vehicle, set_deductible, set_limit, set_points, set_value, van,
+  Day, Draft, Thing, Verb, add_driver, add_vehicle, adjust_points, car, date, opening,
+  remove_driver, remove_vehicle, set_deductible, set_limit, set_points, set_value, van,
 }
 
 with scenarios
@@ -995,6 +995,23 @@ test "an adjustment adds to a total that was set on its day, and a later total t
   })
 }
 
+test "a backdated change carries through later adjustments, even one that had stopped at 0" {
+  with_server(() => {
+    ann = hire("ann", :agent)
+    course = adjust(ann, issue(ann), "07-01", -2)
+    expect_reply(course, 201, "0.00")
+    expect course.int_at("change.action.by") == -2 and points_by_period(ann, 1) == [0]
+
+    expect_reply(adjust(ann, 1, "04-10", 3), 201, "53.01")
+    expect points_by_period(ann, 1) == [0, 3, 1]
+    expect enter(ann, 1, "03-01", set_points("D100", 99)).status() == 201
+    expect points_by_period(ann, 1) == [0, 99, 100, 98]
+    expect withdraw(ann, 3).status() == 201 and withdraw(ann, 2).status() == 201
+    expect points_by_period(ann, 1) == [0]
+    expect ann.get("/policies/1/ledger").json_at("total") == "2450.00"
+  })
+}
+
 test "an adjustment to a driver who isn't on the policy blocks itself" {
   with_server(() => {
     ann = hire("ann", :agent)
@@ -1619,6 +1636,20 @@ test "changes that are entered at once all count" {
   })
 }
 
+test "adjustments that are entered at once all count, whichever arrives first" {
+  with_server(() => {
+    ann = hire("ann", :agent)
+    policy = issue(ann)
+    notices = [("04-10", 2), ("07-01", 3), ("10-01", -2)]
+    answers = simulate(only: [], () => {
+      tasks.map_index(3, at => adjust(ann, policy, notices[at].0, notices[at].1).status())
+    })
+
+    expect answers == [201, 201, 201] and points_by_period(ann, policy) == [0, 2, 5, 3]
+    expect ann.get("/policies/{policy}/ledger").json_at("total") == "2560.96"
+  })
+}
+
 test "when a sale races a later change to the van, one of them is held" {
   with_server(() => {
     (ann, bo) = (hire("ann", :agent), hire("bo", :agent))
@@ -2095,11 +2126,11 @@ fn Twin.sell_beneath_edits(edit self, agent: TestClient, underwriter: TestClient
   @drop_at_every_conflict(underwriter)
 }
 
-// The same step, with any draft made one for the van, so that drops and restorations are common.
-fn Step.on_the_van(self) -> Step {
+// The same step, with any draft made one for `thing`, so that drops and restorations are common.
+fn Step.on(self, thing: Thing) -> Step {
   match self {
-    :enter(draft) => :enter(Draft { ..draft, thing: :owned_van })
-    :replace(which, some(draft)) => :replace(which, Draft { ..draft, thing: :owned_van })
+    :enter(draft) => :enter(Draft { ..draft, thing })
+    :replace(which, some(draft)) => :replace(which, Draft { ..draft, thing })
     else => self
   }
 }
@@ -2116,7 +2147,28 @@ test "the server agrees with the model as changes are dropped and come back" (
     var twin = issue_twin(ann, :calendar, opening())
     twin.sell_beneath_edits(ann, uma)
     for (step, drops_all) in steps {
-      twin.take_step(ann, uma, step.on_the_van())
+      twin.take_step(ann, uma, step.on(:owned_van))
+      if drops_all { twin.drop_at_every_conflict(uma) }
+      twin.expect_same(ann)
+    }
+  })
+}
+
+test "the server agrees with the model as a driver's points are set and adjusted" (
+  steps: StepsWithDrops,
+) {
+  set_time_limit(5m)
+  with_server(() => {
+    (ann, uma) = (hire("ann", :agent), hire("uma", :underwriter))
+    var twin = issue_twin(ann, :calendar, opening())
+
+    // Small changes beneath these take them past each end, or back from it.
+    for (day, by) in [(74, -2), (146, 99), (292, -3)] {
+      twin.enter(ann, day, adjust_points("D100", by))
+    }
+
+    for (step, drops_all) in steps {
+      twin.take_step(ann, uma, step.on(:maria))
       if drops_all { twin.drop_at_every_conflict(uma) }
       twin.expect_same(ann)
     }
@@ -2134,7 +2186,7 @@ test "whatever came before, withdrawing a change that's just been applied undoes
     var twin = issue_twin(ann, :calendar, opening())
     twin.sell_beneath_edits(ann, uma)
     for (step, drops_all) in steps {
-      twin.take_step(ann, uma, step.on_the_van())
+      twin.take_step(ann, uma, step.on(:owned_van))
       if drops_all { twin.drop_at_every_conflict(uma) }
     }
 
@@ -2201,7 +2253,7 @@ test "near its limit, a policy brings back what was dropped just when it has roo
     twin.fill(497)
     twin.sell_beneath_edits(ann, uma)
     for _ in room..3 { twin.enter(ann, 0, filler) }
-    for step in steps { twin.take_step(ann, uma, step.on_the_van()) }
+    for step in steps { twin.take_step(ann, uma, step.on(:owned_van)) }
     twin.replace(ann, 2, none)  // That's the sale.
 
     while twin.model.room() > 0 { twin.enter(ann, 0, filler) }

@@ -1,4 +1,6 @@
-import ./samples { Draft, change, opening, remove_vehicle, set_deductible, set_points, year_2027 }
+import ./samples {
+  Draft, Verb, change, opening, remove_vehicle, set_deductible, set_points, year_2027,
+}
 
 fn policy_with(changes: [Change]) -> Policy {
   Policy { term: year_2027(), opening: opening(), rates: rating.current_rates, history: changes }
@@ -93,6 +95,20 @@ test "edits on different days, or to different fields, can arrive in any order" 
     if draft.verb is :edit_one | :edit_another
         and not edits.any(other => other.day == draft.day and other.verb == draft.verb) {
       edits.push(edit_of_van)
+    }
+  }
+
+  expect after_arrivals(edits) == after_arrivals(edits.reversed())
+}
+
+test "points that are set and adjusted on different days can arrive in any order" (
+  drafts: List<Draft>,
+) {
+  var edits = List<Draft>()
+  for draft in drafts {
+    if not edits.any(other => other.day == draft.day) {
+      verb: Verb = if draft.verb == :edit_one { :edit_one } else { :edit_another }
+      edits.push(Draft { ..draft, thing: :maria, verb })
     }
   }
 
