@@ -10,7 +10,7 @@ Postgres 14 or later has to be installed. `stet build` writes tmp/main.
 
 That serves http://127.0.0.1:8080 from a development database in data/. In production, run the program by itself, and set `DATABASE_URL`, `ADMIN_TOKEN`, `HOST`, `PORT` and `HOSTS` (the names that it answers to). Several copies can share a database. To replace the first admin's token, change `ADMIN_TOKEN` and restart every copy. If it had leaked, go through `GET /accounts` next, since the tokens that were handed out with it still work until they're ended or replaced.
 
-To upgrade from a release that had no corrections, stop every copy of it first, since it would misread them. It won't start on that database again.
+To upgrade from a release that had no corrections, stop every copy of it first, since it would misread them. It won't start on that database again. Upgrade every copy before anyone enters an `adjust_points`, since an earlier release can't open a policy that has one.
 
 ## An example
 ```sh
@@ -142,4 +142,4 @@ At each commit, the database checks that:
 - Each of the database's rules above has a test with a write that it refuses.
 - Only an account's latest token works, and only until it's ended. That and `has_token` are tested on generated runs of new tokens, ended ones and changes of `ADMIN_TOKEN`.
 - No write is saved once its token has been ended or replaced. That's tested with a slow request to each route that writes, and with admins who race.
-- Tests also cover roles, callers who race, and retries after crashes and lost replies. test/largest.py builds the largest policy through two real servers, with 500 additions and 700 removals, and corrects and withdraws changes on it. It also brings back 500 changes at once. slow/largest_reply.sh, which the gate doesn't run, does that with the names that take most room, for a reply of 51 MB.
+- Tests also cover roles, callers who race, and retries after crashes and lost replies. test/largest.py builds the largest policy through two real servers, with 500 additions and 700 removals, and corrects, withdraws and adjusts on it. It also brings back 500 changes at once, and enters 500 adjustments from the last day to the first. slow/largest_reply.sh, which the gate doesn't run, does that with the names that take most room, for a reply of 51 MB.

@@ -2,8 +2,8 @@
 """Builds the largest policy that the limits allow, through two copies of the real server at once.
 
 It then slips a sale beneath all of its changes, corrects and withdraws that, and reads the policy
-back after a restart. On a second policy, one withdrawal brings back 500 changes. Each
-driver's name is 100 of the character in NAME_OF, which slow/largest_reply.sh sets.
+back after a restart. On a second policy, one withdrawal brings back 500 changes, and a third has 500
+adjustments. Each driver's name is 100 of the character in NAME_OF, which slow/largest_reply.sh sets.
 """
 import json
 import os
@@ -80,6 +80,10 @@ def remove_driver(day, license):
     return change(day, type="remove_driver", license=license)
 
 
+def adjust(day, license, by):
+    return change(day, type="adjust_points", license=license, by=by)
+
+
 def sell(day, vin):
     return change(day, type="remove_vehicle", vin=vin)
 
@@ -99,6 +103,25 @@ def bring_back_the_most(agent, underwriter, coverage):
     undone = call_json(agent, f"/changes/{sale['change']['id']}/withdrawal", {}, 201)
     print(f"bringing back 500 changes took {time.monotonic() - began:.2f} s")
     assert sale["dropped"] == ids == undone["restored"] and undone["policy"] == before
+
+
+def adjust_the_most(agent, coverage):
+    call(agent, "/policies", {"holder": "Two", "starts_on": str(START), "coverage": coverage}, 201)
+    notices = [(n * 366 // 500, (1 + n * 37 % 100) * (-1) ** (n // 3)) for n in range(500)]
+
+    # The latest day is entered first, so each adjustment goes beneath all those of later days.
+    for day, by in sorted(notices, key=lambda notice: -notice[0]):
+        call(agent, "/policies/3/changes", adjust(day, "D", by), 201)
+    call(agent, "/policies/3/changes", adjust(0, "D", 1), 409)
+
+    points, expected = DRIVER["points"], {}
+    for day, by in notices:
+        points = expected[str(START + timedelta(day))] = max(0, min(100, points + by))
+    policy = call_json(agent, "/policies/3")
+    for day, points in expected.items():
+        [period] = [each for each in policy["timeline"] if each["starts_on"] <= day < each["ends_on"]]
+        assert period["coverage"]["drivers"]["D"]["points"] == points
+    assert call_json(agent, "/policies/3/ledger")["total"] == policy["premium"]
 
 
 def main():
@@ -153,7 +176,17 @@ def main():
     assert moved["restored"] == [edit_id]
     assert replace(edit_id, "withdrawal", {})["adjustment"] == 0
 
-    # That freed a place, so 500 additions and 700 removals end up in force.
+    # That freed a place, which an adjustment beneath all the other days takes and gives back.
+    first_driver = next(iter(coverage["drivers"]))
+    began = time.monotonic()
+    reply = call(agent, "/policies/1/changes", adjust(0, first_driver, -100), 201)
+    print(f"an adjustment took {time.monotonic() - began:.2f} s, for {len(reply) / 1e6:.0f} MB")
+    adjusted = json.loads(reply, parse_float=Decimal)
+    assert adjusted["policy"]["timeline"][364]["coverage"]["drivers"][first_driver]["points"] == 0
+    undone = replace(adjusted["change"]["id"], "withdrawal", {})
+    assert undone["adjustment"] == -adjusted["adjustment"] > 0
+
+    # So 500 additions and 700 removals end up in force.
     enter_all([add_driver(0, spare)])
     last = call_json(agent, "/policies/1/changes", remove_driver(365, spare), 201)
 
@@ -161,13 +194,14 @@ def main():
     start(0)
     policy = call_json(agent, "/policies/1")
     entries = call_json(agent, "/policies/1/ledger")["entries"]
-    assert policy == last["policy"] and len(policy["timeline"]) == 366 and len(entries) == 1204
+    assert policy == last["policy"] and len(policy["timeline"]) == 366 and len(entries) == 1206
     assert len(policy["timeline"][133]["coverage"]["drivers"]) == 600
     assert policy["timeline"][-1]["annual_premium"] == 0
     assert sum(period["premium"] for period in policy["timeline"]) == policy["premium"]
     assert sum(entry["amount"] for entry in entries) == policy["premium"]
 
     bring_back_the_most(agent, underwriter, {**coverage, "vehicles": {"V": TRUCK}, "drivers": {}})
+    adjust_the_most(agent, {**coverage, "vehicles": {}, "drivers": {"D": DRIVER}})
 
 
 try:
