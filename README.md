@@ -88,35 +88,41 @@ A conflict has the held `change`, the `blocked` one that the replay stopped at, 
 | `retry` | The replay is run again, as after an agent has entered a missing vehicle. If the vehicle was added on the held change's own day, that change still comes before it, so reject the change and enter it again |
 
 ## What's proved
-These hold for every call that returns. They start from a policy that's been loaded, and end at the values that are saved or put in a reply. No proof covers the SQL or the JSON.
+The proofs start from a policy and a change that have been loaded, and end at the values that are handed on to be saved or put in a reply. They hold for every call that returns, so a request can still be refused or fail. In particular, they all leave out the limit of 500 changes.
+
+These jobs are only tested:
+- The SQL and the JSON, including refusing a bad request, and that a route works on the right policy and change.
+- Carrying out an underwriter's decision, and looking up the drops that were decided. The database also checks each drop against those decisions.
+- Finding a correction's first version, and which dropped changes to try again.
 
 **Conflicts**
 
-These cover corrections and withdrawals too. A dropped change that's tried again, and still doesn't fit, is passed over and blocks nothing.
-- A later change to a removed vehicle blocks the revision, unless the vehicle was added back first or that very conflict was waived. Looking up an underwriter's waivers is only tested, but the database checks each drop against them.
-- A change that leaves everything fitting always goes in, so long as anything that it replaces is in force. A replay stops at the first change that doesn't fit and wasn't waived, and nowhere else.
-- If it finishes, every change that fits is carried forward, in order, and the rest are listed as dropped. None is lost or doubled, each dropped one had a conflict waived, and what's left still makes sense.
-- When a replay stops, that conflict is raised, the reply shows the timeline as it was with an adjustment of 0.00, and the function that applies and bills a change isn't called. When it finishes, the change is applied, and the reply shows the new timeline and just the changes that were dropped or restored. That a route starts the replay, and for the right change, is only tested.
+These cover corrections and withdrawals too. A dropped change that's tried again, and still doesn't fit, stays dropped and raises no conflict.
+- A later change to a removed vehicle is a conflict, unless the vehicle was added back first, or an underwriter has decided to drop that change.
+- A change that leaves everything fitting is never held, so long as anything that it replaces is in force.
+- A replay stops at the first change that doesn't fit and that no underwriter has decided to drop, and nowhere else. That conflict is then raised, nothing is applied or billed, and the reply has the timeline as it was and an adjustment of 0.00. How the reply shows the conflict is only tested.
+- If a replay finishes, every change that fits is carried forward, in order, and what's left makes sense. No change is lost or doubled, and none is dropped without a decision. The reply has the new timeline, and lists just the changes that were dropped or restored.
 
 **Corrections and withdrawals**
-- One whose original isn't in force blocks itself. Otherwise the original is left out of the new timeline.
-- Of the dropped changes that are tried again, just those that fit come back, each in its old place. No other change does. Finding which ones to try, and a correction's first version, is only tested.
-- If a new change is withdrawn straight after it's applied, and the changes that it dropped are the ones tried again, there's no conflict, and the changes in force, the timeline, its premiums and the total that's billed are as they were. That's proved of a policy whose changes all fit, with one version of each. It leaves out the limit of 500.
+- The original is left out of the new timeline. If it's no longer in force by the time of the replay, that's a conflict.
+- Of the dropped changes that are tried again, just those that fit come back, each in its old place. No other change does.
+- Withdrawing a new change straight after it's applied raises no conflict, and puts the changes in force, the timeline, its premiums and the total that's billed back as they were. That assumes that the policy's changes all fitted, with one version of each, and that those which the new change dropped are tried again.
 
 **Order of arrival**
-- If independent changes, as NOTES.md defines them, arrive in another order, the same ones are held, and the timeline, each period's premium and the total that's billed are the same. That includes adjustments on different days, even those that stop at 0 or 100. It's proved of a loop that revises a policy once for each change, so it leaves out settlements, corrections and withdrawals in between, and the limit of 500 changes other than removals. That the server acts as that loop does is only tested.
+- If independent changes arrive in another order, the same ones are held, and the timeline, each period's premium and the total that's billed are the same. That's proved of a loop that enters new changes one by one, with no settlement, correction or withdrawal in between. That the server acts as that loop does is only tested.
+- Changes are independent if they're to different vehicles, drivers or limits, or if they edit one thing on different days or in different fields. So adjustments on different days are covered, even those that stop at 0 or 100. Two to one driver on the same day aren't, and their order can alter the points and the premium.
 
 **Points**
-- A driver's points are from 0 to 100 by their type, and applying an action never panics on that range.
-- An adjustment to a driver who's on the policy always fits. It moves the points by just its `by` if that leaves them from 0 to 100, and otherwise to the end that it would have passed. Refusing a bad `by` is only tested.
+- A driver always has from 0 to 100 points.
+- An adjustment to a driver who's on the policy always fits. It moves the points by just its `by`, except that they stop at 0 and at 100.
 
 **Coverage and money**
 - A timeline has each day of the term once, and each day covers just what the changes up to it say. A new period only begins where the coverage changes. Working out the term's last day is only tested.
 - An annual premium is what the policy's rates say for each of its vehicles and drivers, and is never negative.
 - A timeline's premium is the exact pro rata sum of its days, rounded to the nearest cent. Its periods' premiums add up to that, and each is less than a cent from the cost of its own days.
-- What was billed before, plus the adjustment, is the new timeline's premium.
-- A route can only apply a change with a revision of the policy that it locked, at that revision's own price.
-- The function that shows a policy is only given that policy's own timeline. It copies every period's days, coverage and amounts, with vehicles and drivers in order. Which policy a route shows is only tested.
+- The policy's saved premium, plus a change's adjustment, is the new timeline's premium. Charging the first premium and writing the ledger are only tested, but the database checks that the ledger adds up to the saved premium.
+- A change is only applied with the timeline and the adjustment that come from replaying it on the policy that was locked.
+- A policy is shown with its own timeline: every period's days, coverage and amounts, with vehicles and drivers in order.
 
 The compiler also checks that only the functions listed in src/main.stet write to the database.
 
