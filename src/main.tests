@@ -949,6 +949,83 @@ test "a held correction goes on if its original was dropped and has come back" {
   })
 }
 
+const buy_van_back = add_vehicle("VAN1", van)
+
+// The days on which policy 1's van goes off and comes on again, in turn.
+fn days_van_moves(client: TestClient) -> List<Text> {
+  var days = List<Text>(), was_on = true
+  for period in json.decode<ShownPolicy>(client.get("/policies/1").body).timeline {
+    is_on = period.coverage.vehicles.has("VAN1")
+    if is_on != was_on { days.push("{period.starts_on}".trim_prefix("2027-")) }
+    was_on = is_on
+  }
+
+  days
+}
+
+// Makes policy 1. Change 1 is a sale in August, and 2 is the one in March that dropped it.
+fn sell_twice(agent: TestClient, underwriter: TestClient) {
+  _ = enter(agent, issue(agent), "08-01", sell_van)
+  expect settle(underwriter, enter(agent, 1, "03-15", sell_van), :drop).json_at("dropped") == "[1]"
+}
+
+// The van was sold twice, and then bought back in June.
+fn move_the_sale_by_a_day(agent: TestClient) {
+  expect agent.get("/policies/1").json_at("premium") == "2166.85"
+  for (id, day, adjustment) in [(2, "03-15", "0.00"), (4, "03-16", "3.63")] {
+    corrected = correct(agent, id, day, sell_van)
+    expect_reply(corrected, 201, adjustment)
+    expect corrected.json_at("restored") == "[]"
+    expect days_van_moves(agent) == [day, "06-01"]
+  }
+
+  expect agent.get("/policies/1").json_at("premium") == "2170.48"
+}
+
+test "correcting a sale by a day alters only that day, though the van was bought back" {
+  with_server(() => {
+    ann = hire("ann", :agent)
+    sell_twice(ann, hire("uma", :underwriter))
+    _ = enter(ann, 1, "06-01", buy_van_back)
+    move_the_sale_by_a_day(ann)
+  })
+}
+
+test "a notice that was dropped and entered again counts once" {
+  with_server(() => {
+    (ann, uma) = (hire("ann", :agent), hire("uma", :underwriter))
+    _ = adjust(ann, issue(ann), "04-10", 2)
+    _ = settle(uma, enter(ann, 1, "03-01", remove_driver("D100")), :drop)
+    _ = enter(ann, 1, "03-01", add_driver("D100"))
+    _ = adjust(ann, 1, "04-10", 2)
+    held = withdraw(ann, 2)
+    expect held.status() == 202 and held.int_at("conflict.blocked.id") == 3
+
+    done = settle(uma, held, :drop)
+    expect_reply(done, 200, "0.00")
+    expect done.json_at("dropped") == "[3]" and done.json_at("restored") == "[]"
+    expect points_by_period(ann, 1) == [0, 2] and done.json_at("policy.premium") == "2515.59"
+    expect done.text_at("policy.timeline.1.starts_on") == "2027-04-10"
+  })
+}
+
+test "whether a dropped change is tried is judged again when a held correction is settled" {
+  with_server(() => {
+    (ann, uma) = (hire("ann", :agent), hire("uma", :underwriter))
+    _ = example(ann, uma)
+    _ = enter(ann, 1, "04-01", buy_van_back)
+    held = correct(ann, 3, "06-15", sell_van)
+    expect held.int_at("conflict.blocked.id") == 4
+
+    // While the van is bought back, the deductible fits without the correction.
+    is_still_bought_back = each(true, false)
+    if not is_still_bought_back { _ = withdraw(ann, 4) }
+    done = settle(uma, held, :drop)
+    expect done.text_at("change.status") == "applied"
+    expect done.json_at("restored") == if is_still_bought_back { "[]" } else { "[2]" }
+  })
+}
+
 // ## Adjusting points
 
 fn adjust(agent: TestClient, policy: Int, day: Str, by: Int) -> Reply {
