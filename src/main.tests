@@ -2231,6 +2231,30 @@ test "the server agrees with the model as changes are dropped and come back" (
   })
 }
 
+test "the server agrees with the model as a sale that dropped another is corrected" (
+  steps: StepsWithDrops,
+  last: Draft?,
+) {
+  set_time_limit(5m)
+  with_server(() => {
+    (ann, uma) = (hire("ann", :agent), hire("uma", :underwriter))
+    var twin = issue_twin(ann, :calendar, opening())
+    twin.enter(ann, 146, set_deductible("VAN1", 500))
+    for day in [212, 73] { twin.enter(ann, day, sell_van) }
+    twin.drop_at_every_conflict(uma)
+
+    for (step, drops_all) in steps {
+      twin.take_step(ann, uma, step.on(:owned_van))
+      if drops_all { twin.drop_at_every_conflict(uma) }
+    }
+
+    // That's March's sale, which the steps may have left alone.
+    twin.replace(ann, 2, last.map(draft => Draft { ..draft, thing: :owned_van }))
+    twin.drop_at_every_conflict(uma)
+    twin.expect_same(ann)
+  })
+}
+
 test "the server agrees with the model as a driver's points are set and adjusted" (
   steps: StepsWithDrops,
 ) {

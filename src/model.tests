@@ -65,8 +65,7 @@ fn perform(edit now: Coverage, action: Action) {
 
 // The places of one day's entries, in the order that their first versions were entered.
 pub fn Model.on_day(self, day: Int) -> List<Int> {
-  List
-    .filled_by(@entries.size, at => at)
+  @places()
     .filter(at => @entries[at].day == day)
     .sorted_by(at => @entries[at].versions.first() else at)
 }
@@ -75,19 +74,50 @@ pub fn Model.is_in_force(self, at: Int) -> Bool {
   @entries[at].status == :applied and @entries[at].action is not none
 }
 
+// Whether the entry at `place` would fit there, if just those in `among` were on the policy.
+fn Model.would_fit(self, place: Int, among: [Int]) -> Bool {
+  var now = copy @opening
+  for day in 0..@days {
+    for at in @on_day(day) {
+      action = @entries[at].action else continue
+      if at == place { return fits(now, action) }
+      if among.has(at) and fits(now, action) { perform(edit now, action) }
+    }
+  }
+
+  panic("it's asked of an entry that has an action")
+}
+
+fn Model.places(self) -> List<Int> { List.filled_by(@entries.size, at => at) }
+
+// The entries that are dropped, and were last dropped for an earlier version of this one.
+fn Model.dropped_before(self, held: Int) -> List<Int> {
+  @places().filter(at => {
+    @entries[at].status == :dropped
+      and @entries[held].versions.any(version => @entries[at].last_dropped_for == version)
+  })
+}
+
+// A dropped entry isn't tried if it would already fit, with the original still in force.
+fn Model.to_try(self, held: Int) -> List<Int> {
+  in_force = @places().filter(at => @is_in_force(at))
+  @dropped_before(held).filter(at => not @would_fit(at, in_force))
+}
+
 fn Model.try_out(edit self, held: Int) {
   versions = copy @entries[held].versions
   if versions.last() is some(original) and not @is_in_force(original) {
     return @open.push(Stop { held, blocked: held, is_original_gone: true })
   }
 
+  tried = @to_try(held)
   var now = copy @opening, dropped = List<Int>(), restored = List<Int>()
   for day in 0..@days {
     for at in @on_day(day) {
       entry = @entries[at]
       action = entry.action else continue
       if entry.status == :dropped {
-        if versions.any(version => entry.last_dropped_for == version) and fits(now, action) {
+        if tried.has(at) and fits(now, action) {
           perform(edit now, action)
           restored.push(at)
         }

@@ -127,3 +127,40 @@ test "a run holds the same changes in either order, and bills the same" {
   expect one.held.map(each => each.id) == [3, 4] and other.held.map(each => each.id) == [4, 3]
   expect one.priced == other.priced and one.billed == 2_492 and other.billed == 2_492
 }
+
+// Makes a change to the van or to Maria of each draft. Returns a policy with those that are marked
+// and fit, and the rest as changes that were dropped.
+fn with_some_dropped(drafts: [(Draft, Bool)]) -> (Policy, List<Change>) {
+  var policy = policy_with([]), dropped = List<Change>()
+  for id, (draft, is_in_force) in drafts {
+    action =
+      Draft { ..draft, thing: if draft.thing == :maria { :maria } else { :owned_van } }.action()
+    new = change(id, draft.day.text, action)
+    if is_in_force and policy.revise(0, Amendment.of(new), []) is :revised(revised) {
+      policy = revised.policy
+    } else {
+      dropped = history.slip_in(dropped, new)
+    }
+  }
+
+  (policy, dropped)
+}
+
+fn correction_of(original: Change, take new: Change, take dropped: List<Change>) -> Amendment {
+  change = Change { ..new, id: -1, first_id: original.first_id }
+  Amendment { id: change.id, change, replaces: original.id, restorable: dropped }
+}
+
+test "whatever it dropped, correcting a change to what it says alters nothing" (
+  drafts: List<(Draft, Bool)>,
+) {
+  (policy, dropped) = with_some_dropped(drafts)
+  before = policy.priced()
+  for original in policy.history {
+    revision = policy.revise(before.premium, correction_of(original, original, dropped), [])
+    expect revision is :revised(revised)
+      and revised.priced == before
+      and revised.adjustment == 0
+      and revised.restored.is_empty()
+  }
+}
