@@ -42,7 +42,7 @@ pub fn enter_all(policy: Policy, next_id: Int, arrivals: [Change]) -> Run {
         office_after(policy, arrivals[..at]).history,
         new,
       )
-      meaning.new_change_is_slipped(run.policy.history, new)
+      meaning.new_change_is_slipped(policy.opening, run.policy.history, new)
     }
 
     match run.policy.revise(run.billed, Amendment.of(new), []) {

@@ -9,7 +9,7 @@ pub data Change { id: Int, first_id: Int, effective_on: Date, action: Action }
 
 // What the held change with this id asks for. A new change has just a `change`, a withdrawal has
 // just the id that it `replaces`, and a correction has both. `restorable` has the changes that were
-// dropped for what it replaces, which come back if they fit.
+// dropped for what it replaces, which come back if they're tried and fit.
 pub data Amendment {
   id: Int,
   change: Change?,
@@ -69,21 +69,56 @@ pub fn slip_in(take history: List<Change>, new: Change) -> List<Change> {
   changes
 }
 
-// Returns the changes that an amendment's replay goes through, in order.
-pub fn line_up(history: [Change], amendment: Amendment) -> List<Change> {
+fn slip_all_in(take history: List<Change>, others: [Change]) -> List<Change> {
   require is_in_order(history)
-  claim result == meaning.lined_up(history, amendment)
-  claim is_permutation(result, meaning.offered(history, amendment)) and meaning.in_order(result)
+  claim result == meaning.all_slipped(history, others)
+  claim is_permutation(result, history + others) and meaning.in_order(result)
 
-  var changes = history.filter(change => amendment.replaces != change.id)
-  spec others = meaning.without_original(history, amendment)
-  for at, dropped in amendment.restorable {
-    invariant changes == meaning.all_slipped(others, amendment.restorable[..at])
-    invariant is_permutation(changes, others + amendment.restorable[..at])
+  var changes = history
+  for at, other in others {
+    invariant changes == meaning.all_slipped(old history, others[..at])
+    invariant is_permutation(changes, old history + others[..at])
 
-    changes = slip_in(changes, dropped)
+    changes = slip_in(changes, other)
   }
 
+  changes
+}
+
+// Whether `new` would fit, if it were slipped in among the changes.
+fn would_fit(opening: Coverage, changes: [Change], new: Change) -> Bool {
+  claim result == meaning.fits_among(opening, changes, new)
+
+  var coverage = copy opening
+  for at, change in changes {
+    invariant every subject: Subject {
+      meaning.entry(coverage, subject)
+        == meaning.entry_after(opening, meaning.beneath(changes[..at], new), subject)
+    }
+
+    if not change.is_after(new) { _ = coverage.apply(change.action) }
+  }
+
+  coverage.apply(new.action) is none
+}
+
+// Returns the dropped changes that an amendment's replay tries. If one would fit with the original
+// still in force, it isn't the original that keeps it out, so replacing that doesn't bring it back.
+fn to_try(opening: Coverage, history: [Change], amendment: Amendment) -> List<Change> {
+  claim result == meaning.tried(opening, history, amendment)
+
+  amendment.restorable.filter(dropped => not would_fit(opening, history, dropped))
+}
+
+// Returns the changes that an amendment's replay goes through, in order.
+pub fn line_up(opening: Coverage, history: [Change], amendment: Amendment) -> List<Change> {
+  require is_in_order(history)
+  claim result == meaning.lined_up(opening, history, amendment)
+  claim is_permutation(result, meaning.offered(opening, history, amendment))
+  claim meaning.in_order(result)
+
+  others = history.filter(change => amendment.replaces != change.id)
+  changes = slip_all_in(others, to_try(opening, history, amendment))
   if amendment.change is some(new) { slip_in(changes, new) } else { changes }
 }
 

@@ -896,7 +896,7 @@ test "withdrawing a sale puts the policy back as it was" {
   })
 }
 
-test "a change that comes back can leave a later one in conflict" {
+test "a sale that was dropped for an earlier one is only tried while that keeps it out" {
   with_server(() => {
     (ann, uma) = (hire("ann", :agent), hire("uma", :underwriter))
     _ = enter(ann, issue(ann), "06-15", sell_van)
@@ -908,13 +908,26 @@ test "a change that comes back can leave a later one in conflict" {
     expect july.json_at("restored") == "[]"
     expect statuses(ann, 1) == ["dropped", "applied", "held"]
 
-    // It comes back beneath an edit too, once that has been moved there.
+    // Once the van has been bought back, June's sale would fit already, and isn't tried.
     _ = enter(ann, 1, "04-01", add_vehicle("VAN1", van))
     _ = enter(ann, 1, "10-20", set_value("VAN1", 1))
     earlier = correct(ann, 2, "03-01", sell_van)
-    expect earlier.int_at("conflict.blocked.id") == 5
+    expect earlier.status() == 201 and earlier.json_at("restored") == "[]"
+  })
+}
+
+test "a change that comes back can leave a later one in conflict" {
+  with_server(() => {
+    (ann, uma) = (hire("ann", :agent), hire("uma", :underwriter))
+    _ = enter(ann, issue(ann), "02-01", add_vehicle("VAN2", van))
+    _ = enter(ann, 1, "06-15", remove_vehicle("VAN2"))
+    _ = settle(uma, correct(ann, 1, "07-01", add_vehicle("VAN2", van)), :drop)
+    _ = enter(ann, 1, "10-20", set_value("VAN2", 1))
+
+    earlier = correct(ann, 3, "03-01", add_vehicle("VAN2", van))
+    expect earlier.int_at("conflict.blocked.id") == 4
     done = settle(uma, earlier, :drop)
-    expect done.json_at("restored") == "[1]" and done.json_at("dropped") == "[5]"
+    expect done.json_at("restored") == "[2]" and done.json_at("dropped") == "[4]"
   })
 }
 

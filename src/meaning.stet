@@ -104,20 +104,34 @@ pub spec fn without_original(history: [Change], amendment: Amendment) -> [Change
   history.filter(change => amendment.replaces != change.id)
 }
 
+// The changes that `new` would come after, if it were slipped in among them.
+pub spec fn beneath(changes: [Change], new: Change) -> [Change] {
+  changes.filter(change => not is_later(change, new))
+}
+
+pub spec fn fits_among(opening: Coverage, changes: [Change], new: Change) -> Bool {
+  misfit_after(opening, beneath(changes, new), new.action) is none
+}
+
+// The dropped changes that an amendment's replay tries.
+pub spec fn tried(opening: Coverage, history: [Change], amendment: Amendment) -> [Change] {
+  amendment.restorable.filter(dropped => not fits_among(opening, history, dropped))
+}
+
 // The changes that an amendment's replay goes through, in no order.
-pub spec fn offered(history: [Change], amendment: Amendment) -> [Change] {
-  others = without_original(history, amendment) + amendment.restorable
+pub spec fn offered(opening: Coverage, history: [Change], amendment: Amendment) -> [Change] {
+  others = without_original(history, amendment) + tried(opening, history, amendment)
   if amendment.change is some(new) { others + [new] } else { others }
 }
 
 // The same, in order.
-pub spec fn lined_up(history: [Change], amendment: Amendment) -> [Change] {
-  others = all_slipped(without_original(history, amendment), amendment.restorable)
+pub spec fn lined_up(opening: Coverage, history: [Change], amendment: Amendment) -> [Change] {
+  others = all_slipped(without_original(history, amendment), tried(opening, history, amendment))
   if amendment.change is some(new) { slipped(others, new) } else { others }
 }
 
-pub proof fn new_change_is_slipped(history: [Change], new: Change) {
-  claim lined_up(history, Amendment.of(new)) == slipped(history, new)
+pub proof fn new_change_is_slipped(opening: Coverage, history: [Change], new: Change) {
+  claim lined_up(opening, history, Amendment.of(new)) == slipped(history, new)
 }
 
 pub spec fn entry_after(opening: Coverage, changes: [Change], of: Subject) -> Entry {

@@ -62,7 +62,7 @@ pub fn advance(edit tx: Tx, take locked: Locked, held: ChangeRow) -> Outcome {
       not meaning.has_original(policy.history, held.amendment(found))
         or not meaning.all_fit(
           policy.opening,
-          meaning.lined_up(policy.history, held.amendment(found)),
+          meaning.lined_up(policy.opening, policy.history, held.amendment(found)),
         )
         or result.conflict is none
     }

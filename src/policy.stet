@@ -42,7 +42,7 @@ pub data Revised {
 
 // Whether this is what comes of applying an amendment, to a policy that's been billed `billed`.
 pub spec fn Revised.follows(self, before: Policy, billed: Usd, amendment: Amendment) -> Bool {
-  changes = meaning.lined_up(before.history, amendment)
+  changes = meaning.lined_up(before.opening, before.history, amendment)
   meaning.has_original(before.history, amendment)
     and identical(@policy, Policy { ..before, history: @policy.history })
     and @policy.history == meaning.fitting(before.opening, changes, true)
@@ -61,7 +61,7 @@ pub fn Policy.revise(self, billed: Usd, amendment: Amendment, waived: [Conflict]
   claim if meaning.has_original(@history, amendment) {
     match history.replay(
       @opening,
-      history.line_up(@history, amendment),
+      history.line_up(@opening, @history, amendment),
       waived,
       amendment.restorable,
     ) {
@@ -74,8 +74,9 @@ pub fn Policy.revise(self, billed: Usd, amendment: Amendment, waived: [Conflict]
 
   // A change that leaves everything fitting always goes in, and any other needs a waiver.
   claim if meaning.has_original(@history, amendment)
-      and meaning.all_fit(@opening, meaning.lined_up(@history, amendment)) {
-    result is :revised(revised) and revised.policy.history == meaning.lined_up(@history, amendment)
+      and meaning.all_fit(@opening, meaning.lined_up(@opening, @history, amendment)) {
+    result is :revised(revised)
+      and revised.policy.history == meaning.lined_up(@opening, @history, amendment)
   } else {
     result is :blocked(_) or not waived.is_empty() or not amendment.restorable.is_empty()
   }
@@ -92,11 +93,14 @@ pub fn Policy.revise(self, billed: Usd, amendment: Amendment, waived: [Conflict]
 
   // No change is lost, doubled or made up, and none is dropped unless its conflict was waived.
   claim if result is :revised(revised) {
-    still_dropped = meaning.fitting(@opening, meaning.lined_up(@history, amendment), false)
-      .filter(change => amendment.restorable.has(change))
+    still_dropped = meaning.fitting(
+      @opening,
+      meaning.lined_up(@opening, @history, amendment),
+      false,
+    ).filter(change => amendment.restorable.has(change))
     is_permutation(
       revised.policy.history + revised.dropped + still_dropped,
-      meaning.offered(@history, amendment),
+      meaning.offered(@opening, @history, amendment),
     )
       and every gone in revised.dropped {
         any conflict in waived { conflict.change_id == gone.id }
@@ -120,9 +124,13 @@ pub fn Policy.revise(self, billed: Usd, amendment: Amendment, waived: [Conflict]
   // A later change to a removed vehicle blocks the revision, unless that conflict was waived, or
   // the change had been dropped already.
   claim if result is :revised(_) {
-    every removal in meaning.offered(@history, amendment) {
-      every later in meaning.offered(@history, amendment) {
-        if meaning.alters_removed_vehicle(meaning.offered(@history, amendment), removal, later) {
+    every removal in meaning.offered(@opening, @history, amendment) {
+      every later in meaning.offered(@opening, @history, amendment) {
+        if meaning.alters_removed_vehicle(
+          meaning.offered(@opening, @history, amendment),
+          removal,
+          later,
+        ) {
           amendment.restorable.has(later)
             or waived.has(Conflict { change_id: later.id, misfit: :vehicle_not_on_policy })
         }
@@ -134,12 +142,12 @@ pub fn Policy.revise(self, billed: Usd, amendment: Amendment, waived: [Conflict]
     return :blocked(Conflict { change_id: amendment.id, misfit: :not_in_force })
   }
 
-  changes = history.line_up(@history, amendment)
+  changes = history.line_up(@opening, @history, amendment)
   proof meaning.all_fit_if_no_conflict(@opening, changes)
   match history.replay(@opening, changes, waived, amendment.restorable) {
     :stopped(conflict) => :blocked(conflict)
     :finished(finished) => {
-      spec entered = meaning.offered(@history, amendment)
+      spec entered = meaning.offered(@opening, @history, amendment)
       prove every removal in entered {
         every later in entered {
           if meaning.alters_removed_vehicle(entered, removal, later) {

@@ -2,7 +2,7 @@
 // Nothing here runs.
 import ./history { Amendment, Change, Conflict }
 import ./independence
-import ./meaning { all_fit, in_order, is_later, lined_up, offered }
+import ./meaning { all_fit, all_slipped, in_order, is_later, lined_up, without_original }
 import ./policy { Policy, Revised }
 import ./rating { Usd }
 
@@ -47,8 +47,8 @@ pub proof fn withdrawal_undoes(
       and withdraws(withdrawal, new, applied) {
     nothing_is_lost(policy, billed, new, applied)
     all_is_offered_again(policy.history, new, applied.policy.history, applied.dropped, withdrawal)
-    lines_up_in_order(applied.policy.history, withdrawal)
-    one_order(lined_up(applied.policy.history, withdrawal), policy.history)
+    slipping_all_in(without_original(applied.policy.history, withdrawal), withdrawal.restorable)
+    one_order(lined_up(policy.opening, applied.policy.history, withdrawal), policy.history)
   }
 }
 
@@ -59,7 +59,7 @@ proof fn nothing_is_lost(policy: Policy, billed: Usd, new: Change, applied: Revi
   claim is_permutation(applied.policy.history + applied.dropped, policy.history + [new])
 
   changes = meaning.slipped(policy.history, new)
-  meaning.new_change_is_slipped(policy.history, new)
+  meaning.new_change_is_slipped(policy.opening, policy.history, new)
   slipping_adds_one(policy.history, new)
   meaning.fitting_divides(policy.opening, changes)
   prove applied.dropped == meaning.fitting(policy.opening, changes, false)
@@ -76,32 +76,24 @@ proof fn all_is_offered_again(
   require every change in history { change.id != new.id }
   require withdrawal.change is none, withdrawal.replaces == new.id
   require is_permutation(withdrawal.restorable, dropped)
-  claim is_permutation(offered(kept, withdrawal), history)
+  claim is_permutation(without_original(kept, withdrawal) + withdrawal.restorable, history)
 
   prove not dropped.has(new)
   prove every change in dropped { history.has(change) }
-  prove meaning.without_original(dropped, withdrawal) == dropped
-  prove meaning.without_original(history + [new], withdrawal) == history
-}
-
-proof fn lines_up_in_order(history: [Change], withdrawal: Amendment) {
-  require in_order(history), withdrawal.change is none
-  claim in_order(lined_up(history, withdrawal))
-  claim is_permutation(lined_up(history, withdrawal), offered(history, withdrawal))
-
-  slipping_all_in(meaning.without_original(history, withdrawal), withdrawal.restorable)
+  prove without_original(dropped, withdrawal) == dropped
+  prove without_original(history + [new], withdrawal) == history
 }
 
 proof fn slipping_all_in(history: [Change], others: [Change]) {
   require in_order(history)
-  claim in_order(meaning.all_slipped(history, others))
-  claim is_permutation(meaning.all_slipped(history, others), history + others)
+  claim in_order(all_slipped(history, others))
+  claim is_permutation(all_slipped(history, others), history + others)
 
   if others.last() is some(last) {
     earlier = others[..others.size - 1]
     slipping_all_in(history, earlier)
-    independence.slipping_keeps_order(meaning.all_slipped(history, earlier), last)
-    slipping_adds_one(meaning.all_slipped(history, earlier), last)
+    independence.slipping_keeps_order(all_slipped(history, earlier), last)
+    slipping_adds_one(all_slipped(history, earlier), last)
   }
 }
 
