@@ -1039,6 +1039,58 @@ test "whether a dropped change is tried is judged again when a held correction i
   })
 }
 
+test "a sale is corrected to a day after one that it dropped" {
+  with_server(() => {
+    ann = hire("ann", :agent)
+    sell_twice(ann, hire("uma", :underwriter))
+    expect_reply(correct(ann, 2, "09-01", sell_van), 201, "617.12")
+    expect statuses(ann, 1) == ["dropped", "corrected", "applied"]
+    expect days_van_moves(ann) == ["09-01"]
+  })
+}
+
+test "an edit comes back for a correction, though the sale that would block it doesn't" {
+  with_server(() => {
+    (ann, uma) = (hire("ann", :agent), hire("uma", :underwriter))
+    _ = enter(ann, issue(ann), "05-27", set_deductible("VAN1", 500))
+    _ = enter(ann, 1, "08-01", sell_van)
+    sold = settle(uma, settle(uma, enter(ann, 1, "03-15", sell_van), :drop), :drop)
+    expect sold.json_at("policy.premium") == "1390.00"
+
+    moved = correct(ann, 3, "09-01", sell_van)
+    expect_reply(moved, 201, "619.78")
+    expect moved.json_at("restored") == "[1]" and moved.json_at("policy.premium") == "2009.78"
+    expect days_van_moves(ann) == ["09-01"]
+
+    undone = withdraw(ann, 4)
+    expect_reply(undone, 201, "446.22")
+    expect undone.json_at("policy.premium") == "2456.00"
+  })
+}
+
+test "a dropped sale comes back beneath a correction if the van is bought back in between" {
+  with_server(() => {
+    ann = hire("ann", :agent)
+    sell_twice(ann, hire("uma", :underwriter))
+    _ = enter(ann, 1, "08-15", buy_van_back)
+    moved = correct(ann, 2, "09-01", sell_van)
+    expect_reply(moved, 201, "61.71")
+    expect moved.json_at("restored") == "[1]" and moved.json_at("policy.premium") == "1956.30"
+    expect days_van_moves(ann) == ["08-01", "08-15", "09-01"]
+  })
+}
+
+test "a driver's addition is corrected to a day after one that it dropped" {
+  with_server(() => {
+    (ann, uma) = (hire("ann", :agent), hire("uma", :underwriter))
+    _ = enter(ann, issue(ann), "08-01", add_driver("D200"))
+    _ = settle(uma, enter(ann, 1, "03-15", add_driver("D200")), :drop)
+    moved = correct(ann, 2, "09-01", add_driver("D200"))
+    expect moved.status() == 201 and moved.text_at("policy.timeline.1.starts_on") == "2027-09-01"
+    expect statuses(ann, 1) == ["dropped", "corrected", "applied"]
+  })
+}
+
 // ## Adjusting points
 
 fn adjust(agent: TestClient, policy: Int, day: Str, by: Int) -> Reply {
