@@ -18,6 +18,7 @@
 12. A driver never has fewer than 0 points or more than 100.
 13. No change leaves my policy without an entry in my ledger that accounts for it.
 14. Correcting a change to just what it already says alters neither my coverage nor my bill, and raises no conflict.
+15. A dropped change never blocks the correction that would bring it back.
 
 ## Other rules
 - The rates are the made-up ones in src/rating.stet. A policy keeps those that it was issued at.
@@ -42,6 +43,7 @@
 - While a correction or a withdrawal is held, and after it's rejected, the original stays in force, and can be dropped, corrected or withdrawn. If it isn't in force when the held change is replayed again, that blocks itself with the reason `not_in_force`.
 - That replay also tries, in its old place, each change that was last dropped for the original or for an earlier version of it, even by an older release. One that fits is `applied` again along with the new change, under its old id, and a later change that it leaves not fitting is a conflict. One that doesn't fit stays dropped, and raises no conflict.
 - But a dropped change isn't tried if it would already fit, in its old place, on the policy as it stands with the original still in force. Each is judged by itself, and afresh at each replay, including a settlement's. What an earlier release brought back stays in force.
+- If a correction itself wouldn't fit once the rest were back, none of them that adds or removes its vehicle or driver is tried, whatever its day. The others still are.
 - A `drop` is for one version of a change, and for one held change. If either is corrected, the new version needs a decision of its own.
 - A policy may have no vehicles or no drivers. There's no cancellation, renewal or minimum premium.
 - A year from February 29 ends as February 28 begins, so it covers 365 days. A whole term costs the annual premium, whether it has 365 days or 366.

@@ -98,10 +98,27 @@ fn Model.dropped_before(self, held: Int) -> List<Int> {
   })
 }
 
-// A dropped entry isn't tried if it would already fit, with the original still in force.
+// The vehicle or the driver that the entry adds or removes, if it does.
+fn Entry.moves(self) -> Text? {
+  match try @action {
+    :add_vehicle(add) => "vehicle {add.vin}"
+    :remove_vehicle(remove) => "vehicle {remove.vin}"
+    :add_driver(add) => "driver {add.license}"
+    :remove_driver(remove) => "driver {remove.license}"
+    else => none
+  }
+}
+
+// A dropped entry isn't tried if it would already fit, with the original still in force. If a
+// correction wouldn't fit once the rest were back, nor is any that adds or removes the same thing.
+// Only additions and removals drop anything, so any other correction has none to try.
 fn Model.to_try(self, held: Int) -> List<Int> {
+  entry = @entries[held]
   in_force = @places().filter(at => @is_in_force(at))
-  @dropped_before(held).filter(at => not @would_fit(at, in_force))
+  rest = @dropped_before(held).filter(at => not @would_fit(at, in_force))
+  moved = entry.moves() else return rest
+  if @would_fit(held, in_force.filter(at => not entry.versions.has(at)) + rest) { return rest }
+  rest.filter(at => @entries[at].moves() != moved)
 }
 
 fn Model.try_out(edit self, held: Int) {

@@ -1,5 +1,5 @@
 import ./samples {
-  Draft, Verb, change, opening, remove_vehicle, set_deductible, set_points, year_2027,
+  Day, Draft, Verb, change, opening, remove_vehicle, set_deductible, set_points, year_2027,
 }
 
 fn policy_with(changes: [Change]) -> Policy {
@@ -162,5 +162,30 @@ test "whatever it dropped, correcting a change to what it says alters nothing" (
       and revised.priced == before
       and revised.adjustment == 0
       and revised.restored.is_empty()
+  }
+}
+
+// Whether the replay stops at the amendment itself, once all that's in its way has been dropped.
+fn blocks_itself(policy: Policy, amendment: Amendment) -> Bool {
+  var waived = List<Conflict>()
+  while policy.revise(0, amendment, waived) is :blocked(conflict) {
+    if conflict.change_id == amendment.id { return true }
+    waived.push(conflict)
+  }
+
+  false
+}
+
+test "a correction only blocks itself if it would with nothing to bring back" (
+  drafts: List<(Draft, Bool)>,
+) {
+  (policy, dropped) = with_some_dropped(drafts)
+  for original in policy.history {
+    for day in Day.all {
+      moved = change(0, day.text, original.action)
+      if blocks_itself(policy, correction_of(original, moved, dropped)) {
+        expect blocks_itself(policy, correction_of(original, moved, []))
+      }
+    }
   }
 }
