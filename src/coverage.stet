@@ -67,6 +67,27 @@ pub fn Action.has_type_of(self, other: Action) -> Bool {
   }
 }
 
+pub fn Action.subject(self) -> Subject {
+  claim result == meaning.subject(self)
+
+  match self {
+    :add_vehicle(AddVehicle { vin, .. })
+      | :set_value(SetValue { vin, .. })
+      | :set_deductible(SetDeductible { vin, .. })
+      | :remove_vehicle(RemoveVehicle { vin }) => :vehicle(vin)
+    :add_driver(AddDriver { license, .. })
+      | :set_points(SetPoints { license, .. })
+      | :adjust_points(AdjustPoints { license, .. })
+      | :remove_driver(RemoveDriver { license }) => :driver(license)
+    :set_limit(set) => :limit(set.limit)
+  }
+}
+
+pub fn Action.adds_or_removes(self, subject: Subject) -> Bool {
+  self is :add_vehicle(_) | :remove_vehicle(_) | :add_driver(_) | :remove_driver(_)
+    and @subject() == subject
+}
+
 pub data AddVehicle { vin: Vin, vehicle: Vehicle }
 pub data SetValue { vin: Vin, value: Dollars }
 pub data SetDeductible { vin: Vin, deductible: Dollars }

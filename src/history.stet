@@ -102,12 +102,24 @@ fn would_fit(opening: Coverage, changes: [Change], new: Change) -> Bool {
   coverage.apply(new.action) is none
 }
 
-// Returns the dropped changes that an amendment's replay tries. If one would fit with the original
-// still in force, it isn't the original that keeps it out, so replacing that doesn't bring it back.
+fn without_original(history: [Change], amendment: Amendment) -> List<Change> {
+  history.filter(change => amendment.replaces != change.id)
+}
+
+// Returns the dropped changes that an amendment's replay tries.
 fn to_try(opening: Coverage, history: [Change], amendment: Amendment) -> List<Change> {
+  require is_in_order(history)
   claim result == meaning.tried(opening, history, amendment)
 
-  amendment.restorable.filter(dropped => not would_fit(opening, history, dropped))
+  // If one would fit already, the original isn't what keeps it out.
+  kept_out = amendment.restorable.filter(dropped => not would_fit(opening, history, dropped))
+  if kept_out.is_empty() { return kept_out }
+
+  // A correction goes ahead of any that could block it.
+  new = amendment.change else return kept_out
+  all_back = slip_all_in(without_original(history, amendment), kept_out)
+  if would_fit(opening, all_back, new) { return kept_out }
+  kept_out.filter(dropped => not dropped.action.adds_or_removes(new.action.subject()))
 }
 
 // Returns the changes that an amendment's replay goes through, in order.
@@ -117,8 +129,7 @@ pub fn line_up(opening: Coverage, history: [Change], amendment: Amendment) -> Li
   claim is_permutation(result, meaning.offered(opening, history, amendment))
   claim meaning.in_order(result)
 
-  others = history.filter(change => amendment.replaces != change.id)
-  changes = slip_all_in(others, to_try(opening, history, amendment))
+  changes = slip_all_in(without_original(history, amendment), to_try(opening, history, amendment))
   if amendment.change is some(new) { slip_in(changes, new) } else { changes }
 }
 

@@ -896,19 +896,11 @@ test "withdrawing a sale puts the policy back as it was" {
   })
 }
 
-test "a sale that was dropped for an earlier one is only tried while that keeps it out" {
+test "a dropped sale isn't tried once the van has been bought back before it" {
   with_server(() => {
     (ann, uma) = (hire("ann", :agent), hire("uma", :underwriter))
     _ = enter(ann, issue(ann), "06-15", sell_van)
     _ = settle(uma, enter(ann, 1, "03-15", sell_van), :drop)
-
-    // June's sale comes back beneath the correction itself.
-    july = correct(ann, 2, "07-01", sell_van)
-    expect july.json_at("conflict.blocked") == july.json_at("change")
-    expect july.json_at("restored") == "[]"
-    expect statuses(ann, 1) == ["dropped", "applied", "held"]
-
-    // Once the van has been bought back, June's sale would fit already, and isn't tried.
     _ = enter(ann, 1, "04-01", add_vehicle("VAN1", van))
     _ = enter(ann, 1, "10-20", set_value("VAN1", 1))
     earlier = correct(ann, 2, "03-01", sell_van)

@@ -113,9 +113,21 @@ pub spec fn fits_among(opening: Coverage, changes: [Change], new: Change) -> Boo
   misfit_after(opening, beneath(changes, new), new.action) is none
 }
 
-// The dropped changes that an amendment's replay tries.
+pub spec fn adds_or_removes(action: Action, of: Subject) -> Bool {
+  subject(action) == of
+    and action is :add_vehicle(_) | :remove_vehicle(_) | :add_driver(_) | :remove_driver(_)
+}
+
+// The dropped changes that an amendment's replay tries. It leaves out those that would already fit.
+// If a correction wouldn't fit among the rest, it leaves out any that adds or removes its subject.
 pub spec fn tried(opening: Coverage, history: [Change], amendment: Amendment) -> [Change] {
-  amendment.restorable.filter(dropped => not fits_among(opening, history, dropped))
+  rest = amendment.restorable.filter(dropped => not fits_among(opening, history, dropped))
+  new = amendment.change else return rest
+  if fits_among(opening, all_slipped(without_original(history, amendment), rest), new) {
+    rest
+  } else {
+    rest.filter(dropped => not adds_or_removes(dropped.action, subject(new.action)))
+  }
 }
 
 // The changes that an amendment's replay goes through, in no order.
