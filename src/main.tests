@@ -853,12 +853,14 @@ test "a sale is corrected twice, and the deductible that it dropped comes back o
     april = correct(ann, 3, "04-15", sell_van)
     expect_reply(april, 201, "112.53")
     expect april.json_at("restored") == "[]" and april.json_at("dropped") == "[]"
+    expect april.json_at("still_dropped") == "[2]"
     expect statuses(ann, 1) == ["applied", "dropped", "corrected", "applied"]
     expect ann.get("/conflicts").int_at("items.size") == 0
 
     june = correct(ann, 4, "06-15", sell_van)
     expect_reply(june, 201, "221.96")
     expect june.json_at("restored") == "[2]" and june.int_at("change.replaces") == 4
+    expect june.json_at("still_dropped") == "[]"
     expect june.text_at("policy.timeline.2.starts_on") == "2027-05-27"
     expect june.text_at("policy.timeline.2.ends_on") == "2027-06-15"
     expect june.int_at("policy.timeline.2.coverage.vehicles.VAN1.deductible") == 500
@@ -980,7 +982,7 @@ fn move_the_sale_by_a_day(agent: TestClient) {
   for (id, day, adjustment) in [(2, "03-15", "0.00"), (4, "03-16", "3.63")] {
     corrected = correct(agent, id, day, sell_van)
     expect_reply(corrected, 201, adjustment)
-    expect corrected.json_at("restored") == "[]"
+    expect corrected.json_at("restored") == "[]" and corrected.json_at("still_dropped") == "[1]"
     expect days_van_moves(agent) == [day, "06-01"]
   }
 
@@ -1005,10 +1007,12 @@ test "a notice that was dropped and entered again counts once" {
     _ = adjust(ann, 1, "04-10", 2)
     held = withdraw(ann, 2)
     expect held.status() == 202 and held.int_at("conflict.blocked.id") == 3
+    expect held.json_at("still_dropped") == "[]"
 
     done = settle(uma, held, :drop)
     expect_reply(done, 200, "0.00")
     expect done.json_at("dropped") == "[3]" and done.json_at("restored") == "[]"
+    expect done.json_at("still_dropped") == "[1]"
     expect points_by_period(ann, 1) == [0, 2] and done.json_at("policy.premium") == "2515.59"
     expect done.text_at("policy.timeline.1.starts_on") == "2027-04-10"
   })
@@ -1052,11 +1056,12 @@ test "an edit comes back for a correction, though the sale that would block it d
     moved = correct(ann, 3, "09-01", sell_van)
     expect_reply(moved, 201, "619.78")
     expect moved.json_at("restored") == "[1]" and moved.json_at("policy.premium") == "2009.78"
-    expect days_van_moves(ann) == ["09-01"]
+    expect moved.json_at("still_dropped") == "[2]" and days_van_moves(ann) == ["09-01"]
 
     undone = withdraw(ann, 4)
     expect_reply(undone, 201, "446.22")
-    expect undone.json_at("policy.premium") == "2456.00"
+    expect undone.json_at("still_dropped") == "[2]"
+      and undone.json_at("policy.premium") == "2456.00"
   })
 }
 
@@ -1068,6 +1073,7 @@ test "a dropped sale comes back beneath a correction if the van is bought back i
     moved = correct(ann, 2, "09-01", sell_van)
     expect_reply(moved, 201, "61.71")
     expect moved.json_at("restored") == "[1]" and moved.json_at("policy.premium") == "1956.30"
+    expect moved.json_at("still_dropped") == "[]"
     expect days_van_moves(ann) == ["08-01", "08-15", "09-01"]
   })
 }
@@ -1080,6 +1086,62 @@ test "a driver's addition is corrected to a day after one that it dropped" {
     moved = correct(ann, 2, "09-01", add_driver("D200"))
     expect moved.status() == 201 and moved.text_at("policy.timeline.1.starts_on") == "2027-09-01"
     expect statuses(ann, 1) == ["dropped", "corrected", "applied"]
+  })
+}
+
+test "a withdrawal says that a notice stayed dropped, so that it can be entered again" {
+  with_server(() => {
+    (ann, uma) = (hire("ann", :agent), hire("uma", :underwriter))
+    _ = adjust(ann, issue(ann), "05-01", 3)
+    _ = settle(uma, enter(ann, 1, "03-01", remove_driver("D100")), :drop)
+    _ = enter(ann, 1, "03-10", add_driver("D100"))
+    _ = enter(ann, 1, "04-01", remove_driver("D100"))
+    held = withdraw(ann, 2)
+    expect held.status() == 202
+
+    first = settle(uma, held, :drop)
+    expect_reply(first, 200, "2.96")
+    expect first.json_at("dropped") == "[3]" and first.json_at("still_dropped") == "[1]"
+    second = withdraw(ann, 4)
+    expect_reply(second, 201, "90.41")
+    expect second.json_at("still_dropped") == "[]"
+
+    again = adjust(ann, 1, "05-01", 3)
+    expect_reply(again, 201, "90.62")
+    expect again.json_at("policy.premium") == "2540.62" and again.json_at("still_dropped") == "[]"
+  })
+}
+
+test "what a correction has just dropped isn't also still dropped, and comes back with the next" {
+  with_server(() => {
+    (ann, uma) = (hire("ann", :agent), hire("uma", :underwriter))
+    _ = enter(ann, issue(ann), "03-15", sell_van)
+    _ = enter(ann, 1, "06-01", buy_van_back)
+    edited = enter(ann, 1, "07-01", set_deductible("VAN1", 500))
+    expect edited.json_at("policy.premium") == "2171.89"
+
+    june = settle(uma, settle(uma, correct(ann, 1, "06-15", sell_van), :drop), :drop)
+    expect_reply(june, 200, "-447.92")
+    expect june.json_at("dropped") == "[2,3]" and june.json_at("still_dropped") == "[]"
+    march = correct(ann, 4, "03-15", sell_van)
+    expect_reply(march, 201, "447.92")
+    expect march.json_at("restored") == "[2,3]" and march.json_at("still_dropped") == "[]"
+  })
+}
+
+test "what stays dropped is listed in the order of the replay, whether it was tried or not" {
+  with_server(() => {
+    (ann, uma) = (hire("ann", :agent), hire("uma", :underwriter))
+    _ = enter(ann, issue(ann), "10-20", set_value("VAN1", 1))
+    _ = enter(ann, 1, "05-27", set_deductible("VAN1", 500))
+    _ = settle(uma, settle(uma, enter(ann, 1, "03-15", sell_van), :drop), :drop)
+    _ = enter(ann, 1, "06-01", buy_van_back)
+    expect correct(ann, 3, "03-16", sell_van).json_at("still_dropped") == "[2,1]"
+
+    // Only a correction that's applied lists them.
+    held = correct(ann, 5, "06-15", sell_van)
+    expect held.status() == 202 and held.json_at("still_dropped") == "[]"
+    expect settle(uma, held, :reject).json_at("still_dropped") == "[]"
   })
 }
 
