@@ -44,6 +44,7 @@
 - That replay also tries, in its old place, each change that was last dropped for the original or for an earlier version of it, even by an older release. One that fits is `applied` again along with the new change, under its old id, and a later change that it leaves not fitting is a conflict. One that doesn't fit stays dropped, and raises no conflict.
 - But a dropped change isn't tried if it would already fit, in its old place, on the policy as it stands with the original still in force. Each is judged by itself, and afresh at each replay, including a settlement's. What an earlier release brought back stays in force.
 - If a correction itself wouldn't fit once the rest were back, none of them that adds or removes its vehicle or driver is tried, whatever its day. The others still are.
+- Once a correction or a withdrawal is applied, its reply's `still_dropped` has each change that was last dropped for the original or for an earlier version of it, and didn't come back, whether it was tried or not. Those in the same reply's `dropped` aren't among them.
 - A `drop` is for one version of a change, and for one held change. If either is corrected, the new version needs a decision of its own.
 - A policy may have no vehicles or no drivers. There's no cancellation, renewal or minimum premium.
 - A year from February 29 ends as February 28 begins, so it covers 365 days. A whole term costs the annual premium, whether it has 365 days or 366.

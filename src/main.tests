@@ -2195,16 +2195,21 @@ fn Twin.expect_outcome(self, client: TestClient, reply: Reply, before: Model) {
 
   expect json.decode<List<Int>>(reply.json_at("dropped")).sorted() == dropped
 
-  var restored = List<Int>()
+  held = @change_ids.find(reply.int_at("change.id")) else panic("the model has each change")
+  left_out = if @model.entries[held].status == :applied { @model.dropped_before(held) } else { [] }
+  var restored = List<Int>(), still_dropped = List<Int>()
   for day in 0..@year.days {
     for at in before.on_day(day) {
       if before.entries[at].status == :dropped and @model.entries[at].status == :applied {
         restored.push(@change_ids[at])
       }
+
+      if left_out.has(at) { still_dropped.push(@change_ids[at]) }
     }
   }
 
   expect reply.json_at("restored") == json.encode(restored)
+  expect reply.json_at("still_dropped") == json.encode(still_dropped)
 }
 
 fn Twin.expect_same(self, client: TestClient) {

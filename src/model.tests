@@ -91,7 +91,7 @@ fn Model.would_fit(self, place: Int, among: [Int]) -> Bool {
 fn Model.places(self) -> List<Int> { List.filled_by(@entries.size, at => at) }
 
 // The entries that are dropped, and were last dropped for an earlier version of this one.
-fn Model.dropped_before(self, held: Int) -> List<Int> {
+pub fn Model.dropped_before(self, held: Int) -> List<Int> {
   @places().filter(at => {
     @entries[at].status == :dropped
       and @entries[held].versions.any(version => @entries[at].last_dropped_for == version)
