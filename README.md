@@ -1,6 +1,6 @@
 # Policy changes out of order
 
-An HTTP service on Postgres for car insurance. Agents enter dated changes to a policy's vehicles, drivers and limits, in any order. The service slips each beneath the later ones, replays those, and replies with the new coverage timeline and the premium to collect or refund. If the replay reaches a change that no longer makes sense, it stops and holds the new change for an underwriter. A change that was a mistake can be corrected or withdrawn, and what it dropped then comes back.
+An HTTP service on Postgres for car insurance. Agents enter dated changes to a policy's vehicles, drivers and limits, in any order. The service slips each beneath the later ones, replays those, and replies with the new coverage timeline and the premium to collect or refund. If the replay reaches a change that no longer makes sense, it stops and holds the new change for an underwriter. A change that was a mistake can be corrected or withdrawn, and what it was keeping out then comes back.
 
 ## Running it
 Postgres 14 or later has to be installed. `stet build` writes tmp/main.
@@ -64,9 +64,11 @@ post $ANN /changes/3/correction '{"effective_on": "2027-06-15",
 
 A list has `items`, and a `next` to pass as `?after=` if there are more. Send an `idempotency-key` header with a write to make it safe to retry for a day.
 
-A change or a settlement replies with the `change`, the `conflict` that holds it if there is one, the ids of any changes that were `dropped`, those that were `restored` in the order of the replay, the `policy` with its timeline, and the `adjustment`, which is an amount to collect if it's positive and to refund if it's negative. An `ends_on` is the first day that isn't included.
+A change or a settlement replies with the `change`, the `conflict` that holds it if there is one, the ids of any changes that were `dropped`, those that were `restored` and those that are `still_dropped`, both in the order of the replay, the `policy` with its timeline, and the `adjustment`, which is an amount to collect if it's positive and to refund if it's negative. An `ends_on` is the first day that isn't included.
 
-A correction or a withdrawal is a new change, which `replaces` its original. A withdrawal has the original's `effective_on`, and no `action`. NOTES.md has their rules.
+A correction or a withdrawal is a new change, which `replaces` its original. A withdrawal has the original's `effective_on`, and no `action`. NOTES.md has their rules. Once one is applied, each change that was last dropped for its original, or for an earlier version, is either `restored` or `still_dropped`. In any other reply, both are `[]`.
+
+The service can't tell what an agent meant. So after a correction or a withdrawal, check `restored` and `still_dropped`, and enter again whatever is still wanted. Only that reply lists them: a later one won't, unless it replaces the same change again. A notice that's entered twice counts twice.
 
 | An action's `type` | Its fields |
 |-|-|

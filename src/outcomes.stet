@@ -8,10 +8,11 @@ import ./views { ConflictView, PolicyView }
 
 pub data Outcome is Json {
   change: ChangeRow,
-  conflict: ConflictView?,  // What the change is held by, if it is.
-  dropped: List<Int>,       // The ids of later changes that have just left the policy.
-  restored: List<Int>,      // The ids of dropped changes that have just come back.
-  adjustment: Usd,          // The premium to collect, or to refund if it's negative.
+  conflict: ConflictView?,   // What the change is held by, if it is.
+  dropped: List<Int>,        // The ids of later changes that have just left the policy.
+  restored: List<Int>,       // The ids of dropped changes that have just come back.
+  still_dropped: List<Int>,  // The ids of those that were dropped for what it replaces, and didn't.
+  adjustment: Usd,           // The premium to collect, or to refund if it's negative.
   policy: PolicyView,
 }
 
@@ -28,6 +29,7 @@ pub fn advance(edit tx: Tx, take locked: Locked, held: ChangeRow) -> Outcome {
       result.adjustment == 0
         and result.dropped.is_empty()
         and result.restored.is_empty()
+        and result.still_dropped.is_empty()
         and records.raise.calls.size == 1
         and records.apply never called
     }
@@ -49,6 +51,7 @@ pub fn advance(edit tx: Tx, take locked: Locked, held: ChangeRow) -> Outcome {
               and records.apply(held: held.amendment(found), revised: revision) called
               and result.dropped == revision.dropped.map(change => change.id)
               and result.restored == revision.restored.map(change => change.id)
+              and result.still_dropped == revision.still_dropped.map(change => change.id)
               and views.shows(result.policy, revision.priced)
           }
       }
@@ -82,6 +85,7 @@ pub fn advance(edit tx: Tx, take locked: Locked, held: ChangeRow) -> Outcome {
         conflict: none,
         dropped: revised.dropped.map(change => change.id),
         restored: revised.restored.map(change => change.id),
+        still_dropped: revised.still_dropped.map(change => change.id),
         adjustment: revised.adjustment,
         policy: views.of_policy(record, revised.priced),
       }
@@ -97,5 +101,5 @@ pub fn reject(edit tx: Tx, locked: Locked, held: ChangeRow) -> Outcome {
 
 fn unchanged(locked: Locked, change: ChangeRow, take conflict: ConflictView?) -> Outcome {
   policy = views.of_policy(locked.record, locked.record.policy.priced())
-  Outcome { change, conflict, dropped: [], restored: [], adjustment: 0, policy }
+  Outcome { change, conflict, dropped: [], restored: [], still_dropped: [], adjustment: 0, policy }
 }

@@ -31,11 +31,13 @@ pub fn Policy.priced(self) -> Priced {
 
 pub type Revision = blocked(Conflict) | revised(Revised)
 
-// `adjustment` is the premium to collect, or to refund if it's negative.
+// `restored` and `still_dropped` divide the amendment's `restorable` between them. `adjustment` is
+// the premium to collect, or to refund if it's negative.
 pub data Revised {
   policy: Policy,
   dropped: List<Change>,
   restored: List<Change>,
+  still_dropped: List<Change>,
   priced: Priced,
   adjustment: Usd,
 }
@@ -48,6 +50,7 @@ pub spec fn Revised.follows(self, before: Policy, billed: Usd, amendment: Amendm
     and @policy.history == meaning.fitting(before.opening, changes, true)
     and @dropped == meaning.newly_dropped(before.opening, changes, amendment.restorable)
     and @restored == @policy.history.filter(change => amendment.restorable.has(change))
+    and @still_dropped == amendment.restorable.filter(change => not @policy.history.has(change))
     and @policy.is_priced_as(@priced)
     and billed + @adjustment == @priced.premium
 }
@@ -93,13 +96,10 @@ pub fn Policy.revise(self, billed: Usd, amendment: Amendment, waived: [Conflict]
 
   // No change is lost, doubled or made up, and none is dropped unless its conflict was waived.
   claim if result is :revised(revised) {
-    still_dropped = meaning.fitting(
-      @opening,
-      meaning.lined_up(@opening, @history, amendment),
-      false,
-    ).filter(change => amendment.restorable.has(change))
+    passed_over = meaning.fitting(@opening, meaning.lined_up(@opening, @history, amendment), false)
+      .filter(change => amendment.restorable.has(change))
     is_permutation(
-      revised.policy.history + revised.dropped + still_dropped,
+      revised.policy.history + revised.dropped + passed_over,
       meaning.offered(@opening, @history, amendment),
     )
       and every gone in revised.dropped {
@@ -167,9 +167,17 @@ pub fn Policy.revise(self, billed: Usd, amendment: Amendment, waived: [Conflict]
 
       policy = Policy { ..self, history: finished.kept }
       restored = policy.history.filter(change => amendment.restorable.has(change))
+      still_dropped = amendment.restorable.filter(change => not policy.history.has(change))
       priced = policy.priced()
       adjustment = priced.premium - billed
-      :revised(Revised { policy, dropped: finished.dropped, restored, priced, adjustment })
+      :revised(Revised {
+        policy,
+        dropped: finished.dropped,
+        restored,
+        still_dropped,
+        priced,
+        adjustment,
+      })
     }
   }
 }
