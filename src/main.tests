@@ -406,6 +406,31 @@ test "a name may have accents, punctuation and a no-break space" {
   expect_name(each(Named.all), each("Zoë O'Neil-Ng", "Maria\u{A0}Diaz"), is_accepted: true)
 }
 
+test "a blank name is refused, along with its field, and nothing is saved" {
+  place = each(Named.all)
+  with_server(() => {
+    ann = hire("ann", :agent)
+    _ = issue(ann)
+    before = test_db.read_rows()
+    for name in [" ", "   ", "\u{A0}", "\u{3000} \u{200B}", "\u{FEFF}"] {
+      expect_bad_field(send_name(ann, place, name), place.field)
+    }
+
+    expect test_db.read_rows() == before
+    expect send_name(ann, place, " a").status() == 201
+  })
+}
+
+test "an account that was saved with a blank name is still listed, and its token works" {
+  saved: List<Sql> = [
+    "insert into account (name, role, token_hash) values (' ', 'agent', sha256('earlier'))",
+  ]
+  test_db.run(main, database.Migrations.steps, inserts: saved, () => {
+    expect admin().get("/accounts").text_at("items.1.name") == " "
+    expect with_token("nameless", "earlier").post("/policies", new_policy()).status() == 201
+  })
+}
+
 // This is written apart from the code's own rule.
 fn is_barred(code: Int) -> Bool {
   code <= 0x1F or 0x7F <= code <= 0x9F or code == 0x2028 or code == 0x2029
