@@ -50,7 +50,7 @@
 - A year from February 29 ends as February 28 begins, so it covers 365 days. A whole term costs the annual premium, whether it has 365 days or 366.
 - Each applied change has one ledger entry, even if it's 0.00, which includes the effect of what it replaced, dropped or brought back. A change that comes back gets no further entry. The ledger says what's due, and the service moves no money.
 - A VIN is up to 17 capital letters and digits, and a license up to 20. A holder's or a driver's name is up to 100 bytes, and an account's up to 100 characters. Values, deductibles and limits are whole dollars up to 100,000,000, and points go up to 100.
-- A new holder's, driver's or account's name gets 400 with its `field` if it has any of U+0000 to U+001F, U+007F to U+009F, U+2028 or U+2029. A name that's already saved is shown as it was saved, and holds up no change or settlement.
+- A new holder's, driver's or account's name gets 400 with its `field` if it's blank, with nothing but spaces of any width, or if it has any of U+0000 to U+001F, U+007F to U+009F, U+2028 or U+2029. A name that's already saved is shown as it was saved, and holds up no change or settlement.
 - A policy is issued with up to 100 vehicles and 100 drivers. It can have 500 applied or held changes other than removals, and the next of those gets 409 `too_many_changes`. A removal never counts, and is never refused for that limit when it's entered.
 - An applied correction counts toward the 500 in place of its original. A held one doesn't count, and a withdrawal never does. Either is only refused for the limit if what comes back would take the policy past it, and then the request or the settlement gets 409 `too_many_changes` and saves nothing.
 - If a write's reply was over 1 MiB, a repeat of its idempotency key gets 409 `already_done` in place of that reply.

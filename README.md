@@ -146,7 +146,7 @@ At each commit, the database checks that:
 - A removal is taken however many changes a policy has, and other changes stop at 500, as do those that come back. That's tested against the model too, on policies that are full or nearly so.
 - Withdrawing a change that's just been applied undoes it. That's tested through the server as well, after generated runs.
 - An upgrade works out what each change had been dropped for. That's compared with what the server now saves, on generated runs.
-- A new name is on one line. Each barred character is tried in each place that takes a name, and so is a policy whose saved names have some.
+- A new name is on one line, and isn't blank. Each barred character and some blank names are tried in each place that takes a name, and so are names like those that were saved earlier.
 - Each of the database's rules above has a test with a write that it refuses.
 - Only an account's latest token works, and only until it's ended. That and `has_token` are tested on generated runs of new tokens, ended ones and changes of `ADMIN_TOKEN`.
 - No write is saved once its token has been ended or replaced. That's tested with a slow request to each route that writes, and with admins who race.

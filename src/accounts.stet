@@ -20,7 +20,10 @@ pub fn add_routes(edit router: http.Router<Bearer>) {
   router.change("DELETE /accounts/:id/token", end_token)
 }
 
-type Name = Text where 1 <= it.char_count() <= 100, names.is_one_line(it), "must be on one line"
+type Name = Text
+  where 1 <= it.char_count() <= 100,
+    names.is_one_line(it), "must be on one line",
+    not it.is_blank(), "can't be blank"
 
 data NewAccount is Json { name: Name, role: Role }
 data Added is Json, Row { id: Int }
