@@ -10,7 +10,7 @@
 4. On each day, I'm covered for just what the changes up to that day say. A later change that still fits is never lost.
 5. Until an underwriter settles its conflicts, a change alters neither my coverage nor my bill.
 6. Nobody is charged or refunded twice for one change, and no charge or refund is ever rewritten.
-7. Once an account's token has been ended or replaced, no earlier one of its tokens ever works.
+7. Once an account's token has been ended or replaced, no earlier one of its tokens ever works. Restoring a backup is the one exception, and README.md says how to end them all again.
 8. Every policy that opened before still opens, at the same premium. No release may change the formula for a policy that's been issued.
 9. However many changes my policy has, I can report that a vehicle or a driver has gone.
 10. If a newly entered change is withdrawn straight after it's applied, my timeline and premium are exactly as they were just before it was applied, even if it dropped later changes.

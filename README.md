@@ -12,6 +12,14 @@ That serves http://127.0.0.1:8080 from a development database in data/. In produ
 
 To upgrade from a release that had no corrections, stop every copy of it first, since it would misread them. It won't start on that database again. Upgrade every copy before anyone enters an `adjust_points`, since an earlier release can't open a policy that has one.
 
+### Restoring a backup
+The service can't know what happened after a backup was made. So a token that has been ended or replaced since then works again once it's restored, and would let a shut-out account back in. To end every earlier token:
+
+1. Stop every copy of the service, and restore the backup.
+2. Before you start any copy, run `psql "$DATABASE_URL" -c 'update account set token_hash = null'`. Ending them one by one with `DELETE` would leave a shut-out admin time to hand out more.
+3. Set a new `ADMIN_TOKEN`, and start the service.
+4. Go through `GET /accounts`, and give a new token to each account that should have one.
+
 ## An example
 ```sh
 post() { curl -s "127.0.0.1:8080$2" -H "Authorization: Bearer $1" --json "$3"; echo; }

@@ -179,6 +179,18 @@ test "an upgrade ends a token that was stored for the first admin, and no other"
   })
 }
 
+test "README.md's steps for after a restore end every earlier token" {
+  with_server(() => {
+    earlier = Role.all.map(role => new_token(add_account(role.name, role)))
+    commit(["update account set token_hash = null"])
+    restart_with_admin_token("the admin's next token")
+    for token in earlier + [copy admin_token] { expect not signs_in(token) }
+
+    handed_out = with_token("admin", "the admin's next token").post("/accounts/2/token", "")
+    expect signs_in(handed_out.text_at("token")) and not signs_in(earlier[0])
+  })
+}
+
 type AccountId = Int where 1 <= it <= 4
 type TokenStep = ask_for_token(AccountId) | end_token(AccountId) | set_admin_token
 type TokenSteps = List<TokenStep> where it.size <= 8
