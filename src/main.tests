@@ -2582,6 +2582,35 @@ test "withdrawing a sale brings back what an older release dropped for it" {
   })
 }
 
+// Two sales of policy 1's van and its buying back, as the release before `still_dropped` saved
+// them.
+const sales_saved_before: Sql = """
+  do $$ begin
+  insert into policy_change (policy_id, effective_on, action, status, entered_by) values
+    (1, '2027-08-01', '\{"type": "remove_vehicle", "vin": "VAN1"\}', 'held', 2),
+    (1, '2027-03-15', '\{"type": "remove_vehicle", "vin": "VAN1"\}', 'held', 2),
+    (1, '2027-06-01', '\{"type": "add_vehicle", "vin": "VAN1",
+      "vehicle": \{"kind": "van", "value": 31000, "deductible": 1000\}\}', 'held', 2);
+  insert into conflict (policy_id, change_id, blocked_id, reason)
+  values (1, 2, 1, 'vehicle_not_on_policy');
+  update conflict set decision = 'drop', settled_by = 3, settled_at = now();
+  update policy_change set status = 'applied';
+  update policy_change set status = 'dropped', dropped_for = 2 where id = 1;
+  insert into ledger_entry (policy_id, change_id, amount)
+  values (1, 1, -555.41), (1, 2, -504.59), (1, 3, 776.85);
+  update policy set premium = 2166.85;
+  end $$
+  """
+
+test "a sale that an older release dropped stays dropped if it would fit already" {
+  with_server(() => {
+    (ann, _) = (hire("ann", :agent), hire("uma", :underwriter))
+    _ = issue(ann)
+    commit(["{sales_saved_before}"])
+    move_the_sale_by_a_day(ann)
+  })
+}
+
 test "an upgrade finds which of three sales dropped a change that was waived for them all" {
   with_server(() => {
     (ann, uma) = (hire("ann", :agent), hire("uma", :underwriter))
