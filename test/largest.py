@@ -2,8 +2,9 @@
 """Builds the largest policy that the limits allow, through two copies of the real server at once.
 
 It then slips a sale beneath all of its changes, corrects and withdraws that, and reads the policy
-back after a restart. On a second policy, one withdrawal brings back 500 changes, and a third has 500
-adjustments. Each driver's name is 100 of the character in NAME_OF, which slow/largest_reply.sh sets.
+back after a restart. On a second policy, one withdrawal brings back 500 changes, and corrections
+leave 500 dropped beneath as many others. A third has 500 adjustments. Each driver's name is 100 of
+the character in NAME_OF, which slow/largest_reply.sh sets.
 """
 import json
 import os
@@ -88,21 +89,47 @@ def sell(day, vin):
     return change(day, type="remove_vehicle", vin=vin)
 
 
+def sell_and_drop(agent, underwriter):
+    sale = call_json(agent, "/policies/2/changes", sell(0, "V"), 202)
+    while "conflict" in sale:
+        path = f"/conflicts/{sale['conflict']['id']}/settlement"
+        sale = call_json(underwriter, path, {"decision": "drop"})
+    return sale
+
+
 def bring_back_the_most(agent, underwriter, coverage):
     call(agent, "/policies", {"holder": "One", "starts_on": str(START), "coverage": coverage}, 201)
     edits = [change(1 + n // 2, type="set_value", vin="V", value=n // 100) for n in range(500)]
     ids = [call_json(agent, "/policies/2/changes", each, 201)["change"]["id"] for each in edits]
     before = call_json(agent, "/policies/2")
 
-    sale = call_json(agent, "/policies/2/changes", sell(0, "V"), 202)
-    while "conflict" in sale:
-        path = f"/conflicts/{sale['conflict']['id']}/settlement"
-        sale = call_json(underwriter, path, {"decision": "drop"})
-
+    sale = sell_and_drop(agent, underwriter)
     began = time.monotonic()
     undone = call_json(agent, f"/changes/{sale['change']['id']}/withdrawal", {}, 201)
     print(f"bringing back 500 changes took {time.monotonic() - began:.2f} s")
     assert sale["dropped"] == ids == undone["restored"] and undone["policy"] == before
+
+
+def leave_the_most_dropped(agent, underwriter):
+    sale = sell_and_drop(agent, underwriter)
+
+    # Each dropped change is judged on all of these, which come before it.
+    for n in range(499):
+        for each in [add_driver(0, f"E{n:019}"), remove_driver(0, f"E{n:019}")]:
+            call(agent, "/policies/2/changes", each, 201)
+
+    def correct_to_the_same(latest):
+        began = time.monotonic()
+        same = call_json(agent, f"/changes/{latest['change']['id']}/correction", sell(0, "V"), 201)
+        print(f"leaving 500 changes dropped took {time.monotonic() - began:.2f} s")
+        assert same["still_dropped"] == sale["dropped"] and len(same["still_dropped"]) == 500
+        assert same["restored"] == [] and same["adjustment"] == 0
+        return same
+
+    # They're all tried at first, and none is once the truck has been bought back.
+    corrected = correct_to_the_same(sale)
+    call(agent, "/policies/2/changes", change(0, type="add_vehicle", vin="V", vehicle=TRUCK), 201)
+    correct_to_the_same(corrected)
 
 
 def adjust_the_most(agent, coverage):
@@ -201,6 +228,7 @@ def main():
     assert sum(entry["amount"] for entry in entries) == policy["premium"]
 
     bring_back_the_most(agent, underwriter, {**coverage, "vehicles": {"V": TRUCK}, "drivers": {}})
+    leave_the_most_dropped(agent, underwriter)
     adjust_the_most(agent, {**coverage, "vehicles": {}, "drivers": {"D": DRIVER}})
 
 
