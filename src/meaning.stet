@@ -121,6 +121,8 @@ pub spec fn adds_or_removes(action: Action, of: Subject) -> Bool {
 // The dropped changes that an amendment's replay tries. It leaves out those that would already fit.
 // If a correction wouldn't fit among the rest, it leaves out any that adds or removes its subject.
 pub spec fn tried(opening: Coverage, history: [Change], amendment: Amendment) -> [Change] {
+  claim every change in result { amendment.restorable.has(change) }
+
   rest = amendment.restorable.filter(dropped => not fits_among(opening, history, dropped))
   new = amendment.change else return rest
   if fits_among(opening, all_slipped(without_original(history, amendment), rest), new) {

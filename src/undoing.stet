@@ -2,9 +2,13 @@
 // Nothing here runs.
 import ./history { Amendment, Change, Conflict }
 import ./independence
-import ./meaning { all_fit, all_slipped, in_order, is_later, lined_up, without_original }
+import ./meaning {
+  all_fit, all_slipped, fits_among, fitting, in_order, is_later, lined_up, slipped,
+  without_original,
+}
 import ./policy { Policy, Revised }
 import ./rating { Usd }
+import ./coverage { Coverage }
 
 // Whether a policy's history makes sense, has one version of each change, and doesn't have `new`.
 spec fn is_ready_for(policy: Policy, new: Change) -> Bool {
@@ -47,6 +51,7 @@ pub proof fn withdrawal_undoes(
       and withdraws(withdrawal, new, applied) {
     nothing_is_lost(policy, billed, new, applied)
     all_is_offered_again(policy.history, new, applied.policy.history, applied.dropped, withdrawal)
+    all_is_tried_again(policy, new, applied, withdrawal)
     slipping_all_in(without_original(applied.policy.history, withdrawal), withdrawal.restorable)
     one_order(lined_up(policy.opening, applied.policy.history, withdrawal), policy.history)
   }
@@ -57,12 +62,14 @@ pub proof fn withdrawal_undoes(
 proof fn nothing_is_lost(policy: Policy, billed: Usd, new: Change, applied: Revised) {
   require applied.follows(policy, billed, Amendment.of(new))
   claim is_permutation(applied.policy.history + applied.dropped, policy.history + [new])
+  claim applied.policy.history == fitting(policy.opening, slipped(policy.history, new), true)
+  claim applied.dropped == fitting(policy.opening, slipped(policy.history, new), false)
 
-  changes = meaning.slipped(policy.history, new)
+  changes = slipped(policy.history, new)
   meaning.new_change_is_slipped(policy.opening, policy.history, new)
   slipping_adds_one(policy.history, new)
   meaning.fitting_divides(policy.opening, changes)
-  prove applied.dropped == meaning.fitting(policy.opening, changes, false)
+  prove applied.dropped == meaning.newly_dropped(policy.opening, changes, [])
 }
 
 proof fn all_is_offered_again(
@@ -84,6 +91,52 @@ proof fn all_is_offered_again(
   prove without_original(history + [new], withdrawal) == history
 }
 
+// What the new change dropped doesn't fit while that's in force.
+proof fn dropped_is_kept_out(opening: Coverage, history: [Change], new: Change, gone: Change) {
+  require in_order(history), all_fit(opening, history)
+  require history.all_distinct(change => change.first_id)
+  require gone != new, fitting(opening, slipped(history, new), false).has(gone)
+  claim not fits_among(opening, fitting(opening, slipped(history, new), true), gone)
+
+  if history.last() is some(last) and is_later(last, new) {
+    earlier = history[..history.size - 1]
+    changes = slipped(earlier, new)
+    kept = fitting(opening, changes, true)
+    slipping_adds_one(earlier, new)
+    meaning.fitting_divides(opening, changes)
+    if fitting(opening, changes, false).has(gone) {
+      dropped_is_kept_out(opening, earlier, new, gone)
+      prove earlier.has(gone)
+      prove is_later(last, gone)
+      prove meaning.beneath(kept + [last], gone) == meaning.beneath(kept, gone)
+    } else {
+      prove gone == last
+      meaning.fitting_fits(opening, changes)
+      prove every change in kept { not is_later(change, last) }
+      prove meaning.beneath(kept, last) == kept
+    }
+  } else {
+    meaning.all_fit_if_no_conflict(opening, history)
+    meaning.fitting_divides(opening, history)
+    prove fitting(opening, history, false).is_empty()
+  }
+}
+
+proof fn all_is_tried_again(policy: Policy, new: Change, applied: Revised, withdrawal: Amendment) {
+  require is_ready_for(policy, new), withdraws(withdrawal, new, applied)
+  require is_permutation(applied.policy.history + applied.dropped, policy.history + [new])
+  require applied.policy.history == fitting(policy.opening, slipped(policy.history, new), true)
+  require applied.dropped == fitting(policy.opening, slipped(policy.history, new), false)
+  claim meaning.tried(policy.opening, applied.policy.history, withdrawal) == withdrawal.restorable
+
+  prove not applied.dropped.has(new)
+  prove every gone in withdrawal.restorable {
+    not fits_among(policy.opening, applied.policy.history, gone)
+  } by {
+    dropped_is_kept_out(policy.opening, policy.history, new, gone)
+  }
+}
+
 proof fn slipping_all_in(history: [Change], others: [Change]) {
   require in_order(history)
   claim in_order(all_slipped(history, others))
@@ -98,7 +151,7 @@ proof fn slipping_all_in(history: [Change], others: [Change]) {
 }
 
 proof fn slipping_adds_one(history: [Change], new: Change) {
-  claim is_permutation(meaning.slipped(history, new), history + [new])
+  claim is_permutation(slipped(history, new), history + [new])
 
   if history.size > 0 { slipping_adds_one(history[..history.size - 1], new) }
 }
