@@ -1,5 +1,6 @@
 // A policy as a plain value, with no database.
-import ./arrivals  // It has the proof that `revise` can take changes in any order.
+import ./arrivals    // It has the proof that `revise` can take changes in any order.
+import ./correcting  // It has the proofs that dropped changes do a correction no harm.
 import ./coverage { Coverage }
 import ./history { Amendment, Change, Conflict }
 import ./meaning

@@ -137,7 +137,7 @@ proof fn all_is_tried_again(policy: Policy, new: Change, applied: Revised, withd
   }
 }
 
-proof fn slipping_all_in(history: [Change], others: [Change]) {
+pub proof fn slipping_all_in(history: [Change], others: [Change]) {
   require in_order(history)
   claim in_order(all_slipped(history, others))
   claim is_permutation(all_slipped(history, others), history + others)
