@@ -2,12 +2,66 @@
 import ./coverage { Coverage }
 import ./history { Amendment, Change, Conflict }
 import ./meaning {
-  Subject, adds_or_removes, all_slipped, beneath, entry_after, fits_among, in_order, is_later,
-  slipped, subject, tried, without_original,
+  Subject, adds_or_removes, all_fit, all_slipped, fitting, gets_past, lined_up, beneath,
+  entry_after, fits_among, in_order, is_later, slipped, subject, tried, without_original,
 }
+import ./one_price
 import ./policy { Policy }
 import ./rating { Usd }
 import ./undoing
+
+// Whether no change in one list is a version of one in the other.
+spec fn are_apart(one: [Change], other: [Change]) -> Bool {
+  every change in one {
+    every another in other { change.first_id != another.first_id }
+  }
+}
+
+// Whether it corrects `original` to just what that says, on a policy whose history makes sense.
+// Among the changes in force and those that were dropped, there's one version of each.
+spec fn repeats(correction: Amendment, original: Change, policy: Policy) -> Bool {
+  in_order(policy.history)
+    and all_fit(policy.opening, policy.history)
+    and policy.history.has(original)
+    and (every change in policy.history { change == original or change.id != original.id })
+    and policy.history.all_distinct(change => change.first_id)
+    and are_apart(policy.history, correction.restorable)
+    and correction.replaces == original.id
+    and correction.change == Change { ..original, id: correction.id }
+}
+
+// It needs no underwriter, nothing leaves or comes back, and the timeline and the bill are the
+// same.
+pub proof fn repeating_alters_nothing(
+  policy: Policy,
+  original: Change,
+  correction: Amendment,
+  waived: [Conflict],
+) {
+  require repeats(correction, original, policy)
+  claim if policy.priced() returns before
+      and policy.revise(before.premium, correction, waived) returns revision {
+    revision is :revised(revised)
+      and revised.dropped.is_empty()
+      and revised.restored.is_empty()
+      and revised.priced == before
+      and revised.adjustment == 0
+  }
+
+  kept = renamed(policy.history, original, correction.id)
+  replay_keeps_the_rest(policy, original, correction)
+  if policy.priced() returns before
+      and policy.revise(before.premium, correction, waived) returns revision
+      and revision is :revised(revised) {
+    prove revised.follows(policy, before.premium, correction)
+    prove revised.policy.history == kept
+    prove revised.dropped.is_empty()
+    prove revised.restored.is_empty()
+    ids_cover_nothing(policy.opening, policy.history, original, correction.id)
+    one_price.same_days_same_price(policy, revised.policy, before, revised.priced)
+    prove revised.priced == before
+  }
+}
 
 // If a correction would fit with nothing brought back, the replay never stops at it.
 pub proof fn nothing_dropped_blocks_it(
@@ -34,7 +88,151 @@ pub proof fn nothing_dropped_blocks_it(
   fits_where_slipped(policy.opening, all_slipped(staying, trying), new)
 }
 
-// ## Steps of the proof
+// ## Steps of the first proof
+
+// The same changes, with another id for `original`.
+spec fn renamed(changes: [Change], original: Change, id: Int) -> [Change] {
+  changes.map(change => if change == original { Change { ..original, id } } else { change })
+}
+
+proof fn ids_cover_nothing(opening: Coverage, changes: [Change], original: Change, id: Int) {
+  claim one_price.cover_alike(opening, changes, renamed(changes, original, id))
+  claim every of: Subject {
+    entry_after(opening, renamed(changes, original, id), of) == entry_after(opening, changes, of)
+  }
+
+  claim all_fit(opening, renamed(changes, original, id)) == all_fit(opening, changes)
+
+  if changes.size > 0 {
+    ids_cover_nothing(opening, changes[..changes.size - 1], original, id)
+  }
+}
+
+proof fn ids_fit_nothing(
+  opening: Coverage,
+  changes: [Change],
+  original: Change,
+  id: Int,
+  other: Change,
+) {
+  claim entry_after(opening, beneath(renamed(changes, original, id), other), subject(other.action))
+    == entry_after(opening, beneath(changes, other), subject(other.action))
+
+  if changes.size > 0 {
+    ids_fit_nothing(opening, changes[..changes.size - 1], original, id, other)
+  }
+}
+
+spec fn apart_from(changes: [Change], dropped: [Change]) -> [Change] {
+  changes.filter(change => not dropped.has(change))
+}
+
+// If none of the dropped changes fits among the others, a replay passes over just those.
+proof fn passes_over(opening: Coverage, changes: [Change], dropped: [Change]) {
+  require in_order(changes), are_apart(apart_from(changes, dropped), dropped)
+  require all_fit(opening, apart_from(changes, dropped))
+  require every change in changes {
+    not dropped.has(change) or not fits_among(opening, apart_from(changes, dropped), change)
+  }
+
+  claim fitting(opening, changes, true) == apart_from(changes, dropped)
+  claim every change in fitting(opening, changes, false) { dropped.has(change) }
+  claim every at in 0..changes.size { gets_past(opening, changes, at, [], dropped) }
+
+  if changes.last() is some(last) {
+    earlier = changes[..changes.size - 1]
+    kept = apart_from(earlier, dropped)
+    prove every change in earlier {
+      dropped.has(last) or not dropped.has(change) or is_later(last, change)
+    }
+
+    prove every change in earlier {
+      not dropped.has(change)
+        or beneath(apart_from(changes, dropped), change) == beneath(kept, change)
+    }
+
+    passes_over(opening, earlier, dropped)
+    meaning.fitting_fits(opening, earlier)
+    prove beneath(kept, last) == kept
+    prove (meaning.misfit_after(opening, earlier, last.action) is none) == not dropped.has(last)
+  }
+}
+
+proof fn renaming_swaps_one(history: [Change], original: Change, correction: Amendment) {
+  require history.all_distinct(change => change.first_id), correction.replaces == original.id
+  require every change in history { change == original or change.id != original.id }
+  claim is_permutation(
+    renamed(history, original, correction.id),
+    without_original(history, correction)
+      + if history.has(original) { [Change { ..original, id: correction.id }] } else { [] },
+  )
+
+  if history.last() is some(last) {
+    earlier = history[..history.size - 1]
+    renaming_swaps_one(earlier, original, correction)
+    if last == original {
+      prove not earlier.has(original)
+      prove without_original(history, correction) == without_original(earlier, correction)
+      prove renamed(history, original, correction.id)
+        == renamed(earlier, original, correction.id) + [Change { ..original, id: correction.id }]
+    } else {
+      prove history.has(original) == earlier.has(original)
+      prove without_original(history, correction) == without_original(earlier, correction) + [last]
+      prove renamed(history, original, correction.id)
+        == renamed(earlier, original, correction.id) + [last]
+    }
+  }
+}
+
+proof fn lines_up_the_same(policy: Policy, original: Change, correction: Amendment) {
+  require repeats(correction, original, policy)
+
+  spec changes = lined_up(policy.opening, policy.history, correction)
+  spec kept = renamed(policy.history, original, correction.id)
+  claim in_order(changes) and are_apart(kept, correction.restorable)
+  claim apart_from(changes, correction.restorable) == kept
+  claim is_permutation(changes, kept + tried(policy.opening, policy.history, correction))
+
+  new = Change { ..original, id: correction.id }
+  staying = without_original(policy.history, correction)
+  trying = tried(policy.opening, policy.history, correction)
+  undoing.slipping_all_in(staying, trying)
+  undoing.slipping_all_in(all_slipped(staying, trying), [new])
+  renaming_swaps_one(policy.history, original, correction)
+  prove is_permutation(changes, kept + trying)
+  prove kept.all_distinct(change => change.first_id) and in_order(kept)
+  prove every change in kept { not correction.restorable.has(change) }
+  prove apart_from(kept + trying, correction.restorable) == kept
+  undoing.one_order(apart_from(changes, correction.restorable), kept)
+}
+
+proof fn replay_keeps_the_rest(policy: Policy, original: Change, correction: Amendment) {
+  require repeats(correction, original, policy)
+
+  spec changes = lined_up(policy.opening, policy.history, correction)
+  spec kept = renamed(policy.history, original, correction.id)
+  claim fitting(policy.opening, changes, true) == kept
+  claim every change in kept { not correction.restorable.has(change) }
+  claim every change in fitting(policy.opening, changes, false) {
+    correction.restorable.has(change)
+  }
+
+  claim every at in 0..changes.size {
+    gets_past(policy.opening, changes, at, [], correction.restorable)
+  }
+
+  lines_up_the_same(policy, original, correction)
+  ids_cover_nothing(policy.opening, policy.history, original, correction.id)
+  prove every change in tried(policy.opening, policy.history, correction) {
+    not fits_among(policy.opening, kept, change)
+  } by {
+    ids_fit_nothing(policy.opening, policy.history, original, correction.id, change)
+  }
+
+  passes_over(policy.opening, changes, correction.restorable)
+}
+
+// ## Steps of the second proof
 
 spec fn is_absent_before(opening: Coverage, changes: [Change], new: Change) -> Bool {
   entry_after(opening, beneath(changes, new), subject(new.action)) is :absent

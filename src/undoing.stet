@@ -157,7 +157,7 @@ proof fn slipping_adds_one(history: [Change], new: Change) {
 }
 
 // No two changes tie, so they can only be put in order in one way.
-proof fn one_order(one: [Change], other: [Change]) {
+pub proof fn one_order(one: [Change], other: [Change]) {
   require is_permutation(one, other), in_order(one), in_order(other)
   require other.all_distinct(change => change.first_id)
   claim one == other
