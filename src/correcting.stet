@@ -171,8 +171,6 @@ proof fn renaming_swaps_one(history: [Change], original: Change, correction: Ame
     earlier = history[..history.size - 1]
     renaming_swaps_one(earlier, original, correction)
     if last == original {
-      prove not earlier.has(original)
-      prove without_original(history, correction) == without_original(earlier, correction)
       prove renamed(history, original, correction.id)
         == renamed(earlier, original, correction.id) + [Change { ..original, id: correction.id }]
     } else {
@@ -291,7 +289,5 @@ proof fn fits_where_slipped(opening: Coverage, changes: [Change], new: Change) {
 
   if changes.last() is some(last) and is_later(last, new) {
     fits_where_slipped(opening, changes[..changes.size - 1], new)
-  } else {
-    prove beneath(changes, new) == changes
   }
 }

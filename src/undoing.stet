@@ -86,9 +86,6 @@ proof fn all_is_offered_again(
   claim is_permutation(without_original(kept, withdrawal) + withdrawal.restorable, history)
 
   prove not dropped.has(new)
-  prove every change in dropped { history.has(change) }
-  prove without_original(dropped, withdrawal) == dropped
-  prove without_original(history + [new], withdrawal) == history
 }
 
 // What the new change dropped doesn't fit while that's in force.
@@ -107,18 +104,14 @@ proof fn dropped_is_kept_out(opening: Coverage, history: [Change], new: Change, 
     if fitting(opening, changes, false).has(gone) {
       dropped_is_kept_out(opening, earlier, new, gone)
       prove earlier.has(gone)
-      prove is_later(last, gone)
-      prove meaning.beneath(kept + [last], gone) == meaning.beneath(kept, gone)
     } else {
-      prove gone == last
+      prove gone == last  // So all that was kept is beneath it, just as in the replay.
       meaning.fitting_fits(opening, changes)
       prove every change in kept { not is_later(change, last) }
       prove meaning.beneath(kept, last) == kept
     }
   } else {
     meaning.all_fit_if_no_conflict(opening, history)
-    meaning.fitting_divides(opening, history)
-    prove fitting(opening, history, false).is_empty()
   }
 }
 
