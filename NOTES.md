@@ -1,7 +1,7 @@
 # Notes
 
 ## Open questions
-- What should an adjustment do if it would take a driver below 0 points or above 100? The ticket doesn't say. For now it's applied, and the points stop at 0 or 100. Holding it as a conflict would break rule 2: from 0 points, April's 3 on and July's 2 off would both go in if they arrived in that order, but July's would be held if it came first. The cost is that nobody is told when part of an adjustment has no effect. By rule 8, another answer could only be for adjustments that are entered after it.
+None.
 
 ## Rules that must always hold
 1. A later change to a removed vehicle is always raised as a conflict.
@@ -43,7 +43,7 @@
 - While a correction or a withdrawal is held, and after it's rejected, the original stays in force, and can be dropped, corrected or withdrawn. If it isn't in force when the held change is replayed again, that blocks itself with the reason `not_in_force`.
 - That replay also tries, in its old place, each change that was last dropped for the original or for an earlier version of it, even by an older release. One that fits is `applied` again along with the new change, under its old id, and a later change that it leaves not fitting is a conflict. One that doesn't fit stays dropped, and raises no conflict.
 - But a dropped change isn't tried if it would already fit, in its old place, on the policy as it stands with the original still in force. Each is judged by itself, and afresh at each replay, including a settlement's. What an earlier release brought back stays in force.
-- If a correction itself wouldn't fit once the rest were back, none of them that adds or removes its vehicle or driver is tried, whatever its day. The others still are.
+- If a correction itself wouldn't fit once the rest were back, none of them that adds or removes its vehicle or driver is tried, whatever its day. The others still are. Rule 15 asks no more, so what comes back can still leave a later change in conflict, or take the policy past its 500 changes.
 - Once a correction or a withdrawal is applied, its reply's `still_dropped` has each change that was last dropped for the original or for an earlier version of it, and didn't come back, whether it was tried or not. Those in the same reply's `dropped` aren't among them.
 - A `drop` is for one version of a change, and for one held change. If either is corrected, the new version needs a decision of its own.
 - A policy may have no vehicles or no drivers. There's no cancellation, renewal or minimum premium.
@@ -53,4 +53,4 @@
 - A new holder's, driver's or account's name gets 400 with its `field` if it's blank, with nothing but spaces of any width, or if it has any of U+0000 to U+001F, U+007F to U+009F, U+2028 or U+2029. A name that's already saved is shown as it was saved, and holds up no change or settlement.
 - A policy is issued with up to 100 vehicles and 100 drivers. It can have 500 applied or held changes other than removals, and the next of those gets 409 `too_many_changes`. A removal never counts, and is never refused for that limit when it's entered.
 - An applied correction counts toward the 500 in place of its original. A held one doesn't count, and a withdrawal never does. Either is only refused for the limit if what comes back would take the policy past it, and then the request or the settlement gets 409 `too_many_changes` and saves nothing.
-- If a write's reply was over 1 MiB, a repeat of its idempotency key gets 409 `already_done` in place of that reply.
+- If a write's reply was over 1 MiB, a repeat of its idempotency key gets 409 `already_done` in place of that reply. A reply that an earlier release saved is repeated as it was, so it may have no `still_dropped`.

@@ -10,7 +10,7 @@ Postgres 14 or later has to be installed. `stet build` writes tmp/main.
 
 That serves http://127.0.0.1:8080 from a development database in data/. In production, run the program by itself, and set `DATABASE_URL`, `ADMIN_TOKEN`, `HOST`, `PORT` and `HOSTS` (the names that it answers to). Several copies can share a database. To replace the first admin's token, change `ADMIN_TOKEN` and restart every copy. If it had leaked, go through `GET /accounts` next, since the tokens that were handed out with it still work until they're ended or replaced.
 
-To upgrade from a release that had no corrections, stop every copy of it first, since it would misread them. It won't start on that database again. Upgrade every copy before anyone enters an `adjust_points`, since an earlier release can't open a policy that has one.
+To upgrade from a release that had no corrections, stop every copy of it first, since it would misread them. It won't start on that database again. Upgrade every copy before anyone enters an `adjust_points`, since an earlier release can't open a policy that has one. Do the same before anyone corrects or withdraws a change, since a release whose replies have no `still_dropped` brings back whatever fits.
 
 ### Restoring a backup
 The service can't know what happened after a backup was made. So a token that has been ended or replaced since then works again once it's restored, and would let a shut-out account back in. To end every earlier token:
@@ -103,20 +103,23 @@ The proofs start from a policy and a change that have been loaded, and end at th
 These jobs are only tested:
 - The SQL and the JSON, including refusing a bad request, and that a route works on the right policy and change.
 - Carrying out an underwriter's decision, and looking up the drops that were decided. The database also checks each drop against those decisions.
-- Finding a correction's first version, and which dropped changes to try again.
+- Finding a correction's first version, and the changes that were dropped for each version, in the order of the replay.
 
 **Conflicts**
 
-These cover corrections and withdrawals too. A dropped change that's tried again, and still doesn't fit, stays dropped and raises no conflict.
+These cover corrections and withdrawals too. A dropped change that isn't tried again, or that still doesn't fit, stays dropped and raises no conflict.
 - A later change to a removed vehicle is a conflict, unless the vehicle was added back first, or an underwriter has decided to drop that change.
 - A change that leaves everything fitting is never held, so long as anything that it replaces is in force.
 - A replay stops at the first change that doesn't fit and that no underwriter has decided to drop, and nowhere else. That conflict is then raised, nothing is applied or billed, and the reply has the timeline as it was and an adjustment of 0.00. How the reply shows the conflict is only tested.
-- If a replay finishes, every change that fits is carried forward, in order, and what's left makes sense. No change is lost or doubled, and none is dropped without a decision. The reply has the new timeline, and lists just the changes that were dropped or restored.
+- If a replay finishes, every change that fits is carried forward, in order, and what's left makes sense. No change is lost or doubled, and none is dropped without a decision. The reply has the new timeline, and its `dropped` and `restored` list just the changes that left or came back.
 
 **Corrections and withdrawals**
 - The original is left out of the new timeline. If it's no longer in force by the time of the replay, that's a conflict.
-- Of the dropped changes that are tried again, just those that fit come back, each in its old place. No other change does.
-- Withdrawing a new change straight after it's applied raises no conflict, and puts the changes in force, the timeline, its premiums and the total that's billed back as they were. That assumes that the policy's changes all fitted, with one version of each, and that those which the new change dropped are tried again.
+- A dropped change isn't tried again if it would already fit with the original in force. If a correction wouldn't fit once the rest were back, nor is any that adds or removes its vehicle or driver. All the others are.
+- Of those that are tried, just the ones that fit come back, each in its old place. No other change does. Each dropped change that was found, and didn't come back, is in `still_dropped`, which is empty if there's a conflict.
+- If a correction would fit with nothing brought back, the replay never stops at it. A later change can still be a conflict.
+- Correcting a change to just what it says raises no conflict, drops and restores nothing, and leaves the timeline and its premiums as they were, with an adjustment of 0.00. That assumes that the policy's changes all fitted, with one version of each, and that its saved premium was its timeline's.
+- Withdrawing a new change straight after it's applied raises no conflict, and puts the changes in force, the timeline, its premiums and the total that's billed back as they were. That assumes that the policy's changes all fitted, with one version of each, and that those which the new change dropped are found.
 
 **Order of arrival**
 - If independent changes arrive in another order, the same ones are held, and the timeline, each period's premium and the total that's billed are the same. That's proved of a loop that enters new changes one by one, with no settlement, correction or withdrawal in between. That the server acts as that loop does is only tested.
@@ -157,5 +160,6 @@ At each commit, the database checks that:
 - A new name is on one line, and isn't blank. Each barred character and some blank names are tried in each place that takes a name, and so are names like those that were saved earlier.
 - Each of the database's rules above has a test with a write that it refuses.
 - Only an account's latest token works, and only until it's ended. That and `has_token` are tested on generated runs of new tokens, ended ones and changes of `ADMIN_TOKEN`.
+- The steps for after a restore end every earlier token. The test runs their statement, and makes no backup.
 - No write is saved once its token has been ended or replaced. That's tested with a slow request to each route that writes, and with admins who race.
-- Tests also cover roles, callers who race, and retries after crashes and lost replies. test/largest.py builds the largest policy through two real servers, with 500 additions and 700 removals, and corrects, withdraws and adjusts on it. It also brings back 500 changes at once, and enters 500 adjustments from the last day to the first. slow/largest_reply.sh, which the gate doesn't run, does that with the names that take most room, for a reply of 51 MB.
+- Tests also cover roles, callers who race, and retries after crashes and lost replies. test/largest.py builds the largest policy through two real servers, with 500 additions and 700 removals, and corrects, withdraws and adjusts on it. It also brings back 500 changes at once, leaves 500 dropped on top of a thousand others, and enters 500 adjustments from the last day to the first. slow/largest_reply.sh, which the gate doesn't run, does that with the names that take most room, for a reply of 51 MB.

@@ -2,8 +2,8 @@
 import ./coverage { Coverage }
 import ./history { Amendment, Change, Conflict }
 import ./meaning {
-  Subject, adds_or_removes, all_fit, all_slipped, fitting, gets_past, lined_up, beneath,
-  entry_after, fits_among, in_order, is_later, slipped, subject, tried, without_original,
+  Subject, adds_or_removes, all_fit, all_slipped, beneath, entry_after, fits_among, fitting,
+  gets_past, in_order, is_later, lined_up, slipped, subject, tried, without_original,
 }
 import ./one_price
 import ./policy { Policy }
@@ -30,8 +30,7 @@ spec fn repeats(correction: Amendment, original: Change, policy: Policy) -> Bool
     and correction.change == Change { ..original, id: correction.id }
 }
 
-// It needs no underwriter, nothing leaves or comes back, and the timeline and the bill are the
-// same.
+// It needs no underwriter, nothing leaves or comes back, and the timeline and the bill stay.
 pub proof fn repeating_alters_nothing(
   policy: Policy,
   original: Change,
@@ -88,7 +87,7 @@ pub proof fn nothing_dropped_blocks_it(
   fits_where_slipped(policy.opening, all_slipped(staying, trying), new)
 }
 
-// ## Steps of the first proof
+// ## Steps of `repeating_alters_nothing`
 
 // The same changes, with another id for `original`.
 spec fn renamed(changes: [Change], original: Change, id: Int) -> [Change] {
@@ -230,7 +229,7 @@ proof fn replay_keeps_the_rest(policy: Policy, original: Change, correction: Ame
   passes_over(policy.opening, changes, correction.restorable)
 }
 
-// ## Steps of the second proof
+// ## Steps of `nothing_dropped_blocks_it`
 
 spec fn is_absent_before(opening: Coverage, changes: [Change], new: Change) -> Bool {
   entry_after(opening, beneath(changes, new), subject(new.action)) is :absent

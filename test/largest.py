@@ -3,8 +3,8 @@
 
 It then slips a sale beneath all of its changes, corrects and withdraws that, and reads the policy
 back after a restart. On a second policy, one withdrawal brings back 500 changes, and corrections
-leave 500 dropped beneath as many others. A third has 500 adjustments. Each driver's name is 100 of
-the character in NAME_OF, which slow/largest_reply.sh sets.
+leave 500 dropped on top of a thousand others. A third has 500 adjustments. Each driver's name is 100
+of the character in NAME_OF, which slow/largest_reply.sh sets.
 """
 import json
 import os
