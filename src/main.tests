@@ -25,7 +25,26 @@ const admin_token: Str = "the admin's token for tests"
 with Keys, KeyChecks =
   FakeKeys.with_keys([("DATABASE_URL", "".bytes), ("ADMIN_TOKEN", admin_token.bytes)])
 
-fn with_server(scene: fn()) { test_db.run(main, database.Migrations.steps, scene) }
+// Earlier releases, and how many migration steps each ran.
+table Release        | steps: Int {
+  // The last that could store a token for account 1. "store_no_token_for_first_admin" came next.
+  stored_admin_token | 27
+
+  // The last that had no corrections or withdrawals. "add_dropped_for" came next.
+  before_corrections | 28
+}
+
+fn with_server(scene: fn()) { with_saved_rows([], scene) }
+
+// The statements add their rows before the server starts.
+fn with_saved_rows(saved: [Sql], scene: fn()) {
+  test_db.run(main, database.Migrations.steps, inserts: saved, scene)
+}
+
+// The server starts on a database that an earlier release left, and upgrades it.
+fn with_upgrade_from(release: Release, saved: [Sql], scene: fn()) {
+  test_db.run(main, database.Migrations.steps[..release.steps], inserts: saved, scene)
+}
 
 fn with_token(name: Str, token: Str) -> TestClient {
   as_user(name).with_header("authorization", "Bearer {token}")
@@ -173,7 +192,7 @@ test "an upgrade ends a token that was stored for the first admin, and no other"
     "update account set token_hash = sha256('first') where id = 1",
     "insert into account (name, role, token_hash) values ('Al', 'admin', sha256('second'))",
   ]
-  test_db.run(main, database.Migrations.steps[..27], inserts: stored, () => {
+  with_upgrade_from(:stored_admin_token, stored, () => {
     expect signs_in("second") and signs_in(admin_token)
     expect not signs_in("first")
   })
@@ -262,8 +281,8 @@ test "a policy can be in the first or the last year that's allowed" {
   with_server(() => {
     (ann, year) = (hire("ann", :agent), each("0001", "9998"))
     expect ann.post("/policies", new_policy().replace("2027", year)).status() == 201
-    body = json.object().put("effective_on", "{year}-03-15").put("action", remove_vehicle("VAN1"))
-    expect ann.post("/policies/1/changes", body.finish()).json_at("adjustment") == "-1060.00"
+    sale = change_json("{year}-03-15", remove_vehicle("VAN1"))
+    expect ann.post("/policies/1/changes", sale).json_at("adjustment") == "-1060.00"
     expect ann.get("/policies/1").text_at("timeline.1.starts_on") == "{year}-03-15"
   })
 }
@@ -281,10 +300,14 @@ test "a policy is issued with up to 100 vehicles" {
 
 // ## Changes
 
+// The body of a new change or a correction. The date is text, so it needn't be one that's allowed.
+fn change_json(effective_on: Str, action: Action) -> Text {
+  json.object().put("effective_on", effective_on).put("action", action).finish()
+}
+
 // `day` is a month and a day in 2027, as in "03-15".
 fn enter(agent: TestClient, policy: Int, day: Str, action: Action) -> Reply {
-  body = json.object().put("effective_on", "2027-{day}").put("action", action).finish()
-  agent.post("/policies/{policy}/changes", body)
+  agent.post("/policies/{policy}/changes", change_json("2027-{day}", action))
 }
 
 fn statuses(client: TestClient, policy: Int) -> List<Text> {
@@ -323,7 +346,7 @@ test "a change has to be to a policy, and inside its term" {
     ann = hire("ann", :agent)
     policy = issue(ann)
     for day in ["2026-12-31", "2028-01-01", "9999-12-31", "0000-01-01"] {
-      body = json.object().put("effective_on", day).put("action", remove_vehicle("VAN1")).finish()
+      body = change_json(day, remove_vehicle("VAN1"))
       expect ann.post("/policies/{policy}/changes", body).status() == 400
     }
 
@@ -385,8 +408,8 @@ fn send_name(agent: TestClient, place: Named, name: Str) -> Reply {
     :opening_driver =>
       agent.post("/policies", new_policy().replace(`"name":"Maria Diaz"`, "\"name\":{quoted}"))
     :added_driver => {
-      body = json.object().put("effective_on", "2027-03-15").put("action", add_driver("D200"))
-      agent.post("/policies/1/changes", body.finish().replace(`"Leo Diaz"`, quoted))
+      body = change_json("2027-03-15", add_driver("D200"))
+      agent.post("/policies/1/changes", body.replace(`"Leo Diaz"`, quoted))
     }
     :account =>
       admin().post("/accounts", json.object().put("name", name).put("role", "agent").finish())
@@ -437,7 +460,7 @@ test "an account that was saved with a blank name is still listed, and its token
   saved: List<Sql> = [
     "insert into account (name, role, token_hash) values (' ', 'agent', sha256('earlier'))",
   ]
-  test_db.run(main, database.Migrations.steps, inserts: saved, () => {
+  with_saved_rows(saved, () => {
     expect admin().get("/accounts").text_at("items.1.name") == " "
     expect with_token("nameless", "earlier").post("/policies", new_policy()).status() == 201
   })
@@ -503,12 +526,8 @@ const names_saved_before: List<Sql> = [
     """,
 ]
 
-fn with_names_saved_before(scene: fn()) {
-  test_db.run(main, database.Migrations.steps, inserts: names_saved_before, scene)
-}
-
 test "a name that's already saved is shown as it was, and holds nothing up" {
-  with_names_saved_before(() => {
+  with_saved_rows(names_saved_before, () => {
     uma = hire("uma", :underwriter)
     shown = uma.get("/policies/1")
     expect shown.text_at("holder") == "a\u{2028}b" and shown.json_at("premium") == "2450.00"
@@ -526,7 +545,7 @@ test "a name that's already saved is shown as it was, and holds nothing up" {
 }
 
 test "a held driver whose name was saved before can still be applied" {
-  with_names_saved_before(() => {
+  with_saved_rows(names_saved_before, () => {
     uma = hire("uma", :underwriter)
     expect enter(uma, 1, "01-15", remove_driver("D100")).status() == 201
     applied = uma.post("/conflicts/1/settlement", `{"decision":"retry"}`)
@@ -713,8 +732,7 @@ test "only an underwriter settles a conflict, and only once" {
 // ## Corrections and withdrawals
 
 fn correct(agent: TestClient, change: Int, day: Str, action: Action) -> Reply {
-  body = json.object().put("effective_on", "2027-{day}").put("action", action).finish()
-  agent.post("/changes/{change}/correction", body)
+  agent.post("/changes/{change}/correction", change_json("2027-{day}", action))
 }
 
 fn withdraw(agent: TestClient, change: Int) -> Reply {
@@ -729,15 +747,13 @@ fn expect_not_in_force(reply: Reply) {
   expect reply.status() == 409 and reply.text_at("code") == "not_in_force"
 }
 
-const sell_van = remove_vehicle("VAN1")
-
 // Makes a policy as README.md's example does. Change 1 is the points, 2 is the deductible, and 3 is
 // the sale that dropped it. Returns the policy as it was before the sale.
 fn example(agent: TestClient, underwriter: TestClient) -> Text {
   policy = issue(agent)
   _ = enter(agent, policy, "04-10", set_points("D100", 2))
   before = enter(agent, policy, "05-27", set_deductible("VAN1", 500)).json_at("policy")
-  sold = settle(underwriter, enter(agent, policy, "03-15", sell_van), :drop)
+  sold = settle(underwriter, enter(agent, policy, "03-15", remove_vehicle("VAN1")), :drop)
   expect sold.json_at("policy.premium") == "1455.59"
   before
 }
@@ -817,10 +833,10 @@ test "a held correction blocks itself once its original has been corrected by an
   with_server(() => {
     (ann, uma) = (hire("ann", :agent), hire("uma", :underwriter))
     _ = enter(ann, issue(ann), "05-27", set_deductible("VAN1", 500))
-    expect enter(ann, 1, "06-15", sell_van).json_at("policy.premium") == "1724.49"
-    march = correct(ann, 2, "03-15", sell_van)
+    expect enter(ann, 1, "06-15", remove_vehicle("VAN1")).json_at("policy.premium") == "1724.49"
+    march = correct(ann, 2, "03-15", remove_vehicle("VAN1"))
     expect march.status() == 202 and march.int_at("conflict.blocked.id") == 1
-    expect_reply(correct(ann, 2, "07-01", sell_van), 201, "58.52")
+    expect_reply(correct(ann, 2, "07-01", remove_vehicle("VAN1")), 201, "58.52")
 
     stale = settle(uma, march, :drop)
     expect stale.text_at("conflict.reason") == "not_in_force"
@@ -835,7 +851,7 @@ test "a drop of one version of a change doesn't drop its correction" {
   with_server(() => {
     (ann, uma) = (hire("ann", :agent), hire("uma", :underwriter))
     _ = enter(ann, issue(ann), "05-27", set_deductible("VAN1", 500))
-    sale = enter(ann, 1, "03-15", sell_van)
+    sale = enter(ann, 1, "03-15", remove_vehicle("VAN1"))
     corrected = correct(ann, 1, "05-28", set_deductible("VAN1", 500))
     expect settle(uma, sale, :drop).json_at("conflict.blocked") == corrected.json_at("change")
   })
@@ -855,13 +871,13 @@ test "a correction or a withdrawal that's refused saves nothing" {
     before = paths.map(path => ann.get(path).body)
 
     expect_bad_field(correct(ann, 3, "03-15", set_value("VAN1", 1)), "action.type")
-    next_year = json.object().put("effective_on", "2028-01-01").put("action", sell_van).finish()
+    next_year = change_json("2028-01-01", remove_vehicle("VAN1"))
     expect_bad_field(ann.post("/changes/3/correction", next_year), "effective_on")
     expect_bad_field(
       ann.post("/changes/3/withdrawal", `{"effective_on":"2027-06-01"}`),
       "effective_on",
     )
-    leo = json.object().put("effective_on", "2027-06-01").put("action", add_driver("D200")).finish()
+    leo = change_json("2027-06-01", add_driver("D200"))
     expect_bad_field(
       ann.post("/changes/5/correction", leo.replace("Leo ", "Leo\u{2028}")),
       "action.driver.name",
@@ -874,7 +890,7 @@ test "a correction or a withdrawal that's refused saves nothing" {
 
     for (caller, id, status) in [(ann, 999_999, 404), (admin(), 3, 403)] {
       expect withdraw(caller, id).status() == status
-      expect correct(caller, id, "04-15", sell_van).status() == status
+      expect correct(caller, id, "04-15", remove_vehicle("VAN1")).status() == status
     }
 
     expect paths.map(path => ann.get(path).body) == before
@@ -887,14 +903,14 @@ test "a sale is corrected twice, and the deductible that it dropped comes back o
   with_server(() => {
     (ann, uma) = (hire("ann", :agent), hire("uma", :underwriter))
     _ = example(ann, uma)
-    april = correct(ann, 3, "04-15", sell_van)
+    april = correct(ann, 3, "04-15", remove_vehicle("VAN1"))
     expect_reply(april, 201, "112.53")
     expect april.json_at("restored") == "[]" and april.json_at("dropped") == "[]"
     expect april.json_at("still_dropped") == "[2]"
     expect statuses(ann, 1) == ["applied", "dropped", "corrected", "applied"]
     expect ann.get("/conflicts").int_at("items.size") == 0
 
-    june = correct(ann, 4, "06-15", sell_van)
+    june = correct(ann, 4, "06-15", remove_vehicle("VAN1"))
     expect_reply(june, 201, "221.96")
     expect june.json_at("restored") == "[2]" and june.int_at("change.replaces") == 4
     expect june.json_at("still_dropped") == "[]"
@@ -919,7 +935,7 @@ fn undo_the_sale(agent: TestClient) -> Text {
   expect repeat.status() == 201 and repeat.body == undone.body
   for id in [3, 4] {
     expect_not_in_force(withdraw(agent, id))
-    expect_not_in_force(correct(agent, id, "06-15", sell_van))
+    expect_not_in_force(correct(agent, id, "06-15", remove_vehicle("VAN1")))
   }
 
   expect statuses(agent, 1) == ["applied", "applied", "withdrawn", "applied"]
@@ -938,11 +954,11 @@ test "withdrawing a sale puts the policy back as it was" {
 test "a dropped sale isn't tried once the van has been bought back before it" {
   with_server(() => {
     (ann, uma) = (hire("ann", :agent), hire("uma", :underwriter))
-    _ = enter(ann, issue(ann), "06-15", sell_van)
-    _ = settle(uma, enter(ann, 1, "03-15", sell_van), :drop)
+    _ = enter(ann, issue(ann), "06-15", remove_vehicle("VAN1"))
+    _ = settle(uma, enter(ann, 1, "03-15", remove_vehicle("VAN1")), :drop)
     _ = enter(ann, 1, "04-01", add_vehicle("VAN1", van))
     _ = enter(ann, 1, "10-20", set_value("VAN1", 1))
-    earlier = correct(ann, 2, "03-01", sell_van)
+    earlier = correct(ann, 2, "03-01", remove_vehicle("VAN1"))
     expect earlier.status() == 201 and earlier.json_at("restored") == "[]"
   })
 }
@@ -966,10 +982,10 @@ test "a change only comes back for the one that it was last dropped for" {
   with_server(() => {
     (ann, uma) = (hire("ann", :agent), hire("uma", :underwriter))
     _ = example(ann, uma)
-    expect correct(ann, 3, "06-15", sell_van).json_at("restored") == "[2]"
+    expect correct(ann, 3, "06-15", remove_vehicle("VAN1")).json_at("restored") == "[2]"
 
     // May's sale drops the deductible again, and June's sale too.
-    may = settle(uma, settle(uma, enter(ann, 1, "05-01", sell_van), :drop), :drop)
+    may = settle(uma, settle(uma, enter(ann, 1, "05-01", remove_vehicle("VAN1")), :drop), :drop)
     expect may.json_at("dropped") == "[2,4]"
     expect_not_in_force(withdraw(ann, 4))
     expect withdraw(ann, 1).json_at("restored") == "[]"
@@ -982,7 +998,7 @@ test "a held correction goes on if its original was dropped and has come back" {
     (ann, uma) = (hire("ann", :agent), hire("uma", :underwriter))
     _ = enter(ann, issue(ann), "05-27", set_deductible("VAN1", 500))
     held = correct(ann, 1, "05-27", set_deductible("VAN2", 500))
-    _ = settle(uma, enter(ann, 1, "03-15", sell_van), :drop)
+    _ = settle(uma, enter(ann, 1, "03-15", remove_vehicle("VAN1")), :drop)
     stale = settle(uma, held, :retry)
     expect stale.text_at("conflict.reason") == "not_in_force"
 
@@ -992,8 +1008,6 @@ test "a held correction goes on if its original was dropped and has come back" {
     expect statuses(ann, 1) == ["corrected", "applied", "withdrawn", "applied", "applied"]
   })
 }
-
-const buy_van_back = add_vehicle("VAN1", van)
 
 // The days on which policy 1's van goes off and comes on again, in turn.
 fn days_van_moves(client: TestClient) -> List<Text> {
@@ -1009,15 +1023,17 @@ fn days_van_moves(client: TestClient) -> List<Text> {
 
 // Makes policy 1. Change 1 is a sale in August, and 2 is the one in March that dropped it.
 fn sell_twice(agent: TestClient, underwriter: TestClient) {
-  _ = enter(agent, issue(agent), "08-01", sell_van)
-  expect settle(underwriter, enter(agent, 1, "03-15", sell_van), :drop).json_at("dropped") == "[1]"
+  _ = enter(agent, issue(agent), "08-01", remove_vehicle("VAN1"))
+  expect settle(underwriter, enter(agent, 1, "03-15", remove_vehicle("VAN1")), :drop)
+      .json_at("dropped")
+    == "[1]"
 }
 
 // The van was sold twice, and then bought back in June.
 fn move_the_sale_by_a_day(agent: TestClient) {
   expect agent.get("/policies/1").json_at("premium") == "2166.85"
   for (id, day, adjustment) in [(2, "03-15", "0.00"), (4, "03-16", "3.63")] {
-    corrected = correct(agent, id, day, sell_van)
+    corrected = correct(agent, id, day, remove_vehicle("VAN1"))
     expect_reply(corrected, 201, adjustment)
     expect corrected.json_at("restored") == "[]" and corrected.json_at("still_dropped") == "[1]"
     expect days_van_moves(agent) == [day, "06-01"]
@@ -1030,7 +1046,7 @@ test "correcting a sale by a day alters only that day, though the van was bought
   with_server(() => {
     ann = hire("ann", :agent)
     sell_twice(ann, hire("uma", :underwriter))
-    _ = enter(ann, 1, "06-01", buy_van_back)
+    _ = enter(ann, 1, "06-01", add_vehicle("VAN1", van))
     move_the_sale_by_a_day(ann)
   })
 }
@@ -1059,8 +1075,8 @@ test "whether a dropped change is tried is judged again when a held correction i
   with_server(() => {
     (ann, uma) = (hire("ann", :agent), hire("uma", :underwriter))
     _ = example(ann, uma)
-    _ = enter(ann, 1, "04-01", buy_van_back)
-    held = correct(ann, 3, "06-15", sell_van)
+    _ = enter(ann, 1, "04-01", add_vehicle("VAN1", van))
+    held = correct(ann, 3, "06-15", remove_vehicle("VAN1"))
     expect held.int_at("conflict.blocked.id") == 4
 
     // While the van is bought back, the deductible fits without the correction.
@@ -1076,7 +1092,7 @@ test "a sale is corrected to a day after one that it dropped" {
   with_server(() => {
     ann = hire("ann", :agent)
     sell_twice(ann, hire("uma", :underwriter))
-    expect_reply(correct(ann, 2, "09-01", sell_van), 201, "617.12")
+    expect_reply(correct(ann, 2, "09-01", remove_vehicle("VAN1")), 201, "617.12")
     expect statuses(ann, 1) == ["dropped", "corrected", "applied"]
     expect days_van_moves(ann) == ["09-01"]
   })
@@ -1086,11 +1102,11 @@ test "an edit comes back for a correction, though the sale that would block it d
   with_server(() => {
     (ann, uma) = (hire("ann", :agent), hire("uma", :underwriter))
     _ = enter(ann, issue(ann), "05-27", set_deductible("VAN1", 500))
-    _ = enter(ann, 1, "08-01", sell_van)
-    sold = settle(uma, settle(uma, enter(ann, 1, "03-15", sell_van), :drop), :drop)
+    _ = enter(ann, 1, "08-01", remove_vehicle("VAN1"))
+    sold = settle(uma, settle(uma, enter(ann, 1, "03-15", remove_vehicle("VAN1")), :drop), :drop)
     expect sold.json_at("policy.premium") == "1390.00"
 
-    moved = correct(ann, 3, "09-01", sell_van)
+    moved = correct(ann, 3, "09-01", remove_vehicle("VAN1"))
     expect_reply(moved, 201, "619.78")
     expect moved.json_at("restored") == "[1]" and moved.json_at("policy.premium") == "2009.78"
     expect moved.json_at("still_dropped") == "[2]" and days_van_moves(ann) == ["09-01"]
@@ -1106,8 +1122,8 @@ test "a dropped sale comes back beneath a correction if the van is bought back i
   with_server(() => {
     ann = hire("ann", :agent)
     sell_twice(ann, hire("uma", :underwriter))
-    _ = enter(ann, 1, "08-15", buy_van_back)
-    moved = correct(ann, 2, "09-01", sell_van)
+    _ = enter(ann, 1, "08-15", add_vehicle("VAN1", van))
+    moved = correct(ann, 2, "09-01", remove_vehicle("VAN1"))
     expect_reply(moved, 201, "61.71")
     expect moved.json_at("restored") == "[1]" and moved.json_at("policy.premium") == "1956.30"
     expect moved.json_at("still_dropped") == "[]"
@@ -1152,15 +1168,15 @@ test "a withdrawal says that a notice stayed dropped, so that it can be entered 
 test "what a correction has just dropped isn't also still dropped, and comes back with the next" {
   with_server(() => {
     (ann, uma) = (hire("ann", :agent), hire("uma", :underwriter))
-    _ = enter(ann, issue(ann), "03-15", sell_van)
-    _ = enter(ann, 1, "06-01", buy_van_back)
+    _ = enter(ann, issue(ann), "03-15", remove_vehicle("VAN1"))
+    _ = enter(ann, 1, "06-01", add_vehicle("VAN1", van))
     edited = enter(ann, 1, "07-01", set_deductible("VAN1", 500))
     expect edited.json_at("policy.premium") == "2171.89"
 
-    june = settle(uma, settle(uma, correct(ann, 1, "06-15", sell_van), :drop), :drop)
+    june = settle(uma, settle(uma, correct(ann, 1, "06-15", remove_vehicle("VAN1")), :drop), :drop)
     expect_reply(june, 200, "-447.92")
     expect june.json_at("dropped") == "[2,3]" and june.json_at("still_dropped") == "[]"
-    march = correct(ann, 4, "03-15", sell_van)
+    march = correct(ann, 4, "03-15", remove_vehicle("VAN1"))
     expect_reply(march, 201, "447.92")
     expect march.json_at("restored") == "[2,3]" and march.json_at("still_dropped") == "[]"
   })
@@ -1171,12 +1187,12 @@ test "what stays dropped is listed in the order of the replay, whether it was tr
     (ann, uma) = (hire("ann", :agent), hire("uma", :underwriter))
     _ = enter(ann, issue(ann), "10-20", set_value("VAN1", 1))
     _ = enter(ann, 1, "05-27", set_deductible("VAN1", 500))
-    _ = settle(uma, settle(uma, enter(ann, 1, "03-15", sell_van), :drop), :drop)
-    _ = enter(ann, 1, "06-01", buy_van_back)
-    expect correct(ann, 3, "03-16", sell_van).json_at("still_dropped") == "[2,1]"
+    _ = settle(uma, settle(uma, enter(ann, 1, "03-15", remove_vehicle("VAN1")), :drop), :drop)
+    _ = enter(ann, 1, "06-01", add_vehicle("VAN1", van))
+    expect correct(ann, 3, "03-16", remove_vehicle("VAN1")).json_at("still_dropped") == "[2,1]"
 
     // Only a correction that's applied lists them.
-    held = correct(ann, 5, "06-15", sell_van)
+    held = correct(ann, 5, "06-15", remove_vehicle("VAN1"))
     expect held.status() == 202 and held.json_at("still_dropped") == "[]"
     expect settle(uma, held, :reject).json_at("still_dropped") == "[]"
   })
@@ -1290,8 +1306,7 @@ test "an adjustment has to be a whole number from -100 to 100, other than 0" {
     before = test_db.read_rows()
     bad = ["0", "-0", "101", "-101", "1.5", "99999999999999999999", `"3"`, "null", "true"]
     for rest in bad.map(by => ",\"by\":{by}") + [""] {
-      body = `{"effective_on":"2027-04-10","action":{"type":"adjust_points","license":"D100"`
-        + "{rest}\}\}"
+      body = change_json("2027-04-10", adjust_points("D100", 2)).replace(`,"by":2`, rest)
       for path in ["/policies/1/changes", "/changes/1/correction"] {
         expect_bad_field(ann.post(path, body), "action.by")
       }
@@ -1407,7 +1422,7 @@ test "a full policy takes corrections and withdrawals, unless too much would com
 
     before = test_db.read_rows()
     expect_too_many(withdraw(ann, 3))
-    expect_too_many(correct(ann, 3, "06-15", sell_van))
+    expect_too_many(correct(ann, 3, "06-15", remove_vehicle("VAN1")))
     expect test_db.read_rows() == before
 
     expect withdraw(ann, 5).status() == 201
@@ -1666,7 +1681,8 @@ test "the database only restores a change as the one that it made way for is rep
     expect_refused("restored_by_a_replacement", settling_and_applying(:drop) + restoring)
 
     // An earlier correction doesn't count.
-    expect correct(hire("bo", :agent), 4, "03-16", sell_van).json_at("restored") == "[]"
+    expect correct(hire("bo", :agent), 4, "03-16", remove_vehicle("VAN1")).json_at("restored")
+      == "[]"
     expect_refused("restored_by_a_replacement", restoring)
   })
 }
@@ -1753,7 +1769,7 @@ test "the database never has two versions of a change in force, and a replaced o
 test "the database ties a correction to its original's policy, for good" {
   with_every_status(() => {
     bo = hire("bo", :agent)
-    expect enter(bo, issue(bo), "03-15", sell_van).int_at("change.id") == 7
+    expect enter(bo, issue(bo), "03-15", remove_vehicle("VAN1")).int_at("change.id") == 7
     expect_refused("replaces_in_its_own_policy", replacing(7, first_id: 2))
     expect_refused("began_in_its_own_policy", replacing(2, first_id: 7))
     expect_refused("replaces_or_is_new", replacing(2, first_id: none))
@@ -1773,7 +1789,7 @@ fn expect_cannot_be_marked(id: Int) {
 test "a stray write can't mark a sale withdrawn or corrected, even while a correction is held" {
   with_server(() => {
     ann = hire("ann", :agent)
-    expect_reply(enter(ann, issue(ann), "03-15", sell_van), 201, "-1060.00")
+    expect_reply(enter(ann, issue(ann), "03-15", remove_vehicle("VAN1")), 201, "-1060.00")
     expect_cannot_be_marked(1)
     expect correct(ann, 1, "03-15", remove_vehicle("VAN9")).status() == 202
     expect_cannot_be_marked(1)
@@ -1955,7 +1971,10 @@ test "when two agents correct a sale at once, one correction stands" {
     agents = [hire("ann", :agent), hire("bo", :agent)]
     _ = example(agents[0], hire("uma", :underwriter))
     replies = simulate(only: [], () => {
-      tasks.map_index(2, at => correct(agents[at], 3, ["04-15", "06-15"][at], sell_van))
+      tasks.map_index(
+        2,
+        at => correct(agents[at], 3, ["04-15", "06-15"][at], remove_vehicle("VAN1")),
+      )
     })
 
     winner = if replies[0].status() == 201 { 0 } else { 1 }
@@ -1971,8 +1990,8 @@ test "when a held correction's settlement races a withdrawal, one of them replac
   with_server(() => {
     (ann, uma) = (hire("ann", :agent), hire("uma", :underwriter))
     _ = enter(ann, issue(ann), "05-27", set_deductible("VAN1", 500))
-    _ = enter(ann, 1, "06-15", sell_van)
-    march = correct(ann, 2, "03-15", sell_van)
+    _ = enter(ann, 1, "06-15", remove_vehicle("VAN1"))
+    march = correct(ann, 2, "03-15", remove_vehicle("VAN1"))
     replies = simulate(only: [], () => tasks.map_index(2, at => match at {
       0 => settle(uma, march, :drop)
       else => withdraw(ann, 2)
@@ -1994,8 +2013,8 @@ test "whatever fails, a retried correction is done whole, and once" {
     ann = hire("ann", :agent)
     _ = example(ann, hire("uma", :underwriter))
     retrying = ann.with_header("idempotency-key", "k")
-    _ = simulate(() => correct(retrying, 3, "06-15", sell_van))
-    expect_reply(correct(retrying, 3, "06-15", sell_van), 201, "334.49")
+    _ = simulate(() => correct(retrying, 3, "06-15", remove_vehicle("VAN1")))
+    expect_reply(correct(retrying, 3, "06-15", remove_vehicle("VAN1")), 201, "334.49")
     expect statuses(ann, 1) == ["applied", "applied", "corrected", "applied"]
     expect ledger(ann, 1) == ["2450.00", "65.59", "6.00", "-1066.00", "334.49"]
   })
@@ -2036,15 +2055,15 @@ test "an admin who's shut out can't get back in by a request that was on its way
 }
 
 test "no write saves anything if its token was ended or replaced while it was on its way" {
-  sale = json.object().put("effective_on", "2027-03-15").put("action", remove_vehicle("CAR1"))
-  points = json.object().put("effective_on", "2027-03-15").put("action", set_points("D100", 1))
+  sale = change_json("2027-03-15", remove_vehicle("CAR1"))
+  points = change_json("2027-03-15", set_points("D100", 1))
   writes: List<(Role, Text, Text, Text)> = [
     (:admin, "POST", "/accounts", `{"name":"Al","role":"admin"}`),
     (:admin, "POST", "/accounts/2/token", "\{    \}"),
     (:admin, "DELETE", "/accounts/2/token", "\{    \}"),
     (:agent, "POST", "/policies", new_policy()),
-    (:agent, "POST", "/policies/1/changes", sale.finish()),
-    (:agent, "POST", "/changes/2/correction", points.finish()),
+    (:agent, "POST", "/policies/1/changes", sale),
+    (:agent, "POST", "/changes/2/correction", points),
     (:agent, "POST", "/changes/2/withdrawal", "\{    \}"),
     (:underwriter, "POST", "/conflicts/1/settlement", `{"decision":"reject"}`),
   ]
@@ -2153,8 +2172,7 @@ fn Twin.day(self, number: Int) -> Date {
 }
 
 fn Twin.enter(edit self, agent: TestClient, day: Int, action: Action) {
-  body = json.object().put("effective_on", @day(day)).put("action", action).finish()
-  reply = agent.post("/policies/{@id}/changes", body)
+  reply = agent.post("/policies/{@id}/changes", change_json("{@day(day)}", action))
   expect (reply.status() != 409) == @model.has_room_for(action)
   if reply.status() == 409 {
     expect reply.text_at("code") == "too_many_changes"
@@ -2183,8 +2201,7 @@ fn Twin.replace(edit self, agent: TestClient, original: Int, draft: Draft?) {
   day = draft.map(each => @day_of(each)) else entry.day
   action = draft.map(each => each.action_like(entry.action else filler))
   reply = if action is some(sent) {
-    body = json.object().put("effective_on", @day(day)).put("action", sent).finish()
-    agent.post("/changes/{id}/correction", body)
+    agent.post("/changes/{id}/correction", change_json("{@day(day)}", sent))
   } else {
     withdraw(agent, id)
   }
@@ -2360,7 +2377,7 @@ test "in each kind of year, changes on its first, last and leap days agree with 
 fn Twin.sell_beneath_edits(edit self, agent: TestClient, underwriter: TestClient) {
   @enter(agent, 74, set_deductible("VAN1", 500))
   @enter(agent, 292, set_value("VAN1", 26_000))
-  @enter(agent, 73, sell_van)
+  @enter(agent, 73, remove_vehicle("VAN1"))
   @drop_at_every_conflict(underwriter)
 }
 
@@ -2376,6 +2393,21 @@ fn Step.on(self, thing: Thing) -> Step {
 // Each step says whether an underwriter then drops whatever is in the way.
 type StepsWithDrops = List<(Step, Bool)> where it.size <= 16
 
+// Takes each step on `thing`, and after each compares the policy with its model.
+fn Twin.take_steps(
+  edit self,
+  agent: TestClient,
+  underwriter: TestClient,
+  steps: StepsWithDrops,
+  thing: Thing,
+) {
+  for (step, drops_all) in steps {
+    @take_step(agent, underwriter, step.on(thing))
+    if drops_all { @drop_at_every_conflict(underwriter) }
+    @expect_same(agent)
+  }
+}
+
 test "the server agrees with the model as changes are dropped and come back" (
   steps: StepsWithDrops,
 ) {
@@ -2384,11 +2416,7 @@ test "the server agrees with the model as changes are dropped and come back" (
     (ann, uma) = (hire("ann", :agent), hire("uma", :underwriter))
     var twin = issue_twin(ann, :calendar, opening())
     twin.sell_beneath_edits(ann, uma)
-    for (step, drops_all) in steps {
-      twin.take_step(ann, uma, step.on(:owned_van))
-      if drops_all { twin.drop_at_every_conflict(uma) }
-      twin.expect_same(ann)
-    }
+    twin.take_steps(ann, uma, steps, :owned_van)
   })
 }
 
@@ -2401,13 +2429,9 @@ test "the server agrees with the model as a sale that dropped another is correct
     (ann, uma) = (hire("ann", :agent), hire("uma", :underwriter))
     var twin = issue_twin(ann, :calendar, opening())
     twin.enter(ann, 146, set_deductible("VAN1", 500))
-    for day in [212, 73] { twin.enter(ann, day, sell_van) }
+    for day in [212, 73] { twin.enter(ann, day, remove_vehicle("VAN1")) }
     twin.drop_at_every_conflict(uma)
-
-    for (step, drops_all) in steps {
-      twin.take_step(ann, uma, step.on(:owned_van))
-      if drops_all { twin.drop_at_every_conflict(uma) }
-    }
+    twin.take_steps(ann, uma, steps, :owned_van)
 
     // That's March's sale, which the steps may have left alone.
     twin.replace(ann, 2, last.map(draft => Draft { ..draft, thing: :owned_van }))
@@ -2429,15 +2453,11 @@ test "the server agrees with the model as a driver's points are set and adjusted
       twin.enter(ann, day, adjust_points("D100", by))
     }
 
-    for (step, drops_all) in steps {
-      twin.take_step(ann, uma, step.on(:maria))
-      if drops_all { twin.drop_at_every_conflict(uma) }
-      twin.expect_same(ann)
-    }
+    twin.take_steps(ann, uma, steps, :maria)
   })
 }
 
-// This asks nothing of the model, which only keeps track of the conflicts.
+// The model only follows the steps that come first. The undoing is judged without it.
 test "whatever came before, withdrawing a change that's just been applied undoes it" (
   steps: StepsWithDrops,
   draft: Draft,
@@ -2447,10 +2467,7 @@ test "whatever came before, withdrawing a change that's just been applied undoes
     (ann, uma) = (hire("ann", :agent), hire("uma", :underwriter))
     var twin = issue_twin(ann, :calendar, opening())
     twin.sell_beneath_edits(ann, uma)
-    for (step, drops_all) in steps {
-      twin.take_step(ann, uma, step.on(:owned_van))
-      if drops_all { twin.drop_at_every_conflict(uma) }
-    }
+    twin.take_steps(ann, uma, steps, :owned_van)
 
     before = ann.get("/policies/1").body
     for verb in Verb.all {
@@ -2574,7 +2591,7 @@ const example_saved_before: List<Sql> = [
 ]
 
 test "withdrawing a sale brings back what an older release dropped for it" {
-  test_db.run(main, database.Migrations.steps[..28], inserts: example_saved_before, () => {
+  with_upgrade_from(:before_corrections, example_saved_before, () => {
     ann = with_token("ann", new_token(2))
     expect ann.get("/policies/1").json_at("premium") == "1455.59"
     undone = undo_the_sale(ann)
