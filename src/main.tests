@@ -6,7 +6,7 @@ import tasks
 import time { Date }
 import server/access_test { Customer }
 import server/db { Schema }
-import server/scenarios { Reply, TestClient, anonymous, as_user, start, wait }
+import server/scenarios { Reply, TestClient, anonymous, start, wait }
 import server/test_db
 import ./coverage { Action, Coverage, Driver, Vehicle }
 import ./model { Model }
@@ -16,17 +16,27 @@ import ./samples {
   Day, Draft, Thing, Verb, add_driver, add_vehicle, adjust_points, car, date, opening,
   remove_driver, remove_vehicle, set_deductible, set_limit, set_points, set_value, van,
 }
+import ./scenes/requests {
+  ShownPolicy, add_account, adjust, admin, change_json, correct, enter, expect_bad_field,
+  expect_not_in_force, expect_reply, expect_too_many, hire, issue, ledger, new_policy, new_token,
+  points_by_period, settle, statuses, with_token, withdraw,
+}
+import ./scenes/stories {
+  example, ledger_before_sale, sale_beneath_two_conflicts, with_every_status,
+}
 
 with scenarios
+with Keys, KeyChecks = fake_keys()
 
-const admin_token: Str = "the admin's token for tests"
+pub const admin_token: Str = "the admin's token for tests"
 
 // The test database accepts any client, so its password is empty.
-with Keys, KeyChecks =
+pub fn fake_keys() -> FakeKeys {
   FakeKeys.with_keys([("DATABASE_URL", "".bytes), ("ADMIN_TOKEN", admin_token.bytes)])
+}
 
 // Earlier releases, and how many migration steps each ran.
-table Release        | steps: Int {
+pub table Release    | steps: Int {
   // The last that could store a token for account 1. "store_no_token_for_first_admin" came next.
   stored_admin_token | 27
 
@@ -34,7 +44,7 @@ table Release        | steps: Int {
   before_corrections | 28
 }
 
-fn with_server(scene: fn()) { with_saved_rows([], scene) }
+pub fn with_server(scene: fn()) { with_saved_rows([], scene) }
 
 // The statements add their rows before the server starts.
 fn with_saved_rows(saved: [Sql], scene: fn()) {
@@ -46,38 +56,14 @@ fn with_upgrade_from(release: Release, saved: [Sql], scene: fn()) {
   test_db.run(main, database.Migrations.steps[..release.steps], inserts: saved, scene)
 }
 
-fn with_token(name: Str, token: Str) -> TestClient {
-  as_user(name).with_header("authorization", "Bearer {token}")
-}
-
-fn admin() -> TestClient { with_token("admin", admin_token) }
-
-fn add_account(name: Str, role: Role) -> Int {
-  admin().post("/accounts", json.object().put("name", name).put("role", role).finish()).int_at("id")
-}
-
-fn new_token(id: Int) -> Text { admin().post("/accounts/{id}/token", "").text_at("token") }
-
-fn hire(name: Str, role: Role) -> TestClient {
-  with_token(name, new_token(add_account(name, role)))
+// Sends the statements to the scene's database, in one transaction.
+fn commit(statements: [sql.Statement]) {
+  with db.Pool = db.new_pool(), db.Db = test_db.of_scene() {
+    db.transaction(tx => for statement in statements { tx.execute(statement) })
+  }
 }
 
 // ## Accounts and policies
-
-fn new_policy(coverage: Coverage = opening()) -> Text {
-  json.object()
-    .put("holder", "Maria Diaz")
-    .put("starts_on", "2027-01-01")
-    .put("coverage", coverage)
-    .finish()
-}
-
-fn issue(agent: TestClient) -> Int { agent.post("/policies", new_policy()).int_at("id") }
-
-fn ledger(client: TestClient, policy: Int) -> List<Text> {
-  reply = client.get("/policies/{policy}/ledger")
-  List.filled_by(reply.int_at("entries.size"), at => reply.json_at("entries.{at}.amount"))
-}
 
 test "an admin lists every account, and sees which have a token" {
   with_server(() => {
@@ -299,21 +285,6 @@ test "a policy is issued with up to 100 vehicles" {
 }
 
 // ## Changes
-
-// The body of a new change or a correction. The date is text, so it needn't be one that's allowed.
-fn change_json(effective_on: Str, action: Action) -> Text {
-  json.object().put("effective_on", effective_on).put("action", action).finish()
-}
-
-// `day` is a month and a day in 2027, as in "03-15".
-fn enter(agent: TestClient, policy: Int, day: Str, action: Action) -> Reply {
-  agent.post("/policies/{policy}/changes", change_json("2027-{day}", action))
-}
-
-fn statuses(client: TestClient, policy: Int) -> List<Text> {
-  reply = client.get("/policies/{policy}/changes")
-  List.filled_by(reply.int_at("items.size"), at => reply.text_at("items.{at}.status"))
-}
 
 test "a van that was sold in March is reported after two later changes" {
   with_server(() => {
@@ -597,24 +568,6 @@ test "an open conflict doesn't hold up other changes, and is listed with its pol
 
 // ## Settlements
 
-// Settles the conflict that `held`, an earlier reply, stopped at.
-fn settle(underwriter: TestClient, held: Reply, decision: Decision) -> Reply {
-  body = json.object().put("decision", decision).finish()
-  underwriter.post("/conflicts/{held.int_at("conflict.id")}/settlement", body)
-}
-
-// Makes policy 1, with two changes to the van and one to the driver. Returns the reply to a sale of
-// the van before them all.
-fn sale_beneath_two_conflicts(agent: TestClient) -> Reply {
-  policy = issue(agent)
-  _ = enter(agent, policy, "05-27", set_deductible("VAN1", 500))
-  _ = enter(agent, policy, "08-08", set_points("D100", 2))
-  _ = enter(agent, policy, "10-20", set_value("VAN1", 26_000))
-  enter(agent, policy, "03-15", remove_vehicle("VAN1"))
-}
-
-const ledger_before_sale: List<Text> = ["2450.00", "6.00", "36.00", "-20.00"]
-
 test "an underwriter drops each change that no longer fits, and the rest are carried forward" {
   with_server(() => {
     (ann, uma) = (hire("ann", :agent), hire("uma", :underwriter))
@@ -731,33 +684,6 @@ test "only an underwriter settles a conflict, and only once" {
 
 // ## Corrections and withdrawals
 
-fn correct(agent: TestClient, change: Int, day: Str, action: Action) -> Reply {
-  agent.post("/changes/{change}/correction", change_json("2027-{day}", action))
-}
-
-fn withdraw(agent: TestClient, change: Int) -> Reply {
-  agent.post("/changes/{change}/withdrawal", "\{\}")
-}
-
-fn expect_reply(reply: Reply, status: Int, adjustment: Str) {
-  expect reply.status() == status and reply.json_at("adjustment") == adjustment
-}
-
-fn expect_not_in_force(reply: Reply) {
-  expect reply.status() == 409 and reply.text_at("code") == "not_in_force"
-}
-
-// Makes a policy as README.md's example does. Change 1 is the points, 2 is the deductible, and 3 is
-// the sale that dropped it. Returns the policy as it was before the sale.
-fn example(agent: TestClient, underwriter: TestClient) -> Text {
-  policy = issue(agent)
-  _ = enter(agent, policy, "04-10", set_points("D100", 2))
-  before = enter(agent, policy, "05-27", set_deductible("VAN1", 500)).json_at("policy")
-  sold = settle(underwriter, enter(agent, policy, "03-15", remove_vehicle("VAN1")), :drop)
-  expect sold.json_at("policy.premium") == "1455.59"
-  before
-}
-
 test "a withdrawal refunds a change, which stays in the list" {
   with_server(() => {
     (ann, uma) = (hire("ann", :agent), hire("uma", :underwriter))
@@ -855,10 +781,6 @@ test "a drop of one version of a change doesn't drop its correction" {
     corrected = correct(ann, 1, "05-28", set_deductible("VAN1", 500))
     expect settle(uma, sale, :drop).json_at("conflict.blocked") == corrected.json_at("change")
   })
-}
-
-fn expect_bad_field(reply: Reply, field: Str) {
-  expect reply.status() == 400 and reply.text_at("field") == field
 }
 
 test "a correction or a withdrawal that's refused saves nothing" {
@@ -1200,19 +1122,6 @@ test "what stays dropped is listed in the order of the replay, whether it was tr
 
 // ## Adjusting points
 
-fn adjust(agent: TestClient, policy: Int, day: Str, by: Int) -> Reply {
-  enter(agent, policy, day, adjust_points("D100", by))
-}
-
-// D100's points in each period.
-fn points_by_period(client: TestClient, policy: Int) -> List<Int> {
-  shown = client.get("/policies/{policy}")
-  List.filled_by(
-    shown.int_at("timeline.size"),
-    at => shown.int_at("timeline.{at}.coverage.drivers.D100.points"),
-  )
-}
-
 test "adjustments add up, and are listed as they were entered" {
   with_server(() => {
     ann = hire("ann", :agent)
@@ -1341,10 +1250,6 @@ fn enter_fillers(agent: TestClient, policy: Int, count: Int) {
   }
 }
 
-fn expect_too_many(refusal: Reply) {
-  expect refusal.status() == 409 and refusal.text_at("code") == "too_many_changes"
-}
-
 fn expect_full(agent: TestClient, policy: Int, premium: Str) {
   expect_too_many(enter(agent, policy, "01-01", filler))
   expect agent.get("/policies/{policy}").json_at("premium") == premium
@@ -1456,13 +1361,6 @@ test "a settlement that would bring back too much saves nothing, and can be made
 
 // ## Writes that no route should make
 
-// Sends the statements to the scene's database, in one transaction.
-fn commit(statements: [sql.Statement]) {
-  with db.Pool = db.new_pool(), db.Db = test_db.of_scene() {
-    db.transaction(tx => for statement in statements { tx.execute(statement) })
-  }
-}
-
 // It names the rule or the constraint, so that one can't hide the loss of another.
 fn expect_refused(rule: Str, statements: [sql.Statement]) {
   commit(statements) catch e {
@@ -1471,19 +1369,6 @@ fn expect_refused(rule: Str, statements: [sql.Statement]) {
   }
 
   panic("the database committed it")
-}
-
-// Makes policy 1, whose changes are dropped, applied, dropped, applied, rejected and held. Its
-// first three conflicts are settled and the fourth is open. Ann is account 2, and Uma is 3.
-fn with_every_status(scene: fn()) {
-  with_server(() => {
-    (ann, uma) = (hire("ann", :agent), hire("uma", :underwriter))
-    _ = settle(uma, settle(uma, sale_beneath_two_conflicts(ann), :drop), :drop)
-    _ = settle(uma, enter(ann, 1, "06-01", set_value("VAN1", 1)), :reject)
-    _ = enter(ann, 1, "02-01", remove_driver("D100"))
-    expect statuses(ann, 1) == ["dropped", "applied", "dropped", "applied", "rejected", "held"]
-    scene()
-  })
 }
 
 // The statements that settle conflict 4, which holds change 6 at change 2, and put 6 in force.
@@ -2140,26 +2025,16 @@ test "each route refuses the roles that it isn't for" {
 // ## The server against a plain model
 
 // In the second, the generated changes' third day is February 29.
-table Year   | starts_on: Str | ends_on: Str | days: Int {
-  calendar   | "2027-01-01"   | "2028-01-01" | 365
-  over_leap  | "2027-12-17"   | "2028-12-17" | 366
-  from_leap  | "2028-02-29"   | "2029-02-28" | 365
-  after_leap | "2028-03-01"   | "2029-03-01" | 365
-  long_ago   | "1999-07-01"   | "2000-07-01" | 366
+pub table Year | starts_on: Str | ends_on: Str | days: Int {
+  calendar     | "2027-01-01"   | "2028-01-01" | 365
+  over_leap    | "2027-12-17"   | "2028-12-17" | 366
+  from_leap    | "2028-02-29"   | "2029-02-28" | 365
+  after_leap   | "2028-03-01"   | "2029-03-01" | 365
+  long_ago     | "1999-07-01"   | "2000-07-01" | 366
 }
-
-data ShownPeriod is json.Json {
-  starts_on: Date,
-  ends_on: Date,
-  annual_premium: Usd,
-  premium: Usd,
-  coverage: Coverage,
-}
-
-data ShownPolicy is json.Json { ends_on: Date, premium: Usd, timeline: List<ShownPeriod> }
 
 // A policy on the server, and its model. `change_ids` has the id of each of the model's entries.
-data Twin { id: Int, year: Year, model: Model, change_ids: List<Int> = [] }
+pub data Twin { id: Int, year: Year, model: Model, change_ids: List<Int> = [] }
 
 fn issue_twin(agent: TestClient, year: Year, coverage: Coverage) -> Twin {
   body = new_policy(coverage).replace("2027-01-01", year.starts_on)
@@ -2292,7 +2167,7 @@ fn Twin.expect_same(self, client: TestClient) {
   }
 }
 
-type Step =
+pub type Step =
   | enter(Draft)
   | settle(which: u8, decision: Decision)
   | replace(which: u8, correction: Draft?)
@@ -2391,7 +2266,7 @@ fn Step.on(self, thing: Thing) -> Step {
 }
 
 // Each step says whether an underwriter then drops whatever is in the way.
-type StepsWithDrops = List<(Step, Bool)> where it.size <= 16
+pub type StepsWithDrops = List<(Step, Bool)> where it.size <= 16
 
 // Takes each step on `thing`, and after each compares the policy with its model.
 fn Twin.take_steps(
