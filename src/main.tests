@@ -4,22 +4,21 @@ import keys { FakeKeys }
 import sql
 import tasks
 import time { Date }
-import server/access_test { Customer }
 import server/db { Schema }
-import server/scenarios { Reply, TestClient, anonymous, start, wait }
+import server/scenarios { Reply, TestClient }
 import server/test_db
-import ./coverage { Action, Coverage, Driver, Vehicle }
+import ./coverage { Action, Coverage, Vehicle }
 import ./model { Model }
 import ./rating { Usd }
 import ./records { Decision }
 import ./samples {
-  Day, Draft, Thing, Verb, add_driver, add_vehicle, adjust_points, car, date, opening,
-  remove_driver, remove_vehicle, set_deductible, set_limit, set_points, set_value, van,
+  Day, Draft, Thing, Verb, add_driver, add_vehicle, adjust_points, date, opening, remove_driver,
+  remove_vehicle, set_deductible, set_limit, set_points, set_value, van,
 }
 import ./scenes/requests {
-  ShownPolicy, add_account, adjust, admin, change_json, correct, enter, expect_bad_field,
-  expect_not_in_force, expect_reply, expect_too_many, hire, issue, ledger, new_policy, new_token,
-  points_by_period, settle, statuses, with_token, withdraw,
+  ShownPolicy, adjust, admin, change_json, correct, enter, expect_bad_field, expect_not_in_force,
+  expect_reply, expect_too_many, hire, issue, ledger, new_policy, new_token, points_by_period,
+  settle, statuses, with_token, withdraw,
 }
 import ./scenes/stories {
   example, ledger_before_sale, sale_beneath_two_conflicts, with_every_status,
@@ -47,481 +46,20 @@ pub table Release    | steps: Int {
 pub fn with_server(scene: fn()) { with_saved_rows([], scene) }
 
 // The statements add their rows before the server starts.
-fn with_saved_rows(saved: [Sql], scene: fn()) {
+pub fn with_saved_rows(saved: [Sql], scene: fn()) {
   test_db.run(main, database.Migrations.steps, inserts: saved, scene)
 }
 
 // The server starts on a database that an earlier release left, and upgrades it.
-fn with_upgrade_from(release: Release, saved: [Sql], scene: fn()) {
+pub fn with_upgrade_from(release: Release, saved: [Sql], scene: fn()) {
   test_db.run(main, database.Migrations.steps[..release.steps], inserts: saved, scene)
 }
 
 // Sends the statements to the scene's database, in one transaction.
-fn commit(statements: [sql.Statement]) {
+pub fn commit(statements: [sql.Statement]) {
   with db.Pool = db.new_pool(), db.Db = test_db.of_scene() {
     db.transaction(tx => for statement in statements { tx.execute(statement) })
   }
-}
-
-// ## Accounts and policies
-
-test "an admin lists every account, and sees which have a token" {
-  with_server(() => {
-    (ann, eve) = (hire("Ann", :agent), hire("Eve", :admin))
-    _ = admin().post("/accounts", `{"name":"Uma","role":"underwriter"}`)
-    listed = [
-      `{"id":1,"name":"admin","role":"admin","has_token":true}`,
-      `{"id":2,"name":"Ann","role":"agent","has_token":true}`,
-      `{"id":3,"name":"Eve","role":"admin","has_token":true}`,
-      `{"id":4,"name":"Uma","role":"underwriter","has_token":false}`,
-    ]
-    for reader in [admin(), eve] {
-      expect reader.get("/accounts").json_at("items") == "[{listed.join(",")}]"
-    }
-
-    expect ann.get("/accounts").status() == 403 and anonymous().get("/accounts").status() == 401
-  })
-}
-
-test "accounts are listed in pages of 100, by rising id" {
-  with_server(() => {
-    commit(["insert into account (name, role) select 'Al', 'agent' from generate_series(2, 101)"])
-    _ = admin().post("/accounts/2/token", "")  // This moves its row to the table's end.
-    first = admin().get("/accounts")
-    expect first.int_at("items.size") == 100
-    for at in 0..100 { expect first.int_at("items.{at}.id") == at + 1 }
-
-    last = admin().get("/accounts?after={first.text_at("next")}")
-    expect last.int_at("items.size") == 1 and last.int_at("items.0.id") == 101
-    expect not last.body.contains("next")
-  })
-}
-
-test "only an admin hands out tokens, and a new token ends the last one" {
-  with_server(() => {
-    ann = hire("ann", :agent)
-    expect ann.post("/accounts/2/token", "").status() == 403
-    expect hire("uma", :underwriter).post("/accounts/2/token", "").status() == 403
-    expect ann.post("/policies", new_policy()).status() == 201
-    expect admin().post("/accounts/2/token", "").status() == 201
-    expect ann.post("/policies", new_policy()).status() == 401
-  })
-}
-
-test "an admin shuts an account out, and a new token lets it in again" {
-  with_server(() => {
-    (ann, eve, uma) = (hire("Ann", :agent), hire("Eve", :admin), hire("Uma", :underwriter))
-    for other in [ann, uma] { expect other.delete("/accounts/3/token").status() == 403 }
-    expect anonymous().delete("/accounts/3/token").status() == 401
-    expect eve.get("/accounts").status() == 200
-
-    for _ in 0..2 { expect admin().delete("/accounts/3/token").status() == 204 }
-    expect eve.get("/accounts").status() == 401
-    expect admin().get("/accounts").json_at("items.2.has_token") == "false"
-
-    again = with_token("Eve", new_token(3))
-    expect again.get("/accounts").status() == 200 and eve.get("/accounts").status() == 401
-
-    refusal = admin().delete("/accounts/1/token")
-    expect refusal.status() == 409 and refusal.text_at("code") == "token_is_a_setting"
-    expect admin().delete("/accounts/99/token").status() == 404
-
-    expect again.delete("/accounts/3/token").status() == 204
-    expect again.get("/accounts").status() == 401
-  })
-}
-
-test "what an account entered or settled stays when it's shut out" {
-  with_every_status(() => {
-    bo = hire("bo", :agent)
-    paths = ["/policies/1", "/policies/1/changes", "/policies/1/ledger", "/conflicts?state=settled"]
-    before = paths.map(path => bo.get(path).body)
-    for id in [2, 3] {
-      expect admin().delete("/accounts/{id}/token").status() == 204
-    }
-
-    expect paths.map(path => bo.get(path).body) == before
-  })
-}
-
-test "a retry of a request to end a token leaves a later token alone" {
-  with_server(() => {
-    (ann, retrying) = (hire("ann", :agent), admin().with_header("idempotency-key", "k"))
-    expect retrying.delete("/accounts/2/token").status() == 204
-    later = new_token(2)
-    expect retrying.delete("/accounts/2/token").status() == 204
-    expect signs_in(later) and ann.get("/policies").status() == 401
-  })
-}
-
-// `GET /policies` refuses an admin with 403, so only 401 says that the token is unknown.
-fn signs_in(token: Str) -> Bool { with_token("anyone", token).get("/policies").status() != 401 }
-
-fn restart_with_admin_token(token: Str) {
-  Keys.put("ADMIN_TOKEN", token.bytes)
-  start([])
-}
-
-test "the first admin's token is only replaced by setting ADMIN_TOKEN" {
-  with_server(() => {
-    refusal = admin().post("/accounts/1/token", "")
-    expect refusal.status() == 409 and refusal.text_at("code") == "token_is_a_setting"
-    expect signs_in(admin_token)
-
-    restart_with_admin_token("the admin's next token")
-    expect signs_in("the admin's next token") and not signs_in(admin_token)
-  })
-}
-
-test "an upgrade ends a token that was stored for the first admin, and no other" {
-  stored: List<Sql> = [
-    "update account set token_hash = sha256('first') where id = 1",
-    "insert into account (name, role, token_hash) values ('Al', 'admin', sha256('second'))",
-  ]
-  with_upgrade_from(:stored_admin_token, stored, () => {
-    expect signs_in("second") and signs_in(admin_token)
-    expect not signs_in("first")
-  })
-}
-
-test "README.md's steps for after a restore end every earlier token" {
-  with_server(() => {
-    earlier = Role.all.map(role => new_token(add_account(role.name, role)))
-    commit(["update account set token_hash = null"])
-    restart_with_admin_token("the admin's next token")
-    for token in earlier + [copy admin_token] { expect not signs_in(token) }
-
-    handed_out = with_token("admin", "the admin's next token").post("/accounts/2/token", "")
-    expect signs_in(handed_out.text_at("token")) and not signs_in(earlier[0])
-  })
-}
-
-type AccountId = Int where 1 <= it <= 4
-type TokenStep = ask_for_token(AccountId) | end_token(AccountId) | set_admin_token
-type TokenSteps = List<TokenStep> where it.size <= 8
-
-test "however tokens are ended or replaced, just the latest of each account's works" (
-  steps: TokenSteps,
-) {
-  set_time_limit(120s)
-  with_server(() => {
-    var latest: Map<Int, Text> = Map.of_pairs([(1, copy admin_token)])
-    for role in Role.all {
-      id = add_account(role.name, role)
-      latest[id] = new_token(id)
-    }
-
-    var every_token = latest.values()
-    for at, step in steps {
-      match step {
-        :ask_for_token(id) => {
-          reply = with_token("admin", latest[1]).post("/accounts/{id}/token", "")
-          if id != 1 { expect reply.status() == 201 }
-          if reply.status() == 201 { latest[id] = reply.text_at("token") }
-        }
-        :end_token(id) => {
-          reply = with_token("admin", latest[1]).delete("/accounts/{id}/token")
-          expect reply.status() == if id == 1 { 409 } else { 204 }
-          if id != 1 { _ = latest.swap_remove(id) }
-        }
-        :set_admin_token => {
-          latest[1] = "the admin's token from step {at}"
-          restart_with_admin_token(latest[1])
-        }
-      }
-
-      for _, token in latest { every_token.push_unique(token) }
-      for token in every_token { expect signs_in(token) == latest.values().has(token) }
-      listed = with_token("admin", latest[1]).get("/accounts")
-      for id in 1..=4 {
-        expect listed.json_at("items.{id - 1}.has_token") == "{latest.has(id)}"
-      }
-    }
-  })
-}
-
-test "an agent issues a policy for a year, and an admin or a stranger can't" {
-  with_server(() => {
-    ann = hire("ann", :agent)
-    expect ann.post("/policies", new_policy()).text_at("ends_on") == "2028-01-01"
-    expect ann.post("/policies", new_policy().replace("2027", "9999")).status() == 400
-    expect admin().post("/policies", new_policy()).status() == 403
-    expect anonymous().post("/policies", new_policy()).status() == 401
-  })
-}
-
-test "a new policy has one period, and is charged its annual premium" {
-  with_server(() => {
-    ann = hire("ann", :agent)
-    issued = ann.post("/policies", new_policy())
-    expect issued.json_at("premium") == "2450.00" and issued.int_at("timeline.size") == 1
-    expect issued.json_at("timeline.0.coverage") == json.encode(opening())
-    expect ann.get("/policies/1").body == issued.body
-    expect ann.get("/policies").json_at("items.0.premium") == "2450.00"
-    expect ledger(ann, 1) == ["2450.00"]
-    expect ann.get("/policies/2").status() == 404 and ann.get("/policies/2/ledger").status() == 404
-  })
-}
-
-test "a policy can be in the first or the last year that's allowed" {
-  with_server(() => {
-    (ann, year) = (hire("ann", :agent), each("0001", "9998"))
-    expect ann.post("/policies", new_policy().replace("2027", year)).status() == 201
-    sale = change_json("{year}-03-15", remove_vehicle("VAN1"))
-    expect ann.post("/policies/1/changes", sale).json_at("adjustment") == "-1060.00"
-    expect ann.get("/policies/1").text_at("timeline.1.starts_on") == "{year}-03-15"
-  })
-}
-
-test "a policy is issued with up to 100 vehicles" {
-  with_server(() => {
-    ann = hire("ann", :agent)
-    var fleet = opening()
-    for number in 0..98 { fleet.vehicles["F{number}"] = car }
-    expect ann.post("/policies", new_policy(fleet)).status() == 201
-    fleet.vehicles["F98"] = car
-    expect ann.post("/policies", new_policy(fleet)).status() == 400
-  })
-}
-
-// ## Changes
-
-test "a van that was sold in March is reported after two later changes" {
-  with_server(() => {
-    ann = hire("ann", :agent)
-    policy = issue(ann)
-    expect enter(ann, policy, "04-10", set_points("D100", 2)).json_at("adjustment") == "65.59"
-    expect enter(ann, policy, "05-27", set_limit(:medical, 10_000)).json_at("adjustment") == "36.00"
-
-    // The van is 1,325 a year for 292 days, and its half of the higher limit comes back too.
-    sale = enter(ann, policy, "03-15", remove_vehicle("VAN1"))
-    expect sale.status() == 201 and sale.text_at("change.status") == "applied"
-    expect sale.json_at("adjustment") == "-1078.00" and sale.json_at("policy.premium") == "1473.59"
-
-    shown = ann.get("/policies/{policy}")
-    expect shown.body == sale.json_at("policy")
-    expect List.filled_by(
-      shown.int_at("timeline.size"),
-      at => shown.text_at("timeline.{at}.ends_on"),
-    ) == ["2027-03-15", "2027-04-10", "2027-05-27", "2028-01-01"]
-    expect not shown.json_at("timeline.3").contains("VAN1")
-    expect shown.int_at("timeline.3.coverage.drivers.D100.points") == 2
-    expect shown.int_at("timeline.3.coverage.limits.medical") == 10_000
-    expect ledger(ann, policy) == ["2450.00", "65.59", "36.00", "-1078.00"]
-    expect ann.get("/policies/{policy}/ledger").json_at("total") == "1473.59"
-  })
-}
-
-test "a change has to be to a policy, and inside its term" {
-  with_server(() => {
-    ann = hire("ann", :agent)
-    policy = issue(ann)
-    for day in ["2026-12-31", "2028-01-01", "9999-12-31", "0000-01-01"] {
-      body = change_json(day, remove_vehicle("VAN1"))
-      expect ann.post("/policies/{policy}/changes", body).status() == 400
-    }
-
-    expect enter(ann, policy + 1, "03-15", remove_vehicle("VAN1")).status() == 404
-    expect ann.get("/policies/{policy + 1}/changes").status() == 404
-    expect statuses(ann, policy).is_empty()
-  })
-}
-
-test "a policy keeps the rates that it was issued at" {
-  with_server(() => {
-    ann = hire("ann", :agent)
-    _ = issue(ann)
-
-    // Policy 2 is the same, but it was issued when a point cost 10.
-    commit([
-      """
-        insert into policy (holder, starts_on, ends_on, opening, rates, premium, issued_by)
-        select holder, starts_on, ends_on, opening, jsonb_set(rates, array['point'], '10'), premium,
-          issued_by
-        from policy
-        """,
-      "insert into ledger_entry (policy_id, amount) values (2, 2450)",
-    ])
-    expect enter(ann, 2, "01-01", set_points("D100", 1)).json_at("adjustment") == "10.00"
-    expect enter(ann, 1, "01-01", set_points("D100", 1)).json_at("adjustment") == "45.00"
-  })
-}
-
-// This runs many times, with a different crash or lost message inside `simulate` each time.
-test "whatever fails, a retried change is refunded once" {
-  set_time_limit(120s)
-  with_server(() => {
-    ann = hire("ann", :agent)
-    (policy, retrying) = (issue(ann), ann.with_header("idempotency-key", "k"))
-    _ = simulate(() => enter(retrying, policy, "03-15", remove_vehicle("VAN1")))
-    sale = enter(retrying, policy, "03-15", remove_vehicle("VAN1"))
-    expect sale.status() == 201 and sale.json_at("adjustment") == "-1060.00"
-    expect ledger(ann, policy) == ["2450.00", "-1060.00"] and statuses(ann, policy) == ["applied"]
-  })
-}
-
-// ## Names
-
-// Each place where a request gives a new name.
-table Named      | field: Str {
-  holder         | "holder"
-  opening_driver | "coverage.drivers.D100.name"
-  added_driver   | "action.driver.name"
-  account        | "name"
-}
-
-// A driver is added to policy 1. The name goes in as text, so it needn't be one that's allowed.
-fn send_name(agent: TestClient, place: Named, name: Str) -> Reply {
-  quoted = json.quote(name)
-  match place {
-    :holder =>
-      agent.post("/policies", new_policy().replace(`"holder":"Maria Diaz"`, "\"holder\":{quoted}"))
-    :opening_driver =>
-      agent.post("/policies", new_policy().replace(`"name":"Maria Diaz"`, "\"name\":{quoted}"))
-    :added_driver => {
-      body = change_json("2027-03-15", add_driver("D200"))
-      agent.post("/policies/1/changes", body.replace(`"Leo Diaz"`, quoted))
-    }
-    :account =>
-      admin().post("/accounts", json.object().put("name", name).put("role", "agent").finish())
-  }
-}
-
-fn expect_name(place: Named, name: Str, is_accepted: Bool) {
-  with_server(() => {
-    ann = hire("ann", :agent)
-    _ = issue(ann)
-    reply = send_name(ann, place, name)
-    if is_accepted {
-      expect reply.status() == 201
-    } else {
-      expect reply.status() == 400 and reply.text_at("field") == place.field
-    }
-  })
-}
-
-test "a name with a line break or a control character is refused, along with its field" {
-  expect_name(
-    each(Named.all),
-    each("a\u{2028}b", "a\u{85}b", "a\nb", "a\u{0}b"),
-    is_accepted: false,
-  )
-}
-
-test "a name may have accents, punctuation and a no-break space" {
-  expect_name(each(Named.all), each("Zoë O'Neil-Ng", "Maria\u{A0}Diaz"), is_accepted: true)
-}
-
-test "a blank name is refused, along with its field, and nothing is saved" {
-  place = each(Named.all)
-  with_server(() => {
-    ann = hire("ann", :agent)
-    _ = issue(ann)
-    before = test_db.read_rows()
-    for name in [" ", "   ", "\u{A0}", "\u{3000} \u{200B}", "\u{FEFF}"] {
-      expect_bad_field(send_name(ann, place, name), place.field)
-    }
-
-    expect test_db.read_rows() == before
-    expect send_name(ann, place, " a").status() == 201
-  })
-}
-
-test "an account that was saved with a blank name is still listed, and its token works" {
-  saved: List<Sql> = [
-    "insert into account (name, role, token_hash) values (' ', 'agent', sha256('earlier'))",
-  ]
-  with_saved_rows(saved, () => {
-    expect admin().get("/accounts").text_at("items.1.name") == " "
-    expect with_token("nameless", "earlier").post("/policies", new_policy()).status() == 201
-  })
-}
-
-// This is written apart from the code's own rule.
-fn is_barred(code: Int) -> Bool {
-  code <= 0x1F or 0x7F <= code <= 0x9F or code == 0x2028 or code == 0x2029
-}
-
-test "each barred character is refused anywhere in any new name, and its neighbors aren't" {
-  set_time_limit(120s)
-  (place, (before, after)) = (each(Named.all), each(("", "ë"), ("a", "b"), ("ë", "")))
-  with_server(() => {
-    ann = hire("ann", :agent)
-    _ = issue(ann)
-    for code in List.filled_by(0xA2, code => code) + [0x2027, 0x2028, 0x2029, 0x202A, 0x1F690] {
-      character = Char.of(u32(code)) else panic("each code is a character's")
-      reply = send_name(ann, place, "{before}{character}{after}")
-      if is_barred(code) {
-        expect reply.status() == 400 and reply.text_at("field") == place.field
-      } else {
-        expect reply.status() == 201
-        if place == :added_driver { _ = enter(ann, 1, "03-15", remove_driver("D200")) }
-      }
-    }
-  })
-}
-
-test "an account's name is up to 100 characters, and any other is up to 100 bytes" {
-  place = each(Named.all)
-  longest = "ë".repeat(if place == :account { 100 } else { 50 })
-  name = each(copy longest, longest + "n", "")
-  expect_name(place, name, is_accepted: name == longest)
-}
-
-// An account, a policy and a held second addition of D100, with names that an older release took.
-const names_saved_before: List<Sql> = [
-  "insert into account (name, role) values ('Al' || chr(10) || 'Bo', 'agent')",
-  """
-    with issued as (
-      insert into policy (holder, starts_on, ends_on, opening, rates, premium, issued_by)
-      values ('a' || chr(8232) || 'b', '2027-01-01', '2028-01-01',
-        '\{"vehicles": \{"CAR1": \{"kind": "car", "value": 20500, "deductible": 500\},
-            "VAN1": \{"kind": "van", "value": 31000, "deductible": 1000\}\},
-          "drivers": \{"D100": \{"name": "c\\u007Fd", "points": 0\}\},
-          "limits": \{"bodily_injury": 100000, "property_damage": 50000, "medical": 5000\}\}',
-        '\{"car": 300, "van": 420, "truck": 540, "driver": 120, "point": 45, "damage": 20,
-          "bodily_injury": 2, "property_damage": 1.50, "medical": 6\}',
-        2450, 2)
-      returning id)
-    insert into ledger_entry (policy_id, amount) select id, 2450 from issued
-    """,
-  """
-    with held as (
-      insert into policy_change (policy_id, effective_on, action, status, entered_by)
-      values (1, '2027-02-01',
-        '\{"type": "add_driver", "license": "D100", "driver": \{"name": "e\\u0085f", "points": 0\}\}',
-        'held', 2)
-      returning id)
-    insert into conflict (policy_id, change_id, blocked_id, reason)
-    select 1, id, id, 'driver_already_on_policy' from held
-    """,
-]
-
-test "a name that's already saved is shown as it was, and holds nothing up" {
-  with_saved_rows(names_saved_before, () => {
-    uma = hire("uma", :underwriter)
-    shown = uma.get("/policies/1")
-    expect shown.text_at("holder") == "a\u{2028}b" and shown.json_at("premium") == "2450.00"
-    expect shown.text_at("timeline.0.coverage.drivers.D100.name") == "c\u{7F}d"
-    expect uma.get("/policies").text_at("items.0.holder") == "a\u{2028}b"
-    expect uma.get("/policies/1/changes").text_at("items.0.action.driver.name") == "e\u{85}f"
-    expect uma.get("/conflicts/1").text_at("change.action.driver.name") == "e\u{85}f"
-    expect admin().get("/accounts").text_at("items.1.name") == "Al\nBo"
-
-    rejected = uma.post("/conflicts/1/settlement", `{"decision":"reject"}`)
-    expect rejected.status() == 200 and rejected.text_at("change.status") == "rejected"
-    sale = enter(uma, 1, "03-15", remove_vehicle("VAN1"))
-    expect sale.status() == 201 and sale.json_at("adjustment") == "-1060.00"
-  })
-}
-
-test "a held driver whose name was saved before can still be applied" {
-  with_saved_rows(names_saved_before, () => {
-    uma = hire("uma", :underwriter)
-    expect enter(uma, 1, "01-15", remove_driver("D100")).status() == 201
-    applied = uma.post("/conflicts/1/settlement", `{"decision":"retry"}`)
-    expect applied.text_at("policy.timeline.2.coverage.drivers.D100.name") == "e\u{85}f"
-  })
 }
 
 // ## Conflicts
@@ -1903,123 +1441,6 @@ test "whatever fails, a retried correction is done whole, and once" {
     expect statuses(ann, 1) == ["applied", "applied", "corrected", "applied"]
     expect ledger(ann, 1) == ["2450.00", "65.59", "6.00", "-1066.00", "334.49"]
   })
-}
-
-// Sends a request whose body takes a second to arrive, and does `meanwhile` in that time.
-fn while_on_its_way(
-  sender: TestClient,
-  method: Str,
-  path: Str,
-  body: Str,
-  meanwhile: concurrent fn() -> Reply,
-) -> (Reply, Reply) {
-  replies = tasks.map_index(2, at => match at {
-    0 => sender.with_slow_body(1s).call(method, path, body)
-    else => {
-      wait(300ms)
-      meanwhile()
-    }
-  })
-
-  (replies[0], replies[1])
-}
-
-test "an admin who's shut out can't get back in by a request that was on its way" {
-  with_server(() => {
-    eve = hire("eve", :admin)
-    (late, ending) = while_on_its_way(
-      eve,
-      "POST",
-      "/accounts/2/token",
-      "\{    \}",
-      () => admin().delete("/accounts/2/token"),
-    )
-    expect ending.status() == 204 and late.status() == 401
-    expect admin().get("/accounts").json_at("items.1.has_token") == "false"
-  })
-}
-
-test "no write saves anything if its token was ended or replaced while it was on its way" {
-  sale = change_json("2027-03-15", remove_vehicle("CAR1"))
-  points = change_json("2027-03-15", set_points("D100", 1))
-  writes: List<(Role, Text, Text, Text)> = [
-    (:admin, "POST", "/accounts", `{"name":"Al","role":"admin"}`),
-    (:admin, "POST", "/accounts/2/token", "\{    \}"),
-    (:admin, "DELETE", "/accounts/2/token", "\{    \}"),
-    (:agent, "POST", "/policies", new_policy()),
-    (:agent, "POST", "/policies/1/changes", sale),
-    (:agent, "POST", "/changes/2/correction", points),
-    (:agent, "POST", "/changes/2/withdrawal", "\{    \}"),
-    (:underwriter, "POST", "/conflicts/1/settlement", `{"decision":"reject"}`),
-  ]
-  (role, method, path, body) = writes[each(0..writes.size)]
-  ending_method = each("DELETE", "POST")
-  with_server(() => {
-    (ann, leaver) = (hire("ann", :agent), hire("leaver", role))
-    _ = sale_beneath_two_conflicts(ann)
-    (late, ending) = while_on_its_way(leaver, method, path, body, () => {
-      admin().call(ending_method, "/accounts/3/token", "")
-    })
-
-    expect ending.status() == if ending_method == "POST" { 201 } else { 204 }
-    expect late.status() == 401
-    expect admin().get("/accounts").int_at("items.size") == 3
-    expect ann.get("/policies").int_at("items.size") == 1
-    expect statuses(ann, 1) == ["applied", "applied", "applied", "held"]
-  })
-}
-
-test "an admin who asks for a new token while being shut out ends up with none" {
-  with_server(() => {
-    eve = hire("eve", :admin)
-    answers = simulate(only: [], () => tasks.map_index(2, at => match at {
-      0 => eve.post("/accounts/2/token", "").status()
-      else => admin().delete("/accounts/2/token").status()
-    }))
-
-    expect answers[0] is 201 | 401 and answers[1] == 204
-    expect admin().get("/accounts").json_at("items.1.has_token") == "false"
-  })
-}
-
-test "when two admins shut each other out at once, one of them stays" {
-  with_server(() => {
-    admins = [hire("eve", :admin), hire("al", :admin)]
-    answers = simulate(only: [], () => {
-      tasks.map_index(2, at => admins[at].delete("/accounts/{3 - at}/token").status())
-    })
-
-    expect answers.sorted() == [204, 401]
-    for at in 0..2 {
-      expect (admins[at].get("/accounts").status() == 200) == (answers[at] == 204)
-    }
-  })
-}
-
-// ## Roles
-
-fn set_up_office(name: Str) -> Customer {
-  (agent, underwriter) = (hire("{name}-agent", :agent), hire("{name}-underwriter", :underwriter))
-  var family = opening()
-  family.drivers["D200"] = Driver { name, points: 0 }
-  policy = agent.post("/policies", new_policy(family)).int_at("id")
-  _ = settle(underwriter, enter(agent, policy, "03-15", remove_vehicle("CAR9")), :retry)
-  Customer {
-    people: [underwriter, agent],
-    staff: [admin()],
-    staff_only: ["/accounts/*"],
-    refused: [(agent, "POST /conflicts/*"), (admin(), "/* except /accounts/* /healthz")],
-  }
-}
-
-// This finds each route by itself, including any that's added later.
-test "each route refuses the roles that it isn't for" {
-  set_time_limit(5m)
-  access_test.run(with_server, set_up_office, [
-    :shared("/policies/*"),
-    :shared("/changes/*"),
-    :shared("/conflicts/*"),
-  ])
 }
 
 // ## The server against a plain model
