@@ -16,7 +16,7 @@ import ./samples {
   remove_vehicle, set_deductible, set_limit, set_points, set_value, van,
 }
 import ./scenes/requests {
-  ShownPolicy, adjust, admin, change_json, correct, enter, expect_bad_field, expect_not_in_force,
+  ShownPolicy, adjust, change_json, correct, enter, expect_bad_field, expect_not_in_force,
   expect_reply, expect_too_many, hire, issue, ledger, new_policy, new_token, points_by_period,
   settle, statuses, with_token, withdraw,
 }
@@ -60,301 +60,6 @@ pub fn commit(statements: [sql.Statement]) {
   with db.Pool = db.new_pool(), db.Db = test_db.of_scene() {
     db.transaction(tx => for statement in statements { tx.execute(statement) })
   }
-}
-
-// ## Conflicts
-
-test "a backdated sale stops at a later change to the van, and alters nothing" {
-  with_server(() => {
-    ann = hire("ann", :agent)
-    policy = issue(ann)
-    later = enter(ann, policy, "05-27", set_deductible("VAN1", 500))
-    sale = enter(ann, policy, "03-15", remove_vehicle("VAN1"))
-    expect sale.status() == 202 and sale.text_at("change.status") == "held"
-    expect sale.text_at("conflict.reason") == "vehicle_not_on_policy"
-    expect sale.json_at("conflict.blocked") == later.json_at("change")
-    expect sale.json_at("adjustment") == "0.00"
-      and sale.json_at("policy") == later.json_at("policy")
-    expect ann.get("/policies/{policy}").body == later.json_at("policy")
-    expect ledger(ann, policy) == ["2450.00", "6.00"]
-    expect ann.get("/conflicts/1").body == sale.json_at("conflict")
-    expect ann.get("/conflicts/2").status() == 404
-  })
-}
-
-test "a change to a van that was already reported sold is a conflict too" {
-  with_server(() => {
-    ann = hire("ann", :agent)
-    policy = issue(ann)
-    _ = enter(ann, policy, "03-15", remove_vehicle("VAN1"))
-    later = enter(ann, policy, "05-27", set_deductible("VAN1", 500))
-    expect later.status() == 202 and later.json_at("conflict.blocked") == later.json_at("change")
-  })
-}
-
-test "an open conflict doesn't hold up other changes, and is listed with its policy" {
-  with_server(() => {
-    ann = hire("ann", :agent)
-    (first, second) = (issue(ann), issue(ann))
-    for policy in [first, second] { _ = enter(ann, policy, "03-15", set_value("CAR9", 1)) }
-    expect enter(ann, first, "04-01", set_points("D100", 1)).status() == 201
-    expect ann.get("/conflicts").int_at("items.size") == 2
-    listed = ann.get("/conflicts?policy_id={second}")
-    expect listed.int_at("items.size") == 1 and listed.int_at("items.0.policy_id") == second
-  })
-}
-
-// ## Settlements
-
-test "an underwriter drops each change that no longer fits, and the rest are carried forward" {
-  with_server(() => {
-    (ann, uma) = (hire("ann", :agent), hire("uma", :underwriter))
-    first = sale_beneath_two_conflicts(ann)
-    second = settle(uma, first, :drop)
-    expect first.int_at("conflict.blocked.id") == 1 and second.int_at("conflict.blocked.id") == 3
-    expect statuses(ann, 1) == ["applied", "applied", "applied", "held"]
-    expect ledger(ann, 1) == ledger_before_sale
-
-    done = settle(uma, second, :drop)
-    expect done.status() == 200 and done.json_at("dropped") == "[1,3]"
-    expect done.json_at("adjustment") == "-1046.00" and done.json_at("policy.premium") == "1426.00"
-    expect statuses(ann, 1) == ["dropped", "applied", "dropped", "applied"]
-    expect ledger(ann, 1) == ledger_before_sale + ["-1046.00"]
-    expect uma.get("/conflicts").int_at("items.size") == 0
-    expect uma.get("/conflicts?state=settled").int_at("items.1.settled_by") == 3
-  })
-}
-
-test "rejecting a change keeps the later ones, even those that were to be dropped for it" {
-  with_server(() => {
-    (ann, uma) = (hire("ann", :agent), hire("uma", :underwriter))
-    first = sale_beneath_two_conflicts(ann)
-    rejected = settle(uma, settle(uma, first, :drop), :reject)
-    expect rejected.text_at("change.status") == "rejected"
-    expect rejected.json_at("policy") == first.json_at("policy")
-    expect statuses(ann, 1) == ["applied", "applied", "applied", "rejected"]
-    expect ledger(ann, 1) == ledger_before_sale
-
-    // Those decisions don't carry over to another report of the sale.
-    expect enter(ann, 1, "03-15", remove_vehicle("VAN1")).int_at("conflict.blocked.id") == 1
-  })
-}
-
-test "a change that arrived before its vehicle goes through on a retry" {
-  with_server(() => {
-    (ann, uma) = (hire("ann", :agent), hire("uma", :underwriter))
-    policy = issue(ann)
-    still_held = settle(uma, enter(ann, policy, "05-27", set_deductible("VAN2", 500)), :retry)
-    expect still_held.text_at("change.status") == "held"
-    _ = enter(ann, policy, "03-15", add_vehicle("VAN2", van))
-    expect settle(uma, still_held, :retry).json_at("adjustment") == "6.00"
-  })
-}
-
-test "a change that arrived before its vehicle, and is on the same day, has to be entered again" {
-  with_server(() => {
-    (ann, uma) = (hire("ann", :agent), hire("uma", :underwriter))
-    policy = issue(ann)
-    held = enter(ann, policy, "03-15", set_deductible("VAN2", 500))
-    _ = enter(ann, policy, "03-15", add_vehicle("VAN2", van))
-    still_held = settle(uma, held, :retry)
-    expect still_held.text_at("conflict.reason") == "vehicle_not_on_policy"
-    _ = settle(uma, still_held, :reject)
-    expect enter(ann, policy, "03-15", set_deductible("VAN2", 500)).json_at("adjustment") == "8.00"
-  })
-}
-
-test "correcting a vehicle's kind beneath a later edit means entering that edit again" {
-  with_server(() => {
-    (ann, uma) = (hire("ann", :agent), hire("uma", :underwriter))
-    policy = issue(ann)
-    _ = enter(ann, policy, "05-27", set_deductible("VAN1", 500))
-    removal = enter(ann, policy, "01-01", remove_vehicle("VAN1"))
-    addition = enter(ann, policy, "01-01", add_vehicle("VAN1", Vehicle { ..van, kind: :truck }))
-    expect settle(uma, settle(uma, removal, :retry), :drop).json_at("dropped") == "[1]"
-    expect settle(uma, addition, :retry).json_at("policy.premium") == "2570.00"
-    expect enter(ann, policy, "05-27", set_deductible("VAN1", 500)).json_at("adjustment") == "6.00"
-  })
-}
-
-test "an edit on the day of a sale is only a conflict if it's entered after the sale" {
-  with_server(() => {
-    ann = hire("ann", :agent)
-    (edit_first, sale_first) = (issue(ann), issue(ann))
-    actions = [set_deductible("VAN1", 500), remove_vehicle("VAN1")]
-    for action in actions { _ = enter(ann, edit_first, "03-15", action) }
-    for action in actions.reversed() { _ = enter(ann, sale_first, "03-15", action) }
-    expect ledger(ann, edit_first) == ["2450.00", "8.00", "-1068.00"]
-    expect statuses(ann, edit_first) == ["applied", "applied"]
-    expect statuses(ann, sale_first) == ["applied", "held"]
-  })
-}
-
-test "dropping a change that's blocked by itself rejects it, even if it would now fit" {
-  with_server(() => {
-    (ann, uma) = (hire("ann", :agent), hire("uma", :underwriter))
-    policy = issue(ann)
-    held = enter(ann, policy, "05-27", set_deductible("VAN2", 500))
-    _ = enter(ann, policy, "03-15", add_vehicle("VAN2", van))
-    expect settle(uma, held, :drop).text_at("change.status") == "rejected"
-  })
-}
-
-test "a change to the van that's entered while its sale is held is raised too" {
-  with_server(() => {
-    (ann, uma) = (hire("ann", :agent), hire("uma", :underwriter))
-    second = settle(uma, sale_beneath_two_conflicts(ann), :drop)
-    meanwhile = enter(ann, 1, "04-01", set_value("VAN1", 1))
-    expect settle(uma, second, :drop).json_at("conflict.blocked") == meanwhile.json_at("change")
-  })
-}
-
-test "only an underwriter settles a conflict, and only once" {
-  with_server(() => {
-    (ann, uma) = (hire("ann", :agent), hire("uma", :underwriter))
-    held = sale_beneath_two_conflicts(ann)
-    expect settle(ann, held, :drop).status() == 403 and settle(admin(), held, :drop).status() == 403
-    expect settle(uma, held, :reject).status() == 200
-    expect settle(uma, held, :drop).text_at("code") == "already_settled"
-    expect uma.post("/conflicts/2/settlement", `{"decision":"drop"}`).status() == 404
-  })
-}
-
-// ## Corrections and withdrawals
-
-test "a withdrawal refunds a change, which stays in the list" {
-  with_server(() => {
-    (ann, uma) = (hire("ann", :agent), hire("uma", :underwriter))
-    issued = ann.post("/policies", new_policy())
-    points = enter(ann, 1, "04-10", set_points("D100", 2))
-    expect not points.json_at("change").contains("replaces")
-
-    undone = withdraw(each(ann, uma), 1)
-    expect_reply(undone, 201, "-65.59")
-    expect undone.int_at("change.replaces") == 1 and undone.json_at("policy") == issued.body
-    expect undone.text_at("change.effective_on") == "2027-04-10"
-    expect not undone.body.contains("action") and not undone.body.contains("first_id")
-    expect ann.get("/policies/1/changes").json_at("items.1") == undone.json_at("change")
-
-    for id in [1, 2] { expect_not_in_force(withdraw(ann, id)) }
-    expect withdraw(ann, 999_999).status() == 404 and withdraw(admin(), 1).status() == 403
-    expect statuses(ann, 1) == ["withdrawn", "applied"]
-    expect ledger(ann, 1) == ["2450.00", "65.59", "-65.59"]
-  })
-}
-
-test "withdrawing a vehicle's addition is held at a later change to it" {
-  with_server(() => {
-    (ann, uma) = (hire("ann", :agent), hire("uma", :underwriter))
-    _ = enter(ann, issue(ann), "03-01", add_vehicle("VAN2", van))
-    later = enter(ann, 1, "05-27", set_deductible("VAN2", 500))
-    held = withdraw(ann, 1)
-    expect_reply(held, 202, "0.00")
-    expect held.json_at("conflict.blocked") == later.json_at("change")
-    expect held.json_at("policy") == later.json_at("policy")
-    expect_not_in_force(withdraw(ann, 3))
-    expect statuses(ann, 1) == ["applied", "applied", "held"]
-
-    expect settle(uma, held, :drop).json_at("policy.premium") == "2450.00"
-    expect statuses(ann, 1) == ["withdrawn", "dropped", "applied"]
-  })
-}
-
-test "a van that was entered as a car is corrected beneath an edit on its day, and then withdrawn" {
-  with_server(() => {
-    (ann, uma) = (hire("ann", :agent), hire("uma", :underwriter))
-    as_car = add_vehicle("VAN2", Vehicle { ..van, kind: :car })
-    expect_reply(enter(ann, issue(ann), "03-01", as_car), 201, "1010.22")
-    expect_reply(enter(ann, 1, "03-01", set_deductible("VAN2", 500)), 201, "8.38")
-
-    as_van = correct(ann, 1, "03-01", add_vehicle("VAN2", van))
-    expect_reply(as_van, 201, "100.61")
-    expect as_van.int_at("change.replaces") == 1 and as_van.json_at("policy.premium") == "3569.21"
-    expect as_van.text_at("policy.timeline.1.starts_on") == "2027-03-01"
-    expect as_van.json_at("policy.timeline.1.coverage.vehicles.VAN2")
-      == json.encode(Vehicle { ..van, deductible: 500 })
-    expect ann.get("/policies/1").body == as_van.json_at("policy")
-    expect ann.get("/conflicts").int_at("items.size") == 0
-
-    held = withdraw(ann, 3)
-    expect_reply(held, 202, "0.00")
-    expect held.text_at("conflict.reason") == "vehicle_not_on_policy"
-    expect held.int_at("conflict.blocked.id") == 2
-    _ = settle(uma, held, :reject)
-    expect statuses(ann, 1) == ["corrected", "applied", "applied", "rejected"]
-
-    again = withdraw(ann, 3)
-    expect again.status() == 202
-    done = settle(uma, again, :drop)
-    expect_reply(done, 200, "-1119.21")
-    expect done.json_at("dropped") == "[2]" and done.int_at("policy.timeline.size") == 1
-    expect done.json_at("policy.premium") == "2450.00"
-    expect statuses(ann, 1) == ["corrected", "dropped", "withdrawn", "rejected", "applied"]
-  })
-}
-
-test "a held correction blocks itself once its original has been corrected by another" {
-  with_server(() => {
-    (ann, uma) = (hire("ann", :agent), hire("uma", :underwriter))
-    _ = enter(ann, issue(ann), "05-27", set_deductible("VAN1", 500))
-    expect enter(ann, 1, "06-15", remove_vehicle("VAN1")).json_at("policy.premium") == "1724.49"
-    march = correct(ann, 2, "03-15", remove_vehicle("VAN1"))
-    expect march.status() == 202 and march.int_at("conflict.blocked.id") == 1
-    expect_reply(correct(ann, 2, "07-01", remove_vehicle("VAN1")), 201, "58.52")
-
-    stale = settle(uma, march, :drop)
-    expect stale.text_at("conflict.reason") == "not_in_force"
-    expect stale.json_at("conflict.blocked") == march.json_at("change")
-    rejected = settle(uma, stale, :drop)
-    expect rejected.json_at("policy.premium") == "1783.01"
-    expect statuses(ann, 1) == ["applied", "corrected", "rejected", "applied"]
-  })
-}
-
-test "a drop of one version of a change doesn't drop its correction" {
-  with_server(() => {
-    (ann, uma) = (hire("ann", :agent), hire("uma", :underwriter))
-    _ = enter(ann, issue(ann), "05-27", set_deductible("VAN1", 500))
-    sale = enter(ann, 1, "03-15", remove_vehicle("VAN1"))
-    corrected = correct(ann, 1, "05-28", set_deductible("VAN1", 500))
-    expect settle(uma, sale, :drop).json_at("conflict.blocked") == corrected.json_at("change")
-  })
-}
-
-test "a correction or a withdrawal that's refused saves nothing" {
-  with_server(() => {
-    (ann, uma) = (hire("ann", :agent), hire("uma", :underwriter))
-    _ = example(ann, uma)
-    expect enter(ann, 1, "06-01", set_value("VAN1", 1)).status() == 202
-    expect enter(ann, 1, "06-01", add_driver("D200")).int_at("change.id") == 5
-    paths = ["/policies/1", "/policies/1/changes", "/policies/1/ledger", "/conflicts"]
-    before = paths.map(path => ann.get(path).body)
-
-    expect_bad_field(correct(ann, 3, "03-15", set_value("VAN1", 1)), "action.type")
-    next_year = change_json("2028-01-01", remove_vehicle("VAN1"))
-    expect_bad_field(ann.post("/changes/3/correction", next_year), "effective_on")
-    expect_bad_field(
-      ann.post("/changes/3/withdrawal", `{"effective_on":"2027-06-01"}`),
-      "effective_on",
-    )
-    leo = change_json("2027-06-01", add_driver("D200"))
-    expect_bad_field(
-      ann.post("/changes/5/correction", leo.replace("Leo ", "Leo\u{2028}")),
-      "action.driver.name",
-    )
-
-    for dropped_or_held in [2, 4] {
-      expect_not_in_force(withdraw(ann, dropped_or_held))
-      expect_not_in_force(correct(ann, dropped_or_held, "02-01", set_value("VAN1", 1)))
-    }
-
-    for (caller, id, status) in [(ann, 999_999, 404), (admin(), 3, 403)] {
-      expect withdraw(caller, id).status() == status
-      expect correct(caller, id, "04-15", remove_vehicle("VAN1")).status() == status
-    }
-
-    expect paths.map(path => ann.get(path).body) == before
-  })
 }
 
 // ## What a mistake dropped

@@ -1,5 +1,5 @@
 // Accounts, their tokens and their roles.
-import keys
+import keys { KeyChecks }
 import sql
 import tasks
 import server/access_test { Customer }
@@ -14,7 +14,7 @@ import ./requests {
 import ./stories { sale_beneath_two_conflicts, with_every_status }
 
 with scenarios
-with Keys, keys.KeyChecks = fake_keys()
+with Keys, KeyChecks = fake_keys()
 
 // ## Accounts and tokens
 

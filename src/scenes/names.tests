@@ -1,6 +1,6 @@
 // The names that a request may give, and those that were saved under a looser rule.
 import json
-import keys
+import keys { KeyChecks }
 import sql
 import server/scenarios { Reply, TestClient }
 import server/test_db
@@ -11,7 +11,7 @@ import ./requests {
 }
 
 with scenarios
-with Keys, keys.KeyChecks = fake_keys()
+with Keys, KeyChecks = fake_keys()
 
 // Each place where a request gives a new name.
 table Named      | field: Str {

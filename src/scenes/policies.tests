@@ -1,13 +1,13 @@
 // Issuing a policy, and entering changes that fit.
 import json
-import keys
+import keys { KeyChecks }
 import server/scenarios { anonymous }
 import /src/main { commit, fake_keys, with_server }
 import /src/samples { car, opening, remove_vehicle, set_limit, set_points }
 import ./requests { admin, change_json, enter, hire, issue, ledger, new_policy, statuses }
 
 with scenarios
-with Keys, keys.KeyChecks = fake_keys()
+with Keys, KeyChecks = fake_keys()
 
 // ## New policies
 
