@@ -3,26 +3,24 @@ import json
 import keys { FakeKeys }
 import sql
 import tasks
-import time { Date }
 import server/db { Schema }
-import server/scenarios { Reply, TestClient }
+import server/scenarios { TestClient }
 import server/test_db
-import ./coverage { Action, Coverage, Vehicle }
-import ./model { Model }
 import ./rating { Usd }
 import ./records { Decision }
 import ./samples {
-  Day, Draft, Thing, Verb, add_driver, add_vehicle, adjust_points, date, opening, remove_driver,
-  remove_vehicle, set_deductible, set_limit, set_points, set_value, van,
+  Draft, add_driver, add_vehicle, adjust_points, opening, remove_driver, remove_vehicle,
+  set_deductible, set_limit, set_points, set_value, van,
 }
 import ./scenes/requests {
   ShownPolicy, adjust, change_json, correct, enter, expect_bad_field, expect_not_in_force,
-  expect_reply, expect_too_many, hire, issue, ledger, new_policy, new_token, points_by_period,
-  settle, statuses, with_token, withdraw,
+  expect_reply, hire, issue, ledger, new_policy, new_token, points_by_period, settle, statuses,
+  with_token, withdraw,
 }
 import ./scenes/stories {
   example, ledger_before_sale, sale_beneath_two_conflicts, with_every_status,
 }
+import ./scenes/twins { issue_twin }
 
 with scenarios
 with Keys, KeyChecks = fake_keys()
@@ -465,140 +463,6 @@ test "an adjustment has to be a whole number from -100 to 100, other than 0" {
     }
 
     expect test_db.read_rows() == before
-  })
-}
-
-test "an adjustment takes one of the 500 places, and a full policy refuses the next" {
-  set_time_limit(120s)
-  with_server(() => {
-    ann = hire("ann", :agent)
-    var twin = issue_twin(ann, :calendar, opening())
-    twin.fill(499)
-    expect adjust(ann, 1, "04-10", 2).status() == 201
-    before = test_db.read_rows()
-    expect_too_many(adjust(ann, 1, "07-01", 1))
-    expect test_db.read_rows() == before
-  })
-}
-
-// ## The limit on changes
-
-// A filler takes up a place, and leaves the policy as it was issued.
-const filler = set_limit(:medical, 5_000)
-
-fn enter_fillers(agent: TestClient, policy: Int, count: Int) {
-  for _ in 0..count {
-    reply = enter(agent, policy, "01-01", filler)
-    expect reply.status() == 201 and reply.json_at("adjustment") == "0.00"
-  }
-}
-
-fn expect_full(agent: TestClient, policy: Int, premium: Str) {
-  expect_too_many(enter(agent, policy, "01-01", filler))
-  expect agent.get("/policies/{policy}").json_at("premium") == premium
-  expect agent.get("/policies/{policy}/ledger").json_at("total") == premium
-}
-
-test "a van and a driver come off a full policy" {
-  set_time_limit(120s)
-  with_server(() => {
-    ann = hire("ann", :agent)
-    policy = issue(ann)
-    enter_fillers(ann, policy, 500)
-    sale = enter(ann, policy, "03-15", remove_vehicle("VAN1"))
-    expect sale.status() == 201 and sale.json_at("adjustment") == "-1060.00"
-    leaving = enter(ann, policy, "07-01", remove_driver("D100"))
-    expect leaving.status() == 201 and leaving.json_at("adjustment") == "-60.49"
-    expect_full(ann, policy, premium: "1329.51")
-  })
-}
-
-test "a sale leaves room for a full policy's other changes" {
-  set_time_limit(120s)
-  with_server(() => {
-    ann = hire("ann", :agent)
-    policy = issue(ann)
-    expect enter(ann, policy, "03-15", remove_vehicle("VAN1")).status() == 201
-    enter_fillers(ann, policy, 500)
-    expect_full(ann, policy, premium: "1390.00")
-  })
-}
-
-test "a sale is held on a full policy, and the edit that's dropped for it frees a place" {
-  set_time_limit(120s)
-  with_server(() => {
-    (ann, uma) = (hire("ann", :agent), hire("uma", :underwriter))
-    policy = issue(ann)
-    enter_fillers(ann, policy, 499)
-    later = enter(ann, policy, "05-27", set_deductible("VAN1", 500))
-    expect later.status() == 201 and later.json_at("adjustment") == "6.00"
-
-    sale = enter(ann, policy, "03-15", remove_vehicle("VAN1"))
-    expect sale.status() == 202 and sale.text_at("conflict.reason") == "vehicle_not_on_policy"
-    expect sale.json_at("conflict.blocked") == later.json_at("change")
-    expect settle(uma, sale, :drop).json_at("adjustment") == "-1066.00"
-
-    enter_fillers(ann, policy, 1)
-    expect_full(ann, policy, premium: "1390.00")
-  })
-}
-
-test "when changes race for a policy's last place, one gets it, and a sale needs none" {
-  set_time_limit(120s)
-  with_server(() => {
-    ann = hire("ann", :agent)
-    var twin = issue_twin(ann, :calendar, opening())
-    twin.fill(499)
-    actions = [filler, filler, remove_vehicle("VAN1")]
-    answers = simulate(only: [], () => {
-      tasks.map_index(3, at => enter(ann, 1, "03-15", actions[at]).status())
-    })
-
-    expect answers[..2].sorted() == [201, 409] and answers[2] == 201
-    expect_full(ann, 1, premium: "1390.00")
-  })
-}
-
-test "a full policy takes corrections and withdrawals, unless too much would come back" {
-  set_time_limit(120s)
-  with_server(() => {
-    (ann, uma) = (hire("ann", :agent), hire("uma", :underwriter))
-    _ = example(ann, uma)
-    enter_fillers(ann, 1, 499)
-    expect_full(ann, 1, premium: "1455.59")
-    expect_reply(correct(ann, 4, "02-01", filler), 201, "0.00")
-
-    before = test_db.read_rows()
-    expect_too_many(withdraw(ann, 3))
-    expect_too_many(correct(ann, 3, "06-15", remove_vehicle("VAN1")))
-    expect test_db.read_rows() == before
-
-    expect withdraw(ann, 5).status() == 201
-    expect_reply(withdraw(ann, 3), 201, "1066.00")
-    expect_full(ann, 1, premium: "2521.59")
-  })
-}
-
-test "a settlement that would bring back too much saves nothing, and can be made later" {
-  set_time_limit(120s)
-  with_server(() => {
-    (ann, uma) = (hire("ann", :agent), hire("uma", :underwriter))
-    _ = example(ann, uma)
-    _ = enter(ann, 1, "08-08", remove_vehicle("CAR1"))
-    held = correct(ann, 3, "03-15", remove_vehicle("CAR1"))
-
-    // These two are held, and neither takes a place.
-    expect correct(ann, 1, "04-10", set_points("D200", 2)).status() == 202
-    expect held.status() == 202
-    enter_fillers(ann, 1, 499)
-
-    before = test_db.read_rows()
-    expect_too_many(settle(uma, held, :drop))
-    expect test_db.read_rows() == before
-
-    expect withdraw(ann, 7).status() == 201
-    done = settle(uma, held, :drop)
-    expect done.json_at("restored") == "[2]" and done.json_at("dropped") == "[4]"
   })
 }
 
@@ -1148,401 +1012,6 @@ test "whatever fails, a retried correction is done whole, and once" {
   })
 }
 
-// ## The server against a plain model
-
-// In the second, the generated changes' third day is February 29.
-pub table Year | starts_on: Str | ends_on: Str | days: Int {
-  calendar     | "2027-01-01"   | "2028-01-01" | 365
-  over_leap    | "2027-12-17"   | "2028-12-17" | 366
-  from_leap    | "2028-02-29"   | "2029-02-28" | 365
-  after_leap   | "2028-03-01"   | "2029-03-01" | 365
-  long_ago     | "1999-07-01"   | "2000-07-01" | 366
-}
-
-// A policy on the server, and its model. `change_ids` has the id of each of the model's entries.
-pub data Twin { id: Int, year: Year, model: Model, change_ids: List<Int> = [] }
-
-fn issue_twin(agent: TestClient, year: Year, coverage: Coverage) -> Twin {
-  body = new_policy(coverage).replace("2027-01-01", year.starts_on)
-  id = agent.post("/policies", body).int_at("id")
-  Twin { id, year, model: Model { opening: coverage, days: year.days } }
-}
-
-fn Twin.day(self, number: Int) -> Date {
-  date(@year.starts_on).plus_days(number) else panic("each Year is an ordinary one")
-}
-
-fn Twin.enter(edit self, agent: TestClient, day: Int, action: Action) {
-  reply = agent.post("/policies/{@id}/changes", change_json("{@day(day)}", action))
-  expect (reply.status() != 409) == @model.has_room_for(action)
-  if reply.status() == 409 {
-    expect reply.text_at("code") == "too_many_changes"
-    return
-  }
-
-  before = copy @model
-  @change_ids.push(reply.int_at("change.id"))
-  @model.enter(day, action)
-  expect reply.status() == if @model.open.size > before.open.size { 202 } else { 201 }
-  @expect_outcome(agent, reply, before)
-}
-
-fn Twin.day_of(self, draft: Draft) -> Int {
-  if draft.day == :last { @year.days - 1 } else { draft.day.number }
-}
-
-fn Twin.enter_draft(edit self, agent: TestClient, draft: Draft) {
-  @enter(agent, @day_of(draft), draft.action())
-}
-
-// Corrects the model's entry at `original`, or with no draft, withdraws it.
-fn Twin.replace(edit self, agent: TestClient, original: Int, draft: Draft?) {
-  before = copy @model
-  (id, entry) = (@change_ids[original], before.entries[original])
-  day = draft.map(each => @day_of(each)) else entry.day
-  action = draft.map(each => each.action_like(entry.action else filler))
-  reply = if action is some(sent) {
-    agent.post("/changes/{id}/correction", change_json("{@day(day)}", sent))
-  } else {
-    withdraw(agent, id)
-  }
-
-  if not before.is_in_force(original) { return expect_not_in_force(reply) }
-  @model.replace(original, day, action)
-  if @model.room() < 0 {
-    @model = before
-    return expect_too_many(reply)
-  }
-
-  @change_ids.push(reply.int_at("change.id"))
-  expect reply.status() == if @model.open.size > before.open.size { 202 } else { 201 }
-  expect reply.int_at("change.replaces") == id
-  @expect_outcome(agent, reply, before)
-}
-
-// `which` is a place among the policy's open conflicts.
-fn Twin.settle(edit self, underwriter: TestClient, which: Int, decision: Decision) {
-  id = underwriter.get("/conflicts?policy_id={@id}").int_at("items.{which}.id")
-  body = json.object().put("decision", decision).finish()
-  reply = underwriter.post("/conflicts/{id}/settlement", body)
-  before = copy @model
-  @model.settle(which, decision)
-  if @model.room() < 0 {
-    @model = before
-    return expect_too_many(reply)
-  }
-
-  expect reply.status() == 200
-  @expect_outcome(underwriter, reply, before)
-}
-
-fn Twin.expect_outcome(self, client: TestClient, reply: Reply, before: Model) {
-  expect json.decode<Usd>(reply.json_at("adjustment")).units
-    == @model.cents_for(@year.days) - before.cents_for(@year.days)
-  expect reply.json_at("policy") == client.get("/policies/{@id}").body
-
-  var dropped = List<Int>()
-  for at, entry in before.entries {
-    if entry.status == :applied and @model.entries[at].status == :dropped {
-      dropped.push(@change_ids[at])
-    }
-  }
-
-  expect json.decode<List<Int>>(reply.json_at("dropped")).sorted() == dropped
-
-  held = @change_ids.find(reply.int_at("change.id")) else panic("the model has each change")
-  left_out = if @model.entries[held].status == :applied { @model.dropped_before(held) } else { [] }
-  var restored = List<Int>(), still_dropped = List<Int>()
-  for day in 0..@year.days {
-    for at in before.on_day(day) {
-      if before.entries[at].status == :dropped and @model.entries[at].status == :applied {
-        restored.push(@change_ids[at])
-      }
-
-      if left_out.has(at) { still_dropped.push(@change_ids[at]) }
-    }
-  }
-
-  expect reply.json_at("restored") == json.encode(restored)
-  expect reply.json_at("still_dropped") == json.encode(still_dropped)
-}
-
-fn Twin.expect_same(self, client: TestClient) {
-  shown = json.decode<ShownPolicy>(client.get("/policies/{@id}").body)
-  var days = List<Coverage>()
-  for period in shown.timeline {
-    first = days.size
-    days.grow_by(time.days_between(period.starts_on, period.ends_on), period.coverage)
-    expect period.starts_on == @day(first)
-    expect period.annual_premium.units == model.annual_cents(period.coverage)
-    expect period.premium.units == @model.cents_for(days.size) - @model.cents_for(first)
-  }
-
-  expect days == @model.each_day() and shown.ends_on == date(@year.ends_on)
-  expect shown.premium.units == @model.cents_for(@year.days)
-  expect shown.timeline.sum(period => period.premium) == shown.premium
-  expect ledger(client, @id).sum(amount => json.decode<Usd>(amount)) == shown.premium
-  expect statuses(client, @id) == @model.entries.map(entry => copy entry.status.name)
-
-  open = client.get("/conflicts?policy_id={@id}")
-  expect open.int_at("items.size") == @model.open.size
-  for at, stop in @model.open {
-    expect open.int_at("items.{at}.change.id") == @change_ids[stop.held]
-    expect open.int_at("items.{at}.blocked.id") == @change_ids[stop.blocked]
-    expect (open.text_at("items.{at}.reason") == "not_in_force") == stop.is_original_gone
-  }
-}
-
-pub type Step =
-  | enter(Draft)
-  | settle(which: u8, decision: Decision)
-  | replace(which: u8, correction: Draft?)
-
-fn Twin.take_step(edit self, agent: TestClient, underwriter: TestClient, step: Step) {
-  match step {
-    :enter(draft) => @enter_draft(agent, draft)
-    :settle(which, decision) => if not @model.open.is_empty() {
-      @settle(underwriter, Int(which) % @model.open.size, decision)
-    }
-    // It counts back from the latest, so that small numbers pick corrections of corrections.
-    :replace(which, correction) => if not @change_ids.is_empty() {
-      @replace(agent, @change_ids.size - 1 - Int(which) % @change_ids.size, correction)
-    }
-  }
-}
-
-fn Twin.drop_at_every_conflict(edit self, underwriter: TestClient) {
-  while not @model.open.is_empty() { @settle(underwriter, 0, :drop) }
-}
-
-// Takes each step on the policy that it names, and after each compares every policy with its model.
-fn compare_with_models(policies: [(Year, Coverage)], steps: [(Int, Step)]) {
-  with_server(() => {
-    (ann, uma) = (hire("ann", :agent), hire("uma", :underwriter))
-    var twins = policies.map(((year, coverage)) => issue_twin(ann, year, coverage))
-
-    // Starting with later changes on file makes conflicts common.
-    for (day, action) in [
-      (146, set_deductible("VAN1", 500)),
-      (219, set_points("D100", 2)),
-      (292, set_value("VAN1", 26_000)),
-      (73, remove_vehicle("VAN1")),
-    ] {
-      for edit twin in twins { twin.enter(ann, day, action) }
-    }
-
-    for (policy, step) in steps {
-      twins[policy].take_step(ann, uma, step)
-      for each_twin in twins { each_twin.expect_same(ann) }
-      expect ann.get("/conflicts").int_at("items.size") == twins.sum(each => each.model.open.size)
-    }
-
-    for edit twin in twins { twin.drop_at_every_conflict(uma) }
-
-    for twin in twins { twin.expect_same(ann) }
-  })
-}
-
-type Steps = List<Step> where it.size <= 24
-
-test "the server agrees with a policy that's worked out a day at a time" (steps: Steps) {
-  set_time_limit(5m)
-  compare_with_models([(:calendar, opening())], steps.map(step => (0, step)))
-}
-
-type StepsOnTwo = List<(Bool, Step)> where it.size <= 16
-
-test "two policies in any years each agree with their own model" (
-  one: Year,
-  other: Year,
-  steps: StepsOnTwo,
-) {
-  set_time_limit(5m)
-
-  // They share a van and a driver, so that a change which reached the wrong one would fit.
-  var second = opening()
-  second.vehicles["CAR2"] = Vehicle { kind: :truck, value: 77_777, deductible: 250 }
-  second.limits.property_damage = 33_333
-  compare_with_models(
-    [(one, opening()), (other, second)],
-    steps.map(((is_second, step)) => (if is_second { 1 } else { 0 }, step)),
-  )
-}
-
-test "in each kind of year, changes on its first, last and leap days agree with the model" {
-  drafts = Day.all.map(day => Draft { day, thing: :maria, verb: :edit_one, amount: day.number + 1 })
-  compare_with_models([(each(Year.all), opening())], drafts.map(draft => (0, Step.enter(draft))))
-}
-
-// Enters two edits to the van, and a sale that drops them.
-fn Twin.sell_beneath_edits(edit self, agent: TestClient, underwriter: TestClient) {
-  @enter(agent, 74, set_deductible("VAN1", 500))
-  @enter(agent, 292, set_value("VAN1", 26_000))
-  @enter(agent, 73, remove_vehicle("VAN1"))
-  @drop_at_every_conflict(underwriter)
-}
-
-// The same step, with any draft made one for `thing`, so that drops and restorations are common.
-fn Step.on(self, thing: Thing) -> Step {
-  match self {
-    :enter(draft) => :enter(Draft { ..draft, thing })
-    :replace(which, some(draft)) => :replace(which, Draft { ..draft, thing })
-    else => self
-  }
-}
-
-// Each step says whether an underwriter then drops whatever is in the way.
-pub type StepsWithDrops = List<(Step, Bool)> where it.size <= 16
-
-// Takes each step on `thing`, and after each compares the policy with its model.
-fn Twin.take_steps(
-  edit self,
-  agent: TestClient,
-  underwriter: TestClient,
-  steps: StepsWithDrops,
-  thing: Thing,
-) {
-  for (step, drops_all) in steps {
-    @take_step(agent, underwriter, step.on(thing))
-    if drops_all { @drop_at_every_conflict(underwriter) }
-    @expect_same(agent)
-  }
-}
-
-test "the server agrees with the model as changes are dropped and come back" (
-  steps: StepsWithDrops,
-) {
-  set_time_limit(5m)
-  with_server(() => {
-    (ann, uma) = (hire("ann", :agent), hire("uma", :underwriter))
-    var twin = issue_twin(ann, :calendar, opening())
-    twin.sell_beneath_edits(ann, uma)
-    twin.take_steps(ann, uma, steps, :owned_van)
-  })
-}
-
-test "the server agrees with the model as a sale that dropped another is corrected" (
-  steps: StepsWithDrops,
-  last: Draft?,
-) {
-  set_time_limit(5m)
-  with_server(() => {
-    (ann, uma) = (hire("ann", :agent), hire("uma", :underwriter))
-    var twin = issue_twin(ann, :calendar, opening())
-    twin.enter(ann, 146, set_deductible("VAN1", 500))
-    for day in [212, 73] { twin.enter(ann, day, remove_vehicle("VAN1")) }
-    twin.drop_at_every_conflict(uma)
-    twin.take_steps(ann, uma, steps, :owned_van)
-
-    // That's March's sale, which the steps may have left alone.
-    twin.replace(ann, 2, last.map(draft => Draft { ..draft, thing: :owned_van }))
-    twin.drop_at_every_conflict(uma)
-    twin.expect_same(ann)
-  })
-}
-
-test "the server agrees with the model as a driver's points are set and adjusted" (
-  steps: StepsWithDrops,
-) {
-  set_time_limit(5m)
-  with_server(() => {
-    (ann, uma) = (hire("ann", :agent), hire("uma", :underwriter))
-    var twin = issue_twin(ann, :calendar, opening())
-
-    // Small changes beneath these take them past each end, or back from it.
-    for (day, by) in [(74, -2), (146, 99), (292, -3)] {
-      twin.enter(ann, day, adjust_points("D100", by))
-    }
-
-    twin.take_steps(ann, uma, steps, :maria)
-  })
-}
-
-// The model only follows the steps that come first. The undoing is judged without it.
-test "whatever came before, withdrawing a change that's just been applied undoes it" (
-  steps: StepsWithDrops,
-  draft: Draft,
-) {
-  set_time_limit(5m)
-  with_server(() => {
-    (ann, uma) = (hire("ann", :agent), hire("uma", :underwriter))
-    var twin = issue_twin(ann, :calendar, opening())
-    twin.sell_beneath_edits(ann, uma)
-    twin.take_steps(ann, uma, steps, :owned_van)
-
-    before = ann.get("/policies/1").body
-    for verb in Verb.all {
-      var reply = enter(ann, 1, draft.day.text, Draft { ..draft, thing: :owned_van, verb }.action())
-      while reply.text_at("change.status") == "held" { reply = settle(uma, reply, :drop) }
-      if reply.text_at("change.status") == "rejected" { continue }
-
-      undone = withdraw(ann, reply.int_at("change.id"))
-      expect undone.status() == 201 and undone.json_at("policy") == before
-      expect undone.json_at("restored") == reply.json_at("dropped")
-    }
-  })
-}
-
-// Saves fillers straight to the database, which is much quicker than entering them.
-fn Twin.fill(edit self, count: Int) {
-  @model.fillers += count
-  commit([
-    """
-      insert into policy_change (policy_id, effective_on, action, status, entered_by)
-      select id, starts_on, {json.AsText(filler)}, 'held', issued_by
-      from policy, generate_series(1, {count}) where id = {@id}
-      """,
-    """
-      with applied as (update policy_change set status = 'applied' where policy_id = {@id} returning *)
-      insert into ledger_entry (policy_id, change_id, amount) select policy_id, id, 0 from applied
-      """,
-  ])
-}
-
-type Room = Int where 0 <= it <= 3
-type FewSteps = List<Step> where it.size <= 12
-
-test "near its limit, a policy takes every removal, and other changes while it has room" (
-  room: Room,
-  steps: FewSteps,
-) {
-  set_time_limit(5m)
-  with_server(() => {
-    (ann, uma) = (hire("ann", :agent), hire("uma", :underwriter))
-    var twin = issue_twin(ann, :calendar, opening())
-    twin.fill(500 - room)
-    for step in steps { twin.take_step(ann, uma, step) }
-
-    // Whatever came before, these can be reported, and the rest of the room can be used.
-    for action in [remove_vehicle("VAN1"), remove_driver("D100")] { twin.enter(ann, 73, action) }
-    for _ in 0..=room { twin.enter(ann, 0, filler) }
-    total = ann.get("/policies/{twin.id}/ledger").json_at("total")
-    expect json.decode<Usd>(total).units == twin.model.cents_for(twin.year.days)
-    expect_full(ann, twin.id, premium: total)
-  })
-}
-
-test "near its limit, a policy brings back what was dropped just when it has room" (
-  room: Room,
-  steps: FewSteps,
-) {
-  set_time_limit(5m)
-  with_server(() => {
-    (ann, uma) = (hire("ann", :agent), hire("uma", :underwriter))
-    var twin = issue_twin(ann, :calendar, opening())
-    twin.fill(497)
-    twin.sell_beneath_edits(ann, uma)
-    for _ in room..3 { twin.enter(ann, 0, filler) }
-    for step in steps { twin.take_step(ann, uma, step.on(:owned_van)) }
-    twin.replace(ann, 2, none)  // That's the sale.
-
-    while twin.model.room() > 0 { twin.enter(ann, 0, filler) }
-    total = ann.get("/policies/{twin.id}/ledger").json_at("total")
-    expect json.decode<Usd>(total).units == twin.model.cents_for(twin.year.days)
-    expect_full(ann, twin.id, premium: total)
-  })
-}
-
 // ## Changes that an older release dropped
 
 // Each dropped change's id, and that of the change which it made way for.
@@ -1670,37 +1139,5 @@ test "an upgrade finds what each change was dropped for, however the drops were 
     twin.drop_at_every_conflict(uma)
     saved = drops()
     expect drops_after_upgrade() == saved
-  })
-}
-
-// ## Order of arrival
-
-type Drafts = List<Draft> where it.size <= 12
-
-test "independent changes that arrive in another order give the very same reply" (
-  year: Year,
-  drafts: Drafts,
-) {
-  set_time_limit(5m)
-  with_server(() => {
-    ann = hire("ann", :agent)
-    var one = issue_twin(ann, year, opening()), other = issue_twin(ann, year, opening())
-    for draft in drafts { one.enter_draft(ann, draft) }
-
-    // The sort is stable, so a thing's changes keep their order. A limit's are all edits, so only
-    // those on one day have to.
-    for draft in drafts.sorted_by(
-      each => (-Int(each.thing), if each.thing == :limits { -each.day.number } else { 0 })
-    ) {
-      other.enter_draft(ann, draft)
-    }
-
-    for field in ["timeline", "premium"] {
-      expect ann.get("/policies/1").json_at(field) == ann.get("/policies/2").json_at(field)
-    }
-
-    expect ann.get("/policies/1/ledger").json_at("total")
-      == ann.get("/policies/2/ledger").json_at("total")
-    expect statuses(ann, 1).sorted() == statuses(ann, 2).sorted()
   })
 }
