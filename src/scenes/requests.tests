@@ -98,6 +98,18 @@ pub fn points_by_period(client: TestClient, policy: Int) -> List<Int> {
   )
 }
 
+// The days on which policy 1's van goes off and comes on again, in turn.
+pub fn days_van_moves(client: TestClient) -> List<Text> {
+  var days = List<Text>(), was_on = true
+  for period in json.decode<ShownPolicy>(client.get("/policies/1").body).timeline {
+    is_on = period.coverage.vehicles.has("VAN1")
+    if is_on != was_on { days.push("{period.starts_on}".trim_prefix("2027-")) }
+    was_on = is_on
+  }
+
+  days
+}
+
 // ## Checking a reply
 
 pub fn expect_reply(reply: Reply, status: Int, adjustment: Str) {

@@ -2,7 +2,10 @@
 import server/scenarios { Reply, TestClient }
 import /src/main { with_server }
 import /src/samples { remove_driver, remove_vehicle, set_deductible, set_points, set_value }
-import ./requests { enter, hire, issue, settle, statuses }
+import ./requests {
+  correct, days_van_moves, enter, expect_not_in_force, expect_reply, hire, issue, ledger, settle,
+  statuses, withdraw,
+}
 
 // Makes a policy as README.md's example does. Change 1 is the points, 2 is the deductible, and 3 is
 // the sale that dropped it. Returns the policy as it was before the sale.
@@ -38,4 +41,38 @@ pub fn with_every_status(scene: fn()) {
     expect statuses(ann, 1) == ["dropped", "applied", "dropped", "applied", "rejected", "held"]
     scene()
   })
+}
+
+// ## Endings that are also tried on what an earlier release saved
+
+// Withdraws the example's sale, and returns the policy that's left.
+pub fn undo_the_sale(agent: TestClient) -> Text {
+  retrying = agent.with_header("idempotency-key", "k")
+  undone = withdraw(retrying, 3)
+  expect_reply(undone, 201, "1066.00")
+  expect undone.json_at("restored") == "[2]" and undone.json_at("policy.premium") == "2521.59"
+
+  repeat = withdraw(retrying, 3)
+  expect repeat.status() == 201 and repeat.body == undone.body
+  for id in [3, 4] {
+    expect_not_in_force(withdraw(agent, id))
+    expect_not_in_force(correct(agent, id, "06-15", remove_vehicle("VAN1")))
+  }
+
+  expect statuses(agent, 1) == ["applied", "applied", "withdrawn", "applied"]
+  expect ledger(agent, 1) == ["2450.00", "65.59", "6.00", "-1066.00", "1066.00"]
+  undone.json_at("policy")
+}
+
+// The van was sold twice, and then bought back in June.
+pub fn move_the_sale_by_a_day(agent: TestClient) {
+  expect agent.get("/policies/1").json_at("premium") == "2166.85"
+  for (id, day, adjustment) in [(2, "03-15", "0.00"), (4, "03-16", "3.63")] {
+    corrected = correct(agent, id, day, remove_vehicle("VAN1"))
+    expect_reply(corrected, 201, adjustment)
+    expect corrected.json_at("restored") == "[]" and corrected.json_at("still_dropped") == "[1]"
+    expect days_van_moves(agent) == [day, "06-01"]
+  }
+
+  expect agent.get("/policies/1").json_at("premium") == "2170.48"
 }
