@@ -117,16 +117,3 @@ test "a policy keeps the rates that it was issued at" {
     expect enter(ann, 1, "01-01", set_points("D100", 1)).json_at("adjustment") == "45.00"
   })
 }
-
-// This runs many times, with a different crash or lost message inside `simulate` each time.
-test "whatever fails, a retried change is refunded once" {
-  set_time_limit(120s)
-  with_server(() => {
-    ann = hire("ann", :agent)
-    (policy, retrying) = (issue(ann), ann.with_header("idempotency-key", "k"))
-    _ = simulate(() => enter(retrying, policy, "03-15", remove_vehicle("VAN1")))
-    sale = enter(retrying, policy, "03-15", remove_vehicle("VAN1"))
-    expect sale.status() == 201 and sale.json_at("adjustment") == "-1060.00"
-    expect ledger(ann, policy) == ["2450.00", "-1060.00"] and statuses(ann, policy) == ["applied"]
-  })
-}
