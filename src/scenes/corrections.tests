@@ -5,11 +5,11 @@ import server/scenarios
 import /src/coverage { Vehicle }
 import /src/main { fake_keys, with_server }
 import /src/samples {
-  add_driver, add_vehicle, remove_vehicle, set_deductible, set_points, set_value, van,
+  add_driver, add_vehicle, remove_vehicle, set_deductible, set_limit, set_points, set_value, van,
 }
 import ./requests {
-  admin, change_json, correct, enter, expect_bad_field, expect_not_in_force, expect_reply, hire,
-  issue, ledger, new_policy, settle, statuses, withdraw,
+  ShownPolicy, admin, change_json, correct, enter, expect_bad_field, expect_not_in_force,
+  expect_reply, hire, issue, ledger, new_policy, settle, statuses, withdraw,
 }
 import ./stories { example }
 
@@ -87,6 +87,40 @@ test "a van that was entered as a car is corrected beneath an edit on its day, a
   })
 }
 
+test "later changes don't follow a corrected VIN, and have to be entered again" {
+  with_server(() => {
+    (ann, uma) = (hire("ann", :agent), hire("uma", :underwriter))
+    _ = enter(ann, issue(ann), "02-01", add_vehicle("NEW0", van))
+    removal = enter(ann, 1, "06-01", remove_vehicle("NEW0"))
+    expect removal.json_at("policy.premium") == "2885.62"
+
+    held = correct(ann, 1, "02-01", add_vehicle("NEW1", van))
+    expect held.status() == 202 and held.text_at("conflict.reason") == "vehicle_not_on_policy"
+    expect held.json_at("conflict.blocked") == removal.json_at("change")
+
+    corrected = settle(uma, held, :drop)
+    expect_reply(corrected, 200, "776.85")
+    expect corrected.text_at("policy.timeline.1.ends_on") == "2028-01-01"
+    expect corrected.json_at("policy.timeline.1.coverage.vehicles.NEW1") == json.encode(van)
+
+    again = enter(ann, 1, "06-01", remove_vehicle("NEW1"))
+    expect_reply(again, 201, "-776.85")
+    expect again.json_at("policy.premium") == "2885.62"
+  })
+}
+
+test "a correction can be to another limit, and the first is then as it was issued" {
+  with_server(() => {
+    ann = hire("ann", :agent)
+    expect_reply(enter(ann, issue(ann), "07-01", set_limit(:medical, 10_000)), 201, "30.25")
+    corrected = correct(ann, 1, "07-01", set_limit(:bodily_injury, 250_000))
+    expect_reply(corrected, 201, "272.22")
+    shown = json.decode<ShownPolicy>(corrected.json_at("policy"))
+    expect shown.timeline.map(period => period.coverage.limits.medical) == [5_000, 5_000]
+    expect shown.premium == 2_752.47
+  })
+}
+
 test "a held correction blocks itself once its original has been corrected by another" {
   with_server(() => {
     (ann, uma) = (hire("ann", :agent), hire("uma", :underwriter))
@@ -148,5 +182,19 @@ test "a correction or a withdrawal that's refused saves nothing" {
     }
 
     expect paths.map(path => ann.get(path).body) == before
+  })
+}
+
+test "a correction's day is checked before its original, and its type is checked after" {
+  with_server(() => {
+    ann = hire("ann", :agent)
+    _ = enter(ann, issue(ann), "03-15", remove_vehicle("VAN1"))
+    expect withdraw(ann, 1).int_at("change.id") == 2
+    next_year = change_json("2028-01-01", remove_vehicle("VAN1"))
+    for removal_or_withdrawal in [1, 2] {
+      path = "/changes/{removal_or_withdrawal}/correction"
+      expect_bad_field(ann.post(path, next_year), "effective_on")
+      expect_not_in_force(correct(ann, removal_or_withdrawal, "04-01", set_deductible("VAN1", 500)))
+    }
   })
 }

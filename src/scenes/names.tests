@@ -78,6 +78,32 @@ test "a blank name is refused, along with its field, and nothing is saved" {
   })
 }
 
+test "a refusal says what's wrong with a holder's or an account's name" {
+  with_server(() => {
+    ann = hire("ann", :agent)
+    for (name, account_error) in [
+      (" ", "name: can't be blank"),
+      ("a\nb", "name: must be on one line"),
+      ("a\u{2028}b", "name: must be on one line"),
+    ] {
+      (holder, account) = (send_name(ann, :holder, name), send_name(ann, :account, name))
+      expect holder.status() == 400
+      expect holder.text_at("error") == "holder: must be a name of up to 100 bytes, on one line"
+      expect account.status() == 400 and account.text_at("error") == account_error
+    }
+  })
+}
+
+test "a driver's name is refused even if the policy doesn't exist" {
+  with_server(() => {
+    ann = hire("ann", :agent)
+    expect send_name(ann, :added_driver, "Leo").status() == 404
+    for name in [" ", "a\nb", "a\u{2028}b"] {
+      expect_bad_field(send_name(ann, :added_driver, name), "action.driver.name")
+    }
+  })
+}
+
 test "an account that was saved with a blank name is still listed, and its token works" {
   saved: List<Sql> = [
     "insert into account (name, role, token_hash) values (' ', 'agent', sha256('earlier'))",

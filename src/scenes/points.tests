@@ -3,7 +3,7 @@ import keys { KeyChecks }
 import server/scenarios
 import server/test_db
 import /src/main { fake_keys, with_server }
-import /src/samples { adjust_points, remove_driver, set_points }
+import /src/samples { add_driver, adjust_points, remove_driver, set_points }
 import ./requests {
   adjust, change_json, correct, enter, expect_bad_field, expect_reply, hire, issue,
   points_by_period, settle, withdraw,
@@ -57,6 +57,40 @@ test "a backdated change carries through later adjustments, even one that had st
     expect withdraw(ann, 3).status() == 201 and withdraw(ann, 2).status() == 201
     expect points_by_period(ann, 1) == [0]
     expect ann.get("/policies/1/ledger").json_at("total") == "2450.00"
+  })
+}
+
+test "two adjustments on one day go in the order that they were entered" {
+  with_server(() => {
+    ann = hire("ann", :agent)
+    expect_reply(adjust(ann, issue(ann), "04-10", 3), 201, "98.38")
+    expect_reply(adjust(ann, 1, "04-10", -2), 201, "-65.59")
+    expect points_by_period(ann, 1) == [0, 1]
+      and ann.get("/policies/1").json_at("premium") == "2482.79"
+
+    expect_reply(adjust(ann, issue(ann), "04-10", -2), 201, "0.00")
+    expect_reply(adjust(ann, 2, "04-10", 3), 201, "98.38")
+    expect points_by_period(ann, 2) == [0, 3]
+      and ann.get("/policies/2").json_at("premium") == "2548.38"
+  })
+}
+
+test "a driver who's added back has the points that were entered with that addition" {
+  with_server(() => {
+    ann = hire("ann", :agent)
+    _ = enter(ann, issue(ann), "03-01", remove_driver("D100"))
+    _ = enter(ann, 1, "04-01", add_driver("D100"))
+    notice = adjust(ann, 1, "02-01", 6)
+    expect_reply(notice, 201, "20.71")
+    expect notice.json_at("policy.premium") == "2460.52"
+    for (period, from, until, points) in [
+      (1, "2027-02-01", "2027-03-01", 6),
+      (3, "2027-04-01", "2028-01-01", 0),
+    ] {
+      expect notice.text_at("policy.timeline.{period}.starts_on") == from
+      expect notice.text_at("policy.timeline.{period}.ends_on") == until
+      expect notice.int_at("policy.timeline.{period}.coverage.drivers.D100.points") == points
+    }
   })
 }
 

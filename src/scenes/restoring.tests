@@ -47,6 +47,20 @@ test "withdrawing a sale puts the policy back as it was" {
   })
 }
 
+test "correcting a sale to another vehicle brings back the first one's deductible" {
+  with_server(() => {
+    (ann, uma) = (hire("ann", :agent), hire("uma", :underwriter))
+    _ = enter(ann, issue(ann), "05-27", set_deductible("VAN1", 500))
+    sold = settle(uma, enter(ann, 1, "03-15", remove_vehicle("VAN1")), :drop)
+    expect sold.json_at("policy.premium") == "1390.00"
+
+    corrected = correct(ann, 2, "03-15", remove_vehicle("CAR1"))
+    expect_reply(corrected, 201, "262.00")
+    expect corrected.json_at("restored") == "[1]" and corrected.json_at("still_dropped") == "[]"
+    expect corrected.json_at("policy.premium") == "1652.00"
+  })
+}
+
 test "a dropped sale isn't tried once the van has been bought back before it" {
   with_server(() => {
     (ann, uma) = (hire("ann", :agent), hire("uma", :underwriter))

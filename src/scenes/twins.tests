@@ -9,8 +9,8 @@ import /src/rating { Usd }
 import /src/records { Decision }
 import /src/samples { Draft, Thing, date, remove_vehicle, set_deductible, set_limit, set_value }
 import ./requests {
-  ShownPolicy, change_json, enter, expect_not_in_force, expect_too_many, ledger, new_policy, settle,
-  statuses, withdraw,
+  ShownPolicy, change_json, expect_not_in_force, expect_too_many, ledger, new_policy, statuses,
+  withdraw,
 }
 
 // In the second, the generated changes' third day is February 29.
