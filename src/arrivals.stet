@@ -1,14 +1,16 @@
 // The proof that `Policy.revise` gives the same policy whatever order independent changes arrive
 // in. Only tests run anything here.
 import time
+import ./coverage { Subject }
 import ./fit { is_ready }
 import ./history { Amendment, Change }
 import ./independence { with_id }
+import ./meaning
 import ./one_price
 import ./policy { Policy }
 import ./rating { Priced, Usd }
 import ./reordering { Office, is_reordering, tell_alike }
-import ./meaning
+import ./slipping
 
 // `billed` is the total of the first premium and every adjustment.
 pub data Run { policy: Policy, priced: Priced, billed: Usd, held: List<Change> }
@@ -42,7 +44,7 @@ pub fn enter_all(policy: Policy, next_id: Int, arrivals: [Change]) -> Run {
         office_after(policy, arrivals[..at]).history,
         new,
       )
-      meaning.new_change_is_slipped(policy.opening, run.policy.history, new)
+      slipping.new_change_is_slipped(policy.opening, run.policy.history, new)
     }
 
     match run.policy.revise(run.billed, Amendment.of(new), []) {
@@ -118,7 +120,7 @@ proof fn alike_runs_agree(start: Policy, one: Run, other: Run, office: Office, t
 
   (opening, first, second) = (one.policy.opening, one.policy.history, other.policy.history)
   prove every day: time.Date {
-    every of: meaning.Subject {
+    every of: Subject {
       meaning.entry_on(opening, first, day, of) == meaning.entry_on(opening, second, day, of)
     }
   } by {

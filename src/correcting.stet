@@ -1,14 +1,15 @@
 // The proofs that what was dropped for a change can't spoil its correction. Nothing here runs.
-import ./coverage { Coverage }
+import ./coverage { Coverage, Subject }
 import ./history { Amendment, Change, Conflict }
 import ./meaning {
-  Subject, adds_or_removes, all_fit, all_slipped, beneath, entry_after, fits_among, fitting,
-  gets_past, in_order, is_later, lined_up, slipped, subject, tried, without_original,
+  adds_or_removes, all_fit, all_slipped, beneath, entry_after, fits_among, fitting, gets_past,
+  in_order, is_later, lined_up, slipped, subject, tried, without_original,
 }
 import ./one_price
 import ./policy { Policy }
 import ./rating { Usd }
-import ./undoing
+import ./replaying
+import ./slipping { one_order, slipping_all_in }
 
 // Whether no change in one list is a version of one in the other.
 spec fn are_apart(one: [Change], other: [Change]) -> Bool {
@@ -82,7 +83,7 @@ pub proof fn nothing_dropped_blocks_it(
   staying = without_original(policy.history, correction)
   trying = tried(policy.opening, policy.history, correction)
   fits_among_tried(policy.opening, policy.history, correction, new)
-  undoing.slipping_all_in(staying, trying)
+  slipping_all_in(staying, trying)
   prove every other in all_slipped(staying, trying) { other.id != new.id }
   fits_where_slipped(policy.opening, all_slipped(staying, trying), new)
 }
@@ -151,7 +152,7 @@ proof fn passes_over(opening: Coverage, changes: [Change], dropped: [Change]) {
     }
 
     passes_over(opening, earlier, dropped)
-    meaning.fitting_fits(opening, earlier)
+    replaying.fitting_fits(opening, earlier)
     prove beneath(kept, last) == kept
     prove (meaning.misfit_after(opening, earlier, last.action) is none) == not dropped.has(last)
   }
@@ -193,14 +194,14 @@ proof fn lines_up_the_same(policy: Policy, original: Change, correction: Amendme
   new = Change { ..original, id: correction.id }
   staying = without_original(policy.history, correction)
   trying = tried(policy.opening, policy.history, correction)
-  undoing.slipping_all_in(staying, trying)
-  undoing.slipping_all_in(all_slipped(staying, trying), [new])
+  slipping_all_in(staying, trying)
+  slipping_all_in(all_slipped(staying, trying), [new])
   renaming_swaps_one(policy.history, original, correction)
   prove is_permutation(changes, kept + trying)
   prove kept.all_distinct(change => change.first_id) and in_order(kept)
   prove every change in kept { not correction.restorable.has(change) }
   prove apart_from(kept + trying, correction.restorable) == kept
-  undoing.one_order(apart_from(changes, correction.restorable), kept)
+  one_order(apart_from(changes, correction.restorable), kept)
 }
 
 proof fn replay_keeps_the_rest(policy: Policy, original: Change, correction: Amendment) {

@@ -1,7 +1,7 @@
 // What a policy covers on one day, and the actions that change it.
 import json { Json }
 import sql { Row }
-import ./meaning { Subject }
+import ./meaning
 
 // A vehicle or a driver has just one spelling, so that no change can miss a removal by using
 // another.
@@ -66,6 +66,9 @@ pub fn Action.has_type_of(self, other: Action) -> Bool {
     :adjust_points(_) => other is :adjust_points(_)
   }
 }
+
+// What an action is about.
+pub type Subject = vehicle(Vin) | driver(License) | limit(Limit)
 
 pub fn Action.subject(self) -> Subject {
   claim result == meaning.subject(self)

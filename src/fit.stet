@@ -1,12 +1,12 @@
 // The proof that whether a change fits doesn't depend on the changes that it's independent of.
 // Nothing here runs.
 import time { Date }
-import ./coverage { Action, Coverage }
+import ./coverage { Action, Coverage, Subject }
 import ./history { Change }
-import ./independence {
-  Field, only, slipping_keeps_order, slipping_places_in_story, story, touches, with_id,
-}
-import ./meaning { Subject, all_fit, entry_after, entry_on, in_order, misfit, slipped, subject }
+import ./independence { Field, only, slipping_places_in_story, story, touches, with_id }
+import ./meaning { all_fit, entry_after, entry_on, in_order, misfit, slipped, subject }
+import ./replaying
+import ./slipping { slipping_keeps_order }
 
 pub spec fn is_edit(action: Action) -> Bool {
   action is :set_value(_) | :set_deductible(_) | :set_points(_) | :adjust_points(_) | :set_limit(_)
@@ -137,7 +137,7 @@ proof fn edit_goes_in(opening: Coverage, history: [Change], new: Change) {
       edit_goes_in(opening, earlier, new)
       edit_keeps_presence(opening, earlier, new, new.effective_on, subject(last.action))
     } else {
-      meaning.day_divides(opening, history, history.size, new.effective_on, subject(new.action))
+      replaying.day_divides(opening, history, history.size, new.effective_on, subject(new.action))
     }
   }
 }

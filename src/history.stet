@@ -1,7 +1,7 @@
 // A policy's dated changes: the order that they go in, and replaying them to find conflicts.
 import time { Date }
-import ./coverage { Action, Coverage, Misfit }
-import ./meaning { Subject }
+import ./coverage { Action, Coverage, Misfit, Subject }
+import ./meaning
 
 // Ids rise in the order that a policy's changes are entered. `first_id` is that of a change's first
 // version, which is its own unless it's a correction.

@@ -5,9 +5,10 @@
 // field's story in the history depends only on how its own changes arrived, and what a day covers
 // depends only on those stories.
 import time { Date }
-import ./coverage { Action, Coverage, Vehicle }
+import ./coverage { Action, Coverage, Subject, Vehicle }
 import ./history { Change }
-import ./meaning { Entry, Subject, entry_on, in_order, slipped, subject }
+import ./meaning { Entry, entry_on, in_order, slipped, subject }
+import ./slipping { slipping_keeps_order }
 
 // Only a vehicle has two fields that can be edited.
 pub type Field = deductible | any_other
@@ -115,14 +116,6 @@ proof fn story_ends_by(changes: [Change], day: Date, of: Subject, field: Field) 
   claim every change in story(changes, of, field) { change.effective_on <= day }
 
   if changes.size > 0 { story_ends_by(changes[..changes.size - 1], day, of, field) }
-}
-
-pub proof fn slipping_keeps_order(changes: [Change], new: Change) {
-  require in_order(changes)
-  claim in_order(slipped(changes, new))
-  claim every change in slipped(changes, new) { change == new or changes.has(change) }
-
-  if changes.size > 0 { slipping_keeps_order(changes[..changes.size - 1], new) }
 }
 
 pub proof fn slipping_places_in_story(changes: [Change], new: Change, of: Subject, field: Field) {

@@ -1,13 +1,13 @@
 // What changes mean, for claims to use. It follows one vehicle, driver or limit at a time, where
 // the code edits a whole coverage. Nothing here runs, and it calls none of the code that it judges.
+// The lemmas about it are in slipping.stet and replaying.stet.
 import time { Date }
-import ./coverage {
-  Action, Coverage, Dollars, Driver, License, Limit, Misfit, Points, Vehicle, Vin,
-}
+import ./coverage { Action, Coverage, Dollars, Driver, Misfit, Points, Subject, Vehicle, Vin }
 import ./history { Amendment, Change, Conflict }
 
-// Something that a change can be about, and what a coverage says of it.
-pub type Subject = vehicle(Vin) | driver(License) | limit(Limit)
+// ## Actions
+
+// What a coverage says of one subject.
 pub type Entry = absent | vehicle(Vehicle) | driver(Driver) | amount(Dollars)
 
 pub spec fn subject(action: Action) -> Subject {
@@ -75,9 +75,17 @@ pub spec fn step(before: Entry, of: Subject, action: Action) -> Entry {
   }
 }
 
+// ## The order of changes
+
 pub spec fn is_later(one: Change, other: Change) -> Bool {
   one.effective_on > other.effective_on
     or (one.effective_on == other.effective_on and one.first_id > other.first_id)
+}
+
+pub spec fn in_order(changes: [Change]) -> Bool {
+  every i in 0..changes.size {
+    every j in i + 1..changes.size { not is_later(changes[i], changes[j]) }
+  }
 }
 
 pub spec fn slipped(history: [Change], new: Change) -> [Change] {
@@ -93,6 +101,61 @@ pub spec fn all_slipped(history: [Change], others: [Change]) -> [Change] {
   last = others.last() else return history
   slipped(all_slipped(history, others[..others.size - 1]), last)
 }
+
+// ## Replaying changes
+
+pub spec fn entry_after(opening: Coverage, changes: [Change], of: Subject) -> Entry {
+  last = changes.last() else return entry(opening, of)
+  step(entry_after(opening, changes[..changes.size - 1], of), of, last.action)
+}
+
+// The same on one day, which only the changes up to that day affect.
+pub spec fn entry_on(opening: Coverage, changes: [Change], day: Date, of: Subject) -> Entry {
+  last = changes.last() else return entry(opening, of)
+  before = entry_on(opening, changes[..changes.size - 1], day, of)
+  if last.effective_on <= day { step(before, of, last.action) } else { before }
+}
+
+pub spec fn misfit_after(opening: Coverage, earlier: [Change], action: Action) -> Misfit? {
+  misfit(entry_after(opening, earlier, subject(action)), action)
+}
+
+pub spec fn conflict_at(opening: Coverage, changes: [Change], at: Int) -> Conflict? {
+  change = try changes.get(at)
+  Conflict { change_id: change.id, misfit: try misfit_after(opening, changes[..at], change.action) }
+}
+
+pub spec fn gets_past(
+  opening: Coverage,
+  changes: [Change],
+  at: Int,
+  waived: [Conflict],
+  restorable: [Change],
+) -> Bool {
+  conflict = conflict_at(opening, changes, at) else return true
+  waived.has(conflict) or restorable.has(changes[at])
+}
+
+// The changes that fit where they stand, or with `fits` false, those that don't.
+pub spec fn fitting(opening: Coverage, changes: [Change], fits: Bool) -> [Change] {
+  last = changes.last() else return []
+  earlier = changes[..changes.size - 1]
+  fitting(opening, earlier, fits)
+    + if (misfit_after(opening, earlier, last.action) is none) == fits { [last] } else { [] }
+}
+
+// Those that don't fit, and hadn't been dropped already.
+pub spec fn newly_dropped(opening: Coverage, changes: [Change], restorable: [Change]) -> [Change] {
+  fitting(opening, changes, false).filter(change => not restorable.has(change))
+}
+
+pub spec fn all_fit(opening: Coverage, changes: [Change]) -> Bool {
+  last = changes.last() else return true
+  earlier = changes[..changes.size - 1]
+  all_fit(opening, earlier) and misfit_after(opening, earlier, last.action) is none
+}
+
+// ## Amendments
 
 // Whether an amendment is a new change, or what it replaces is still in force.
 pub spec fn has_original(history: [Change], amendment: Amendment) -> Bool {
@@ -144,112 +207,6 @@ pub spec fn lined_up(opening: Coverage, history: [Change], amendment: Amendment)
   if amendment.change is some(new) { slipped(others, new) } else { others }
 }
 
-pub proof fn new_change_is_slipped(opening: Coverage, history: [Change], new: Change) {
-  claim lined_up(opening, history, Amendment.of(new)) == slipped(history, new)
-}
-
-pub spec fn entry_after(opening: Coverage, changes: [Change], of: Subject) -> Entry {
-  last = changes.last() else return entry(opening, of)
-  step(entry_after(opening, changes[..changes.size - 1], of), of, last.action)
-}
-
-// The same on one day, which only the changes up to that day affect.
-pub spec fn entry_on(opening: Coverage, changes: [Change], day: Date, of: Subject) -> Entry {
-  last = changes.last() else return entry(opening, of)
-  before = entry_on(opening, changes[..changes.size - 1], day, of)
-  if last.effective_on <= day { step(before, of, last.action) } else { before }
-}
-
-pub proof fn day_divides(opening: Coverage, changes: [Change], at: Int, day: Date, of: Subject) {
-  require 0 <= at <= changes.size
-  require every i in 0..changes.size { (changes[i].effective_on <= day) == (i < at) }
-  claim entry_on(opening, changes, day, of) == entry_after(opening, changes[..at], of)
-  decreases changes.size
-
-  if changes.size > 0 {
-    day_divides(opening, changes[..changes.size - 1], min(at, changes.size - 1), day, of)
-  }
-}
-
-pub spec fn misfit_after(opening: Coverage, earlier: [Change], action: Action) -> Misfit? {
-  misfit(entry_after(opening, earlier, subject(action)), action)
-}
-
-pub spec fn conflict_at(opening: Coverage, changes: [Change], at: Int) -> Conflict? {
-  change = try changes.get(at)
-  Conflict { change_id: change.id, misfit: try misfit_after(opening, changes[..at], change.action) }
-}
-
-pub spec fn gets_past(
-  opening: Coverage,
-  changes: [Change],
-  at: Int,
-  waived: [Conflict],
-  restorable: [Change],
-) -> Bool {
-  conflict = conflict_at(opening, changes, at) else return true
-  waived.has(conflict) or restorable.has(changes[at])
-}
-
-// The changes that fit where they stand, or with `fits` false, those that don't.
-pub spec fn fitting(opening: Coverage, changes: [Change], fits: Bool) -> [Change] {
-  last = changes.last() else return []
-  earlier = changes[..changes.size - 1]
-  fitting(opening, earlier, fits)
-    + if (misfit_after(opening, earlier, last.action) is none) == fits { [last] } else { [] }
-}
-
-// Those that don't fit, and hadn't been dropped already.
-pub spec fn newly_dropped(opening: Coverage, changes: [Change], restorable: [Change]) -> [Change] {
-  fitting(opening, changes, false).filter(change => not restorable.has(change))
-}
-
-pub spec fn all_fit(opening: Coverage, changes: [Change]) -> Bool {
-  last = changes.last() else return true
-  earlier = changes[..changes.size - 1]
-  all_fit(opening, earlier) and misfit_after(opening, earlier, last.action) is none
-}
-
-pub proof fn all_fit_if_no_conflict(opening: Coverage, changes: [Change]) {
-  claim all_fit(opening, changes)
-    == every at in 0..changes.size { conflict_at(opening, changes, at) is none }
-  claim if all_fit(opening, changes) { fitting(opening, changes, true) == changes }
-
-  if changes.size > 0 { all_fit_if_no_conflict(opening, changes[..changes.size - 1]) }
-}
-
-pub proof fn fitting_divides(opening: Coverage, changes: [Change]) {
-  claim is_permutation(fitting(opening, changes, true) + fitting(opening, changes, false), changes)
-
-  if changes.size > 0 { fitting_divides(opening, changes[..changes.size - 1]) }
-}
-
-// A change that doesn't fit does nothing, so leaving it out can't spoil a later one.
-pub proof fn fitting_fits(opening: Coverage, changes: [Change]) {
-  claim all_fit(opening, fitting(opening, changes, true))
-  claim every of: Subject {
-    entry_after(opening, fitting(opening, changes, true), of) == entry_after(opening, changes, of)
-  }
-
-  if changes.size > 0 { fitting_fits(opening, changes[..changes.size - 1]) }
-}
-
-pub proof fn misfits_are_waived(
-  opening: Coverage,
-  changes: [Change],
-  waived: [Conflict],
-  restorable: [Change],
-) {
-  require every at in 0..changes.size { gets_past(opening, changes, at, waived, restorable) }
-  claim every gone in fitting(opening, changes, false) {
-    restorable.has(gone) or any conflict in waived { conflict.change_id == gone.id }
-  }
-
-  if changes.size > 0 {
-    misfits_are_waived(opening, changes[..changes.size - 1], waived, restorable)
-  }
-}
-
 // ## Removed vehicles
 // These say the rule in the spec's words, without asking what fits.
 
@@ -269,44 +226,4 @@ pub spec fn alters_removed_vehicle(changes: [Change], removal: Change, later: Ch
     and every other in changes {
       not adds(other, sold.vin) or is_later(removal, other) or is_later(other, later)
     }
-}
-
-pub spec fn in_order(changes: [Change]) -> Bool {
-  every i in 0..changes.size {
-    every j in i + 1..changes.size { not is_later(changes[i], changes[j]) }
-  }
-}
-
-proof fn stays_off(opening: Coverage, changes: [Change], removed_at: Int, until: Int, vin: Vin) {
-  require 0 <= removed_at < until <= changes.size
-  require changes[removed_at].action is :remove_vehicle(sold) and sold.vin == vin
-  require every at in removed_at..until { not adds(changes[at], vin) }
-  claim entry_after(opening, changes[..until], :vehicle(vin)) is :absent
-  decreases until
-
-  if until > removed_at + 1 { stays_off(opening, changes, removed_at, until - 1, vin) }
-}
-
-// `changes` is `entered`, put in order.
-pub proof fn removed_vehicle_is_waived(
-  opening: Coverage,
-  entered: [Change],
-  changes: [Change],
-  waived: [Conflict],
-  restorable: [Change],
-  removal: Change,
-  later: Change,
-) {
-  require is_permutation(changes, entered), in_order(changes)
-  require every at in 0..changes.size { gets_past(opening, changes, at, waived, restorable) }
-  require entered.has(removal), entered.has(later), alters_removed_vehicle(entered, removal, later)
-  claim restorable.has(later)
-    or waived.has(Conflict { change_id: later.id, misfit: :vehicle_not_on_policy })
-
-  if changes.find(removal) is some(i)
-      and changes.find(later) is some(j)
-      and removal.action is :remove_vehicle(sold) {
-    prove i < j  // The removal is replayed first, and nothing between them adds the vehicle back.
-    stays_off(opening, changes, i, j, sold.vin)
-  }
 }

@@ -1,9 +1,9 @@
 // The proof that a timeline and its premiums depend only on what's covered each day, and not on the
 // changes that led there. Nothing here runs.
 import time { Date }
-import ./coverage { Coverage }
+import ./coverage { Coverage, Subject }
 import ./history { Change }
-import ./meaning { Subject, entry, entry_on }
+import ./meaning { entry, entry_on }
 import ./policy { Policy }
 import ./rating { Priced, Rates }
 import ./tariff

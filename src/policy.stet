@@ -5,6 +5,7 @@ import ./coverage { Coverage }
 import ./history { Amendment, Change, Conflict }
 import ./meaning
 import ./rating { Priced, Rates, Usd }
+import ./replaying
 import ./tariff
 import ./term { Term }
 import ./timeline
@@ -144,7 +145,7 @@ pub fn Policy.revise(self, billed: Usd, amendment: Amendment, waived: [Conflict]
   }
 
   changes = history.line_up(@opening, @history, amendment)
-  proof meaning.all_fit_if_no_conflict(@opening, changes)
+  proof replaying.all_fit_if_no_conflict(@opening, changes)
   match history.replay(@opening, changes, waived, amendment.restorable) {
     :stopped(conflict) => :blocked(conflict)
     :finished(finished) => {
@@ -157,14 +158,14 @@ pub fn Policy.revise(self, billed: Usd, amendment: Amendment, waived: [Conflict]
           }
         }
       } by {
-        meaning.removed_vehicle_is_waived(
+        replaying.removed_vehicle_is_waived(
           @opening, entered, changes, waived, amendment.restorable, removal, later,
         )
       }
 
-      proof meaning.fitting_divides(@opening, changes)
-      proof meaning.fitting_fits(@opening, changes)
-      proof meaning.misfits_are_waived(@opening, changes, waived, amendment.restorable)
+      proof replaying.fitting_divides(@opening, changes)
+      proof replaying.fitting_fits(@opening, changes)
+      proof replaying.misfits_are_waived(@opening, changes, waived, amendment.restorable)
 
       policy = Policy { ..self, history: finished.kept }
       restored = policy.history.filter(change => amendment.restorable.has(change))

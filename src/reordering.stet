@@ -3,13 +3,12 @@
 //
 // Two independent changes can swap places without altering any field's story, or whether either is
 // held. Any reordering is a series of such swaps.
-import ./coverage { Coverage }
+import ./coverage { Coverage, Subject }
 import ./fit { are_independent, fit_is_independent, goes_in, is_ready, stories_fit }
 import ./history { Change }
-import ./independence {
-  Field, ids_rise, slipping_keeps_order, slipping_places_in_story, story, touches, with_id,
-}
-import ./meaning { Subject, slipped }
+import ./independence { Field, ids_rise, slipping_places_in_story, story, touches, with_id }
+import ./meaning { slipped }
+import ./slipping { days_commute, slipping_keeps_order }
 
 // Whether `other` has the same changes as `one`, and each only overtakes those that it's
 // independent of. Here `first_id` just gives a change's place in `one`.
@@ -116,13 +115,6 @@ proof fn receive_alike(opening: Coverage, one: Office, other: Office, new: Chang
   claim one.receive(opening, new).is_like(other.receive(opening, new))
 
   slip_alike(opening, one.history, other.history, with_id(new, 0))
-}
-
-proof fn days_commute(changes: [Change], one: Change, other: Change) {
-  require one.effective_on != other.effective_on
-  claim slipped(slipped(changes, one), other) == slipped(slipped(changes, other), one)
-
-  if changes.size > 0 { days_commute(changes[..changes.size - 1], one, other) }
 }
 
 proof fn slips_commute(history: [Change], one: Change, other: Change) {

@@ -1,8 +1,9 @@
 // What a policy covers on each day of its term.
 import time { Date }
-import ./coverage { Coverage }
+import ./coverage { Coverage, Subject }
 import ./history { Change }
-import ./meaning { Subject }
+import ./meaning
+import ./replaying
 import ./term { Term }
 
 // Some days that have the same coverage. As in a Term, `ends_on` isn't one of them.
@@ -109,6 +110,6 @@ proof fn between_changes(period: Period, opening: Coverage, changes: [Change], a
       }
     }
   } by {
-    meaning.day_divides(opening, changes, at, day, subject)
+    replaying.day_divides(opening, changes, at, day, subject)
   }
 }

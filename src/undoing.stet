@@ -1,14 +1,14 @@
 // The proof that withdrawing a change straight after it's applied puts the policy back as it was.
 // Nothing here runs.
+import ./coverage { Coverage }
 import ./history { Amendment, Change, Conflict }
-import ./independence
 import ./meaning {
-  all_fit, all_slipped, fits_among, fitting, in_order, is_later, lined_up, slipped,
-  without_original,
+  all_fit, fits_among, fitting, in_order, is_later, lined_up, slipped, without_original,
 }
 import ./policy { Policy, Revised }
 import ./rating { Usd }
-import ./coverage { Coverage }
+import ./replaying
+import ./slipping { new_change_is_slipped, one_order, slipping_adds_one, slipping_all_in }
 
 // Whether a policy's history makes sense, has one version of each change, and doesn't have `new`.
 spec fn is_ready_for(policy: Policy, new: Change) -> Bool {
@@ -66,9 +66,9 @@ proof fn nothing_is_lost(policy: Policy, billed: Usd, new: Change, applied: Revi
   claim applied.dropped == fitting(policy.opening, slipped(policy.history, new), false)
 
   changes = slipped(policy.history, new)
-  meaning.new_change_is_slipped(policy.opening, policy.history, new)
+  new_change_is_slipped(policy.opening, policy.history, new)
   slipping_adds_one(policy.history, new)
-  meaning.fitting_divides(policy.opening, changes)
+  replaying.fitting_divides(policy.opening, changes)
   prove applied.dropped == meaning.newly_dropped(policy.opening, changes, [])
 }
 
@@ -100,18 +100,18 @@ proof fn dropped_is_kept_out(opening: Coverage, history: [Change], new: Change, 
     changes = slipped(earlier, new)
     kept = fitting(opening, changes, true)
     slipping_adds_one(earlier, new)
-    meaning.fitting_divides(opening, changes)
+    replaying.fitting_divides(opening, changes)
     if fitting(opening, changes, false).has(gone) {
       dropped_is_kept_out(opening, earlier, new, gone)
       prove earlier.has(gone)
     } else {
       prove gone == last  // So all that was kept is beneath it, just as in the replay.
-      meaning.fitting_fits(opening, changes)
+      replaying.fitting_fits(opening, changes)
       prove every change in kept { not is_later(change, last) }
       prove meaning.beneath(kept, last) == kept
     }
   } else {
-    meaning.all_fit_if_no_conflict(opening, history)
+    replaying.all_fit_if_no_conflict(opening, history)
   }
 }
 
@@ -128,32 +128,4 @@ proof fn all_is_tried_again(policy: Policy, new: Change, applied: Revised, withd
   } by {
     dropped_is_kept_out(policy.opening, policy.history, new, gone)
   }
-}
-
-pub proof fn slipping_all_in(history: [Change], others: [Change]) {
-  require in_order(history)
-  claim in_order(all_slipped(history, others))
-  claim is_permutation(all_slipped(history, others), history + others)
-
-  if others.last() is some(last) {
-    earlier = others[..others.size - 1]
-    slipping_all_in(history, earlier)
-    independence.slipping_keeps_order(all_slipped(history, earlier), last)
-    slipping_adds_one(all_slipped(history, earlier), last)
-  }
-}
-
-proof fn slipping_adds_one(history: [Change], new: Change) {
-  claim is_permutation(slipped(history, new), history + [new])
-
-  if history.size > 0 { slipping_adds_one(history[..history.size - 1], new) }
-}
-
-// No two changes tie, so they can only be put in order in one way.
-pub proof fn one_order(one: [Change], other: [Change]) {
-  require is_permutation(one, other), in_order(one), in_order(other)
-  require other.all_distinct(change => change.first_id)
-  claim one == other
-
-  permutation_sorted(one, other, (a, b) => is_later(b, a))
 }
