@@ -3,7 +3,7 @@ import ./coverage { Coverage, Subject }
 import ./history { Amendment, Change, Conflict }
 import ./meaning {
   adds_or_removes, all_fit, all_slipped, beneath, entry_after, fits_among, fitting, gets_past,
-  in_order, is_later, lined_up, slipped, subject, tried, without_original,
+  in_order, is_later, lined_up, makes_sense, slipped, subject, tried, without_original,
 }
 import ./one_price
 import ./policy { Policy }
@@ -21,8 +21,7 @@ spec fn are_apart(one: [Change], other: [Change]) -> Bool {
 // Whether it corrects `original` to just what that says, on a policy whose history makes sense.
 // Among the changes in force and those that were dropped, there's one version of each.
 spec fn repeats(correction: Amendment, original: Change, policy: Policy) -> Bool {
-  in_order(policy.history)
-    and all_fit(policy.opening, policy.history)
+  makes_sense(policy.opening, policy.history)
     and policy.history.has(original)
     and (every change in policy.history { change == original or change.id != original.id })
     and policy.history.all_distinct(change => change.first_id)

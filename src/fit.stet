@@ -4,7 +4,7 @@ import time { Date }
 import ./coverage { Action, Coverage, Subject }
 import ./history { Change }
 import ./independence { Field, only, slipping_places_in_story, story, touches, with_id }
-import ./meaning { all_fit, entry_after, entry_on, in_order, misfit, slipped, subject }
+import ./meaning { all_fit, entry_after, entry_on, makes_sense, misfit, slipped, subject }
 import ./replaying
 import ./slipping { slipping_keeps_order }
 
@@ -23,9 +23,7 @@ pub spec fn are_independent(one: Change, other: Change) -> Bool {
 
 // Whether a history makes sense, and a change with this id would be the latest to be entered.
 pub spec fn is_ready(opening: Coverage, history: [Change], next_id: Int) -> Bool {
-  in_order(history)
-    and all_fit(opening, history)
-    and every change in history { change.first_id <= next_id }
+  makes_sense(opening, history) and every change in history { change.first_id <= next_id }
 }
 
 pub spec fn goes_in(opening: Coverage, history: [Change], new: Change) -> Bool {

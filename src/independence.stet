@@ -7,7 +7,7 @@
 import time { Date }
 import ./coverage { Action, Coverage, Subject, Vehicle }
 import ./history { Change }
-import ./meaning { Entry, entry_on, in_order, slipped, subject }
+import ./meaning { Entry, all_slipped, entry_on, in_order, slipped, subject }
 import ./slipping { slipping_keeps_order }
 
 // Only a vehicle has two fields that can be edited.
@@ -33,12 +33,6 @@ pub spec fn story(changes: [Change], of: Subject, field: Field) -> [Change] {
   if touches(last.action, of, field) { before + [with_id(last, 0)] } else { before }
 }
 
-// The history that comes of slipping in each change as it arrives.
-pub spec fn history_of(arrivals: [Change]) -> [Change] {
-  last = arrivals.last() else return []
-  slipped(history_of(arrivals[..arrivals.size - 1]), last)
-}
-
 pub spec fn ids_rise(arrivals: [Change]) -> Bool {
   every i in 0..arrivals.size {
     every j in i + 1..arrivals.size { arrivals[i].first_id < arrivals[j].first_id }
@@ -50,8 +44,10 @@ pub spec fn same_stories(one: [Change], other: [Change], of: Subject) -> Bool {
     and story(one, of, :any_other) == story(other, of, :any_other)
 }
 
-// However the changes to other things and other fields are mixed in among a field's own, a vehicle,
-// a driver or a limit is the same on every day.
+// If two runs have the same changes to each field of a vehicle, a driver or a limit, it's the same
+// on every day. `arrivals.independent_changes_commute` only compares runs of the very same changes,
+// and this adds that the changes to other things may differ altogether. It's about slipping every
+// change in, with none held. No other proof uses it.
 pub proof fn arrival_order_is_irrelevant(
   opening: Coverage,
   one: [Change],
@@ -60,13 +56,14 @@ pub proof fn arrival_order_is_irrelevant(
   of: Subject,
 ) {
   require ids_rise(one), ids_rise(other), same_stories(one, other, of)
-  claim entry_on(opening, history_of(one), day, of) == entry_on(opening, history_of(other), day, of)
+  claim entry_on(opening, all_slipped([], one), day, of)
+    == entry_on(opening, all_slipped([], other), day, of)
 
   history_sorts_story(one, of, :deductible)
   history_sorts_story(one, of, :any_other)
   history_sorts_story(other, of, :deductible)
   history_sorts_story(other, of, :any_other)
-  stories_tell_all(opening, history_of(one), history_of(other), day, of)
+  stories_tell_all(opening, all_slipped([], one), all_slipped([], other), day, of)
 }
 
 // ## Steps of the proof
@@ -138,14 +135,14 @@ pub proof fn slipping_places_in_story(changes: [Change], new: Change, of: Subjec
 
 proof fn history_sorts_story(arrivals: [Change], of: Subject, field: Field) {
   require ids_rise(arrivals)
-  claim in_order(history_of(arrivals))
-  claim every change in history_of(arrivals) { arrivals.has(change) }
-  claim story(history_of(arrivals), of, field) == history_of(story(arrivals, of, field))
+  claim in_order(all_slipped([], arrivals))
+  claim every change in all_slipped([], arrivals) { arrivals.has(change) }
+  claim story(all_slipped([], arrivals), of, field) == all_slipped([], story(arrivals, of, field))
 
   if arrivals.last() is some(last) {
     earlier = arrivals[..arrivals.size - 1]
     history_sorts_story(earlier, of, field)
-    slipping_keeps_order(history_of(earlier), last)
-    slipping_places_in_story(history_of(earlier), last, of, field)
+    slipping_keeps_order(all_slipped([], earlier), last)
+    slipping_places_in_story(all_slipped([], earlier), last, of, field)
   }
 }

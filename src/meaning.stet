@@ -155,6 +155,11 @@ pub spec fn all_fit(opening: Coverage, changes: [Change]) -> Bool {
   all_fit(opening, earlier) and misfit_after(opening, earlier, last.action) is none
 }
 
+// Whether a history is in order, and each of its changes fits where it stands.
+pub spec fn makes_sense(opening: Coverage, history: [Change]) -> Bool {
+  in_order(history) and all_fit(opening, history)
+}
+
 // ## Amendments
 
 // Whether an amendment is a new change, or what it replaces is still in force.

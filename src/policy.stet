@@ -119,9 +119,7 @@ pub fn Policy.revise(self, billed: Usd, amendment: Amendment, waived: [Conflict]
   }
 
   // What's left in force makes sense from first to last.
-  claim if result is :revised(revised) {
-    meaning.in_order(revised.policy.history) and meaning.all_fit(@opening, revised.policy.history)
-  }
+  claim if result is :revised(revised) { meaning.makes_sense(@opening, revised.policy.history) }
 
   // A later change to a removed vehicle blocks the revision, unless that conflict was waived, or
   // the change had been dropped already.

@@ -2,9 +2,7 @@
 // Nothing here runs.
 import ./coverage { Coverage }
 import ./history { Amendment, Change, Conflict }
-import ./meaning {
-  all_fit, fits_among, fitting, in_order, is_later, lined_up, slipped, without_original,
-}
+import ./meaning { fits_among, fitting, is_later, lined_up, makes_sense, slipped, without_original }
 import ./policy { Policy, Revised }
 import ./rating { Usd }
 import ./replaying
@@ -12,8 +10,7 @@ import ./slipping { new_change_is_slipped, one_order, slipping_adds_one, slippin
 
 // Whether a policy's history makes sense, has one version of each change, and doesn't have `new`.
 spec fn is_ready_for(policy: Policy, new: Change) -> Bool {
-  in_order(policy.history)
-    and all_fit(policy.opening, policy.history)
+  makes_sense(policy.opening, policy.history)
     and policy.history.all_distinct(change => change.first_id)
     and every change in policy.history { change.id != new.id }
 }
@@ -90,8 +87,7 @@ proof fn all_is_offered_again(
 
 // What the new change dropped doesn't fit while that's in force.
 proof fn dropped_is_kept_out(opening: Coverage, history: [Change], new: Change, gone: Change) {
-  require in_order(history), all_fit(opening, history)
-  require history.all_distinct(change => change.first_id)
+  require makes_sense(opening, history), history.all_distinct(change => change.first_id)
   require gone != new, fitting(opening, slipped(history, new), false).has(gone)
   claim not fits_among(opening, fitting(opening, slipped(history, new), true), gone)
 
