@@ -25,7 +25,7 @@ spec fn repeats(correction: Amendment, original: Change, policy: Policy) -> Bool
     and policy.history.has(original)
     and (every change in policy.history { change == original or change.id != original.id })
     and policy.history.all_distinct(change => change.first_id)
-    and are_apart(policy.history, correction.restorable)
+    and are_apart(policy.history, correction.already_dropped)
     and correction.replaces == original.id
     and correction.change == Change { ..original, id: correction.id }
 }
@@ -72,7 +72,7 @@ pub proof fn nothing_dropped_blocks_it(
 ) {
   require correction.change == new, meaning.has_original(policy.history, correction)
   require in_order(policy.history)
-  require every other in policy.history + correction.restorable { other.id != new.id }
+  require every other in policy.history + correction.already_dropped { other.id != new.id }
   require fits_among(policy.opening, without_original(policy.history, correction), new)
   claim if policy.revise(billed, correction, waived) returns revision
       and revision is :blocked(conflict) {
@@ -186,8 +186,8 @@ proof fn lines_up_the_same(policy: Policy, original: Change, correction: Amendme
 
   spec changes = lined_up(policy.opening, policy.history, correction)
   spec kept = renamed(policy.history, original, correction.id)
-  claim in_order(changes) and are_apart(kept, correction.restorable)
-  claim apart_from(changes, correction.restorable) == kept
+  claim in_order(changes) and are_apart(kept, correction.already_dropped)
+  claim apart_from(changes, correction.already_dropped) == kept
   claim is_permutation(changes, kept + tried(policy.opening, policy.history, correction))
 
   new = Change { ..original, id: correction.id }
@@ -198,9 +198,9 @@ proof fn lines_up_the_same(policy: Policy, original: Change, correction: Amendme
   renaming_swaps_one(policy.history, original, correction)
   prove is_permutation(changes, kept + trying)
   prove kept.all_distinct(change => change.first_id) and in_order(kept)
-  prove every change in kept { not correction.restorable.has(change) }
-  prove apart_from(kept + trying, correction.restorable) == kept
-  one_order(apart_from(changes, correction.restorable), kept)
+  prove every change in kept { not correction.already_dropped.has(change) }
+  prove apart_from(kept + trying, correction.already_dropped) == kept
+  one_order(apart_from(changes, correction.already_dropped), kept)
 }
 
 proof fn replay_keeps_the_rest(policy: Policy, original: Change, correction: Amendment) {
@@ -209,13 +209,13 @@ proof fn replay_keeps_the_rest(policy: Policy, original: Change, correction: Ame
   spec changes = lined_up(policy.opening, policy.history, correction)
   spec kept = renamed(policy.history, original, correction.id)
   claim fitting(policy.opening, changes, true) == kept
-  claim every change in kept { not correction.restorable.has(change) }
+  claim every change in kept { not correction.already_dropped.has(change) }
   claim every change in fitting(policy.opening, changes, false) {
-    correction.restorable.has(change)
+    correction.already_dropped.has(change)
   }
 
   claim every at in 0..changes.size {
-    gets_past(policy.opening, changes, at, [], correction.restorable)
+    gets_past(policy.opening, changes, at, [], correction.already_dropped)
   }
 
   lines_up_the_same(policy, original, correction)
@@ -226,7 +226,7 @@ proof fn replay_keeps_the_rest(policy: Policy, original: Change, correction: Ame
     ids_fit_nothing(policy.opening, policy.history, original, correction.id, change)
   }
 
-  passes_over(policy.opening, changes, correction.restorable)
+  passes_over(policy.opening, changes, correction.already_dropped)
 }
 
 // ## Steps of `nothing_dropped_blocks_it`

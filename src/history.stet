@@ -8,13 +8,13 @@ import ./meaning
 pub data Change { id: Int, first_id: Int, effective_on: Date, action: Action }
 
 // What the held change with this id asks for. A new change has just a `change`, a withdrawal has
-// just the id that it `replaces`, and a correction has both. `restorable` has the changes that were
-// dropped for what it replaces, which come back if they're tried and fit.
+// just the id that it `replaces`, and a correction has both. `already_dropped` has all the changes
+// that were dropped for what it replaces. Only those that `to_try` picks can come back.
 pub data Amendment {
   id: Int,
   change: Change?,
   replaces: Int? = none,
-  restorable: List<Change> = [],
+  already_dropped: List<Change> = [],
 }
 
 pub fn Amendment.of(change: Change) -> Amendment { Amendment { id: change.id, change } }
@@ -24,8 +24,8 @@ pub data Conflict { change_id: Int, misfit: Misfit }
 
 pub type Replay = stopped(Conflict) | finished(Finished)
 
-// `kept` is the history from now on, and `dropped` has the changes that left it.
-pub data Finished { kept: List<Change>, dropped: List<Change> }
+// `in_force` is the history from now on, and `dropped` has the changes that left it.
+pub data Finished { in_force: List<Change>, dropped: List<Change> }
 
 // Changes go by date, and those on one day go in the order that they were first entered.
 fn Change.is_after(self, other: Change) -> Bool {
@@ -111,15 +111,16 @@ fn to_try(opening: Coverage, history: [Change], amendment: Amendment) -> List<Ch
   require is_in_order(history)
   claim result == meaning.tried(opening, history, amendment)
 
-  // If one would fit already, the original isn't what keeps it out.
-  kept_out = amendment.restorable.filter(dropped => not would_fit(opening, history, dropped))
-  if kept_out.is_empty() { return kept_out }
+  // If one would fit already, it isn't the original that stands in its way.
+  not_fitting =
+    amendment.already_dropped.filter(dropped => not would_fit(opening, history, dropped))
+  if not_fitting.is_empty() { return not_fitting }
 
   // A correction goes ahead of any that could block it.
-  new = amendment.change else return kept_out
-  all_back = slip_all_in(without_original(history, amendment), kept_out)
-  if would_fit(opening, all_back, new) { return kept_out }
-  kept_out.filter(dropped => not dropped.action.adds_or_removes(new.action.subject()))
+  new = amendment.change else return not_fitting
+  all_back = slip_all_in(without_original(history, amendment), not_fitting)
+  if would_fit(opening, all_back, new) { return not_fitting }
+  not_fitting.filter(dropped => not dropped.action.adds_or_removes(new.action.subject()))
 }
 
 // Returns the changes that an amendment's replay goes through, in order.
@@ -134,56 +135,62 @@ pub fn line_up(opening: Coverage, history: [Change], amendment: Amendment) -> Li
 }
 
 // Applies each change in turn, and stops at the first that doesn't fit. If that very conflict is in
-// `waived`, it drops the change and goes on. A change that fits is kept even so, since the policy
-// may have been corrected since an underwriter gave up on it. One that's in `restorable` has been
-// dropped already, so if it doesn't fit it's just passed over.
+// `waived`, it drops the change and goes on. A change that fits stays even so, since the policy may
+// have been corrected since an underwriter gave up on it.
+//
+// A change that's in `already_dropped` and doesn't fit is just passed over. That list may also have
+// those that `line_up` left out, since it's only asked about a change that's in `changes`, and
+// nothing is ever taken from it.
 pub fn replay(
   opening: Coverage,
   changes: [Change],
   waived: [Conflict],
-  restorable: [Change] = [],
+  already_dropped: [Change] = [],
 ) -> Replay {
-  // It stops at the first change that doesn't fit and isn't waived or restorable, and nowhere else.
+  // It stops at the first change that doesn't fit and isn't waived or dropped already, and
+  // nowhere else.
   claim if result is :stopped(conflict) {
     not waived.has(conflict) and any at in 0..changes.size {
       meaning.conflict_at(opening, changes, at) == conflict
-        and not restorable.has(changes[at])
+        and not already_dropped.has(changes[at])
         and every before in 0..at {
-          meaning.gets_past(opening, changes, before, waived, restorable)
+          meaning.gets_past(opening, changes, before, waived, already_dropped)
         }
     }
   }
 
   claim if result is :finished(_) {
-    every at in 0..changes.size { meaning.gets_past(opening, changes, at, waived, restorable) }
+    every at in 0..changes.size {
+      meaning.gets_past(opening, changes, at, waived, already_dropped)
+    }
   }
 
   // Each change that fits is carried forward, in order, and the others that were in force are
   // reported as dropped.
   claim if result is :finished(finished) {
-    finished.kept == meaning.fitting(opening, changes, true)
-      and finished.dropped == meaning.newly_dropped(opening, changes, restorable)
+    finished.in_force == meaning.fitting(opening, changes, true)
+      and finished.dropped == meaning.newly_dropped(opening, changes, already_dropped)
   }
 
-  var coverage = copy opening, kept = List<Change>(), dropped = List<Change>()
+  var coverage = copy opening, in_force = List<Change>(), dropped = List<Change>()
   for at, change in changes {
     invariant every subject: Subject {
       meaning.entry(coverage, subject) == meaning.entry_after(opening, changes[..at], subject)
     }
 
     invariant every before in 0..at {
-      meaning.gets_past(opening, changes, before, waived, restorable)
+      meaning.gets_past(opening, changes, before, waived, already_dropped)
     }
 
     if coverage.apply(change.action) is some(misfit) {
-      if restorable.has(change) { continue }
+      if already_dropped.has(change) { continue }
       conflict = Conflict { change_id: change.id, misfit }
       if not waived.has(conflict) { return :stopped(conflict) }
       dropped.push(change)
     } else {
-      kept.push(change)
+      in_force.push(change)
     }
   }
 
-  :finished(Finished { kept, dropped })
+  :finished(Finished { in_force, dropped })
 }

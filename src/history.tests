@@ -20,7 +20,8 @@ test "a change goes beneath later ones, and after those entered before it on its
 test "later changes that still fit are carried forward" {
   later = [change(1, "04-01", set_value("CAR1", 1)), change(2, "05-01", set_points("D100", 2))]
   changes = slip_in(later, sale())
-  expect replay(opening(), changes, []) == :finished(Finished { kept: copy changes, dropped: [] })
+  expect replay(opening(), changes, [])
+    == :finished(Finished { in_force: copy changes, dropped: [] })
 }
 
 test "any later change to a removed vehicle stops the replay, even on the same day" {
@@ -46,7 +47,7 @@ test "a waived conflict drops its change, and the replay goes on to the next" {
   changes = slip_in(later, sale())
   expect replay(opening(), changes, [van_is_gone(1)]) == :stopped(van_is_gone(2))
   expect replay(opening(), changes, [van_is_gone(1), van_is_gone(2)])
-    == :finished(Finished { kept: [sale()], dropped: copy later })
+    == :finished(Finished { in_force: [sale()], dropped: copy later })
 }
 
 test "a waived change is kept if it fits again" {
@@ -56,5 +57,5 @@ test "a waived change is kept if it fits again" {
     change(1, "04-01", set_value("VAN1", 1)),
   ]
   expect replay(opening(), changes, [van_is_gone(1)])
-    == :finished(Finished { kept: copy changes, dropped: [] })
+    == :finished(Finished { in_force: copy changes, dropped: [] })
 }

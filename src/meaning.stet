@@ -130,10 +130,10 @@ pub spec fn gets_past(
   changes: [Change],
   at: Int,
   waived: [Conflict],
-  restorable: [Change],
+  already_dropped: [Change],
 ) -> Bool {
   conflict = conflict_at(opening, changes, at) else return true
-  waived.has(conflict) or restorable.has(changes[at])
+  waived.has(conflict) or already_dropped.has(changes[at])
 }
 
 // The changes that fit where they stand, or with `fits` false, those that don't.
@@ -145,8 +145,12 @@ pub spec fn fitting(opening: Coverage, changes: [Change], fits: Bool) -> [Change
 }
 
 // Those that don't fit, and hadn't been dropped already.
-pub spec fn newly_dropped(opening: Coverage, changes: [Change], restorable: [Change]) -> [Change] {
-  fitting(opening, changes, false).filter(change => not restorable.has(change))
+pub spec fn newly_dropped(
+  opening: Coverage,
+  changes: [Change],
+  already_dropped: [Change],
+) -> [Change] {
+  fitting(opening, changes, false).filter(change => not already_dropped.has(change))
 }
 
 pub spec fn all_fit(opening: Coverage, changes: [Change]) -> Bool {
@@ -189,9 +193,9 @@ pub spec fn adds_or_removes(action: Action, of: Subject) -> Bool {
 // The dropped changes that an amendment's replay tries. It leaves out those that would already fit.
 // If a correction wouldn't fit among the rest, it leaves out any that adds or removes its subject.
 pub spec fn tried(opening: Coverage, history: [Change], amendment: Amendment) -> [Change] {
-  claim every change in result { amendment.restorable.has(change) }
+  claim every change in result { amendment.already_dropped.has(change) }
 
-  rest = amendment.restorable.filter(dropped => not fits_among(opening, history, dropped))
+  rest = amendment.already_dropped.filter(dropped => not fits_among(opening, history, dropped))
   new = amendment.change else return rest
   if fits_among(opening, all_slipped(without_original(history, amendment), rest), new) {
     rest

@@ -40,7 +40,7 @@ pub fn advance(edit tx: Tx, take locked: Locked, held: ChangeRow) -> Outcome {
   claim if succeeds {
     before = (old locked).record
     any records.waived_for(change_id: id) returned waivers {
-      any records.restorable_by(held: asking) returned found {
+      any records.dropped_for_original(held: asking) returned found {
         id == held.id
           and asking == held
           and match before.policy.revise(before.billed, held.amendment(found), waivers) {
@@ -61,7 +61,7 @@ pub fn advance(edit tx: Tx, take locked: Locked, held: ChangeRow) -> Outcome {
   // Nobody waits for an underwriter over a change that leaves everything fitting.
   claim if succeeds {
     policy = (old locked).record.policy
-    any records.restorable_by(_, _, _) returned found {
+    any records.dropped_for_original(_, _, _) returned found {
       not meaning.has_original(policy.history, held.amendment(found))
         or not meaning.all_fit(
           policy.opening,
@@ -72,7 +72,7 @@ pub fn advance(edit tx: Tx, take locked: Locked, held: ChangeRow) -> Outcome {
   }
 
   waived = records.waived_for(edit tx, locked, held.id)
-  amendment = held.amendment(records.restorable_by(edit tx, locked, held))
+  amendment = held.amendment(records.dropped_for_original(edit tx, locked, held))
   match locked.record.policy.revise(locked.record.billed, amendment, waived) {
     :blocked(conflict) => {
       raised = records.raise(edit tx, locked, held.id, conflict)

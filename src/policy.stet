@@ -33,8 +33,8 @@ pub fn Policy.priced(self) -> Priced {
 
 pub type Revision = blocked(Conflict) | revised(Revised)
 
-// `restored` and `still_dropped` divide the amendment's `restorable` between them. `adjustment` is
-// the premium to collect, or to refund if it's negative.
+// `restored` and `still_dropped` divide the amendment's `already_dropped` between them.
+// `adjustment` is the premium to collect, or to refund if it's negative.
 pub data Revised {
   policy: Policy,
   dropped: List<Change>,
@@ -50,9 +50,10 @@ pub spec fn Revised.follows(self, before: Policy, billed: Usd, amendment: Amendm
   meaning.has_original(before.history, amendment)
     and identical(@policy, Policy { ..before, history: @policy.history })
     and @policy.history == meaning.fitting(before.opening, changes, true)
-    and @dropped == meaning.newly_dropped(before.opening, changes, amendment.restorable)
-    and @restored == @policy.history.filter(change => amendment.restorable.has(change))
-    and @still_dropped == amendment.restorable.filter(change => not @policy.history.has(change))
+    and @dropped == meaning.newly_dropped(before.opening, changes, amendment.already_dropped)
+    and @restored == @policy.history.filter(change => amendment.already_dropped.has(change))
+    and @still_dropped
+      == amendment.already_dropped.filter(change => not @policy.history.has(change))
     and @policy.is_priced_as(@priced)
     and billed + @adjustment == @priced.premium
 }
@@ -68,7 +69,7 @@ pub fn Policy.revise(self, billed: Usd, amendment: Amendment, waived: [Conflict]
       @opening,
       history.line_up(@opening, @history, amendment),
       waived,
-      amendment.restorable,
+      amendment.already_dropped,
     ) {
       :stopped(conflict) => result == :blocked(conflict)
       :finished(_) => result is :revised(_)
@@ -83,7 +84,7 @@ pub fn Policy.revise(self, billed: Usd, amendment: Amendment, waived: [Conflict]
     result is :revised(revised)
       and revised.policy.history == meaning.lined_up(@opening, @history, amendment)
   } else {
-    result is :blocked(_) or not waived.is_empty() or not amendment.restorable.is_empty()
+    result is :blocked(_) or not waived.is_empty() or not amendment.already_dropped.is_empty()
   }
 
   // With the adjustment, all that's been billed is the premium of the new timeline.
@@ -99,7 +100,7 @@ pub fn Policy.revise(self, billed: Usd, amendment: Amendment, waived: [Conflict]
   // No change is lost, doubled or made up, and none is dropped unless its conflict was waived.
   claim if result is :revised(revised) {
     passed_over = meaning.fitting(@opening, meaning.lined_up(@opening, @history, amendment), false)
-      .filter(change => amendment.restorable.has(change))
+      .filter(change => amendment.already_dropped.has(change))
     is_permutation(
       revised.policy.history + revised.dropped + passed_over,
       meaning.offered(@opening, @history, amendment),
@@ -113,7 +114,7 @@ pub fn Policy.revise(self, billed: Usd, amendment: Amendment, waived: [Conflict]
   claim if result is :revised(revised) {
     every change in revised.policy.history {
       amendment.change == change
-        or amendment.restorable.has(change)
+        or amendment.already_dropped.has(change)
         or (@history.has(change) and amendment.replaces != change.id)
     }
   }
@@ -131,7 +132,7 @@ pub fn Policy.revise(self, billed: Usd, amendment: Amendment, waived: [Conflict]
           removal,
           later,
         ) {
-          amendment.restorable.has(later)
+          amendment.already_dropped.has(later)
             or waived.has(Conflict { change_id: later.id, misfit: :vehicle_not_on_policy })
         }
       }
@@ -144,30 +145,30 @@ pub fn Policy.revise(self, billed: Usd, amendment: Amendment, waived: [Conflict]
 
   changes = history.line_up(@opening, @history, amendment)
   proof replaying.all_fit_if_no_conflict(@opening, changes)
-  match history.replay(@opening, changes, waived, amendment.restorable) {
+  match history.replay(@opening, changes, waived, amendment.already_dropped) {
     :stopped(conflict) => :blocked(conflict)
     :finished(finished) => {
       spec entered = meaning.offered(@opening, @history, amendment)
       prove every removal in entered {
         every later in entered {
           if meaning.alters_removed_vehicle(entered, removal, later) {
-            amendment.restorable.has(later)
+            amendment.already_dropped.has(later)
               or waived.has(Conflict { change_id: later.id, misfit: :vehicle_not_on_policy })
           }
         }
       } by {
         replaying.removed_vehicle_is_waived(
-          @opening, entered, changes, waived, amendment.restorable, removal, later,
+          @opening, entered, changes, waived, amendment.already_dropped, removal, later,
         )
       }
 
       proof replaying.fitting_divides(@opening, changes)
       proof replaying.fitting_fits(@opening, changes)
-      proof replaying.misfits_are_waived(@opening, changes, waived, amendment.restorable)
+      proof replaying.misfits_are_waived(@opening, changes, waived, amendment.already_dropped)
 
-      policy = Policy { ..self, history: finished.kept }
-      restored = policy.history.filter(change => amendment.restorable.has(change))
-      still_dropped = amendment.restorable.filter(change => not policy.history.has(change))
+      policy = Policy { ..self, history: finished.in_force }
+      restored = policy.history.filter(change => amendment.already_dropped.has(change))
+      still_dropped = amendment.already_dropped.filter(change => not policy.history.has(change))
       priced = policy.priced()
       adjustment = priced.premium - billed
       :revised(Revised {

@@ -148,7 +148,7 @@ fn with_some_dropped(drafts: [(Draft, Bool)]) -> (Policy, List<Change>) {
 
 fn correction_of(original: Change, take new: Change, take dropped: List<Change>) -> Amendment {
   change = Change { ..new, id: -1, first_id: original.first_id }
-  Amendment { id: change.id, change, replaces: original.id, restorable: dropped }
+  Amendment { id: change.id, change, replaces: original.id, already_dropped: dropped }
 }
 
 test "whatever it dropped, correcting a change to what it says alters nothing" (

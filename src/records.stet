@@ -57,8 +57,8 @@ fn ChangeRow.change(self) -> Change? {
   Change { id: @id.value, first_id, effective_on: @effective_on, action: action.value }
 }
 
-pub fn ChangeRow.amendment(self, take restorable: List<Change>) -> Amendment {
-  Amendment { id: @id.value, change: @change(), replaces: @replaces?.value, restorable }
+pub fn ChangeRow.amendment(self, take already_dropped: List<Change>) -> Amendment {
+  Amendment { id: @id.value, change: @change(), replaces: @replaces?.value, already_dropped }
 }
 
 // An underwriter may drop the change that the replay stopped at, reject the held change, or retry
@@ -277,7 +277,7 @@ pub fn waived_for(edit tx: Tx, locked: Locked, change_id: Id<Changes>) -> List<C
 }
 
 // Returns the changes that were last dropped for any version of what this held one replaces.
-pub fn restorable_by(edit tx: Tx, locked: Locked, held: ChangeRow) -> List<Change> {
+pub fn dropped_for_original(edit tx: Tx, locked: Locked, held: ChangeRow) -> List<Change> {
   first_id = held.first_id else return []
   changes = access.changes(locked.by)
   tx.all<ChangeRow>("""

@@ -46,15 +46,15 @@ pub proof fn misfits_are_waived(
   opening: Coverage,
   changes: [Change],
   waived: [Conflict],
-  restorable: [Change],
+  already_dropped: [Change],
 ) {
-  require every at in 0..changes.size { gets_past(opening, changes, at, waived, restorable) }
+  require every at in 0..changes.size { gets_past(opening, changes, at, waived, already_dropped) }
   claim every gone in fitting(opening, changes, false) {
-    restorable.has(gone) or any conflict in waived { conflict.change_id == gone.id }
+    already_dropped.has(gone) or any conflict in waived { conflict.change_id == gone.id }
   }
 
   if changes.size > 0 {
-    misfits_are_waived(opening, changes[..changes.size - 1], waived, restorable)
+    misfits_are_waived(opening, changes[..changes.size - 1], waived, already_dropped)
   }
 }
 
@@ -76,14 +76,14 @@ pub proof fn removed_vehicle_is_waived(
   entered: [Change],
   changes: [Change],
   waived: [Conflict],
-  restorable: [Change],
+  already_dropped: [Change],
   removal: Change,
   later: Change,
 ) {
   require is_permutation(changes, entered), in_order(changes)
-  require every at in 0..changes.size { gets_past(opening, changes, at, waived, restorable) }
+  require every at in 0..changes.size { gets_past(opening, changes, at, waived, already_dropped) }
   require entered.has(removal), entered.has(later), alters_removed_vehicle(entered, removal, later)
-  claim restorable.has(later)
+  claim already_dropped.has(later)
     or waived.has(Conflict { change_id: later.id, misfit: :vehicle_not_on_policy })
 
   if changes.find(removal) is some(i)

@@ -20,7 +20,7 @@ spec fn withdraws(withdrawal: Amendment, new: Change, applied: Revised) -> Bool 
   applied.policy.history.has(new)
     and withdrawal.change is none
     and withdrawal.replaces == new.id
-    and is_permutation(withdrawal.restorable, applied.dropped)
+    and is_permutation(withdrawal.already_dropped, applied.dropped)
 }
 
 // It needs no underwriter, and the history, the timeline, its premiums and the bill are as before.
@@ -49,7 +49,10 @@ pub proof fn withdrawal_undoes(
     nothing_is_lost(policy, billed, new, applied)
     all_is_offered_again(policy.history, new, applied.policy.history, applied.dropped, withdrawal)
     all_is_tried_again(policy, new, applied, withdrawal)
-    slipping_all_in(without_original(applied.policy.history, withdrawal), withdrawal.restorable)
+    slipping_all_in(
+      without_original(applied.policy.history, withdrawal),
+      withdrawal.already_dropped,
+    )
     one_order(lined_up(policy.opening, applied.policy.history, withdrawal), policy.history)
   }
 }
@@ -79,14 +82,14 @@ proof fn all_is_offered_again(
   require is_permutation(kept + dropped, history + [new]), kept.has(new)
   require every change in history { change.id != new.id }
   require withdrawal.change is none, withdrawal.replaces == new.id
-  require is_permutation(withdrawal.restorable, dropped)
-  claim is_permutation(without_original(kept, withdrawal) + withdrawal.restorable, history)
+  require is_permutation(withdrawal.already_dropped, dropped)
+  claim is_permutation(without_original(kept, withdrawal) + withdrawal.already_dropped, history)
 
   prove not dropped.has(new)
 }
 
 // What the new change dropped doesn't fit while that's in force.
-proof fn dropped_is_kept_out(opening: Coverage, history: [Change], new: Change, gone: Change) {
+proof fn dropped_does_not_fit(opening: Coverage, history: [Change], new: Change, gone: Change) {
   require makes_sense(opening, history), history.all_distinct(change => change.first_id)
   require gone != new, fitting(opening, slipped(history, new), false).has(gone)
   claim not fits_among(opening, fitting(opening, slipped(history, new), true), gone)
@@ -98,7 +101,7 @@ proof fn dropped_is_kept_out(opening: Coverage, history: [Change], new: Change, 
     slipping_adds_one(earlier, new)
     replaying.fitting_divides(opening, changes)
     if fitting(opening, changes, false).has(gone) {
-      dropped_is_kept_out(opening, earlier, new, gone)
+      dropped_does_not_fit(opening, earlier, new, gone)
       prove earlier.has(gone)
     } else {
       prove gone == last  // So all that was kept is beneath it, just as in the replay.
@@ -116,12 +119,13 @@ proof fn all_is_tried_again(policy: Policy, new: Change, applied: Revised, withd
   require is_permutation(applied.policy.history + applied.dropped, policy.history + [new])
   require applied.policy.history == fitting(policy.opening, slipped(policy.history, new), true)
   require applied.dropped == fitting(policy.opening, slipped(policy.history, new), false)
-  claim meaning.tried(policy.opening, applied.policy.history, withdrawal) == withdrawal.restorable
+  claim meaning.tried(policy.opening, applied.policy.history, withdrawal)
+    == withdrawal.already_dropped
 
   prove not applied.dropped.has(new)
-  prove every gone in withdrawal.restorable {
+  prove every gone in withdrawal.already_dropped {
     not fits_among(policy.opening, applied.policy.history, gone)
   } by {
-    dropped_is_kept_out(policy.opening, policy.history, new, gone)
+    dropped_does_not_fit(policy.opening, policy.history, new, gone)
   }
 }
