@@ -3,7 +3,8 @@ import ./coverage { Coverage, Subject }
 import ./history { Amendment, Change, Conflict }
 import ./meaning {
   adds_or_removes, all_fit, all_slipped, beneath, entry_after, fits_among, fitting, gets_past,
-  in_order, is_later, lined_up, makes_sense, slipped, subject, tried, without_original,
+  in_order, is_later, lined_up, makes_sense, new_change, original_id, slipped, subject, tried,
+  without_original,
 }
 import ./one_price
 import ./policy { Policy }
@@ -26,8 +27,7 @@ spec fn repeats(correction: Amendment, original: Change, policy: Policy) -> Bool
     and (every change in policy.history { change == original or change.id != original.id })
     and policy.history.all_distinct(change => change.first_id)
     and are_apart(policy.history, correction.already_dropped)
-    and correction.replaces == original.id
-    and correction.change == Change { ..original, id: correction.id }
+    and correction.kind == :correction(original.id, Change { ..original, id: correction.id })
 }
 
 // It needs no underwriter, nothing leaves or comes back, and the timeline and the bill stay.
@@ -70,7 +70,7 @@ pub proof fn nothing_dropped_blocks_it(
   new: Change,
   waived: [Conflict],
 ) {
-  require correction.change == new, meaning.has_original(policy.history, correction)
+  require new_change(correction) == new, meaning.has_original(policy.history, correction)
   require in_order(policy.history)
   require every other in policy.history + correction.already_dropped { other.id != new.id }
   require fits_among(policy.opening, without_original(policy.history, correction), new)
@@ -158,7 +158,7 @@ proof fn passes_over(opening: Coverage, changes: [Change], dropped: [Change]) {
 }
 
 proof fn renaming_swaps_one(history: [Change], original: Change, correction: Amendment) {
-  require history.all_distinct(change => change.first_id), correction.replaces == original.id
+  require history.all_distinct(change => change.first_id), original_id(correction) == original.id
   require every change in history { change == original or change.id != original.id }
   claim is_permutation(
     renamed(history, original, correction.id),
@@ -265,7 +265,8 @@ proof fn fits_among_tried(
   correction: Amendment,
   new: Change,
 ) {
-  require correction.change == new, fits_among(opening, without_original(history, correction), new)
+  require new_change(correction) == new,
+    fits_among(opening, without_original(history, correction), new)
   claim fits_among(
     opening,
     all_slipped(without_original(history, correction), tried(opening, history, correction)),

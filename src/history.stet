@@ -7,17 +7,36 @@ import ./meaning
 // version, which is its own unless it's a correction.
 pub data Change { id: Int, first_id: Int, effective_on: Date, action: Action }
 
-// What the held change with this id asks for. A new change has just a `change`, a withdrawal has
-// just the id that it `replaces`, and a correction has both. `already_dropped` has all the changes
-// that were dropped for what it replaces. Only those that `to_try` picks can come back.
-pub data Amendment {
-  id: Int,
-  change: Change?,
-  replaces: Int? = none,
-  already_dropped: List<Change> = [],
+// What the held change with this id asks for. `already_dropped` has all the changes that were
+// dropped for any version of its original. Only those that `to_try` picks can come back.
+pub data Amendment { id: Int, kind: AmendmentKind, already_dropped: List<Change> = [] }
+
+pub type AmendmentKind =
+  | new(Change)
+  | correction(original_id: Int, corrected: Change)
+  | withdrawal(original_id: Int)
+
+pub fn Amendment.of(change: Change) -> Amendment { Amendment { id: change.id, kind: :new(change) } }
+
+// The change that it puts on the policy.
+fn Amendment.change(self) -> Change? {
+  claim result == meaning.new_change(self)
+
+  match @kind {
+    :new(change) | :correction(_, change) => change
+    :withdrawal(_) => none
+  }
 }
 
-pub fn Amendment.of(change: Change) -> Amendment { Amendment { id: change.id, change } }
+// The id of the change that it takes off.
+pub fn Amendment.original_id(self) -> Int? {
+  claim result == meaning.original_id(self)
+
+  match @kind {
+    :new(_) => none
+    :correction(id, _) | :withdrawal(id) => id
+  }
+}
 
 // A change that makes no sense where it stands.
 pub data Conflict { change_id: Int, misfit: Misfit }
@@ -103,7 +122,7 @@ fn would_fit(opening: Coverage, changes: [Change], new: Change) -> Bool {
 }
 
 fn without_original(history: [Change], amendment: Amendment) -> List<Change> {
-  history.filter(change => amendment.replaces != change.id)
+  history.filter(change => amendment.original_id() != change.id)
 }
 
 // Returns the dropped changes that an amendment's replay tries.
@@ -117,7 +136,7 @@ fn to_try(opening: Coverage, history: [Change], amendment: Amendment) -> List<Ch
   if not_fitting.is_empty() { return not_fitting }
 
   // A correction goes ahead of any that could block it.
-  new = amendment.change else return not_fitting
+  new = amendment.change() else return not_fitting
   all_back = slip_all_in(without_original(history, amendment), not_fitting)
   if would_fit(opening, all_back, new) { return not_fitting }
   not_fitting.filter(dropped => not dropped.action.adds_or_removes(new.action.subject()))
@@ -131,7 +150,7 @@ pub fn line_up(opening: Coverage, history: [Change], amendment: Amendment) -> Li
   claim meaning.in_order(result)
 
   changes = slip_all_in(without_original(history, amendment), to_try(opening, history, amendment))
-  if amendment.change is some(new) { slip_in(changes, new) } else { changes }
+  if amendment.change() is some(new) { slip_in(changes, new) } else { changes }
 }
 
 // Applies each change in turn, and stops at the first that doesn't fit. If that very conflict is in

@@ -166,14 +166,30 @@ pub spec fn makes_sense(opening: Coverage, history: [Change]) -> Bool {
 
 // ## Amendments
 
+pub spec fn new_change(amendment: Amendment) -> Change? {
+  match amendment.kind {
+    :new(change) => change
+    :correction(_, corrected) => corrected
+    :withdrawal(_) => none
+  }
+}
+
+pub spec fn original_id(amendment: Amendment) -> Int? {
+  match amendment.kind {
+    :new(_) => none
+    :correction(id, _) => id
+    :withdrawal(id) => id
+  }
+}
+
 // Whether an amendment is a new change, or what it replaces is still in force.
 pub spec fn has_original(history: [Change], amendment: Amendment) -> Bool {
-  id = amendment.replaces else return true
+  id = original_id(amendment) else return true
   any change in history { change.id == id }
 }
 
 pub spec fn without_original(history: [Change], amendment: Amendment) -> [Change] {
-  history.filter(change => amendment.replaces != change.id)
+  history.filter(change => original_id(amendment) != change.id)
 }
 
 // The changes that `new` would come after, if it were slipped in among them.
@@ -196,7 +212,7 @@ pub spec fn tried(opening: Coverage, history: [Change], amendment: Amendment) ->
   claim every change in result { amendment.already_dropped.has(change) }
 
   rest = amendment.already_dropped.filter(dropped => not fits_among(opening, history, dropped))
-  new = amendment.change else return rest
+  new = new_change(amendment) else return rest
   if fits_among(opening, all_slipped(without_original(history, amendment), rest), new) {
     rest
   } else {
@@ -207,13 +223,13 @@ pub spec fn tried(opening: Coverage, history: [Change], amendment: Amendment) ->
 // The changes that an amendment's replay goes through, in no order.
 pub spec fn offered(opening: Coverage, history: [Change], amendment: Amendment) -> [Change] {
   others = without_original(history, amendment) + tried(opening, history, amendment)
-  if amendment.change is some(new) { others + [new] } else { others }
+  if new_change(amendment) is some(new) { others + [new] } else { others }
 }
 
 // The same, in order.
 pub spec fn lined_up(opening: Coverage, history: [Change], amendment: Amendment) -> [Change] {
   others = all_slipped(without_original(history, amendment), tried(opening, history, amendment))
-  if amendment.change is some(new) { slipped(others, new) } else { others }
+  if new_change(amendment) is some(new) { slipped(others, new) } else { others }
 }
 
 // ## Removed vehicles

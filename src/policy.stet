@@ -113,9 +113,9 @@ pub fn Policy.revise(self, billed: Usd, amendment: Amendment, waived: [Conflict]
   // What was replaced is out, and nothing is in but the new change and those that may come back.
   claim if result is :revised(revised) {
     every change in revised.policy.history {
-      amendment.change == change
+      meaning.new_change(amendment) == change
         or amendment.already_dropped.has(change)
-        or (@history.has(change) and amendment.replaces != change.id)
+        or (@history.has(change) and meaning.original_id(amendment) != change.id)
     }
   }
 
@@ -139,7 +139,7 @@ pub fn Policy.revise(self, billed: Usd, amendment: Amendment, waived: [Conflict]
     }
   }
 
-  if amendment.replaces is some(id) and not @history.any(change => change.id == id) {
+  if amendment.original_id() is some(id) and not @history.any(change => change.id == id) {
     return :blocked(Conflict { change_id: amendment.id, misfit: :not_in_force })
   }
 

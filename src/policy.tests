@@ -34,7 +34,7 @@ test "a dropped change's refund is taken back" {
 }
 
 test "a withdrawn change's premium is refunded" {
-  revision = changed_twice().revise(2_482, Amendment { id: 3, change: none, replaces: 1 }, [])
+  revision = changed_twice().revise(2_482, Amendment { id: 3, kind: :withdrawal(1) }, [])
   :revised(revised) = revision else panic("nothing conflicts")
   expect revised.policy.history.map(each => each.id) == [2] and revised.dropped.is_empty()
   expect revised.adjustment == -36
@@ -42,14 +42,15 @@ test "a withdrawn change's premium is refunded" {
 
 test "a correction takes its first version's place on its day" {
   correction = Change { ..change(3, "08-08", set_points("D100", 3)), first_id: 1 }
-  revision = changed_twice().revise(2_482, Amendment { id: 3, change: correction, replaces: 1 }, [])
+  revision =
+    changed_twice().revise(2_482, Amendment { id: 3, kind: :correction(1, correction) }, [])
   :revised(revised) = revision else panic("nothing conflicts")
   expect revised.policy.history.map(each => each.id) == [3, 2] and revised.adjustment == 18
 }
 
 test "an amendment blocks itself if its original isn't in force, even if that was waived" {
   conflict = Conflict { change_id: 4, misfit: :not_in_force }
-  expect changed_twice().revise(2_482, Amendment { id: 4, change: none, replaces: 3 }, [conflict])
+  expect changed_twice().revise(2_482, Amendment { id: 4, kind: :withdrawal(3) }, [conflict])
     == :blocked(conflict)
 }
 
@@ -148,7 +149,7 @@ fn with_some_dropped(drafts: [(Draft, Bool)]) -> (Policy, List<Change>) {
 
 fn correction_of(original: Change, take new: Change, take dropped: List<Change>) -> Amendment {
   change = Change { ..new, id: -1, first_id: original.first_id }
-  Amendment { id: change.id, change, replaces: original.id, already_dropped: dropped }
+  Amendment { id: change.id, kind: :correction(original.id, change), already_dropped: dropped }
 }
 
 test "whatever it dropped, correcting a change to what it says alters nothing" (

@@ -8,7 +8,7 @@ import server/row
 import server/row_ids { Id }
 import ./access { Changes, Conflicts, Employee, Policies, Underwriter }
 import ./coverage { Action, Coverage, Misfit }
-import ./history { Amendment, Change, Conflict }
+import ./history { Amendment, AmendmentKind, Change, Conflict }
 import ./policy { Policy, Revised }
 import ./rating { Rates, Usd }
 import ./term { Term }
@@ -58,7 +58,14 @@ fn ChangeRow.change(self) -> Change? {
 }
 
 pub fn ChangeRow.amendment(self, take already_dropped: List<Change>) -> Amendment {
-  Amendment { id: @id.value, change: @change(), replaces: @replaces?.value, already_dropped }
+  kind: AmendmentKind = match (@replaces, @change()) {
+    (none, some(change)) => :new(change)
+    (some(original), some(change)) => :correction(original.value, change)
+    (some(original), none) => :withdrawal(original.value)
+    (none, none) => panic("the constraint replaces_or_is_new refuses such a row")
+  }
+
+  Amendment { id: @id.value, kind, already_dropped }
 }
 
 // An underwriter may drop the change that the replay stopped at, reject the held change, or retry
@@ -203,9 +210,12 @@ pub fn apply(edit tx: Tx, take locked: Locked, held: Amendment, revised: Revised
 
   changes = access.changes(locked.by)
   dropped = revised.dropped.map(change => change.id)
-  if held.replaces is some(original) {
-    status: Status = if held.change is none { :withdrawn } else { :corrected }
-    tx.must_change("update {changes} set status = {status} where id = {original}")
+  match held.kind {
+    :new(_) => {}
+    :correction(original, _) =>
+      tx.must_change("update {changes} set status = 'corrected' where id = {original}")
+    :withdrawal(original) =>
+      tx.must_change("update {changes} set status = 'withdrawn' where id = {original}")
   }
 
   tx.must_change("update {changes} set status = 'applied' where id = {held.id}")

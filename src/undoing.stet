@@ -2,7 +2,9 @@
 // Nothing here runs.
 import ./coverage { Coverage }
 import ./history { Amendment, Change, Conflict }
-import ./meaning { fits_among, fitting, is_later, lined_up, makes_sense, slipped, without_original }
+import ./meaning {
+  fits_among, fitting, in_order, is_later, lined_up, makes_sense, slipped, without_original,
+}
 import ./policy { Policy, Revised }
 import ./rating { Usd }
 import ./replaying
@@ -18,8 +20,7 @@ spec fn is_ready_for(policy: Policy, new: Change) -> Bool {
 // Whether it withdraws `new`, and is given what that dropped, in any order.
 spec fn withdraws(withdrawal: Amendment, new: Change, applied: Revised) -> Bool {
   applied.policy.history.has(new)
-    and withdrawal.change is none
-    and withdrawal.replaces == new.id
+    and withdrawal.kind == :withdrawal(new.id)
     and is_permutation(withdrawal.already_dropped, applied.dropped)
 }
 
@@ -49,11 +50,7 @@ pub proof fn withdrawal_undoes(
     nothing_is_lost(policy, billed, new, applied)
     all_is_offered_again(policy.history, new, applied.policy.history, applied.dropped, withdrawal)
     all_is_tried_again(policy, new, applied, withdrawal)
-    slipping_all_in(
-      without_original(applied.policy.history, withdrawal),
-      withdrawal.already_dropped,
-    )
-    one_order(lined_up(policy.opening, applied.policy.history, withdrawal), policy.history)
+    lines_up_as_before(policy, applied.policy.history, withdrawal)
   }
 }
 
@@ -81,7 +78,7 @@ proof fn all_is_offered_again(
 ) {
   require is_permutation(kept + dropped, history + [new]), kept.has(new)
   require every change in history { change.id != new.id }
-  require withdrawal.change is none, withdrawal.replaces == new.id
+  require withdrawal.kind == :withdrawal(new.id)
   require is_permutation(withdrawal.already_dropped, dropped)
   claim is_permutation(without_original(kept, withdrawal) + withdrawal.already_dropped, history)
 
@@ -128,4 +125,18 @@ proof fn all_is_tried_again(policy: Policy, new: Change, applied: Revised, withd
   } by {
     dropped_does_not_fit(policy.opening, policy.history, new, gone)
   }
+}
+
+proof fn lines_up_as_before(policy: Policy, kept: [Change], withdrawal: Amendment) {
+  require in_order(policy.history), policy.history.all_distinct(change => change.first_id)
+  require in_order(kept), withdrawal.kind is :withdrawal(_)
+  require meaning.tried(policy.opening, kept, withdrawal) == withdrawal.already_dropped
+  require is_permutation(
+    without_original(kept, withdrawal) + withdrawal.already_dropped,
+    policy.history,
+  )
+  claim lined_up(policy.opening, kept, withdrawal) == policy.history
+
+  slipping_all_in(without_original(kept, withdrawal), withdrawal.already_dropped)
+  one_order(lined_up(policy.opening, kept, withdrawal), policy.history)
 }
