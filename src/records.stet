@@ -155,9 +155,14 @@ fn with_history(edit tx: Tx, employee: Employee, found: PolicyRow) -> Record {
   Record { id: found.id, holder: found.holder, policy, billed: found.premium }
 }
 
-// Every change replays the whole history, and may add to each period of the reply. Removals needn't
-// count, since each that's in force takes off something that was issued or added.
+// Every change replays the whole history, and may add to each period of the reply.
 const max_changes = 500
+
+// Removals needn't count, since each that's in force takes off something that was issued or added.
+// These two say so of a new action and of a saved one, and records.tests checks that they agree.
+fn action_counts(action: Action) -> Bool { action is not :remove_vehicle(_) | :remove_driver(_) }
+
+const saved_action_counts: Sql = "action ->> 'type' not in ('remove_vehicle', 'remove_driver')"
 
 // Fails unless the policy would be within its limit with `more` changes. A held correction doesn't
 // count, since its original does, and a withdrawal has no action to count.
@@ -166,7 +171,7 @@ fn check_has_room(edit tx: Tx, locked: Locked, more: Int) {
     select count(*) from {access.changes(locked.by)}
     where policy_id = {locked.record.id}
       and (status = 'applied' or (status = 'held' and replaces is null))
-      and action ->> 'type' not in ('remove_vehicle', 'remove_driver')
+      and {saved_action_counts}
     """))
   if live + more > max_changes {
     fail error.conflict("A policy may have up to {max_changes} changes.", code: "too_many_changes")
@@ -175,10 +180,7 @@ fn check_has_room(edit tx: Tx, locked: Locked, more: Int) {
 
 // Saves a change as held. It gets its id under the lock, so a policy's ids are in order of arrival.
 pub fn add_change(edit tx: Tx, locked: Locked, effective_on: Date, action: Action) -> ChangeRow {
-  if action is not :remove_vehicle(_) | :remove_driver(_) {
-    check_has_room(edit tx, locked, more: 1)
-  }
-
+  if action_counts(action) { check_has_room(edit tx, locked, more: 1) }
   row.required(tx.execute_one<ChangeRow>("""
     insert into {access.changes(locked.by)} (policy_id, effective_on, action, status, entered_by)
     values ({locked.record.id}, {effective_on}, {json.AsText(action)}, 'held', {locked.by.id})
@@ -208,8 +210,21 @@ pub fn add_replacement(
 pub fn apply(edit tx: Tx, take locked: Locked, held: Amendment, revised: Revised) -> Record {
   proved require revised.follows(locked.record.policy, locked.record.billed, held)
 
+  move_statuses(edit tx, locked, held, revised)
+
+  // Only what comes back can take the policy past its limit. A failure undoes the whole request.
+  if not revised.restored.is_empty() { check_has_room(edit tx, locked, more: 0) }
+
+  bill(edit tx, locked, held.id, revised)
+
+  // Ids are enough, since the database lets nobody edit a change or a policy's terms.
+  check_saved(ids_in_force(edit tx, locked) == revised.policy.history.map(change => change.id))
+  Record { ..locked.record, policy: revised.policy, billed: revised.priced.premium }
+}
+
+// The original goes first, since the database allows only one version of a change in force.
+fn move_statuses(edit tx: Tx, locked: Locked, held: Amendment, revised: Revised) {
   changes = access.changes(locked.by)
-  dropped = revised.dropped.map(change => change.id)
   match held.kind {
     :new(_) => {}
     :correction(original, _) =>
@@ -219,6 +234,7 @@ pub fn apply(edit tx: Tx, take locked: Locked, held: Amendment, revised: Revised
   }
 
   tx.must_change("update {changes} set status = 'applied' where id = {held.id}")
+  dropped = revised.dropped.map(change => change.id)
   tx.execute(
     "update {changes} set status = 'dropped', dropped_for = {held.id} where id = any({dropped})"
   )
@@ -227,26 +243,26 @@ pub fn apply(edit tx: Tx, take locked: Locked, held: Amendment, revised: Revised
     tx.execute(
       "update {changes} set status = 'applied', dropped_for = null where id = any({restored})"
     )
-    check_has_room(edit tx, locked, more: 0)  // A failure undoes the whole request.
   }
+}
 
-  record = Record { ..locked.record, policy: revised.policy, billed: revised.priced.premium }
-  tx.must_change(
-    "update {access.policies(locked.by)} set premium = {record.billed} where id = {record.id}"
-  )
+// Saves the new premium, along with the ledger entry that takes the total there.
+fn bill(edit tx: Tx, locked: Locked, change_id: Int, revised: Revised) {
+  (id, premium) = (locked.record.id, revised.priced.premium)
+  tx.must_change("update {access.policies(locked.by)} set premium = {premium} where id = {id}")
   tx.execute("""
     insert into {access.ledger(locked.by)} (policy_id, change_id, amount)
-    values ({record.id}, {held.id}, {revised.adjustment})
+    values ({id}, {change_id}, {revised.adjustment})
     """)
+}
 
-  // Ids are enough, since the database lets nobody edit a change or a policy's terms.
-  in_force = tx.all<Int>("""
-    select id from {changes}
-    where policy_id = {record.id} and status = 'applied' and action is not null
+// Reads back the policy's history, in the order of the replay.
+fn ids_in_force(edit tx: Tx, locked: Locked) -> List<Int> {
+  tx.all<Int>("""
+    select id from {access.changes(locked.by)}
+    where policy_id = {locked.record.id} and status = 'applied' and action is not null
     order by {replay_order}
     """)
-  check_saved(in_force == record.policy.history.map(change => change.id))
-  record
 }
 
 pub fn raise(
