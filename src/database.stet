@@ -1,4 +1,21 @@
 // The tables, and the rules that the database keeps whichever route writes to them.
+//
+// The steps below are a history, and later ones replace a few of the earlier rules. These are the
+// named rules and constraints that hold today. README.md puts them in words, and
+// scenes/storage.tests has a write that each refuses.
+//
+// - An account: token_is_a_setting.
+// - A policy: ledger_adds_up and policy_stays_as_issued.
+// - A ledger entry: ledger_is_never_edited, ledger_is_never_erased, billed_once, first_premium_once
+//   and bills_its_own_policy.
+// - What a change says: change_stays_as_entered, change_is_never_erased, replaces_or_is_new,
+//   replaces_in_its_own_policy and began_in_its_own_policy.
+// - A change's status: change_begins_held, change_moves_in_order, billed_if_ever_applied,
+//   held_by_one_conflict, rejected_only_by_decision, dropped_as_decided, dropped_for_a_change,
+//   dropped_for_its_own_policy, restored_by_a_replacement, replaced_as_billed and
+//   one_version_in_force.
+// - A conflict: conflict_begins_open, conflict_is_settled_once, settled_by_an_underwriter,
+//   conflict_is_never_erased, holds_its_own_policy and blocks_its_own_policy.
 import sql
 import server/db
 import server/db_rules
@@ -7,7 +24,8 @@ import server/idempotency_sql
 pub type Migrations {}
 
 // At startup the server runs any of these that it hasn't run before. To change a table, add a step
-// at the end, and never edit one that has run.
+// at the end, and never edit one that has run. If it replaces a rule, say so beside the old one,
+// and mend the list above.
 pub Migrations is db.Schema {
   steps = [
     // Another app has another id, so neither starts on the other's database.
@@ -57,7 +75,8 @@ pub Migrations is db.Schema {
     ),
     db_rules.on_update("ledger_is_never_edited", "ledger_entry", "false"),
     db_rules.on_delete("ledger_is_never_erased", "ledger_entry", "false"),
-    // The entry that has no change is a policy's first premium.
+    // The entry that has no change is a policy's first premium. "add_replaces" later allows two
+    // more statuses, and a change with no action.
     db.step(
       "create_policy_change",
       """
@@ -74,6 +93,7 @@ pub Migrations is db.Schema {
           add constraint billed_once unique (change_id)
         """,
     ),
+    // No longer in force: "billed_if_ever_applied" replaces it.
     db_rules.always(
       "billed_when_applied",
       "policy_change",
@@ -109,8 +129,9 @@ pub Migrations is db.Schema {
           = (select count(*) from conflict where change_id = policy_change.id and decision is null)
         """,
     ),
-    // A change is saved as held, and only ever goes forward. What it says is never edited.
+    // A change is saved as held.
     db_rules.on_insert("change_begins_held", "policy_change", "new.status = 'held'"),
+    // No longer in force: "change_moves_in_order" replaces it.
     db_rules.on_update(
       "change_only_goes_forward",
       "policy_change",
@@ -119,6 +140,7 @@ pub Migrations is db.Schema {
           in ('held to applied', 'held to rejected', 'applied to dropped')
         """,
     ),
+    // No longer in force: "change_stays_as_entered" replaces it.
     db_rules.on_update(
       "change_is_never_edited",
       "policy_change",
@@ -145,9 +167,7 @@ pub Migrations is db.Schema {
       "exists (select 1 from account where id = new.settled_by and role = 'underwriter')",
     ),
     db_rules.on_delete("conflict_is_never_erased", "conflict", "false"),
-    // A change only leaves a policy by an underwriter's decision to drop it, and then in the very
-    // transaction that bills the change which it made way for. An older decision doesn't count.
-    // Both tables are tied to the policy, or else every policy's writes would take turns.
+    // No longer in force: "dropped_as_decided" replaces it.
     db_rules.on_update(
       "dropped_only_by_decision",
       "policy_change",
@@ -228,7 +248,7 @@ pub Migrations is db.Schema {
         create index dropped_changes on policy_change (dropped_for) where dropped_for is not null
         """,
     ).block_rollback(),
-    // These two would refuse the fill, so they're added again after it.
+    // These two would refuse the fill, so their replacements are added after it.
     db_rules.drop("change_only_goes_forward"),
     db_rules.drop("dropped_only_by_decision"),
     db.step("fill_dropped_for", fill_dropped_for),
@@ -236,6 +256,7 @@ pub Migrations is db.Schema {
       "check_dropped_for",
       "alter table policy_change validate constraint dropped_for_a_change",
     ),
+    // A dropped change can come back. A rejected, corrected or withdrawn one stays so.
     db_rules.on_update(
       "change_moves_in_order",
       "policy_change",
@@ -244,6 +265,9 @@ pub Migrations is db.Schema {
           'applied to dropped', 'dropped to applied', 'applied to corrected', 'applied to withdrawn')
         """,
     ),
+    // A change is only dropped by an underwriter's decision, and then in the very transaction that
+    // bills the change which it made way for. An older decision doesn't count. Both tables are tied
+    // to the policy, or else every policy's writes would take turns.
     db_rules.on_update(
       "dropped_as_decided",
       "policy_change",
@@ -271,6 +295,7 @@ pub Migrations is db.Schema {
               or (replaces is not null and first_id is not null))
         """,
     ).block_rollback(),
+    // A change keeps its ledger entry once it has been dropped, corrected or withdrawn.
     db_rules.always(
       "billed_if_ever_applied",
       "policy_change",
@@ -280,6 +305,7 @@ pub Migrations is db.Schema {
         """,
     ),
     db_rules.drop("billed_when_applied"),
+    // What a change says is never edited.
     db_rules.on_update(
       "change_stays_as_entered",
       "policy_change",
