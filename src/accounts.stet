@@ -9,7 +9,7 @@ import server/owned
 import server/row
 import server/verbs { Verbs }
 import ./access { Bearer, Role }
-import ./names
+import ./names { NewAccountName }
 
 pub fn add_routes(edit router: http.Router<Bearer>) {
   router.change("POST /accounts", add_account)
@@ -20,12 +20,7 @@ pub fn add_routes(edit router: http.Router<Bearer>) {
   router.change("DELETE /accounts/:id/token", end_token)
 }
 
-type Name = Text
-  where 1 <= it.char_count() <= 100,
-    names.is_one_line(it), "must be on one line",
-    not it.is_blank(), "can't be blank"
-
-data NewAccount is Json { name: Name, role: Role }
+data NewAccount is Json { name: NewAccountName, role: Role }
 data Added is Json, Row { id: Int }
 
 fn add_account(admin: Staff<Bearer>, edit tx: Tx, new: NewAccount) -> Created<Added> {

@@ -2,6 +2,7 @@
 import json { Json }
 import sql { Row }
 import ./meaning
+import ./names { PersonName }
 
 // A vehicle or a driver has just one spelling, so that no change can miss a removal by using
 // another.
@@ -12,13 +13,6 @@ fn is_code(text: Str, max_size: Int) -> Bool {
   1 <= text.size <= max_size and text.bytes.all(byte => byte is 'A'..='Z' | '0'..='9')
 }
 
-// Saved drivers have to go on passing this, so the rule for a new name is in names.stet.
-pub type Name = Text where is_name(it), "must be a name of up to 100 bytes, on one line"
-
-fn is_name(text: Str) -> Bool {
-  text.size <= 100 and not text.is_blank() and text.bytes.all(byte => byte >= ' ')
-}
-
 pub type Dollars = Int where 0 <= it <= 100_000_000
 pub type Points = Int where 0 <= it <= 100  // Penalty points on a driver's license.
 
@@ -27,7 +21,7 @@ pub type PointsDelta = Int
 
 pub type Kind = car | van | truck
 pub data Vehicle is Json { kind: Kind, value: Dollars, deductible: Dollars }
-pub data Driver is Json { name: Name, points: Points }
+pub data Driver is Json { name: PersonName, points: Points }
 
 pub type Limit = bodily_injury | property_damage | medical
 pub data Limits is Json { bodily_injury: Dollars, property_damage: Dollars, medical: Dollars }

@@ -9,8 +9,8 @@ import server/owned
 import server/row_ids { Id }
 import server/verbs { Verbs }
 import ./access { Bearer, Employee, Policies }
-import ./coverage { Coverage, Name }
-import ./names
+import ./coverage { Coverage }
+import ./names { PersonName }
 import ./rating { Usd }
 import ./records
 import ./term
@@ -28,7 +28,7 @@ type Opening = Coverage
   where it.vehicles.size <= 100 and it.drivers.size <= 100,
     "may have up to 100 vehicles and 100 drivers"
 
-data NewPolicy is Json { holder: Name, starts_on: Date, coverage: Opening }
+data NewPolicy is Json { holder: PersonName, starts_on: Date, coverage: Opening }
 
 fn issue(employee: Employee, edit tx: Tx, new: NewPolicy) -> Created<PolicyView> {
   names.check_new("holder", new.holder)
