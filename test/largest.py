@@ -1,10 +1,8 @@
 #!/usr/bin/env python3
-"""Builds the largest policy that the limits allow, through two copies of the real server at once.
+"""Takes policies to their limits, through two copies of the real server.
 
-It then slips a sale beneath all of its changes, corrects and withdraws that, and reads the policy
-back after a restart. On a second policy, one withdrawal brings back 500 changes, and corrections
-leave 500 dropped on top of a thousand others. A third has 500 adjustments. Each driver's name is 100
-of the character in NAME_OF, which slow/largest_reply.sh sets.
+Each story that `main` calls issues a policy of its own, or is handed the one that it works on. Each
+driver's name is 100 of the character in NAME_OF, which slow/largest_reply.sh sets.
 """
 import json
 import os
@@ -22,12 +20,20 @@ MOST = 100_000_000
 START = date(2028, 1, 1)  # It's a leap year, so there can be 366 periods.
 TRUCK = {"kind": "truck", "value": MOST, "deductible": 0}
 DRIVER = {"name": os.environ.get("NAME_OF", "n") * 100, "points": 100}
+LIMITS = {"bodily_injury": MOST, "property_damage": MOST, "medical": MOST}
+
+# The fleet is issued with these vehicles and drivers, and has room for these additions.
+VINS = [f"V{n:016}" for n in range(100)]
+LICENSES = [f"D{n:019}" for n in range(100)]
+ADDED = [f"E{n:019}" for n in range(500)]
 
 http = urllib.request.build_opener(urllib.request.ProxyHandler({}))
 servers = []
 
 
-def call(token, path, body=None, status=200, server=0):
+def call(token, path, body=None, status=200, server=0, timed=None):
+    """Returns the reply's bytes. With `timed`, it prints how long that took, under that name."""
+    began = time.monotonic()
     request = urllib.request.Request(
         f"http://127.0.0.1:{PORTS[server]}{path}",
         data=None if body is None else json.dumps(body).encode(),
@@ -39,6 +45,8 @@ def call(token, path, body=None, status=200, server=0):
         reply = refusal
     text = reply.read()
     assert reply.status == status, (path, reply.status, text[:300])
+    if timed:
+        print(f"{timed} took {time.monotonic() - began:.2f} s, for {len(text) / 1e6:.1f} MB")
     return text
 
 
@@ -55,6 +63,11 @@ def start(server):
         except urllib.error.URLError:
             time.sleep(0.1)
     raise SystemExit("the server didn't start")
+
+
+def start_both():
+    start(0)
+    start(1)
 
 
 def stop_all():
@@ -89,147 +102,184 @@ def sell(day, vin):
     return change(day, type="remove_vehicle", vin=vin)
 
 
-def sell_and_drop(agent, underwriter):
-    sale = call_json(agent, "/policies/2/changes", sell(0, "V"), 202)
-    while "conflict" in sale:
-        path = f"/conflicts/{sale['conflict']['id']}/settlement"
-        sale = call_json(underwriter, path, {"decision": "drop"})
-    return sale
+def issue(agent, vehicles, drivers):
+    """Returns the new policy's path, which is how the functions below name a policy."""
+    coverage = {"vehicles": vehicles, "drivers": drivers, "limits": LIMITS}
+    body = {"holder": "Fleet", "starts_on": str(START), "coverage": coverage}
+    return f"/policies/{call_json(agent, '/policies', body, 201)['id']}"
 
 
-def bring_back_the_most(agent, underwriter, coverage):
-    call(agent, "/policies", {"holder": "One", "starts_on": str(START), "coverage": coverage}, 201)
-    edits = [change(1 + n // 2, type="set_value", vin="V", value=n // 100) for n in range(500)]
-    ids = [call_json(agent, "/policies/2/changes", each, 201)["change"]["id"] for each in edits]
-    before = call_json(agent, "/policies/2")
-
-    sale = sell_and_drop(agent, underwriter)
-    began = time.monotonic()
-    undone = call_json(agent, f"/changes/{sale['change']['id']}/withdrawal", {}, 201)
-    print(f"bringing back 500 changes took {time.monotonic() - began:.2f} s")
-    assert sale["dropped"] == ids == undone["restored"] and undone["policy"] == before
+def enter(agent, policy, body, status=201, **options):
+    return call_json(agent, f"{policy}/changes", body, status, **options)
 
 
-def leave_the_most_dropped(agent, underwriter):
-    sale = sell_and_drop(agent, underwriter)
+def enter_at_once(agent, policy, changes):
+    """Sends four at a time, through both servers. Parsing these replies would take too long."""
 
-    # Each dropped change is judged on all of these, which come before it.
-    for n in range(499):
-        for each in [add_driver(0, f"E{n:019}"), remove_driver(0, f"E{n:019}")]:
-            call(agent, "/policies/2/changes", each, 201)
+    def send(n):
+        call(agent, f"{policy}/changes", changes[n], 201, server=n % 2)
 
-    def correct_to_the_same(latest):
-        began = time.monotonic()
-        same = call_json(agent, f"/changes/{latest['change']['id']}/correction", sell(0, "V"), 201)
-        print(f"leaving 500 changes dropped took {time.monotonic() - began:.2f} s")
-        assert same["still_dropped"] == sale["dropped"] and len(same["still_dropped"]) == 500
-        assert same["restored"] == [] and same["adjustment"] == 0
-        return same
-
-    # They're all tried at first, and none is once the truck has been bought back.
-    corrected = correct_to_the_same(sale)
-    call(agent, "/policies/2/changes", change(0, type="add_vehicle", vin="V", vehicle=TRUCK), 201)
-    correct_to_the_same(corrected)
+    with ThreadPoolExecutor(4) as pool:
+        list(pool.map(send, range(len(changes))))
 
 
-def adjust_the_most(agent, coverage):
-    call(agent, "/policies", {"holder": "Two", "starts_on": str(START), "coverage": coverage}, 201)
-    notices = [(n * 366 // 500, (1 + n * 37 % 100) * (-1) ** (n // 3)) for n in range(500)]
-
-    # The latest day is entered first, so each adjustment goes beneath all those of later days.
-    for day, by in sorted(notices, key=lambda notice: -notice[0]):
-        call(agent, "/policies/3/changes", adjust(day, "D", by), 201)
-    call(agent, "/policies/3/changes", adjust(0, "D", 1), 409)
-
-    points, expected = DRIVER["points"], {}
-    for day, by in notices:
-        points = expected[str(START + timedelta(day))] = max(0, min(100, points + by))
-    policy = call_json(agent, "/policies/3")
-    for day, points in expected.items():
-        [period] = [each for each in policy["timeline"] if each["starts_on"] <= day < each["ends_on"]]
-        assert period["coverage"]["drivers"]["D"]["points"] == points
-    assert call_json(agent, "/policies/3/ledger")["total"] == policy["premium"]
+def correct(agent, reply, body, timed):
+    return call_json(agent, f"/changes/{reply['change']['id']}/correction", body, 201, timed=timed)
 
 
-def main():
-    start(0)
-    start(1)
-    agent, underwriter = hire("agent"), hire("underwriter")
-    coverage = {
-        "vehicles": {f"V{n:016}": TRUCK for n in range(100)},
-        "drivers": {f"D{n:019}": DRIVER for n in range(100)},
-        "limits": {"bodily_injury": MOST, "property_damage": MOST, "medical": MOST},
-    }
-    call(agent, "/policies", {"holder": "Fleet", "starts_on": str(START), "coverage": coverage}, 201)
+def withdraw(agent, reply, timed):
+    return call_json(agent, f"/changes/{reply['change']['id']}/withdrawal", {}, 201, timed=timed)
 
-    def enter_all(changes):
-        def enter(n):
-            call(agent, "/policies/1/changes", changes[n], 201, server=n % 2)
 
-        with ThreadPoolExecutor(4) as pool:
-            list(pool.map(enter, range(len(changes))))
+def drop(underwriter, held, timed=None):
+    path = f"/conflicts/{held['conflict']['id']}/settlement"
+    return call_json(underwriter, path, {"decision": "drop"}, timed=timed)
+
+
+# The largest policy
+
+
+def build_the_fleet(agent):
+    """Issues the largest policy, and uses all but one of its 500 places."""
+    fleet = issue(agent, dict.fromkeys(VINS, TRUCK), dict.fromkeys(LICENSES, DRIVER))
 
     # Most drivers are on it all year. The rest come and go a day apart, and the vehicles are sold in
     # between, so that each day is a period. Those come last, to keep the replies small for longer.
-    vins = list(coverage["vehicles"])
-    added = [f"E{n:019}" for n in range(500)]
-    brief, lasting, spare = added[:133], added[133:499], added[499]
-    enter_all([add_driver(0, license) for license in lasting])
-    enter_all([remove_driver(365, license) for license in [*coverage["drivers"], *lasting]])
-    enter_all([add_driver(1 + n, license) for n, license in enumerate(brief)])
-    enter_all([sell(134 + n, vin) for n, vin in enumerate(vins[1:])])
-    enter_all([remove_driver(233 + n, license) for n, license in enumerate(brief)])
+    brief, lasting = ADDED[:133], ADDED[133:499]
+    for changes in [
+        [add_driver(0, license) for license in lasting],
+        [remove_driver(365, license) for license in LICENSES + lasting],
+        [add_driver(1 + n, license) for n, license in enumerate(brief)],
+        [sell(134 + n, vin) for n, vin in enumerate(VINS[1:])],
+        [remove_driver(233 + n, license) for n, license in enumerate(brief)],
+    ]:
+        enter_at_once(agent, fleet, changes)
+    return fleet
 
-    edit = change(365, type="set_value", vin=vins[0], value=1)
-    edit_id = call_json(agent, "/policies/1/changes", edit, 201)["change"]["id"]
-    refusal = call_json(agent, "/policies/1/changes", add_driver(0, spare), 409)
-    assert refusal["code"] == "too_many_changes"
-    held = call_json(agent, "/policies/1/changes", sell(0, vins[0]), 202)
 
-    began = time.monotonic()
-    reply = call(underwriter, f"/conflicts/{held['conflict']['id']}/settlement", {"decision": "drop"})
-    print(f"a settlement took {time.monotonic() - began:.2f} s, for {len(reply) / 1e6:.0f} MB")
-    settled = json.loads(reply, parse_float=Decimal)
-    assert settled["dropped"] == [edit_id] and settled["adjustment"] < 0
+def sell_beneath_everything(agent, underwriter, fleet):
+    """Takes the fleet's last place for an edit, which a sale drops, and then frees it again."""
+    edit = enter(agent, fleet, change(365, type="set_value", vin=VINS[0], value=1))
+    assert enter(agent, fleet, add_driver(0, ADDED[-1]), 409)["code"] == "too_many_changes"
+    held = enter(agent, fleet, sell(0, VINS[0]), 202)
+    settled = drop(underwriter, held, timed="a settlement")
+    assert settled["dropped"] == [edit["change"]["id"]] and settled["adjustment"] < 0
 
-    def replace(change_id, kind, body):
-        began = time.monotonic()
-        reply = call(agent, f"/changes/{change_id}/{kind}", body, 201)
-        print(f"a {kind} took {time.monotonic() - began:.2f} s, for {len(reply) / 1e6:.0f} MB")
-        return json.loads(reply, parse_float=Decimal)
+    # The edit comes back when the sale is moved past it.
+    moved = correct(agent, held, sell(365, VINS[0]), timed="a correction")
+    assert moved["restored"] == [edit["change"]["id"]]
+    assert withdraw(agent, edit, timed="a withdrawal")["adjustment"] == 0
 
-    # The edit comes back when the sale is moved past it, and is then withdrawn.
-    moved = replace(held["change"]["id"], "correction", sell(365, vins[0]))
-    assert moved["restored"] == [edit_id]
-    assert replace(edit_id, "withdrawal", {})["adjustment"] == 0
 
-    # That freed a place, which an adjustment beneath all the other days takes and gives back.
-    first_driver = next(iter(coverage["drivers"]))
-    began = time.monotonic()
-    reply = call(agent, "/policies/1/changes", adjust(0, first_driver, -100), 201)
-    print(f"an adjustment took {time.monotonic() - began:.2f} s, for {len(reply) / 1e6:.0f} MB")
-    adjusted = json.loads(reply, parse_float=Decimal)
-    assert adjusted["policy"]["timeline"][364]["coverage"]["drivers"][first_driver]["points"] == 0
-    undone = replace(adjusted["change"]["id"], "withdrawal", {})
+def adjust_beneath_everything(agent, fleet):
+    """Takes the fleet's last place for an adjustment, and then frees it again."""
+    adjusted = enter(agent, fleet, adjust(0, LICENSES[0], -100), timed="an adjustment")
+    assert adjusted["policy"]["timeline"][364]["coverage"]["drivers"][LICENSES[0]]["points"] == 0
+    undone = withdraw(agent, adjusted, timed="a withdrawal")
     assert undone["adjustment"] == -adjusted["adjustment"] > 0
 
-    # So 500 additions and 700 removals end up in force.
-    enter_all([add_driver(0, spare)])
-    last = call_json(agent, "/policies/1/changes", remove_driver(365, spare), 201)
+
+def fill_and_restart(agent, fleet):
+    """Leaves 500 additions and 700 removals in force, and reads those back after a restart."""
+    enter_at_once(agent, fleet, [add_driver(0, ADDED[-1])])
+    last = enter(agent, fleet, remove_driver(365, ADDED[-1]))
 
     stop_all()
-    start(0)
-    policy = call_json(agent, "/policies/1")
-    entries = call_json(agent, "/policies/1/ledger")["entries"]
+    start_both()
+    policy = call_json(agent, fleet)
+    entries = call_json(agent, f"{fleet}/ledger")["entries"]
     assert policy == last["policy"] and len(policy["timeline"]) == 366 and len(entries) == 1206
     assert len(policy["timeline"][133]["coverage"]["drivers"]) == 600
     assert policy["timeline"][-1]["annual_premium"] == 0
     assert sum(period["premium"] for period in policy["timeline"]) == policy["premium"]
     assert sum(entry["amount"] for entry in entries) == policy["premium"]
 
-    bring_back_the_most(agent, underwriter, {**coverage, "vehicles": {"V": TRUCK}, "drivers": {}})
-    leave_the_most_dropped(agent, underwriter)
-    adjust_the_most(agent, {**coverage, "vehicles": {}, "drivers": {"D": DRIVER}})
+
+# The most dropped changes
+
+
+def edit_one_truck(agent):
+    """Issues a policy for truck V, and edits that 500 times. Returns it, and the edits' ids."""
+    policy = issue(agent, {"V": TRUCK}, {})
+    edits = [change(1 + n // 2, type="set_value", vin="V", value=n // 100) for n in range(500)]
+    return policy, [enter(agent, policy, each)["change"]["id"] for each in edits]
+
+
+def drop_every_edit(agent, underwriter, policy, edit_ids):
+    """Sells truck V beneath its edits, which all have to be in force. Returns the last reply."""
+    sale = enter(agent, policy, sell(0, "V"), 202)
+    while "conflict" in sale:
+        sale = drop(underwriter, sale)
+    assert sale["dropped"] == edit_ids
+    return sale
+
+
+def bring_back_the_most(agent, underwriter, policy, edit_ids):
+    """Drops the edits and brings them back, which leaves the policy as it was."""
+    before = call_json(agent, policy)
+    sale = drop_every_edit(agent, underwriter, policy, edit_ids)
+    undone = withdraw(agent, sale, timed="bringing back 500 changes")
+    assert undone["restored"] == edit_ids and undone["policy"] == before
+
+
+def leave_the_most_dropped(agent, underwriter, policy, edit_ids):
+    """Drops the edits for good, and corrects the sale on top of a thousand other changes."""
+    sale = drop_every_edit(agent, underwriter, policy, edit_ids)
+
+    # Each dropped change is judged on all of these, which come before it.
+    for license in ADDED[:499]:
+        enter(agent, policy, add_driver(0, license))
+        enter(agent, policy, remove_driver(0, license))
+
+    def correct_to_the_same(latest):
+        same = correct(agent, latest, sell(0, "V"), timed="leaving 500 changes dropped")
+        assert same["still_dropped"] == edit_ids and len(same["still_dropped"]) == 500
+        assert same["restored"] == [] and same["adjustment"] == 0
+        return same
+
+    # They're all tried at first, and none is once the truck has been bought back.
+    corrected = correct_to_the_same(sale)
+    enter(agent, policy, change(0, type="add_vehicle", vin="V", vehicle=TRUCK))
+    correct_to_the_same(corrected)
+
+
+# The most adjustments
+
+
+def adjust_the_most(agent):
+    policy = issue(agent, {}, {"D": DRIVER})
+    notices = [(n * 366 // 500, (1 + n * 37 % 100) * (-1) ** (n // 3)) for n in range(500)]
+
+    # The latest day is entered first, so each adjustment goes beneath all those of later days.
+    for day, by in sorted(notices, key=lambda notice: -notice[0]):
+        enter(agent, policy, adjust(day, "D", by))
+    enter(agent, policy, adjust(0, "D", 1), 409)
+
+    points, expected = DRIVER["points"], {}
+    for day, by in notices:
+        points = expected[str(START + timedelta(day))] = max(0, min(100, points + by))
+    shown = call_json(agent, policy)
+    for day, points in expected.items():
+        [period] = [each for each in shown["timeline"] if each["starts_on"] <= day < each["ends_on"]]
+        assert period["coverage"]["drivers"]["D"]["points"] == points
+    assert call_json(agent, f"{policy}/ledger")["total"] == shown["premium"]
+
+
+def main():
+    start_both()
+    agent, underwriter = hire("agent"), hire("underwriter")
+
+    fleet = build_the_fleet(agent)
+    sell_beneath_everything(agent, underwriter, fleet)
+    adjust_beneath_everything(agent, fleet)
+    fill_and_restart(agent, fleet)
+
+    # These two share a policy, to save entering its edits twice.
+    truck, edit_ids = edit_one_truck(agent)
+    bring_back_the_most(agent, underwriter, truck, edit_ids)
+    leave_the_most_dropped(agent, underwriter, truck, edit_ids)
+
+    adjust_the_most(agent)
 
 
 try:
