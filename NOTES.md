@@ -28,13 +28,12 @@ None.
 
 ### Policies and money
 - The rates are the made-up ones in src/rating.stet, and a policy keeps those that it was issued at. A whole term costs the annual premium, whether it has 365 days or 366. A year from February 29 ends as February 28 begins, so it covers 365 days.
-- A policy is issued with up to 100 vehicles and 100 drivers, and may have none. There's no cancellation, renewal or minimum premium.
-- A VIN is up to 17 capital letters and digits, and a license up to 20. Values, deductibles and limits are whole dollars up to 100,000,000.
-- Each applied change has one ledger entry, even if it's 0.00, which includes the effect of what it replaced, dropped or brought back. A change that comes back gets no further entry. The ledger says what's due, and the service moves no money.
+- A policy may have no vehicles or no drivers.
+- Each applied change has one ledger entry, even if it's 0.00, which includes the effect of what it replaced, dropped or brought back. A change that comes back gets no further entry.
 
 ### Changes
 - A change may be dated on any day of the term, even once that's over, and takes effect as its day begins. Changes on one day go in the order that they were entered, even held ones, and a correction goes as if it had been entered when its first version was. So of two that set the same field, the later entry wins, and an edit that's entered after a removal on the same day is a conflict.
-- A backdated edit lasts until a later change sets the same field, which still fits. An adjustment adds to the points that the driver has just before it, so a backdated change carries through it. Points that would pass 0 or 100 aren't carried on, so from 1 point, 2 off and then 3 on leave 3. The change is still shown with the `by` that was entered.
+- A backdated edit lasts until a later change sets the same field, which still fits. An adjustment adds to the points that the driver has just before it, so a backdated change carries through it. It's shown with the `by` that was entered, even if the points stopped at 0 or 100.
 - Adding a vehicle or a driver that's already on the policy is a conflict, and so is editing or removing one that isn't, even if it never was. One that's added back goes on the policy afresh, and changes after that fit again.
 
 ### Conflicts
@@ -51,6 +50,6 @@ None.
   One that's tried and fits is `applied` again along with the new change, under its old id, and a later change that it leaves not fitting is a conflict. The others stay dropped, raise no conflict, and are in the reply's `still_dropped`, which has none of that reply's `dropped`.
 
 ### Requests that are refused or repeated
-- A policy can have 500 changes that are applied or held, not counting removals, withdrawals or held corrections. An applied correction takes its original's place. A new change that would pass the limit gets 409 `too_many_changes`, and saves nothing. So does a correction, a withdrawal or a settlement, but only if what comes back would pass it.
-- A new holder's or driver's name is up to 100 bytes, and an account's up to 100 characters. It gets 400 with its `field` if it's blank, with nothing but spaces of any width, or if it has any of U+0000 to U+001F, U+007F to U+009F, U+2028 or U+2029. A name that's already saved is shown as it was saved, and holds up no change or settlement.
+- The limit of 500 counts the changes that are applied or held, other than removals, withdrawals and held corrections. An applied correction takes its original's place. A correction, a withdrawal or a settlement is only refused for the limit if what comes back would pass it, and then it gets 409 `too_many_changes` and saves nothing.
+- A new holder's, driver's or account's name gets 400 with its `field` if it's blank, with nothing but spaces of any width, or if it has any of U+0000 to U+001F, U+007F to U+009F, U+2028 or U+2029. A name that's already saved is shown as it was saved, and holds up no change or settlement.
 - A repeat of an idempotency key gets the first reply as it was saved. So a repeated `DELETE` doesn't end a token that was given out since, and a reply from an earlier release may have no `still_dropped`. If the first reply was over 1 MiB, the repeat gets 409 `already_done` in its place.

@@ -1,26 +1,22 @@
 # Policy changes out of order
 
-An HTTP service on Postgres for car insurance. Agents enter dated changes to a policy's vehicles, drivers and limits, in any order. The service slips each beneath the later ones, replays those, and replies with the new coverage timeline and the premium to collect or refund. If the replay reaches a change that no longer makes sense, it stops and holds the new change for an underwriter. A change that was a mistake can be corrected or withdrawn, and what it was keeping out then comes back.
+This is an HTTP service for car insurance, which keeps its data in Postgres. It's for news that arrives late, as when a customer reports in June that she sold a van in March, and her policy has been changed twice in between.
+
+Agents enter dated changes to a policy's vehicles, drivers and limits, in any order. The service slips each one beneath the later ones and replays those. It then replies with the new coverage timeline, and the premium to collect or refund. If the replay reaches a change that no longer makes sense, that's a conflict, and the new change is held until an underwriter settles it. A change that was a mistake can be corrected or withdrawn, and the changes that were dropped for it can then come back.
 
 ## Running it
-Postgres 14 or later has to be installed. `stet build` writes tmp/main.
+You need Stet, Postgres 14 or later, and curl 7.82 or later. From the top of this project, these commands build the service and start it at http://127.0.0.1:8080, with a development database that belongs to the folder data/.
 
-    export ADMIN_TOKEN=$(openssl rand -hex 16)
-    kit/bin/with-database tmp/main &
-
-That serves http://127.0.0.1:8080 from a development database in data/. In production, run the program by itself, and set `DATABASE_URL`, `ADMIN_TOKEN`, `HOST`, `PORT` and `HOSTS` (the names that it answers to). Several copies can share a database. To replace the first admin's token, change `ADMIN_TOKEN` and restart every copy. If it had leaked, go through `GET /accounts` next, since the tokens that were handed out with it still work until they're ended or replaced.
-
-To upgrade from a release that had no corrections, stop every copy of it first, since it would misread them. It won't start on that database again. Upgrade every copy before anyone enters an `adjust_points`, since an earlier release can't open a policy that has one. Do the same before anyone corrects or withdraws a change, since a release whose replies have no `still_dropped` brings back whatever fits.
-
-### Restoring a backup
-The service can't know what happened after a backup was made. So a token that has been ended or replaced since then works again once it's restored, and would let a shut-out account back in. To end every earlier token:
-
-1. Stop every copy of the service, and restore the backup.
-2. Before you start any copy, run `psql "$DATABASE_URL" -c 'update account set token_hash = null'`. Ending them one by one with `DELETE` would leave a shut-out admin time to hand out more.
-3. Set a new `ADMIN_TOKEN`, and start the service.
-4. Go through `GET /accounts`, and give a new token to each account that should have one.
+```sh
+stet build
+export ADMIN_TOKEN=$(openssl rand -hex 16)
+kit/bin/with-database tmp/main 2> server.log &
+curl -s --retry 30 --retry-connrefused 127.0.0.1:8080/healthz; echo
+```
 
 ## An example
+Run this in the same shell. It hires an agent and an underwriter, issues a policy, and reports the van's sale late. Its ids are those of a new database.
+
 ```sh
 post() { curl -s "127.0.0.1:8080$2" -H "Authorization: Bearer $1" --json "$3"; echo; }
 post $ADMIN_TOKEN /accounts '{"name": "Ann", "role": "agent"}'
@@ -53,6 +49,8 @@ post $ANN /changes/3/correction '{"effective_on": "2027-06-15",
   "action": {"type": "remove_vehicle", "vin": "VAN1"}}'
 ```
 
+Each reply is a line of JSON. When you've finished, `kill $!` stops the service.
+
 ## Routes
 | Route | Who | What it does |
 |-|-|-|
@@ -74,9 +72,7 @@ A list has `items`, and a `next` to pass as `?after=` if there are more. Send an
 
 A change or a settlement replies with the `change`, the `conflict` that holds it if there is one, the ids of any changes that were `dropped`, those that were `restored` and those that are `still_dropped`, both in the order of the replay, the `policy` with its timeline, and the `adjustment`, which is an amount to collect if it's positive and to refund if it's negative. An `ends_on` is the first day that isn't included.
 
-A correction or a withdrawal is a new change, which `replaces` its original. A withdrawal has the original's `effective_on`, and no `action`. NOTES.md has their rules. Once one is applied, each change that was last dropped for its original, or for an earlier version, is either `restored` or `still_dropped`. In any other reply, both are `[]`.
-
-The service can't tell what an agent meant. So after a correction or a withdrawal, check `restored` and `still_dropped`, and enter again whatever is still wanted. Only that reply lists them: a later one won't, unless it replaces the same change again. A notice that's entered twice counts twice.
+A correction or a withdrawal is a new change, which `replaces` its original. A withdrawal has the original's `effective_on`, and no `action`. Once one is applied, each change that was last dropped for its original, or for an earlier version, is either `restored` or `still_dropped`. In any other reply, both are `[]`. NOTES.md says which changes come back, and has the service's other detailed rules.
 
 | An action's `type` | Its fields |
 |-|-|
@@ -97,20 +93,51 @@ A conflict has the held `change`, the `blocked` one that the replay stopped at, 
 | `reject` | The held change is given up, and the policy stays as it was |
 | `retry` | The replay is run again, as after an agent has entered a missing vehicle. If the vehicle was added on the held change's own day, that change still comes before it, so reject the change and enter it again |
 
-## What's proved
-The proofs start from a policy and a change that have been loaded, and end at the values that are handed on to be saved or put in a reply. They hold for every call that returns, so a request can still be refused or fail. In particular, they all leave out the limit of 500 changes.
+## Limits
+These are the sizes that the service takes:
+- A policy is issued with up to 100 vehicles and 100 drivers.
+- A policy can have 500 changes, and the next gets 409 `too_many_changes`. Removing a vehicle or a driver doesn't count, and is always taken.
+- A full policy refuses a correction or a withdrawal that would bring too much back, until a place is freed. Withdrawing or rejecting another change that counts frees one.
+- A VIN is up to 17 capital letters and digits, and a license up to 20. Values, deductibles and limits are whole dollars up to 100,000,000.
+- A holder's or a driver's name is up to 100 bytes, and an account's up to 100 characters. A name has to be on one line, and can't be blank.
 
-These jobs are only tested:
-- The SQL and the JSON, including refusing a bad request, and that a route works on the right policy and change.
-- Carrying out an underwriter's decision, and looking up the drops that were decided. The database also checks each drop against those decisions.
-- Finding a correction's first version, and the changes that were dropped for each version, in the order of the replay.
+The service can't tell what an agent meant, so watch for these:
+- After a correction or a withdrawal, check `restored` and `still_dropped`, and enter again whatever is still wanted. Only that reply lists them. A later one won't, unless it replaces the same change again.
+- Later changes don't follow a corrected VIN or license, and have to be entered again. So if a vehicle's sale is dropped when its VIN is corrected, it's insured until that sale is entered under the new VIN.
+- A driver who's added back has the points that were entered with that addition. A notice that's dated before her removal only counts until that removal.
+- A notice of points that's entered twice counts twice.
+- Points stop at 0 and at 100 without a conflict, and what's left over is lost. So the order of two notices on one day can alter the premium.
+
+There are also things that it doesn't do:
+- It has no cancellation, renewal or minimum premium. The ledger says what's due, and the service moves no money.
+- It doesn't ask for a second person, so an underwriter can enter a change and settle its conflict.
+- It can't keep a token ended across a restored backup, or keep an old copy from writing after an upgrade. The next section says what to do about each.
+
+## Running it in production
+Run the program by itself, and set `DATABASE_URL`, `ADMIN_TOKEN`, `HOST`, `PORT` and `HOSTS`, which has the names that it answers to. Several copies can share a database.
+
+To replace the first admin's token, change `ADMIN_TOKEN` and restart every copy. If it had leaked, go through `GET /accounts` next, since the tokens that were handed out with it still work until they're ended or replaced.
+
+### Upgrading
+To upgrade from a release that had no corrections, stop every copy of it first, since it would misread them and bill the wrong amounts. It won't start on that database again. Upgrade every copy before anyone enters an `adjust_points`, since an earlier release can't open a policy that has one. Do the same before anyone corrects or withdraws a change, since a release whose replies have no `still_dropped` brings back whatever fits.
+
+### Restoring a backup
+The service can't know what happened after a backup was made. So a token that has been ended or replaced since then works again once it's restored, and would let a shut-out account back in. To end every earlier token:
+
+1. Stop every copy of the service, and restore the backup.
+2. Before you start any copy, run `psql "$DATABASE_URL" -c 'update account set token_hash = null'`. Ending them one by one with `DELETE` would leave a shut-out admin time to hand out more.
+3. Set a new `ADMIN_TOKEN`, and start the service.
+4. Go through `GET /accounts`, and give a new token to each account that should have one.
+
+## What's proved
+The proofs start from a policy and a change that have been loaded, and end at the values that are handed on to be saved or put in a reply. They hold for every call that returns, so a request can still be refused or fail. In particular, they all leave out the limit of 500 changes. The last section lists what's only tested.
 
 **Conflicts**
 
 These cover corrections and withdrawals too. A dropped change that isn't tried again, or that still doesn't fit, stays dropped and raises no conflict.
 - A later change to a removed vehicle is a conflict, unless the vehicle was added back first, or an underwriter has decided to drop that change.
 - A change that leaves everything fitting is never held, so long as anything that it replaces is in force.
-- A replay stops at the first change that doesn't fit and that no underwriter has decided to drop, and nowhere else. That conflict is then raised, nothing is applied or billed, and the reply has the timeline as it was and an adjustment of 0.00. How the reply shows the conflict is only tested.
+- A replay stops at the first change that doesn't fit and that no underwriter has decided to drop, and nowhere else. That conflict is then raised, nothing is applied or billed, and the reply has the timeline as it was and an adjustment of 0.00.
 - If a replay finishes, every change that fits is carried forward, in order, and what's left makes sense. No change is lost or doubled, and none is dropped without a decision. The reply has the new timeline, and its `dropped` and `restored` list just the changes that left or came back.
 
 **Corrections and withdrawals**
@@ -122,7 +149,7 @@ These cover corrections and withdrawals too. A dropped change that isn't tried a
 - Withdrawing a new change straight after it's applied raises no conflict, and puts the changes in force, the timeline, its premiums and the total that's billed back as they were. That assumes that the policy's changes all fitted, with one version of each, and that those which the new change dropped are found.
 
 **Order of arrival**
-- If independent changes arrive in another order, the same ones are held, and the timeline, each period's premium and the total that's billed are the same. That's proved of a loop that enters new changes one by one, with no settlement, correction or withdrawal in between. That the server acts as that loop does is only tested.
+- If independent changes arrive in another order, the same ones are held, and the timeline, each period's premium and the total that's billed are the same. That's proved of a loop that enters new changes one by one, with no settlement, correction or withdrawal in between.
 - Changes are independent if they're to different vehicles, drivers or limits, or if they edit one thing on different days or in different fields. So adjustments on different days are covered, even those that stop at 0 or 100. Two to one driver on the same day aren't, and their order can alter the points and the premium.
 
 **Points**
@@ -130,10 +157,10 @@ These cover corrections and withdrawals too. A dropped change that isn't tried a
 - An adjustment to a driver who's on the policy always fits. It moves the points by just its `by`, except that they stop at 0 and at 100.
 
 **Coverage and money**
-- A timeline has each day of the term once, and each day covers just what the changes up to it say. A new period only begins where the coverage changes. Working out the term's last day is only tested.
+- Given a term's first and last days, its timeline has each day once, and each day covers just what the changes up to it say. A new period only begins where the coverage changes.
 - An annual premium is what the policy's rates say for each of its vehicles and drivers, and is never negative.
 - A timeline's premium is the exact pro rata sum of its days, rounded to the nearest cent. Its periods' premiums add up to that, and each is less than a cent from the cost of its own days.
-- The policy's saved premium, plus a change's adjustment, is the new timeline's premium. Charging the first premium and writing the ledger are only tested, but the database checks that the ledger adds up to the saved premium.
+- The policy's saved premium, plus a change's adjustment, is the new timeline's premium.
 - A change is only applied with the timeline and the adjustment that come from replaying it on the policy that was locked.
 - A policy is shown with its own timeline: every period's days, coverage and amounts, with vehicles and drivers in order.
 
@@ -153,13 +180,25 @@ At each commit, the database checks that:
 - No token is stored for account 1.
 
 ## What's only tested
-- Loading, saving, settling and the JSON are tested against a plain model that goes through the term a day at a time, on generated changes, corrections, withdrawals and settlements. That's done for one policy and for two side by side, in years of 365 and 366 days that start on several dates, including February 29.
-- A removal is taken however many changes a policy has, and other changes stop at 500, as do those that come back. That's tested against the model too, on policies that are full or nearly so.
-- Withdrawing a change that's just been applied undoes it. That's tested through the server as well, after generated runs.
+No proof covers the jobs below. Many are compared with a plain model of the service, which goes through the term a day at a time. `stet prove` checks the proofs, and `stet test --scripts` runs the tests.
+
+**Policies and changes**
+- The SQL and the JSON are only tested. That includes refusing a bad request, working on the right policy and change, showing a conflict, working out a term's last day, charging the first premium and writing the ledger.
+- So are carrying out an underwriter's decision, looking up the drops that were decided, and finding a correction's first version and the changes that were dropped for each version, in the order of the replay.
+- The server is compared with the model on generated changes, corrections, withdrawals and settlements. That's done for one policy and for two side by side, in years of 365 and 366 days that start on several dates, including February 29.
+- That the server acts as the loop in the proof about order of arrival does is tested on generated changes in two orders. That a withdrawal undoes a change is also tested through the server, after generated runs.
+- The limit of 500 changes is tested against the model, on policies that are full or nearly so.
 - An upgrade works out what each change had been dropped for. That's compared with what the server now saves, on generated runs.
-- A new name is on one line, and isn't blank. Each barred character and some blank names are tried in each place that takes a name, and so are names like those that were saved earlier.
-- Each of the database's rules above has a test with a write that it refuses.
+
+**Names and accounts**
+- Each character that a name can't have, and some blank names, are tried in each place that takes a name. So are names like those that were saved earlier.
+- Each route is called by the roles that it should refuse.
 - Only an account's latest token works, and only until it's ended. That and `has_token` are tested on generated runs of new tokens, ended ones and changes of `ADMIN_TOKEN`.
-- The steps for after a restore end every earlier token. The test runs their statement, and makes no backup.
 - No write is saved once its token has been ended or replaced. That's tested with a slow request to each route that writes, and with admins who race.
-- Tests also cover roles, callers who race, and retries after crashes and lost replies. test/largest.py builds the largest policy through two real servers, with 500 additions and 700 removals, and corrects, withdraws and adjusts on it. It also brings back 500 changes at once, leaves 500 dropped on top of a thousand others, and enters 500 adjustments from the last day to the first. slow/largest_reply.sh, which the gate doesn't run, does that with the names that take most room, for a reply of 51 MB.
+- The steps for after a restore end every earlier token. The test runs their statement, and makes no backup.
+
+**Faults and size**
+- Each of the database's rules above has a test with a write that it refuses.
+- Tests cover callers who race, and retries after crashes and lost replies.
+- test/largest.py builds the largest policy through two real servers, with 500 additions and 700 removals, and corrects, withdraws and adjusts on it. It also brings back 500 changes at once, leaves 500 dropped on top of a thousand others, and enters 500 adjustments from the last day to the first.
+- slow/largest_reply.sh does that with the names that take most room, for a reply of 51 MB. It has to be run by hand.
